@@ -1,0 +1,14 @@
+# Notes
+
+## Open questions about the spec
+- **Whose waiting is it?** The spec reports one waiting time for a whole operation. To charge it to keys, a report also says which keys the attempt had reserved.
+- **What is it to "clash together"?** Taken as: each of two keys has conflicts of its own, and most of them were in operations that used the other. That works with a store that names only one key for each conflict.
+- **Is a second of waiting as bad as a second of lost work?** Taken as half as bad, since a waiter is idle. It's an option.
+
+## Rules that must always hold
+1. Operations that follow their lists can't deadlock on each other: every list is in the one ascending order of the keys, with no repeats.
+2. I'm never told to reserve a key that my operation doesn't use.
+3. An operation that has failed the allowed number of times is told to reserve all of its keys.
+4. A key is never blamed for a conflict that didn't name it, and a key that no conflict has named is only reserved under rule 3.
+5. Memory stays fixed, however many keys go by, and a crowd of quiet keys can't push out a heavily contended one.
+6. A key is reserved while retrying costs clearly more than waiting, and goes back to optimism when it no longer does.
