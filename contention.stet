@@ -1,21 +1,64 @@
 // Decides, for each key, whether work should proceed optimistically or wait its turn.
 //
 // Ask an Advisor for a `plan` before each attempt at an operation, and reserve the keys that it
-// lists, in that order. The Advisor holds no locks and reads no clock, so it fits any store.
+// lists, in that order. Afterward, `record` how the attempt went. The Advisor holds no locks and
+// reads no clock, so it fits any store.
 
 pub module
 
 must only panic explicitly
 
+import ./history { History, Visit }
+import ./tracker { Span, Tracker }
+
 pub data Options {
   // An operation that has failed this many times is told to reserve all of its keys.
   allowed_failures: Size = 3,
+  // The most keys that are tracked at once. Allow twice as many as you expect to be contended.
+  capacity: Int = 1024,
+} where capacity >= 1
+
+// How one attempt at an operation went. Report every attempt, whether it failed or not.
+pub data Report<K: Owned> {
+  // All the keys that the attempt used, in any order.
+  keys: List<K>,
+  // Those that it reserved first, which is usually the list that `plan` gave.
+  reserved: List<K>,
+  // How long it worked, not counting `waited`. All of this is lost if there's a conflict.
+  duration: Duration,
+  // How long it queued for its reservations.
+  waited: Duration = 0s,
+  // The keys that caused it to fail. It's empty after a success, or a failure for another reason.
+  conflicts: List<K> = [],
 }
 
-// K is the type of the keys. Its `<` is the one global order in which they're reserved.
-pub type Advisor<K: Key + Ordered + Copy + Owned> { pub readonly options: Options }
+// A key that's spelled two ways would never be reserved for the conflicts that it causes, and a
+// negative time would cancel real costs. So such reports are refused.
+pub type BadReport = negative_time | reserved_unused_key | conflict_on_unused_key
 
-pub fn Advisor.new(options: Options = Options {}) -> Advisor<K> { Advisor { options } }
+BadReport is Shown {
+  fn text(self) -> Text {
+    match self {
+      :negative_time => "a report's duration or waiting time is negative"
+      :reserved_unused_key => "a report has a reserved key that isn't among its keys"
+      :conflict_on_unused_key => "a report has a conflict on a key that isn't among its keys"
+    }
+  }
+}
+
+// What has been seen of a tracked key lately. The totals fade, so they're not a full count.
+pub data Stats { attempts: Int, conflicts: Int, lost: Duration, waited: Duration }
+
+// K is the type of the keys. Its `<` is the one global order in which they're reserved.
+pub type Advisor<K: Key + Ordered + Copy + Owned> {
+  pub readonly options: Options,
+  // A key's weight is the time that it has cost, in lost work and in waiting.
+  tracker: Tracker<K, History>,
+}
+
+pub fn Advisor.new(options: Options = Options {}) -> Advisor<K> {
+  Advisor { options, tracker: Tracker.new(options.capacity) }
+}
 
 // Returns the keys to reserve before an attempt, in the order in which to reserve them. `keys` are
 // all that the operation uses, in any order, and `failures` is how often it has failed so far.
@@ -30,6 +73,60 @@ pub fn Advisor.plan(self, keys: [K], failures: Size) -> List<K> {
   }
 
   if failures >= @options.allowed_failures { in_order(keys) } else { [] }
+}
+
+// Learns from one attempt. A report that's refused changes nothing.
+pub fn Advisor.record(edit self, report: Report<K>) fails BadReport {
+  duration = Span.of(report.duration) else fail :negative_time
+  waited = Span.of(report.waited) else fail :negative_time
+  keys = Set.of(report.keys)
+  reserved = Set.of(report.reserved)
+  named = Set.of(report.conflicts)
+  if not keys.has_all(reserved) { fail :reserved_unused_key }
+  if not keys.has_all(named) { fail :conflict_on_unused_key }
+
+  // A Duration counts microseconds. Faster work would seem free to repeat if it counted as none.
+  work = max(duration, 1us)
+  lost_each = share(work, named.size)
+  for key in named { @tracker.admit(key, lost_each, History.new()) }
+
+  // Nothing says which key the attempt queued for, but it's unlikely to be an untracked one.
+  waited_each = share(waited, reserved.count(key => @tracker.entries.has(key)))
+  for key in keys {
+    was_reserved = reserved.has(key)
+    visit = Visit {
+      was_reserved,
+      duration: work,
+      waited: if was_reserved { waited_each } else { 0s },
+      lost: if named.has(key) { lost_each } else { none },
+    }
+
+    @tracker.update(key, (edit entry) => {
+      entry.weight += visit.waited
+      entry.value.add(visit)
+    })
+  }
+}
+
+// Returns none if the key isn't tracked, because it has had no conflicts or has been forgotten.
+pub fn Advisor.stats(self, key: K) -> Stats? {
+  history = try @tracker.get(key)
+  Stats {
+    attempts: history.attempts(),
+    conflicts: history.conflicts(),
+    lost: history.lost(),
+    waited: history.waited(),
+  }
+}
+
+// Returns the tracked keys, starting with the one that has cost the most time lately.
+pub fn Advisor.most_contended(self) -> List<K> {
+  @tracker.heaviest_first(@tracker.entries.keys().sorted())
+}
+
+// Splits a time equally between keys. It rounds up, so that many keys can't make it vanish.
+fn share(time: Span, keys: Size) -> Span {
+  if keys == 0 { 0s } else { time.micros().ceil_div(keys) * 1us }
 }
 
 // Returns each of the keys once, in the global order.

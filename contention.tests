@@ -20,3 +20,67 @@ test "a key can be a tuple, such as a table and a row" {
   keys: List<(Text, Int)> = [("users", 2), ("orders", 7), ("users", 1)]
   expect advisor.plan(keys, failures: 3) == [("orders", 7), ("users", 1), ("users", 2)]
 }
+
+// An optimistic attempt of 10 ms.
+fn tried(keys: List<Text>, conflicts: List<Text> = []) -> Report<Text> {
+  Report { keys, reserved: [], duration: 10ms, conflicts }
+}
+
+// An attempt of 10 ms that reserved all of its keys, and succeeded.
+fn queued(keys: List<Text>, waited: Duration) -> Report<Text> {
+  Report { keys, reserved: keys, duration: 10ms, waited }
+}
+
+fn Advisor.repeat(edit self, times: Int, report: Report<K>) {
+  for _ in 0..times { @record(report) }
+}
+
+test "only the key that a conflict names is blamed" {
+  var advisor = Advisor<Text>.new()
+  advisor.record(tried(["b"], conflicts: ["b"]))
+  advisor.repeat(5, tried(["a", "b", "c"], conflicts: ["a"]))
+  expect advisor.stats("a") is some(a) and a.conflicts == 5 and a.lost == 50ms
+  expect advisor.stats("b") is some(b) and b.attempts == 6 and b.conflicts == 1 and b.lost == 10ms
+  expect advisor.stats("c") is none
+  expect advisor.most_contended() == ["a", "b"]
+}
+
+test "keys that one conflict names share its lost work, and repeats count once" {
+  var advisor = Advisor<Text>.new()
+  advisor.record(tried(["b", "a", "a"], conflicts: ["b", "a", "b"]))
+  expect advisor.stats(each("a", "b")) is some(stats)
+    and stats.attempts == 1
+    and stats.conflicts == 1
+    and stats.lost == 5ms
+  expect advisor.most_contended() == ["a", "b"]
+}
+
+test "waiting is shared by the reserved keys that are tracked" {
+  var advisor = Advisor<Text>.new()
+  advisor.record(tried(["a", "b", "c"], conflicts: ["a", "b", "c"]))
+  advisor.record(Report { ..queued(["b", "c", "quiet"], 8ms), keys: ["a", "b", "c", "quiet"] })
+  expect advisor.stats("a")?.waited == 0s
+  expect advisor.stats("b")?.waited == 4ms and advisor.stats("c")?.waited == 4ms
+  expect advisor.most_contended() == ["b", "c", "a"]
+}
+
+test "a bad report is refused, and changes nothing" {
+  var advisor = Advisor<Text>.new()
+  conflict = tried(["a"], conflicts: ["a"])
+  expect advisor.record(Report { ..conflict, duration: -1us }) fails :negative_time
+  expect advisor.record(Report { ..conflict, waited: -1us }) fails :negative_time
+  expect advisor.record(Report { ..conflict, reserved: ["A"] }) fails :reserved_unused_key
+  expect advisor.record(tried(["a"], conflicts: ["a", "A"])) fails :conflict_on_unused_key
+  expect advisor.most_contended().is_empty()
+}
+
+test "a hot key stays tracked while thousands of others have a conflict each" {
+  var advisor = Advisor<Text>.new(Options { capacity: 16 })
+  for n in 0..3000 {
+    key = if n % 5 == 0 { "hot" } else { "key {n}" }
+    advisor.record(tried([key], conflicts: [key]))
+    expect advisor.most_contended().size <= 16 and advisor.stats("hot") is not none
+  }
+
+  expect advisor.most_contended()[0] == "hot"
+}

@@ -23,6 +23,11 @@ pub fn Tracker.new(capacity: Capacity) -> Tracker<K, V> { Tracker { capacity, en
 
 pub fn Tracker.get(self, key: K) -> read V? { (try @entries.get(key)).value }
 
+// Orders keys by their weights. Untracked keys go last, and those that tie stay in order.
+pub fn Tracker.heaviest_first(self, keys: [K]) -> List<K> {
+  keys.sorted_by(key => -(@entries.get(key)?.weight else 0s))
+}
+
 // Starts to track a key with the value `blank`, unless it's tracked already, and adds to its
 // weight.
 pub fn Tracker.admit(edit self, key: K, weight: Span, take blank: V) {

@@ -1,0 +1,66 @@
+// What has been observed of one key.
+
+must only panic explicitly
+
+import ./tracker { Span }
+
+// The counts are halved when they add up to this, so a busy key is judged by its latest attempts.
+const window = 256
+
+type Count = Int where 0 <= it <= window
+
+// One attempt, as it concerns one of its keys.
+pub data Visit {
+  was_reserved: Bool,
+  duration: Span,
+  // The key's share of the time that the attempt spent waiting.
+  waited: Span = 0s,
+  // The key's share of the work that was lost, or none if the conflict didn't name it.
+  lost: Span? = none,
+}
+
+// The attempts that used a key in one way, either optimistically or with it reserved.
+type Tally {
+  conflicts: Count = 0,
+  // The attempts that this key didn't cause to fail.
+  passes: Count = 0,
+  lost: Span = 0s,
+  waited: Span = 0s,
+}
+
+fn Tally.attempts(self) -> Int { @conflicts + @passes }
+
+fn Tally.halved(self) -> Tally {
+  Tally { conflicts: @conflicts / 2, passes: @passes / 2, lost: @lost / 2, waited: @waited / 2 }
+}
+
+pub type History { optimistic: Tally = Tally {}, reserved: Tally = Tally {} }
+
+pub fn History.new() -> History { History {} }
+
+pub fn History.attempts(self) -> Int { @optimistic.attempts() + @reserved.attempts() }
+pub fn History.conflicts(self) -> Int { @optimistic.conflicts + @reserved.conflicts }
+pub fn History.lost(self) -> Duration { @optimistic.lost + @reserved.lost }
+pub fn History.waited(self) -> Duration { @reserved.waited }
+
+pub fn History.add(edit self, visit: Visit) {
+  claim if visit.lost is none {
+    @conflicts() <= (old self).conflicts() and @lost() <= (old self).lost()
+  }
+
+  if @attempts() >= window { @halve() }
+
+  edit tally = if visit.was_reserved { @reserved } else { @optimistic }
+  tally.waited += visit.waited
+  if visit.lost is some(lost) {
+    tally.conflicts += 1
+    tally.lost += lost
+  } else {
+    tally.passes += 1
+  }
+}
+
+pub fn History.halve(edit self) {
+  @optimistic = @optimistic.halved()
+  @reserved = @reserved.halved()
+}
