@@ -8,14 +8,20 @@ pub module
 
 must only panic explicitly
 
-import ./history { History, Visit }
+import ./history { Costs, History, Visit }
 import ./tracker { Span, Tracker }
+
+pub type Ratio = F64 where it.is_finite() and it >= 0.0
 
 pub data Options {
   // An operation that has failed this many times is told to reserve all of its keys.
   allowed_failures: Size = 3,
   // The most keys that are tracked at once. Allow twice as many as you expect to be contended.
   capacity: Int = 1024,
+  // How bad a second of waiting is, beside a second of lost work. A waiter leaves the machine free.
+  wait_weight: Ratio = 0.5,
+  // The share of an attempt's duration that reserving has to save, to be worth the trouble.
+  min_saving: Ratio = 0.2,
 } where capacity >= 1
 
 // How one attempt at an operation went. Report every attempt, whether it failed or not.
@@ -47,7 +53,15 @@ BadReport is Shown {
 }
 
 // What has been seen of a tracked key lately. The totals fade, so they're not a full count.
-pub data Stats { attempts: Int, conflicts: Int, lost: Duration, waited: Duration }
+pub data Stats {
+  attempts: Int,
+  conflicts: Int,
+  lost: Duration,
+  waited: Duration,
+  // The estimated cost of each choice, in seconds of work for each operation.
+  retry_cost: F64,
+  reserve_cost: F64,
+}
 
 // K is the type of the keys. Its `<` is the one global order in which they're reserved.
 pub type Advisor<K: Key + Ordered + Copy + Owned> {
@@ -72,8 +86,15 @@ pub fn Advisor.plan(self, keys: [K], failures: Size) -> List<K> {
     every key in keys { result.has(key) }
   }
 
-  if failures >= @options.allowed_failures { in_order(keys) } else { [] }
+  if failures >= @options.allowed_failures { return in_order(keys) }
+  in_order(keys.filter(key => @is_worth_reserving(key)))
 }
+
+fn Advisor.is_worth_reserving(self, key: K) -> Bool {
+  @costs(key) is some(costs) and costs.favor_reserving(@options.min_saving)
+}
+
+fn Advisor.costs(self, key: K) -> Costs? { (try @tracker.get(key)).costs(@options.wait_weight) }
 
 // Learns from one attempt. A report that's refused changes nothing.
 pub fn Advisor.record(edit self, report: Report<K>) fails BadReport {
@@ -111,11 +132,14 @@ pub fn Advisor.record(edit self, report: Report<K>) fails BadReport {
 // Returns none if the key isn't tracked, because it has had no conflicts or has been forgotten.
 pub fn Advisor.stats(self, key: K) -> Stats? {
   history = try @tracker.get(key)
+  costs = history.costs(@options.wait_weight)
   Stats {
     attempts: history.attempts(),
     conflicts: history.conflicts(),
     lost: history.lost(),
     waited: history.waited(),
+    retry_cost: costs.retrying,
+    reserve_cost: costs.reserving,
   }
 }
 

@@ -84,3 +84,84 @@ test "a hot key stays tracked while thousands of others have a conflict each" {
 
   expect advisor.most_contended()[0] == "hot"
 }
+
+test "a key is reserved after its third conflict in a row, and its bystanders aren't" {
+  var advisor = Advisor<Text>.new()
+  keys: List<Text> = ["quiet", "hot", "hot"]
+  advisor.repeat(2, tried(keys, conflicts: ["hot"]))
+  expect advisor.plan(keys, failures: 0).is_empty()
+  advisor.record(tried(keys, conflicts: ["hot"]))
+  expect advisor.plan(keys, failures: 0) == ["hot"]
+  expect advisor.plan(["quiet"], failures: 0).is_empty()
+}
+
+test "a busy key whose conflicts are rare stays optimistic" {
+  var advisor = Advisor<Text>.new()
+  for _ in 0..100 {
+    advisor.record(tried(["a"], conflicts: ["a"]))
+    expect advisor.plan(["a"], failures: 0).is_empty()
+    advisor.repeat(9, tried(["a"]))
+  }
+}
+
+test "rare conflicts do matter if they throw away long work" {
+  var advisor = Advisor<Text>.new()
+  advisor.record(Report { ..tried(["a"], conflicts: ["a"]), duration: 1s })
+  advisor.repeat(99, tried(["a"]))
+  expect advisor.plan(["a"], failures: 0) == ["a"]
+}
+
+// Retrying has lost 200 ms for 8 operations, and 28 more have each queued for `waited`.
+fn after_trying_both(waited: Duration, options: Options = Options {}) -> Advisor<Text> {
+  var advisor = Advisor<Text>.new(options)
+  advisor.repeat(20, tried(["a"], conflicts: ["a"]))
+  advisor.repeat(8, tried(["a"]))
+  advisor.repeat(28, queued(["a"], waited))
+  advisor
+}
+
+test "the costs are what each choice has cost for each operation that got through" {
+  stats = after_trying_both(20ms).stats("a") else panic("a has had conflicts")
+  expect stats.retry_cost.is_near(0.200 / (8.0 + 12.0), 1e-9)
+  expect stats.reserve_cost.is_near(0.5 * 0.560 / (28.0 + 12.0), 1e-9)
+}
+
+test "a key is only reserved while its queue costs clearly less than its retries" {
+  expect after_trying_both(22ms).plan(["a"], failures: 0) == ["a"]
+  expect after_trying_both(23ms).plan(["a"], failures: 0).is_empty()
+  expect after_trying_both(23ms, Options { min_saving: 0.0 }).plan(["a"], failures: 0) == ["a"]
+  expect after_trying_both(1h, Options { wait_weight: 0.0 }).plan(["a"], failures: 0) == ["a"]
+  expect after_trying_both(1h).plan(["a"], failures: 3) == ["a"]
+}
+
+test "a key isn't kept reserved if that doesn't stop its conflicts" {
+  var advisor = Advisor<Text>.new()
+  advisor.repeat(5, tried(["a"], conflicts: ["a"]))
+  advisor.repeat(5, Report { ..queued(["a"], 0s), conflicts: ["a"] })
+  expect advisor.plan(["a"], failures: 0).is_empty()
+}
+
+test "a key that has cooled goes back to optimism, and stays there" {
+  var advisor = Advisor<Text>.new()
+  advisor.repeat(200, tried(["a"], conflicts: ["a"]))
+  for n in 0..2000 {
+    reserved = advisor.plan(["a"], failures: 0)
+    if n >= 1000 { expect reserved.is_empty() }
+    advisor.record(Report { ..tried(["a"]), reserved })
+  }
+}
+
+test "a long quiet past doesn't hide a key that turns hot" {
+  var advisor = Advisor<Text>.new()
+  advisor.record(tried(["a"], conflicts: ["a"]))
+  advisor.repeat(5000, tried(["a"]))
+  advisor.repeat(50, tried(["a"], conflicts: ["a"]))
+  expect advisor.plan(["a"], failures: 0) == ["a"]
+}
+
+test "work that's too quick or too slow to measure is still weighed" {
+  var advisor = Advisor<Text>.new()
+  duration = each(0s, 1us, Duration.from_ms(Int.max_value()))
+  advisor.repeat(600, Report { ..tried(["a"], conflicts: ["a"]), duration })
+  expect advisor.plan(["a"], failures: 0) == ["a"]
+}

@@ -1,4 +1,4 @@
-// What has been observed of one key.
+// What has been observed of one key, and what that says retrying and reserving cost.
 
 must only panic explicitly
 
@@ -6,6 +6,10 @@ import ./tracker { Span }
 
 // The counts are halved when they add up to this, so a busy key is judged by its latest attempts.
 const window = 256
+
+// Each estimate begins as if this many attempts had cost nothing. So one unlucky conflict decides
+// little, and as the evidence against the unused choice fades, it looks cheap and is tried again.
+const free_attempts = 12
 
 type Count = Int where 0 <= it <= window
 
@@ -24,6 +28,7 @@ type Tally {
   conflicts: Count = 0,
   // The attempts that this key didn't cause to fail.
   passes: Count = 0,
+  worked: Span = 0s,
   lost: Span = 0s,
   waited: Span = 0s,
 }
@@ -31,7 +36,26 @@ type Tally {
 fn Tally.attempts(self) -> Int { @conflicts + @passes }
 
 fn Tally.halved(self) -> Tally {
-  Tally { conflicts: @conflicts / 2, passes: @passes / 2, lost: @lost / 2, waited: @waited / 2 }
+  Tally {
+    conflicts: @conflicts / 2,
+    passes: @passes / 2,
+    worked: @worked / 2,
+    lost: @lost / 2,
+    waited: @waited / 2,
+  }
+}
+
+// The seconds that it costs to get one operation past the key, however many attempts that takes.
+fn Tally.cost(self, wait_weight: F64) -> F64 {
+  (@lost.float_seconds() + wait_weight * @waited.float_seconds()) / F64(@passes + free_attempts)
+}
+
+// Estimates for one operation, in seconds of work.
+pub data Costs { retrying: F64, reserving: F64, attempt: F64 }
+
+// Whether reserving saves more than `min_saving` of an attempt's work.
+pub fn Costs.favor_reserving(self, min_saving: F64) -> Bool {
+  @retrying - @reserving > min_saving * @attempt
 }
 
 pub type History { optimistic: Tally = Tally {}, reserved: Tally = Tally {} }
@@ -43,6 +67,16 @@ pub fn History.conflicts(self) -> Int { @optimistic.conflicts + @reserved.confli
 pub fn History.lost(self) -> Duration { @optimistic.lost + @reserved.lost }
 pub fn History.waited(self) -> Duration { @reserved.waited }
 
+// A conflict on a key that was reserved counts against reserving it, since that didn't help.
+pub fn History.costs(self, wait_weight: F64) -> Costs {
+  worked = @optimistic.worked + @reserved.worked
+  Costs {
+    retrying: @optimistic.cost(wait_weight),
+    reserving: @reserved.cost(wait_weight),
+    attempt: worked.float_seconds() / F64(max(@attempts(), 1)),
+  }
+}
+
 pub fn History.add(edit self, visit: Visit) {
   claim if visit.lost is none {
     @conflicts() <= (old self).conflicts() and @lost() <= (old self).lost()
@@ -51,6 +85,7 @@ pub fn History.add(edit self, visit: Visit) {
   if @attempts() >= window { @halve() }
 
   edit tally = if visit.was_reserved { @reserved } else { @optimistic }
+  tally.worked += visit.duration
   tally.waited += visit.waited
   if visit.lost is some(lost) {
     tally.conflicts += 1
