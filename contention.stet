@@ -22,7 +22,9 @@ pub data Options {
   wait_weight: Ratio = 0.5,
   // The share of an attempt's duration that reserving has to save, to be worth the trouble.
   min_saving: Ratio = 0.2,
-} where capacity >= 1
+  // After this many reports, all that has been seen so far counts half as much.
+  half_life: Int = 10_000,
+} where capacity >= 1 and half_life >= 1
 
 // How one attempt at an operation went. Report every attempt, whether it failed or not.
 pub data Report<K: Owned> {
@@ -68,7 +70,8 @@ pub type Advisor<K: Key + Ordered + Copy + Owned> {
   pub readonly options: Options,
   // A key's weight is the time that it has cost, in lost work and in waiting.
   tracker: Tracker<K, History>,
-}
+  reports_since_fading: Int = 0,
+} where 0 <= reports_since_fading <= options.half_life
 
 pub fn Advisor.new(options: Options = Options {}) -> Advisor<K> {
   Advisor { options, tracker: Tracker.new(options.capacity) }
@@ -106,6 +109,8 @@ pub fn Advisor.record(edit self, report: Report<K>) fails BadReport {
   if not keys.has_all(reserved) { fail :reserved_unused_key }
   if not keys.has_all(named) { fail :conflict_on_unused_key }
 
+  @age()
+
   // A Duration counts microseconds. Faster work would seem free to repeat if it counted as none.
   work = max(duration, 1us)
   lost_each = share(work, named.size)
@@ -127,6 +132,16 @@ pub fn Advisor.record(edit self, report: Report<K>) fails BadReport {
       entry.value.add(visit)
     })
   }
+}
+
+// Reports are the only clock, so the same reports always lead to the same advice.
+fn Advisor.age(edit self) {
+  if @reports_since_fading == @options.half_life {
+    @tracker.halve((edit history) => history.halve())
+    @reports_since_fading = 0
+  }
+
+  @reports_since_fading += 1
 }
 
 // Returns none if the key isn't tracked, because it has had no conflicts or has been forgotten.

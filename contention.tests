@@ -165,3 +165,35 @@ test "work that's too quick or too slow to measure is still weighed" {
   advisor.repeat(600, Report { ..tried(["a"], conflicts: ["a"]), duration })
   expect advisor.plan(["a"], failures: 0) == ["a"]
 }
+
+test "what was seen counts half as much after each half-life" {
+  var advisor = Advisor<Text>.new(Options { half_life: 8 })
+  advisor.repeat(8, tried(["a"], conflicts: ["a"]))
+  expect advisor.stats("a")?.lost == 80ms
+  advisor.repeat(8, tried(["b"]))
+  expect advisor.stats("a")?.lost == 40ms and advisor.stats("a")?.conflicts == 4
+  advisor.record(tried([]))
+  expect advisor.stats("a")?.lost == 20ms
+}
+
+test "a key that nobody uses any more is released, overtaken and then forgotten" {
+  var advisor = Advisor<Text>.new(Options { half_life: 100 })
+  advisor.repeat(100, tried(["old"], conflicts: ["old"]))
+  advisor.repeat(700, tried(["other"]))
+  advisor.record(tried(["new"], conflicts: ["new"]))
+  expect advisor.plan(["old"], failures: 0).is_empty()
+  expect advisor.most_contended() == ["new", "old"]
+  advisor.repeat(2000, tried(["other"]))
+  expect advisor.most_contended().is_empty()
+}
+
+test "a key that's queued for stays tracked, though reserving it has stopped its conflicts" {
+  var advisor = Advisor<Text>.new(Options { capacity: 8, half_life: 100 })
+  advisor.repeat(10, tried(["hot"], conflicts: ["hot"]))
+  for n in 0..3000 {
+    advisor.record(queued(["hot"], 20ms))
+    advisor.record(tried(["key {n}"], conflicts: ["key {n}"]))
+  }
+
+  expect advisor.most_contended()[0] == "hot"
+}

@@ -40,6 +40,16 @@ pub inline fn Tracker.update(edit self, key: K, change: fn(edit Entry<V>)) {
   if edit @entries.get(key) is some(entry) { change(edit entry) }
 }
 
+// Halves every weight, lets `halve_value` age each value, and forgets the keys that weigh nothing.
+pub inline fn Tracker.halve(edit self, halve_value: fn(edit V)) {
+  for _, edit entry in @entries {
+    entry.weight /= 2
+    halve_value(edit entry.value)
+  }
+
+  @entries.retain((_, entry) => entry.weight > 0s)
+}
+
 fn forget_lighter_half<K: Key + Copy + Owned, V: Copy + Owned>(edit entries: Map<K, Entry<V>>) {
   require entries.size > 0
 
