@@ -8,7 +8,8 @@ pub module
 
 must only panic explicitly
 
-import ./history { Costs, History, Visit }
+import ./groups { Partners, connect }
+import ./history { History, Visit, favor_reserving }
 import ./tracker { Span, Tracker }
 
 pub type Ratio = F64 where it.is_finite() and it >= 0.0
@@ -24,6 +25,8 @@ pub data Options {
   min_saving: Ratio = 0.2,
   // After this many reports, all that has been seen so far counts half as much.
   half_life: Int = 10_000,
+  // The most other keys that are remembered with each tracked key, to find its group.
+  max_partners: Size = 16,
 } where capacity >= 1 and half_life >= 1
 
 // How one attempt at an operation went. Report every attempt, whether it failed or not.
@@ -65,11 +68,22 @@ pub data Stats {
   reserve_cost: F64,
 }
 
+type Evidence<K: Key + Copy + Owned> { history: History, partners: Partners<K> }
+
+fn Evidence.new() -> Evidence<K> {
+  Evidence { history: History.new(), partners: Partners.new() }
+}
+
+fn Evidence.halve(edit self) {
+  @history.halve()
+  @partners.halve()
+}
+
 // K is the type of the keys. Its `<` is the one global order in which they're reserved.
 pub type Advisor<K: Key + Ordered + Copy + Owned> {
   pub readonly options: Options,
   // A key's weight is the time that it has cost, in lost work and in waiting.
-  tracker: Tracker<K, History>,
+  tracker: Tracker<K, Evidence<K>>,
   reports_since_fading: Int = 0,
 } where 0 <= reports_since_fading <= options.half_life
 
@@ -90,14 +104,32 @@ pub fn Advisor.plan(self, keys: [K], failures: Size) -> List<K> {
   }
 
   if failures >= @options.allowed_failures { return in_order(keys) }
-  in_order(keys.filter(key => @is_worth_reserving(key)))
+  tracked = keys.filter(key => @tracker.entries.has(key))
+  chosen = @worth_reserving(tracked)
+  in_order(tracked.filter(key => chosen.has(key)))
 }
 
-fn Advisor.is_worth_reserving(self, key: K) -> Bool {
-  @costs(key) is some(costs) and costs.favor_reserving(@options.min_saving)
+// Keys that clash together are weighed together, since it's no use to queue for one and then fail
+// on the next. If that doesn't pay, each still has its own chance.
+fn Advisor.worth_reserving(self, keys: [K]) -> Set<K> {
+  var chosen = Set<K>()
+  for group in connect(keys, key => @links(key)) {
+    chosen.extend(if @pays(group) { group } else { group.filter(key => @pays([key])) })
+  }
+
+  chosen
 }
 
-fn Advisor.costs(self, key: K) -> Costs? { (try @tracker.get(key)).costs(@options.wait_weight) }
+fn Advisor.pays(self, keys: [K]) -> Bool {
+  costs = keys.filter_map(key => @tracker.get(key)?.history.costs(@options.wait_weight))
+  favor_reserving(costs, @options.min_saving)
+}
+
+fn Advisor.links(self, key: K) -> List<K> {
+  evidence = @tracker.get(key) else return []
+  evidence.partners.usual()
+    .filter(other => @tracker.get(other) is some(theirs) and theirs.partners.is_usual(key))
+}
 
 // Learns from one attempt. A report that's refused changes nothing.
 pub fn Advisor.record(edit self, report: Report<K>) fails BadReport {
@@ -114,7 +146,7 @@ pub fn Advisor.record(edit self, report: Report<K>) fails BadReport {
   // A Duration counts microseconds. Faster work would seem free to repeat if it counted as none.
   work = max(duration, 1us)
   lost_each = share(work, named.size)
-  for key in named { @tracker.admit(key, lost_each, History.new()) }
+  for key in named { @tracker.admit(key, lost_each, Evidence.new()) }
 
   // Nothing says which key the attempt queued for, but it's unlikely to be an untracked one.
   waited_each = share(waited, reserved.count(key => @tracker.entries.has(key)))
@@ -129,15 +161,29 @@ pub fn Advisor.record(edit self, report: Report<K>) fails BadReport {
 
     @tracker.update(key, (edit entry) => {
       entry.weight += visit.waited
-      entry.value.add(visit)
+      entry.value.history.add(visit)
     })
+  }
+
+  if not named.is_empty() { @note_partners(keys, named) }
+}
+
+// An operation may have more keys than there's room for, so the likeliest partners are picked:
+// those that were named too, and then the most contended. An untracked key can be one, since its
+// own conflicts may only come to light once the first key is reserved.
+fn Advisor.note_partners(edit self, keys: Set<K>, named: Set<K>) {
+  limit = @options.max_partners
+  ranked = @tracker.heaviest_first(keys.keys().sorted()).sorted_by(key => not named.has(key))
+  for key in named {
+    others = ranked.first_items(limit + 1).filter(other => other != key)
+    @tracker.update(key, (edit entry) => entry.value.partners.add(Set.of(others), limit))
   }
 }
 
 // Reports are the only clock, so the same reports always lead to the same advice.
 fn Advisor.age(edit self) {
   if @reports_since_fading == @options.half_life {
-    @tracker.halve((edit history) => history.halve())
+    @tracker.halve((edit evidence) => evidence.halve())
     @reports_since_fading = 0
   }
 
@@ -146,7 +192,7 @@ fn Advisor.age(edit self) {
 
 // Returns none if the key isn't tracked, because it has had no conflicts or has been forgotten.
 pub fn Advisor.stats(self, key: K) -> Stats? {
-  history = try @tracker.get(key)
+  history = (try @tracker.get(key)).history
   costs = history.costs(@options.wait_weight)
   Stats {
     attempts: history.attempts(),
@@ -161,6 +207,14 @@ pub fn Advisor.stats(self, key: K) -> Stats? {
 // Returns the tracked keys, starting with the one that has cost the most time lately.
 pub fn Advisor.most_contended(self) -> List<K> {
   @tracker.heaviest_first(@tracker.entries.keys().sorted())
+}
+
+// Returns the groups of two or more keys that clash together. The keys in each, and the groups by
+// their first keys, are in the global order.
+pub fn Advisor.groups(self) -> List<List<K>> {
+  connect(@tracker.entries.keys().sorted(), key => @links(key))
+    .filter(group => group.size > 1)
+    .map(group => group.sorted())
 }
 
 // Splits a time equally between keys. It rounds up, so that many keys can't make it vanish.

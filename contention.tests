@@ -197,3 +197,79 @@ test "a key that's queued for stays tracked, though reserving it has stopped its
 
   expect advisor.most_contended()[0] == "hot"
 }
+
+test "keys are grouped even if each conflict names only one of them" {
+  var advisor = Advisor<Text>.new()
+  for pair in List<List<Text>>.filled(3, ["y", "x"]) + List<List<Text>>.filled(3, ["b", "a"]) {
+    for key in pair {
+      advisor.record(tried(pair + ["bystander"], conflicts: [key]))
+    }
+  }
+
+  expect advisor.groups() == [["a", "b"], ["x", "y"]]
+}
+
+test "a key that's used with everything is grouped with nothing" {
+  var advisor = Advisor<Text>.new()
+  for _ in 0..10 {
+    for key in ["a", "b", "c"] {
+      advisor.record(tried([key, "total"], conflicts: [key, "total"]))
+    }
+  }
+
+  expect advisor.groups().is_empty()
+}
+
+test "keys that are only ruinous together are reserved together" {
+  var advisor = Advisor<Text>.new()
+  keys: List<Text> = ["d", "c", "b", "a"]
+  for _ in 0..10 {
+    for key in keys {
+      advisor.record(tried(keys, conflicts: [key]))
+      advisor.record(tried(keys))
+    }
+  }
+
+  expect advisor.plan(keys + ["quiet"], failures: 0) == ["a", "b", "c", "d"]
+  expect advisor.plan(["c", "a"], failures: 0) == ["a", "c"]
+  expect advisor.plan(["a"], failures: 0).is_empty()
+}
+
+test "a partner with a long queue doesn't stop a hot key from being reserved" {
+  var advisor = Advisor<Text>.new()
+  advisor.repeat(20, tried(["a", "b"], conflicts: ["a", "b"]))
+  advisor.repeat(20, queued(["b"], 1s))
+  expect advisor.groups() == [["a", "b"]]
+  expect advisor.plan(["a", "b"], failures: 0) == ["a"]
+}
+
+test "a partner is found if its conflicts only show once the first key is reserved" {
+  var advisor = Advisor<Text>.new()
+  advisor.repeat(20, tried(["a", "b"], conflicts: ["a"]))
+  expect advisor.groups().is_empty() and advisor.plan(["a", "b"], failures: 0) == ["a"]
+  advisor.repeat(3, Report { ..tried(["a", "b"], conflicts: ["b"]), reserved: ["a"] })
+  expect advisor.groups() == [["a", "b"]] and advisor.plan(["b", "a"], failures: 0) == ["a", "b"]
+}
+
+test "a pair is found in operations that have more keys than max_partners" {
+  var advisor = Advisor<Text>.new(Options { max_partners: 2 })
+  keys = List.filled_by(50, n => "filler {n}") + ["x", "y"]
+  for _ in 0..5 {
+    for key in ["x", "y"] { advisor.record(tried(keys, conflicts: [key])) }
+  }
+
+  expect advisor.groups() == [["x", "y"]]
+}
+
+test "a group breaks up when its keys go separate ways, or fall quiet" {
+  var advisor = Advisor<Text>.new(Options { half_life: 100 })
+  advisor.repeat(20, tried(["a", "b"], conflicts: ["a", "b"]))
+  expect advisor.groups() == [["a", "b"]]
+  if each(true, false) {
+    advisor.repeat(20, tried(["a"], conflicts: ["a"]))
+  } else {
+    advisor.repeat(300, tried(["a", "b"]))
+  }
+
+  expect advisor.groups().is_empty()
+}

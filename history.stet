@@ -53,9 +53,15 @@ fn Tally.cost(self, wait_weight: F64) -> F64 {
 // Estimates for one operation, in seconds of work.
 pub data Costs { retrying: F64, reserving: F64, attempt: F64 }
 
-// Whether reserving saves more than `min_saving` of an attempt's work.
-pub fn Costs.favor_reserving(self, min_saving: F64) -> Bool {
-  @retrying - @reserving > min_saving * @attempt
+// Whether reserving all of these keys saves more than `min_saving` of an attempt's work.
+pub fn favor_reserving(keys: [Costs], min_saving: F64) -> Bool {
+  var saving = 0.0, attempt = 0.0
+  for costs in keys {
+    saving += costs.retrying - costs.reserving
+    attempt = max(attempt, costs.attempt)
+  }
+
+  saving > min_saving * attempt
 }
 
 pub type History { optimistic: Tally = Tally {}, reserved: Tally = Tally {} }
