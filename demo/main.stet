@@ -1,0 +1,102 @@
+// Sixteen workers sell goods from a store. Most sales touch quiet records, but some are of one
+// popular item. The same sales are made three ways, to compare what each costs.
+import contention { Advisor, Options, Report }
+import random
+import tasks
+
+import ./store { Records, Store }
+
+const workers = 16
+const work_time = 2ms
+
+shared port Advice = Advisor<Text> { plan, record, groups, most_contended }
+
+// `popular` is the share of the sales that are of the popular item.
+data Day { sales_each: Size = 60, popular: F64 = 0.3, seed: u64 = 1 }
+
+data Totals {
+  conflicts: Int = 0,
+  most_failures: Int = 0,
+  reservations: Int = 0,
+  lost: Duration = 0s,
+  waited: Duration = 0s,
+}
+
+// This is the loop to copy: plan, reserve in the order given, work, release, and report.
+fn run_operation(keys: [Text], worker: Int) -> List<Report<Text>> {
+  var attempts = List<Report<Text>>()
+  loop {
+    reserved = Advice.plan(keys, failures: attempts.size)
+    asked = Clock.monotonic()
+    var held = reserved.map(key => store.reserve(key, worker))
+
+    started = Clock.monotonic()
+    seen = Store.versions(keys)
+    _ = tasks.sleep(work_time)
+    conflicts = Store.commit(seen, worker)
+    held.clear()
+
+    duration = Clock.monotonic() - started
+    report = Report<Text> { keys, reserved, duration, waited: started - asked, conflicts }
+    Advice.record(report)
+    attempts.push(report)
+    if conflicts.is_empty() { return attempts }
+  }
+}
+
+fn keys_of_a_sale(edit rng: random.Rng, popular: F64) -> List<Text> {
+  item = if rng.chance(popular) { "concert" } else { "item {rng.below(1000)}" }
+  ["stock of {item}", "sales of {item}", "customer {rng.below(1000)}"]
+}
+
+fn run_shop(day: Day) -> Totals {
+  var totals = Totals {}
+  by_worker = with Store = Records.new() {
+    tasks.map_index(workers, worker => {
+      var rng = random.stream(day.seed, worker)
+      List.filled_by(
+        day.sales_each,
+        _ => run_operation(keys_of_a_sale(edit rng, day.popular), worker),
+      )
+    })
+  }
+
+  for operations in by_worker {
+    for attempts in operations { totals.add(attempts) }
+  }
+
+  totals
+}
+
+fn Totals.add(edit self, attempts: [Report<Text>]) {
+  failed = attempts.filter(report => not report.conflicts.is_empty())
+  @conflicts += failed.size
+  @most_failures = max(@most_failures, failed.size)
+  @reservations += attempts.sum(report => report.reserved.size)
+  @lost += failed.sum(report => report.duration)
+  @waited += attempts.sum(report => report.waited)
+}
+
+fn print_totals(title: Str, totals: Totals) {
+  Console.print("{title}:")
+  Console.print("  {totals.conflicts} conflicts, and at most {totals.most_failures} for one sale")
+  Console.print("  {totals.lost.ms()} ms of work lost")
+  Console.print("  {totals.waited.ms()} ms in queues, for {totals.reservations} reservations")
+}
+
+// No saving is ever this large, and no sale fails this often.
+const always_optimistic = Options { min_saving: F64.max_value(), allowed_failures: 1_000_000 }
+const always_reserving = Options { allowed_failures: 0 }
+
+fn main() {
+  with Advice = Advisor<Text>.new(always_optimistic) {
+    print_totals("Optimistic", run_shop(Day {}))
+  }
+
+  with Advice = Advisor<Text>.new(always_reserving) { print_totals("Reserving", run_shop(Day {})) }
+  with Advice = Advisor<Text>.new() {
+    print_totals("Advised", run_shop(Day {}))
+    Console.print("  most contended: {Advice.most_contended().first_items(2).join(", ")}")
+    for group in Advice.groups() { Console.print("  clash together: {group.join(", ")}") }
+  }
+}

@@ -1,0 +1,44 @@
+import system { FakeLog, FakeStdout }
+
+fn totals_with(options: Options, day: Day) -> Totals {
+  with Advice = Advisor<Text>.new(options) { run_shop(day) }
+}
+
+fn Totals.cost(self) -> Duration { @lost + @waited / 2 }
+
+test "the demo finds the popular item's two records" {
+  var stdout = FakeStdout.new()
+  code = with Console = edit stdout, Log = FakeLog.new() { main() }
+  expect code == 0
+  expect stdout.out.utf8_lossy().ends_with("  clash together: sales of concert, stock of concert\n")
+}
+
+test "with a popular item, advice saves most of the lost work, and spares the quiet keys" {
+  day = Day { popular: each(0.15, 0.5), seed: each(1, 2) }
+  optimistic = totals_with(always_optimistic, day)
+  reserving = totals_with(always_reserving, day)
+  advised = totals_with(Options {}, day)
+  expect advised.most_failures <= 3 < optimistic.most_failures
+  expect advised.lost < optimistic.lost / 10
+  expect advised.cost() < reserving.cost() * 5 / 4
+  expect advised.reservations < reserving.reservations / 2
+}
+
+test "with no popular item, advice reserves next to nothing" {
+  advised = totals_with(Options {}, Day { popular: 0.0, seed: each(1, 2) })
+  expect advised.conflicts > 0 and advised.reservations < 30
+}
+
+test "workers that list their keys in opposite orders all finish, and no write is lost" {
+  orders: List<List<Text>> = [["a", "b", "c"], ["c", "b", "a"], ["b", "a", "b"], ["c", "a"]]
+  options = Options { allowed_failures: 2 }
+  with Advice = Advisor<Text>.new(options), Store = Records.new() {
+    simulate(only: [], () => {
+      _ = tasks.map_index(orders.size, worker => {
+        for _ in 0..5 { expect run_operation(orders[worker], worker).size <= 3 }
+      })
+    })
+
+    expect Store.versions(["a", "b", "c"]).values() == [20, 15, 15]
+  }
+}
