@@ -75,6 +75,10 @@ fn Evidence.new() -> Evidence<K> {
 }
 
 fn Evidence.halve(edit self) {
+  claim @history.conflicts() <= (old @history).conflicts()
+  claim @history.lost() <= (old @history).lost()
+  claim @partners.size() <= (old @partners).size()
+
   @history.halve()
   @partners.halve()
 }
@@ -86,8 +90,13 @@ pub type Advisor<K: Key + Ordered + Copy + Owned> {
   tracker: Tracker<K, Evidence<K>>,
   reports_since_fading: Int = 0,
 } where 0 <= reports_since_fading <= options.half_life
+  claim @tracker.entries.size <= @tracker.capacity == @options.capacity
+  claim every _, entry in @tracker.entries { entry.value.partners.size() <= @options.max_partners }
 
 pub fn Advisor.new(options: Options = Options {}) -> Advisor<K> {
+  claim identical(result.options, options)
+  claim every key: K { result.stats(key) is none }
+
   Advisor { options, tracker: Tracker.new(options.capacity) }
 }
 
@@ -101,6 +110,8 @@ pub fn Advisor.plan(self, keys: [K], failures: Size) -> List<K> {
   claim every key in result { keys.has(key) }
   claim if failures >= @options.allowed_failures {
     every key in keys { result.has(key) }
+  } else {
+    every key in result { @stats(key) is not none }
   }
 
   if failures >= @options.allowed_failures { return in_order(keys) }
@@ -133,6 +144,15 @@ fn Advisor.links(self, key: K) -> List<K> {
 
 // Learns from one attempt. A report that's refused changes nothing.
 pub fn Advisor.record(edit self, report: Report<K>) fails BadReport {
+  claim succeeds
+    == (report.duration >= 0s
+      and report.waited >= 0s
+      and (every key in report.reserved { report.keys.has(key) })
+      and (every key in report.conflicts { report.keys.has(key) }))
+
+  claim if fails { identical(self, old self) } else { identical(@options, old @options) }
+  claim every key: K { report.conflicts.has(key) or @is_spared(key, old self) }
+
   duration = Span.of(report.duration) else fail :negative_time
   waited = Span.of(report.waited) else fail :negative_time
   keys = Set.of(report.keys)
@@ -141,37 +161,59 @@ pub fn Advisor.record(edit self, report: Report<K>) fails BadReport {
   if not keys.has_all(reserved) { fail :reserved_unused_key }
   if not keys.has_all(named) { fail :conflict_on_unused_key }
 
-  @age()
-
   // A Duration counts microseconds. Faster work would seem free to repeat if it counted as none.
   work = max(duration, 1us)
   lost_each = share(work, named.size)
-  for key in named { @tracker.admit(key, lost_each, Evidence.new()) }
+
+  @age()
+  for key in named {
+    invariant identical(@options, old @options)
+    invariant every other: K { named.has(other) or @is_spared(other, old self) }
+
+    @admit(key, lost_each)
+  }
 
   // Nothing says which key the attempt queued for, but it's unlikely to be an untracked one.
   waited_each = share(waited, reserved.count(key => @tracker.entries.has(key)))
   for key in keys {
+    invariant identical(@options, old @options)
+    invariant every other: K { named.has(other) or @is_spared(other, old self) }
+
     was_reserved = reserved.has(key)
-    visit = Visit {
+    @note_visit(key, Visit {
       was_reserved,
       duration: work,
       waited: if was_reserved { waited_each } else { 0s },
       lost: if named.has(key) { lost_each } else { none },
-    }
-
-    @tracker.update(key, (edit entry) => {
-      entry.weight += visit.waited
-      entry.value.history.add(visit)
     })
   }
 
   if not named.is_empty() { @note_partners(keys, named) }
 }
 
+fn Advisor.admit(edit self, key: K, lost: Span) {
+  claim every other: K { other == key or @is_spared(other, old self) }
+
+  @tracker.admit(key, lost, Evidence.new())
+}
+
+fn Advisor.note_visit(edit self, key: K, visit: Visit) {
+  claim every other: K {
+    (other == key and visit.lost is not none) or @is_spared(other, old self)
+  }
+
+  @tracker.update(key, (edit entry) => {
+    entry.weight += visit.waited
+    entry.value.history.add(visit)
+  })
+}
+
 // An operation may have more keys than there's room for, so the likeliest partners are picked:
 // those that were named too, and then the most contended. An untracked key can be one, since its
 // own conflicts may only come to light once the first key is reserved.
 fn Advisor.note_partners(edit self, keys: Set<K>, named: Set<K>) {
+  claim every key: K { @is_spared(key, old self) }
+
   limit = @options.max_partners
   ranked = @tracker.heaviest_first(keys.keys().sorted()).sorted_by(key => not named.has(key))
   for key in named {
@@ -182,6 +224,8 @@ fn Advisor.note_partners(edit self, keys: Set<K>, named: Set<K>) {
 
 // Reports are the only clock, so the same reports always lead to the same advice.
 fn Advisor.age(edit self) {
+  claim every key: K { @is_spared(key, old self) }
+
   if @reports_since_fading == @options.half_life {
     @tracker.halve((edit evidence) => evidence.halve())
     @reports_since_fading = 0
@@ -215,6 +259,15 @@ pub fn Advisor.groups(self) -> List<List<K>> {
   connect(@tracker.entries.keys().sorted(), key => @links(key))
     .filter(group => group.size > 1)
     .map(group => group.sorted())
+}
+
+// Whether a key has gained no blame since `before`, and hasn't begun to be tracked.
+pub spec fn Advisor.is_spared(self, key: K, before: Advisor<K>) -> Bool {
+  if @stats(key) is some(now) {
+    before.stats(key) is some(then) and now.conflicts <= then.conflicts and now.lost <= then.lost
+  } else {
+    true
+  }
 }
 
 // Splits a time equally between keys. It rounds up, so that many keys can't make it vanish.

@@ -32,6 +32,8 @@ pub fn Partners.add(edit self, others: Set<K>, limit: Size) {
   // This conflict's keys go first, so that on a tie they replace those that were seen earlier.
   var counts = others.map(other => (other, (@shared.get(other) else 0) + 1))
   for other, count in @shared {
+    invariant counts.all(((_, n)) => 0 <= n <= @conflicts + 1)
+
     if not others.has(other) { counts.push((other, count)) }
   }
 
@@ -41,7 +43,7 @@ pub fn Partners.add(edit self, others: Set<K>, limit: Size) {
 }
 
 pub fn Partners.halve(edit self) {
-  claim @size() <= (old self).size()
+  claim @size() <= (old self).size() and @conflicts == old @conflicts / 2
 
   for _, edit count in @shared { count /= 2 }
   @conflicts /= 2

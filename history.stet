@@ -102,6 +102,9 @@ pub fn History.add(edit self, visit: Visit) {
 }
 
 pub fn History.halve(edit self) {
+  claim @conflicts() <= (old self).conflicts() and @lost() <= (old self).lost()
+  claim @attempts() <= (old self).attempts() / 2
+
   @optimistic = @optimistic.halved()
   @reserved = @reserved.halved()
 }
