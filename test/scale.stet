@@ -1,0 +1,55 @@
+// Runs the package at a real size, and prints how long each part takes.
+import contention { Advisor, Report }
+import random
+
+data Wrong { what: Text }
+
+fn main() {
+  timed("a million operations on a million keys", many_operations)
+  timed("operations of 100,000 keys that all conflict", wide_operations)
+}
+
+fn timed(title: Str, run: fn() fails Wrong | contention.BadReport) {
+  started = Clock.monotonic()
+  run()
+  Console.print("{title}: {(Clock.monotonic() - started).ms()} ms")
+}
+
+// Each operation uses one of 100 hot keys, which fails half of the attempts that don't reserve it.
+// Its other three keys are quiet, but fail often enough to fill the table many times over.
+fn many_operations() {
+  var advisor = Advisor<Int>.new(), rng = random.new(1), hot_reserved = 0, quiet_reserved = 0
+  for _ in 0..1_000_000 {
+    hot = rng.below(100)
+    keys = List.filled_by(3, _ => rng.between(100, 1_000_000)) + [hot]
+    reserved = advisor.plan(keys, failures: 0)
+    hot_reserved += reserved.count(key => key == hot)
+    quiet_reserved += reserved.count(key => key != hot)
+
+    conflicts = keys.filter(key => {
+      not reserved.has(key) and rng.chance(if key == hot { 0.5 } else { 0.02 })
+    })
+
+    waited = if reserved.is_empty() { 0s } else { 500us }
+    advisor.record(Report { keys, reserved, duration: 1ms, waited, conflicts })
+  }
+
+  Console.print("reserved {hot_reserved} hot keys and {quiet_reserved} quiet ones")
+  if hot_reserved < 800_000 or quiet_reserved > 100 { fail Wrong { what: "poor advice" } }
+  if advisor.most_contended().first_items(100).any(key => key >= 100) {
+    fail Wrong { what: "a hot key was lost" }
+  }
+}
+
+fn wide_operations() {
+  var advisor = Advisor<Int>.new()
+  keys = List.filled_by(100_000, n => n)
+  var report = Report { keys, reserved: [], duration: 1s, conflicts: keys }
+  for _ in 0..5 {
+    report.reserved = advisor.plan(keys, failures: 0)
+    advisor.record(report)
+  }
+
+  if advisor.plan(keys.reversed(), failures: 3) != keys { fail Wrong { what: "a wrong plan" } }
+  if advisor.most_contended().size > 1024 { fail Wrong { what: "too many keys are tracked" } }
+}

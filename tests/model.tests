@@ -1,0 +1,137 @@
+// Runs generated reports through the package as a user sees it, and compares it with a model that
+// keeps every report and works each answer out from scratch.
+import contention { Advisor, Options, Report }
+
+type Name = Int where 0 <= it <= 3
+type Few = Int where 1 <= it <= 6
+
+// How an attempt involves one of the four keys.
+type Role = unused | used | reserved | failed | reserved_but_failed
+
+data Step { roles: [Role; 4], duration: u8, waited: u8, times: Few }
+
+// Five steps are too few to fill any window, so the model needs no fading.
+type ShortRun = List<Step> where it.size <= 5
+
+const names: List<Int> = [0, 1, 2, 3]
+
+// The times are multiples of 12 us, so that they can be shared exactly.
+fn Step.report(self) -> Report<Int> {
+  Report {
+    keys: names.filter(key => @roles[key] != :unused).reversed(),
+    reserved: names.filter(key => @roles[key] is :reserved | :reserved_but_failed),
+    duration: (Int(@duration) + 1) * 12us,
+    waited: Int(@waited) * 12us,
+    conflicts: names.filter(key => @roles[key] is :failed | :reserved_but_failed),
+  }
+}
+
+type Model { log: List<Report<Int>> = [] }
+
+// The positions of the reports that used a key, from its first conflict on.
+fn Model.seen(self, key: Int) -> List<Int> {
+  first = @log.find_where(report => report.conflicts.has(key)) else return []
+  List.filled_by(@log.size, at => at).filter(at => at >= first and @log[at].keys.has(key))
+}
+
+fn Model.cost(self, key: Int, is_reserved: Bool) -> F64 {
+  var micros = 0.0, passes = 0
+  for at in @seen(key) {
+    report = @log[at]
+    if report.reserved.has(key) != is_reserved { continue }
+    if is_reserved {
+      sharers = report.reserved.count(other => @seen(other).has(at))
+      micros += 0.5 * F64(report.waited.micros() / sharers)
+    }
+
+    if report.conflicts.has(key) {
+      micros += F64(report.duration.micros() / report.conflicts.size)
+    } else {
+      passes += 1
+    }
+  }
+
+  micros / 1e6 / F64(passes + 12)
+}
+
+fn Model.follows(self, key: Int, other: Int) -> Bool {
+  conflicts = @log.filter(report => report.conflicts.has(key))
+  together = conflicts.count(report => report.keys.has(other))
+  together >= 3 and together > conflicts.size - together
+}
+
+fn Model.group_of(self, key: Int, among: [Int]) -> List<Int> {
+  var group: List<Int> = [key]
+  for _ in among {
+    group = among.filter(a => group.any(b => a == b or (@follows(a, b) and @follows(b, a))))
+  }
+
+  group
+}
+
+// The seconds by which reserving these keys beats the saving that's asked of it.
+fn Model.margin(self, keys: [Int]) -> F64 {
+  var saving = 0.0, longest = 0.0
+  for key in keys {
+    seen = @seen(key)
+    saving += @cost(key, false) - @cost(key, true)
+    longest = max(longest, seen.sum(at => @log[at].duration).float_seconds() / F64(seen.size))
+  }
+
+  saving - 0.2 * longest
+}
+
+test "costs, groups and plans agree with the model" (steps: ShortRun, asked: List<Name>) {
+  var advisor = Advisor<Int>.new(), model = Model {}
+  for step in steps {
+    for _ in 0..step.times {
+      advisor.record(step.report())
+      model.log.push(step.report())
+    }
+  }
+
+  tracked = names.filter(key => not model.seen(key).is_empty())
+  expect advisor.most_contended().sorted() == tracked
+  for key in tracked {
+    expect advisor.stats(key) is some(stats)
+      and stats.attempts == model.seen(key).size
+      and stats.conflicts == model.log.count(report => report.conflicts.has(key))
+      and stats.retry_cost.is_near(model.cost(key, false), 1e-12)
+      and stats.reserve_cost.is_near(model.cost(key, true), 1e-12)
+  }
+
+  groups = Set.of(tracked.map(key => model.group_of(key, tracked))).keys()
+  expect advisor.groups() == groups.filter(group => group.size > 1)
+
+  plan = advisor.plan(asked.map(key => Int(key)), failures: 0)
+  candidates = tracked.filter(key => asked.any(other => other == key))
+  expect plan.all(key => candidates.has(key))
+  for key in candidates {
+    margin = max(model.margin([key]), model.margin(model.group_of(key, candidates)))
+
+    // On an exact tie, rounding decides.
+    if margin.abs() > 1e-12 { expect plan.has(key) == (margin > 0.0) }
+  }
+}
+
+test "the rules hold while keys are evicted and evidence fades" (
+  steps: List<Step>,
+  capacity: Few,
+  half_life: Few,
+  max_partners: Name,
+) {
+  var advisor = Advisor<Int>.new(Options { capacity, half_life: half_life * 5, max_partners })
+  var ever_named = Set<Int>()
+  for step in steps {
+    report = step.report()
+    ever_named.extend(report.conflicts)
+    for _ in 0..step.times { advisor.record(report) }
+
+    tracked = advisor.most_contended()
+    grouped = advisor.groups().flat_map(group => group)
+    expect tracked.size <= capacity and tracked.all(key => ever_named.has(key))
+    expect Set.of(grouped).size == grouped.size and grouped.all(key => tracked.has(key))
+    expect advisor.plan(names.reversed() + names, failures: 2) == advisor.plan(names, failures: 0)
+    expect advisor.plan(report.keys, failures: 3) == report.keys.reversed()
+  }
+}
