@@ -216,8 +216,12 @@ fn Advisor.note_partners(edit self, keys: Set<K>, named: Set<K>) {
 
   limit = @options.max_partners
   ranked = @tracker.heaviest_first(keys.keys().sorted()).sorted_by(key => not named.has(key))
-  for key in named {
-    others = ranked.first_items(limit + 1).filter(other => other != key)
+  for at, key in ranked.first_items(named.size) {
+    // Each takes its neighbors in the ranking, so a chain of links can span any number of keys.
+    others = ranked.first_items(max(limit, at + limit / 2) + 1)
+      .last_items(limit + 1)
+      .filter(other => other != key)
+
     @tracker.update(key, (edit entry) => entry.value.partners.add(Set.of(others), limit))
   }
 }

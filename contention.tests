@@ -273,3 +273,14 @@ test "a group breaks up when its keys go separate ways, or fall quiet" {
 
   expect advisor.groups().is_empty()
 }
+
+test "keys that always fail together form one group, even if they outnumber max_partners" {
+  var advisor = Advisor<Text>.new()
+  keys = List.filled_by(200, n => "key {n.zero_pad(3)}")
+  for _ in 0..10 {
+    advisor.record(tried(keys, conflicts: keys))
+    advisor.record(tried(keys))
+  }
+
+  expect advisor.groups() == [keys] and advisor.plan(keys, failures: 0) == keys
+}
