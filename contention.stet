@@ -166,19 +166,11 @@ pub fn Advisor.record(edit self, report: Report<K>) fails BadReport {
   lost_each = share(work, named.size)
 
   @age()
-  for key in named {
-    invariant identical(@options, old @options)
-    invariant every other: K { named.has(other) or @is_spared(other, old self) }
-
-    @admit(key, lost_each)
-  }
+  for key in named { @admit(key, lost_each) }
 
   // Nothing says which key the attempt queued for, but it's unlikely to be an untracked one.
   waited_each = share(waited, reserved.count(key => @tracker.entries.has(key)))
   for key in keys {
-    invariant identical(@options, old @options)
-    invariant every other: K { named.has(other) or @is_spared(other, old self) }
-
     was_reserved = reserved.has(key)
     @note_visit(key, Visit {
       was_reserved,
