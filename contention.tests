@@ -284,3 +284,16 @@ test "keys that always fail together form one group, even if they outnumber max_
 
   expect advisor.groups() == [keys] and advisor.plan(keys, failures: 0) == keys
 }
+
+test "a refusal says what's wrong with the report" {
+  expect "{BadReport.negative_time}".contains("negative")
+  expect "{BadReport.reserved_unused_key}".contains("reserved key")
+  expect "{BadReport.conflict_on_unused_key}".contains("conflict on a key")
+}
+
+test "waiting is charged to nobody if no tracked key was reserved" {
+  var advisor = Advisor<Text>.new()
+  advisor.record(tried(["a"], conflicts: ["a"]))
+  advisor.record(Report { ..queued(["quiet"], 1s), keys: ["a", "quiet"] })
+  expect advisor.stats("a")?.waited == 0s and advisor.most_contended() == ["a"]
+}
