@@ -12,3 +12,14 @@
 4. A key is never blamed for a conflict that didn't name it, and a key that no conflict has named is only reserved under rule 3.
 5. Memory stays fixed, however many keys go by, and a crowd of quiet keys can't push out a heavily contended one.
 6. A key is reserved while retrying costs clearly more than waiting, and goes back to optimism when it no longer does.
+
+## Other rules that a user would notice
+- The keys that one conflict names share its lost work equally. The tracked keys that an attempt reserved share its waiting equally, and if there are none, it's charged to nobody. Shares round up to a microsecond, and an attempt counts as at least a microsecond of work.
+- A key that's repeated in a report or a request counts once.
+- A conflict on a key that was reserved counts against reserving it, since reserving didn't help.
+- A failure that names no key blames nobody, and counts as an attempt that got past each of its keys.
+- Each estimate starts as if 12 attempts had cost nothing. With the default options, a new key is reserved after three equally long conflicts in a row, and a steady one when more than about one attempt in six fails on it.
+- A key's totals are also halved when they reach 256 attempts, so a busy key is judged by its latest ones.
+- Two keys are linked when each was in at least three, and more than half, of the other's recent conflicts. A plan follows only links between the operation's own keys.
+- When a new key finds the table full, the lighter half of the keys are forgotten, or more if they tie.
+- Time is counted in reports, so an idle advisor forgets nothing, and the same reports always give the same advice.
