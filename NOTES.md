@@ -1,9 +1,7 @@
 # Notes
 
 ## Open questions about the spec
-- **Whose waiting is it?** The spec reports one waiting time for a whole operation. To charge it to keys, a report also says which keys the attempt had reserved.
-- **What is it to "clash together"?** Taken as: each of two keys has conflicts of its own, and most of them were in operations that used the other. That works with a store that names only one key for each conflict.
-- **Is a second of waiting as bad as a second of lost work?** Taken as half as bad, since a waiter is idle. It's an option.
+None.
 
 ## Rules that must always hold
 1. Operations that follow their lists can't deadlock on each other: every list is in the one ascending order of the keys, with no repeats.
@@ -14,6 +12,9 @@
 6. A key is reserved while retrying costs clearly more than waiting, and goes back to optimism when it no longer does.
 
 ## Other rules that a user would notice
+- A report says which keys the attempt had reserved, so that its waiting can be charged to keys.
+- Two keys clash together when each has conflicts of its own, and most of them were in operations that used the other. That works with a store that names only one key for each conflict.
+- By default, a second of waiting counts half as much as a second of lost work, since a waiter is idle.
 - The keys that one conflict names share its lost work equally. The tracked keys that an attempt reserved share its waiting equally, and if there are none, it's charged to nobody. Shares round up to a microsecond, and an attempt counts as at least a microsecond of work.
 - A key that's repeated in a report or a request counts once.
 - A conflict on a key that was reserved counts against reserving it, since reserving didn't help.
