@@ -6,13 +6,12 @@ import tasks
 
 import ./store { Records, Store }
 
-const workers = 16
 const work_time = 2ms
 
 shared port Advice = Advisor<Text> { plan, record, groups, most_contended }
 
 // `popular` is the share of the sales that are of the popular item.
-data Day { sales_each: Size = 60, popular: F64 = 0.3, seed: u64 = 1 }
+data Day { workers: Size = 16, sales_each: Size = 60, popular: F64 = 0.3, seed: u64 = 1 }
 
 data Totals {
   conflicts: Int = 0,
@@ -52,7 +51,7 @@ fn keys_of_a_sale(edit rng: random.Rng, popular: F64) -> List<Text> {
 fn run_shop(day: Day) -> Totals {
   var totals = Totals {}
   by_worker = with Store = Records.new() {
-    tasks.map_index(workers, worker => {
+    tasks.map_index(day.workers, worker => {
       var rng = random.stream(day.seed, worker)
       List.filled_by(
         day.sales_each,

@@ -24,6 +24,10 @@ test "with a popular item, advice saves most of the lost work, and spares the qu
   expect advised.reservations < reserving.reservations / 2
 }
 
+test "with four times the workers, and so a long queue, advice still prevents most conflicts" {
+  expect totals_with(Options {}, Day { workers: 64 }).conflicts < 700
+}
+
 test "with no popular item, advice reserves next to nothing" {
   advised = totals_with(Options {}, Day { popular: 0.0, seed: each(1, 2) })
   expect advised.conflicts > 0 and advised.reservations < 30
