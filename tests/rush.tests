@@ -1,5 +1,6 @@
 // Runs operations that follow the advice, one after another, on keys that are in demand.
-import contention { Advisor, Options, Report }
+import contention { Advisor, Options, Ratio, Report }
+import random
 
 data Workload {
   keys: List<Text> = ["hot"],
@@ -71,4 +72,133 @@ test "a key is released when its rush is over, whether or not its queue is gone"
   _ = run(edit advisor, Workload {}, all_but_quiet)
   calm = run(edit advisor, Workload { operations: 2000, wait: each(400ms, 0s) }, _ => [])
   expect calm.first_plans.last_items(1000).all(plan => plan.is_empty())
+}
+
+type Failures = Int where 1 <= it <= 40
+type HotKeys = Int where 1 <= it <= 4
+type Wait = Duration where it >= 0s
+type Work = Duration where 0s <= it <= 1h
+
+// Which of the keys that could have caused a conflict the store names.
+type Naming = all_of_them | the_first | any_one
+
+// What the advisor saw of the keys before the rush.
+type Past = nothing | calm | mixed
+
+// The store during a rush. An attempt fails unless it reserves all but the quiet key.
+fn Naming.conflicts(self, exposed: [Text], edit rng: random.Rng) -> List<Text> {
+  hot = all_but_quiet(exposed)
+  match self {
+    :all_of_them => hot
+    :the_first => copy hot.first_items(1)
+    :any_one => rng.sample(hot, 1)
+  }
+}
+
+// Fails that share of the attempts, and names all that they left unreserved.
+fn by_chance(exposed: [Text], chance: F64, edit rng: random.Rng) -> List<Text> {
+  if rng.chance(chance) { copy exposed } else { [] }
+}
+
+test "no queue sends operations into retries that are sure to fail" (
+  allowed_failures: Failures,
+  wait_weight: Ratio,
+  hot_keys: HotKeys,
+  work: Work,
+  wait: Wait,
+  naming: Naming,
+  past: Past,
+  seed: u64,
+) {
+  var advisor = Advisor<Text>.new(Options { allowed_failures, wait_weight }), rng = random.new(seed)
+  hot = List.filled_by(hot_keys, n => "hot {n}")
+  load = Workload { keys: hot + ["quiet"], operations: 300, work, wait }
+  if past != :nothing {
+    chance = if past == :calm { 0.02 } else { 0.4 }
+    _ = run(edit advisor, Workload { ..load, keys: hot }, keys => by_chance(keys, chance, edit rng))
+  }
+
+  // The advisor gets one stretch to notice the rush, and is judged on the next.
+  _ = run(edit advisor, load, exposed => naming.conflicts(exposed, edit rng))
+  rush = run(edit advisor, load, exposed => naming.conflicts(exposed, edit rng))
+  expect rush.failures <= 30 and rush.first_plans.count(plan => plan == hot) >= 270
+  expect rush.listing("quiet") == 0
+}
+
+test "a partner's queue doesn't keep keys whose attempts all fail from being reserved" (
+  wait: Wait,
+) {
+  // There are so many that each one's share of the lost work is too small to count by itself.
+  hot = List.filled_by(30, n => "hot {n}")
+  load = Workload { keys: hot + ["warm"], operations: 1, wait }
+  var advisor = Advisor<Text>.new(), attempts = 0, reserved_at_once = 0
+  for _ in 0..300 {
+    outcome = run(edit advisor, load, exposed => {
+      attempts += 1
+      exposed.filter(key => key != "warm" or attempts % 3 == 0)
+    })
+
+    if hot.all(key => outcome.listing(key) == 1) { reserved_at_once += 1 }
+
+    // Other operations get past the partner, so its own queue is worth avoiding.
+    _ = run(edit advisor, Workload { ..load, keys: ["warm"] }, _ => [])
+  }
+
+  expect reserved_at_once >= 270
+}
+
+test "keys that take turns to fail every attempt are reserved, even if they outnumber max_partners" {
+  var advisor = Advisor<Text>.new(), rng = random.new(1)
+  load = Workload { keys: List.filled_by(24, n => "hot {n}"), operations: 300, wait: 1h }
+  _ = run(edit advisor, load, exposed => rng.sample(exposed, 1))
+  rush = run(edit advisor, load, exposed => rng.sample(exposed, 1))
+
+  // Each key has its own trial now and then, so there are more of them than for a few keys.
+  expect rush.first_plans.count(plan => plan.size == 24) >= 240
+}
+
+test "a key that has cooled is released, though its partner is still in a rush" {
+  var advisor = Advisor<Text>.new()
+  load = Workload { keys: ["a", "b"], wait: each(400ms, 1h) }
+  _ = run(edit advisor, load, all_but_quiet)
+  _ = run(edit advisor, load, exposed => exposed.filter(key => key == "a"))
+  later = run(edit advisor, load, exposed => exposed.filter(key => key == "a"))
+  expect later.listing("a") >= 900 and later.listing("b") == 0
+}
+
+test "a key with a long queue stays optimistic if most attempts get through, even after bad luck" {
+  var advisor = Advisor<Text>.new(Options { allowed_failures: each(1, 3, 10) })
+  var rng = random.new(1), attempts = 0
+  unlucky = each(0, 3, 10)
+  outcome = run(edit advisor, Workload { wait: each(5s, 1h) }, exposed => {
+    attempts += 1
+    by_chance(exposed, if attempts <= unlucky { 1.0 } else { 0.4 }, edit rng)
+  })
+
+  expect outcome.listing("hot") <= 100
+}
+
+type Percent = Int where 0 <= it <= 100
+
+test "a key is reserved exactly when the costs that a user reads say so" (
+  allowed_failures: Failures,
+  failing: Percent,
+  wait: Wait,
+  seed: u64,
+) {
+  var advisor = Advisor<Text>.new(Options { allowed_failures }), rng = random.new(seed)
+  chance = F64(failing) / 100.0
+  for _ in 0..300 {
+    _ = run(
+      edit advisor,
+      Workload { operations: 1, wait },
+      keys => by_chance(keys, chance, edit rng),
+    )
+    stats = advisor.stats("hot") else continue
+
+    // Halving rounds the count of attempts down, so their mean may be a little over 10 ms.
+    saving = stats.retry_cost - stats.reserve_cost
+    if saving < 0.00199 { expect advisor.plan(["hot"], failures: 0).is_empty() }
+    if saving > 0.0021 { expect advisor.plan(["hot"], failures: 0) == ["hot"] }
+  }
 }
