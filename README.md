@@ -23,14 +23,14 @@ fn main() {
 }
 ```
 
-[demo/main.stet](demo/main.stet) has a whole retry loop to copy, with sixteen tasks that share one advisor. In one run, retrying alone lost 7.1 s of work, and reserving everything took 2,880 reservations. Following the advice lost 0.2 s, and took 572.
+[demo/main.stet](demo/main.stet) has a whole retry loop to copy, with sixteen tasks that share one advisor. In one run, retrying alone lost 7.3 s of work, and reserving everything took 2,880 reservations. Following the advice lost 0.04 s, and took 555.
 
 | Call | What it does |
 |-|-|
 | `Advisor<K>.new(options)` | Makes an advisor. A key is anything that can be ordered and hashed, such as a Text, an Int or a tuple. |
 | `plan(keys, failures)` | Returns the keys to reserve, in order, for an operation that has failed that many times. |
 | `record(report)` | Learns from an attempt. Report successes too. It fails with `BadReport` on a negative time, or a reserved or conflicting key that isn't among the attempt's keys. |
-| `stats(key)` | Returns a tracked key's recent conflicts, lost work and waiting, and what each choice is estimated to cost. |
+| `stats(key)` | Returns a tracked key's recent conflicts, lost work and waiting, and the two estimated costs that `plan` goes by. |
 | `most_contended()` | Lists the tracked keys, costliest first. |
 | `groups()` | Lists the groups of keys that clash together. |
 
@@ -44,7 +44,15 @@ fn main() {
 | `max_partners` | 16 | The most other keys that are remembered with each key, to find its group. |
 
 ## How it decides
-A key is tracked from its first conflict. For each, the advisor estimates what it costs to get one operation through optimistically, and what it costs with the key reserved. It reserves the key if that saves more than `min_saving`. Keys that clash together are also weighed as a group. Evidence fades, so the choice that's not in use is tried again now and then: a key that stays hot still has a few conflicts, and one that has cooled is released.
+A key is tracked from its first conflict. For each, the advisor estimates what the two choices cost for one operation, in seconds of work:
+- `retry_cost` is the work that optimistic attempts lose to the key.
+- `reserve_cost` is any work that's lost to it though it's reserved, plus the waiting that retrying would have avoided, times `wait_weight`.
+
+An operation that uses up its allowed failures queues after all, so that waiting is in neither cost. The chance of that is the share of the key's latest 16 optimistic attempts that failed on it, to the power of `allowed_failures`. So a long queue keeps a key optimistic while most attempts get through, and counts for nothing once they all fail. `waited` still shows the whole queue.
+
+A key is reserved if `retry_cost` exceeds `reserve_cost` by more than `min_saving` of an attempt's mean duration. Keys that clash together are also weighed as a group, by the sums of their costs, and so are an operation's keys whose latest attempts all failed.
+
+Evidence fades, so the choice that's not in use is tried again now and then: a key that stays hot still has a few conflicts, and one that has cooled is released.
 
 Reserving everything only guarantees success if your store doesn't let an optimistic write commit over a reserved key.
 
@@ -62,5 +70,6 @@ The code is generic, and the proofs are checked for Int and Text keys.
 
 ## What's only tested
 - That a named key is charged its share of the lost work, the cost estimates, the groups, and which tracked keys are worth reserving. They're compared with a plain model on short runs, and fading is tested by examples.
+- That keys whose optimistic attempts all fail are reserved however long their queue is, that a key with a long queue stays optimistic if most attempts get through, and that a cooled one is released. Operations follow the advice through fixed and generated rushes.
 - That a key with more than 2 / `capacity` of the contention stays tracked.
-- That concurrent workers who follow the advice all finish, and lose far less work than by retrying. This is simulated with the demo's store.
+- That concurrent workers who follow the advice all finish, and lose far less work than by retrying. This is simulated with the demo's store, with up to 64 workers.

@@ -9,7 +9,7 @@ pub module
 must only panic explicitly
 
 import ./groups { Partners, connect }
-import ./history { History, Visit, favor_reserving }
+import ./history { Costs, History, Visit, favor_reserving }
 import ./tracker { Span, Tracker }
 
 pub type Ratio = F64 where it.is_finite() and it >= 0.0
@@ -63,7 +63,10 @@ pub data Stats {
   conflicts: Int,
   lost: Duration,
   waited: Duration,
-  // The estimated cost of each choice, in seconds of work for each operation.
+  // The estimated cost of each choice, in seconds of work for each operation, as `plan` weighs
+  // them. Retrying costs the work that optimistic attempts lose. Reserving costs any work that's
+  // lost despite it, and the waiting that retrying would have avoided. So a queue adds nothing if
+  // operations would use up their allowed failures, and stand in it anyway.
   retry_cost: F64,
   reserve_cost: F64,
 }
@@ -128,12 +131,19 @@ fn Advisor.worth_reserving(self, keys: [K]) -> Set<K> {
     chosen.extend(if @pays(group) { group } else { group.filter(key => @pays([key])) })
   }
 
+  // The operation can't get through while any of these is unreserved. So they're weighed together
+  // too, whatever their links, and without the queues of their partners.
+  failing = keys.filter(key => @tracker.get(key) is some(seen) and seen.history.always_fails())
+  if @pays(in_order(failing)) { chosen.extend(failing) }
   chosen
 }
 
 fn Advisor.pays(self, keys: [K]) -> Bool {
-  costs = keys.filter_map(key => @tracker.get(key)?.history.costs(@options.wait_weight))
-  favor_reserving(costs, @options.min_saving)
+  favor_reserving(keys.filter_map(key => @costs(key)), @options.min_saving)
+}
+
+fn Advisor.costs(self, key: K) -> Costs? {
+  @tracker.get(key)?.history.costs(@options.wait_weight, @options.allowed_failures)
 }
 
 fn Advisor.links(self, key: K) -> List<K> {
@@ -174,6 +184,7 @@ pub fn Advisor.record(edit self, report: Report<K>) fails BadReport {
     was_reserved = reserved.has(key)
     @note_visit(key, Visit {
       was_reserved,
+      got_through: named.is_empty(),
       duration: work,
       waited: if was_reserved { waited_each } else { 0s },
       lost: if named.has(key) { lost_each } else { none },
@@ -233,7 +244,7 @@ fn Advisor.age(edit self) {
 // Returns none if the key isn't tracked, because it has had no conflicts or has been forgotten.
 pub fn Advisor.stats(self, key: K) -> Stats? {
   history = (try @tracker.get(key)).history
-  costs = history.costs(@options.wait_weight)
+  costs = try @costs(key)
   Stats {
     attempts: history.attempts(),
     conflicts: history.conflicts(),

@@ -111,7 +111,8 @@ test "rare conflicts do matter if they throw away long work" {
   expect advisor.plan(["a"], failures: 0) == ["a"]
 }
 
-// Retrying has lost 200 ms for 8 operations, and 28 more have each queued for `waited`.
+// Retrying has lost 200 ms for 8 operations, and 28 more have each queued for `waited`. Half of the
+// latest 16 optimistic attempts failed, so one operation in 8 would fail three times, and queue.
 fn after_trying_both(waited: Duration, options: Options = Options {}) -> Advisor<Text> {
   var advisor = Advisor<Text>.new(options)
   advisor.repeat(20, tried(["a"], conflicts: ["a"]))
@@ -123,15 +124,40 @@ fn after_trying_both(waited: Duration, options: Options = Options {}) -> Advisor
 test "the costs are what each choice has cost for each operation that got through" {
   stats = after_trying_both(20ms).stats("a") else panic("a has had conflicts")
   expect stats.retry_cost.is_near(0.200 / (8.0 + 12.0), 1e-9)
-  expect stats.reserve_cost.is_near(0.5 * 0.560 / (28.0 + 12.0), 1e-9)
+  expect stats.reserve_cost.is_near(7.0 / 8.0 * 0.5 * 0.560 / (28.0 + 12.0), 1e-9)
 }
 
 test "a key is only reserved while its queue costs clearly less than its retries" {
-  expect after_trying_both(22ms).plan(["a"], failures: 0) == ["a"]
-  expect after_trying_both(23ms).plan(["a"], failures: 0).is_empty()
-  expect after_trying_both(23ms, Options { min_saving: 0.0 }).plan(["a"], failures: 0) == ["a"]
+  expect after_trying_both(26ms).plan(["a"], failures: 0) == ["a"]
+  expect after_trying_both(27ms).plan(["a"], failures: 0).is_empty()
+  expect after_trying_both(27ms, Options { min_saving: 0.0 }).plan(["a"], failures: 0) == ["a"]
   expect after_trying_both(1h, Options { wait_weight: 0.0 }).plan(["a"], failures: 0) == ["a"]
   expect after_trying_both(1h).plan(["a"], failures: 3) == ["a"]
+}
+
+test "a queue counts against reserving only as far as retrying would avoid it" {
+  (allowed_failures, avoided) = each((0, 0.0), (1, 0.5), (2, 0.75), (1_000_000_000, 1.0))
+  advisor = after_trying_both(1s, Options { allowed_failures })
+  expect advisor.stats("a") is some(a) and a.reserve_cost.is_near(avoided * 0.5 * 28.0 / 40.0, 1e-9)
+}
+
+test "after 16 conflicts in a row no queue counts, until an optimistic attempt gets through" {
+  var advisor = after_trying_both(Duration.from_ms(Int.max_value()))
+  advisor.repeat(15, tried(["a"], conflicts: ["a"]))
+
+  // A conflict on another key neither adds to the run nor ends it.
+  advisor.record(tried(["a", "b"], conflicts: ["b"]))
+  expect advisor.plan(["a"], failures: 0).is_empty()
+  advisor.record(tried(["a"], conflicts: ["a"]))
+  expect advisor.plan(["a"], failures: 0) == ["a"] and advisor.stats("a")?.reserve_cost == 0.0
+  advisor.record(tried(["a"]))
+  expect advisor.plan(["a"], failures: 0).is_empty()
+}
+
+test "a key that always fails is weighed once, however often a request repeats it" {
+  var advisor = Advisor<Text>.new(Options { min_saving: 2.0 })
+  advisor.repeat(16, tried(["a"], conflicts: ["a"]))
+  expect advisor.plan(["a", "a", "a"], failures: 0).is_empty()
 }
 
 test "a key isn't kept reserved if that doesn't stop its conflicts" {
@@ -239,6 +265,10 @@ test "a partner with a long queue doesn't stop a hot key from being reserved" {
   var advisor = Advisor<Text>.new()
   advisor.repeat(20, tried(["a", "b"], conflicts: ["a", "b"]))
   advisor.repeat(20, queued(["b"], 1s))
+  expect advisor.plan(["a", "b"], failures: 0) == ["a", "b"]
+
+  // The partner's queue is only worth avoiding once attempts get past it.
+  advisor.repeat(20, tried(["b"]))
   expect advisor.groups() == [["a", "b"]]
   expect advisor.plan(["a", "b"], failures: 0) == ["a"]
 }

@@ -11,11 +11,16 @@ const window = 256
 // little, and as the evidence against the unused choice fades, it looks cheap and is tried again.
 const free_attempts = 12
 
+// The chance of failing is judged by this many optimistic attempts, one for each bit of a u16.
+const latest_attempts = 16
+
 type Count = Int where 0 <= it <= window
 
 // One attempt, as it concerns one of its keys.
 pub data Visit {
   was_reserved: Bool,
+  // Whether the attempt was free of conflicts, on this key or any other.
+  got_through: Bool,
   duration: Span,
   // The key's share of the time that the attempt spent waiting.
   waited: Span = 0s,
@@ -50,7 +55,8 @@ fn Tally.cost(self, wait_weight: F64) -> F64 {
   (@lost.float_seconds() + wait_weight * @waited.float_seconds()) / F64(@passes + free_attempts)
 }
 
-// Estimates for one operation, in seconds of work.
+// Estimates for one operation, in seconds of work. Waiting that it would do either way is in
+// neither cost. If it were in both, rounding could let a very long queue swallow their difference.
 pub data Costs { retrying: F64, reserving: F64, attempt: F64 }
 
 // Whether reserving all of these keys saves more than `min_saving` of an attempt's work.
@@ -64,7 +70,14 @@ pub fn favor_reserving(keys: [Costs], min_saving: F64) -> Bool {
   saving > min_saving * attempt
 }
 
-pub type History { optimistic: Tally = Tally {}, reserved: Tally = Tally {} }
+pub type History {
+  optimistic: Tally = Tally {},
+  reserved: Tally = Tally {},
+  // A bit for each of the latest optimistic attempts, which is set if the key made it fail. A
+  // tally won't do here: it takes so long to forget a success that a long queue would always seem
+  // avoidable. The bits start clear, so that a little bad luck doesn't make it seem unavoidable.
+  latest: u16 = 0,
+}
 
 pub fn History.new() -> History { History {} }
 
@@ -73,12 +86,26 @@ pub fn History.conflicts(self) -> Int { @optimistic.conflicts + @reserved.confli
 pub fn History.lost(self) -> Duration { @optimistic.lost + @reserved.lost }
 pub fn History.waited(self) -> Duration { @reserved.waited }
 
+// How many of the latest optimistic attempts failed on the key. They stop counting once its
+// conflicts have faded away, or a key that has cooled could stay reserved for as long as its group.
+fn History.latest_failures(self) -> Int {
+  if @optimistic.conflicts == 0 { 0 } else { @latest.count_ones() }
+}
+
+pub fn History.always_fails(self) -> Bool { @latest_failures() == latest_attempts }
+
+// The chance that an optimistic operation gets past the key before it runs out of failures. If it
+// doesn't, it's told to reserve the key, and stands in the queue after all.
+fn History.chance_to_avoid_queue(self, allowed_failures: Size) -> F64 {
+  1.0 - (F64(@latest_failures()) / F64(latest_attempts)).powi(allowed_failures)
+}
+
 // A conflict on a key that was reserved counts against reserving it, since that didn't help.
-pub fn History.costs(self, wait_weight: F64) -> Costs {
+pub fn History.costs(self, wait_weight: F64, allowed_failures: Size) -> Costs {
   worked = @optimistic.worked + @reserved.worked
   Costs {
     retrying: @optimistic.cost(wait_weight),
-    reserving: @reserved.cost(wait_weight),
+    reserving: @reserved.cost(wait_weight * @chance_to_avoid_queue(allowed_failures)),
     attempt: worked.float_seconds() / F64(max(@attempts(), 1)),
   }
 }
@@ -89,6 +116,12 @@ pub fn History.add(edit self, visit: Visit) {
   }
 
   if @attempts() >= window { @halve() }
+
+  // An attempt that only failed on other keys shows neither that one can get through, nor that this
+  // key is to blame.
+  if not visit.was_reserved and (visit.got_through or visit.lost is not none) {
+    @latest = (@latest <<% 1) | if visit.got_through { 0 } else { 1 }
+  }
 
   edit tally = if visit.was_reserved { @reserved } else { @optimistic }
   tally.worked += visit.duration

@@ -26,7 +26,7 @@ fn Step.report(self) -> Report<Int> {
   }
 }
 
-type Model { log: List<Report<Int>> = [] }
+type Model { allowed_failures: Int, log: List<Report<Int>> = [] }
 
 // The positions of the reports that used a key, from its first conflict on.
 fn Model.seen(self, key: Int) -> List<Int> {
@@ -34,14 +34,29 @@ fn Model.seen(self, key: Int) -> List<Int> {
   List.filled_by(@log.size, at => at).filter(at => at >= first and @log[at].keys.has(key))
 }
 
+// The share of a key's latest 16 optimistic attempts that it made fail. Those that only failed on
+// other keys are left out, and any that are missing count as successes.
+fn Model.failing(self, key: Int) -> F64 {
+  latest = @seen(key)
+    .map(at => @log[at])
+    .filter(report => not report.reserved.has(key))
+    .filter(report => report.conflicts.is_empty() or report.conflicts.has(key))
+
+  F64(latest.last_items(16).count(report => report.conflicts.has(key))) / 16.0
+}
+
 fn Model.cost(self, key: Int, is_reserved: Bool) -> F64 {
+  // Retrying avoids no waiting for an operation that uses up its allowed failures.
+  var queues_anyway = 1.0
+  for _ in 0..@allowed_failures { queues_anyway *= @failing(key) }
+
   var micros = 0.0, passes = 0
   for at in @seen(key) {
     report = @log[at]
     if report.reserved.has(key) != is_reserved { continue }
     if is_reserved {
       sharers = report.reserved.count(other => @seen(other).has(at))
-      micros += 0.5 * F64(report.waited.micros() / sharers)
+      micros += (1.0 - queues_anyway) * 0.5 * F64(report.waited.micros() / sharers)
     }
 
     if report.conflicts.has(key) {
@@ -81,8 +96,12 @@ fn Model.margin(self, keys: [Int]) -> F64 {
   saving - 0.2 * longest
 }
 
-test "costs, groups and plans agree with the model" (steps: ShortRun, asked: List<Name>) {
-  var advisor = Advisor<Int>.new(), model = Model {}
+test "costs, groups and plans agree with the model" (
+  steps: ShortRun,
+  asked: List<Name>,
+  allowed_failures: Few,
+) {
+  var advisor = Advisor<Int>.new(Options { allowed_failures }), model = Model { allowed_failures }
   for step in steps {
     for _ in 0..step.times {
       advisor.record(step.report())
@@ -106,8 +125,10 @@ test "costs, groups and plans agree with the model" (steps: ShortRun, asked: Lis
   plan = advisor.plan(asked.map(key => Int(key)), failures: 0)
   candidates = tracked.filter(key => asked.any(other => other == key))
   expect plan.all(key => candidates.has(key))
+  always_failing = candidates.filter(key => model.failing(key) == 1.0)
   for key in candidates {
-    margin = max(model.margin([key]), model.margin(model.group_of(key, candidates)))
+    var margin = max(model.margin([key]), model.margin(model.group_of(key, candidates)))
+    if always_failing.has(key) { margin = max(margin, model.margin(always_failing)) }
 
     // On an exact tie, rounding decides.
     if margin.abs() > 1e-12 { expect plan.has(key) == (margin > 0.0) }
