@@ -2,7 +2,7 @@
 import contention { Advisor, Options, Ratio, Report }
 import random
 
-data Workload {
+pub data Workload {
   keys: List<Text> = ["hot"],
   operations: Size = 1000,
   work: Duration = 10ms,
@@ -10,12 +10,12 @@ data Workload {
   wait: Duration = 400ms,
 }
 
-data Outcome { failures: Int = 0, first_plans: List<List<Text>> = [] }
+pub data Outcome { failures: Int = 0, first_plans: List<List<Text>> = [] }
 
 fn Outcome.listing(self, key: Text) -> Int { @first_plans.count(plan => plan.has(key)) }
 
 // `conflicts_of` stands for the store. It's given the keys that an attempt left unreserved.
-fn run(
+pub fn run(
   edit advisor: Advisor<Text>,
   load: Workload,
   conflicts_of: fn([Text]) -> List<Text>,
@@ -41,7 +41,7 @@ fn run(
   outcome
 }
 
-fn all_but_quiet(exposed: [Text]) -> List<Text> { exposed.filter(key => key != "quiet") }
+pub fn all_but_quiet(exposed: [Text]) -> List<Text> { exposed.filter(key => key != "quiet") }
 
 test "a key whose optimistic attempts all fail is reserved, however long its queue is" {
   var advisor = Advisor<Text>.new(Options { allowed_failures: each(3, 1, 10) })

@@ -1,0 +1,159 @@
+// Runs workers that follow the advice side by side, so that one write can fail many attempts.
+import contention { Advisor, Options, Report }
+import random
+
+import ./rush { Workload, all_but_quiet, run }
+
+data Crowd {
+  keys: List<Text> = ["price"],
+  workers: Size = 32,
+  rounds: Size = 1000,
+  // How long an attempt queues, if it reserves anything.
+  wait: Duration = 400ms,
+}
+
+// A first plan is late if it's from round 201 on.
+data Plans { late: Int = 0, late_listing: Int = 0, ever_listed: Set<Text> = Set() }
+
+fn Plans.percent_listing(self) -> F64 { 100.0 * F64(@late_listing) / F64(@late) }
+
+// In each round, every worker asks for a plan, and then every worker reports. In a burst, an
+// attempt fails on the keys that it left unreserved, other than the quiet one.
+fn run_rounds(edit advisor: Advisor<Text>, crowd: Crowd, is_burst: fn(Int) -> Bool) -> Plans {
+  var plans = Plans {}, failures = List.filled(crowd.workers, 0)
+  for round in 1..=crowd.rounds {
+    has_burst = is_burst(round)
+    for worker, reserved in failures.map(count => advisor.plan(crowd.keys, count)) {
+      if failures[worker] == 0 {
+        plans.ever_listed.extend(reserved)
+        if round > 200 { plans.late += 1 }
+        if round > 200 and not reserved.is_empty() { plans.late_listing += 1 }
+      }
+
+      conflicts = all_but_quiet(crowd.keys.filter(key => has_burst and not reserved.has(key)))
+      waited = if reserved.is_empty() { 0s } else { crowd.wait }
+      advisor.record(Report { keys: crowd.keys, reserved, duration: 10ms, waited, conflicts })
+      failures[worker] = if conflicts.is_empty() { 0 } else { failures[worker] + 1 }
+    }
+  }
+
+  plans
+}
+
+fn every_fifth(round: Int) -> Bool { round % 5 == 0 }
+
+test "a key with a long queue stays optimistic if its conflicts come in bursts" {
+  (crowd, allowed_failures, period) = each(
+    (Crowd {}, 3, 5),
+    (Crowd { wait: 5s }, 3, 5),
+    (Crowd { wait: 1h }, 3, 5),
+    (Crowd {}, 1, 5),
+    (Crowd {}, 10, 5),
+    (Crowd { workers: 64 }, 3, 5),
+    (Crowd {}, 3, 10),
+    (Crowd { workers: 15 }, 3, 4),
+    (Crowd { workers: 16 }, 3, 4),
+  )
+
+  var advisor = Advisor<Text>.new(Options { allowed_failures })
+  expect run_rounds(edit advisor, crowd, round => round % period == 0).percent_listing() <= 10.0
+}
+
+test "keys that clash together in bursts stay optimistic, and a bystander is never reserved" {
+  var advisor = Advisor<Text>.new()
+  plans = run_rounds(edit advisor, Crowd { keys: ["a", "b", "quiet"] }, every_fifth)
+  expect plans.percent_listing() <= 10.0 and not plans.ever_listed.has("quiet")
+}
+
+test "a rush is noticed after a spell of bursts" {
+  var advisor = Advisor<Text>.new()
+  _ = run_rounds(edit advisor, Crowd {}, every_fifth)
+  expect run(edit advisor, Workload { keys: ["price"] }, all_but_quiet).failures <= 400
+  expect run(edit advisor, Workload { keys: ["price"] }, all_but_quiet).failures <= 100
+}
+
+test "bursts are ridden out after a rush" {
+  var advisor = Advisor<Text>.new()
+  _ = run(edit advisor, Workload { keys: ["price"] }, all_but_quiet)
+  expect run_rounds(edit advisor, Crowd {}, every_fifth).percent_listing() <= 10.0
+}
+
+test "conflicts in every round are a rush" {
+  var advisor = Advisor<Text>.new()
+  expect run_rounds(edit advisor, Crowd {}, _ => true).percent_listing() >= 85.0
+}
+
+// An attempt on the price, in simulated time.
+data Attempt {
+  is_write: Bool,
+  failures: Size,
+  reserved: List<Text>,
+  asked: Duration,
+  starts: Duration,
+  ends: Duration,
+  // Whether a write has committed while it worked.
+  is_stale: Bool = false,
+}
+
+// Workers who share one price, which 1% of their operations write.
+type Readers {
+  rng: random.Rng,
+  advisor: Advisor<Text> = Advisor.new(),
+  attempts: List<Attempt> = [],
+  now: Duration = 0s,
+  // When the last of the reservations that have been asked for will end.
+  free_at: Duration = 0s,
+}
+
+fn Readers.begin_operation(edit self) { @begin_attempt(@rng.chance(0.01), 0) }
+
+fn Readers.begin_attempt(edit self, is_write: Bool, failures: Size) {
+  reserved = @advisor.plan(["price"], failures)
+  starts = if reserved.is_empty() { @now } else { max(@now, @free_at) }
+  ends = starts + @rng.between(1600, 2400) * 1us
+  if not reserved.is_empty() { @free_at = ends }
+  @attempts.push(Attempt { is_write, failures, reserved, asked: @now, starts, ends })
+}
+
+// Ends an attempt, and returns whether it got through.
+fn Readers.end_attempt(edit self, attempt: Attempt) -> Bool {
+  @now = attempt.ends
+  is_held_by_another = attempt.reserved.is_empty() and @now < @free_at
+  has_failed = attempt.is_stale or (attempt.is_write and is_held_by_another)
+  if attempt.is_write and not has_failed {
+    for edit other in @attempts {
+      if other.starts < @now { other.is_stale = true }
+    }
+  }
+
+  @advisor.record(Report {
+    keys: ["price"],
+    reserved: attempt.reserved,
+    duration: attempt.ends - attempt.starts,
+    waited: attempt.starts - attempt.asked,
+    conflicts: if has_failed { ["price"] } else { [] },
+  })
+
+  not has_failed
+}
+
+fn total_waiting(workers: Size, operations: Size, seed: u64) -> Duration {
+  var readers = Readers { rng: random.new(seed) }, begun = workers, waited = 0s
+  for _ in 0..workers { readers.begin_operation() }
+  while readers.attempts.find_min_by(attempt => attempt.ends) is some(next) {
+    attempt = readers.attempts.swap_remove(next)
+    waited += attempt.starts - attempt.asked
+    if not readers.end_attempt(attempt) {
+      readers.begin_attempt(attempt.is_write, attempt.failures + 1)
+    } else if begun < operations {
+      readers.begin_operation()
+      begun += 1
+    }
+  }
+
+  waited
+}
+
+test "workers who read a price that's seldom written spend little time in its queue" {
+  expect total_waiting(workers: 32, operations: 40_000, seed: each(1, 2, 3, 4, 5, 6)) < 150s
+}
