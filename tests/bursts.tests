@@ -2,7 +2,7 @@
 import contention { Advisor, Options, Report }
 import random
 
-import ./rush { Workload, all_but_quiet, run }
+import ./rush { Failures, HotKeys, Naming, Workload, all_but_quiet, run }
 
 data Crowd {
   keys: List<Text> = ["price"],
@@ -10,6 +10,7 @@ data Crowd {
   rounds: Size = 1000,
   // How long an attempt queues, if it reserves anything.
   wait: Duration = 400ms,
+  naming: Naming = :all_of_them,
 }
 
 // A first plan is late if it's from round 201 on.
@@ -20,7 +21,7 @@ fn Plans.percent_listing(self) -> F64 { 100.0 * F64(@late_listing) / F64(@late) 
 // In each round, every worker asks for a plan, and then every worker reports. In a burst, an
 // attempt fails on the keys that it left unreserved, other than the quiet one.
 fn run_rounds(edit advisor: Advisor<Text>, crowd: Crowd, is_burst: fn(Int) -> Bool) -> Plans {
-  var plans = Plans {}, failures = List.filled(crowd.workers, 0)
+  var plans = Plans {}, failures = List.filled(crowd.workers, 0), rng = random.new(1)
   for round in 1..=crowd.rounds {
     has_burst = is_burst(round)
     for worker, reserved in failures.map(count => advisor.plan(crowd.keys, count)) {
@@ -30,7 +31,8 @@ fn run_rounds(edit advisor: Advisor<Text>, crowd: Crowd, is_burst: fn(Int) -> Bo
         if round > 200 and not reserved.is_empty() { plans.late_listing += 1 }
       }
 
-      conflicts = all_but_quiet(crowd.keys.filter(key => has_burst and not reserved.has(key)))
+      exposed = crowd.keys.filter(key => has_burst and not reserved.has(key))
+      conflicts = crowd.naming.conflicts(exposed, edit rng)
       waited = if reserved.is_empty() { 0s } else { crowd.wait }
       advisor.record(Report { keys: crowd.keys, reserved, duration: 10ms, waited, conflicts })
       failures[worker] = if conflicts.is_empty() { 0 } else { failures[worker] + 1 }
@@ -81,6 +83,54 @@ test "bursts are ridden out after a rush" {
 test "conflicts in every round are a rush" {
   var advisor = Advisor<Text>.new()
   expect run_rounds(edit advisor, Crowd {}, _ => true).percent_listing() >= 85.0
+}
+
+// The README's limit.
+const longest_burst = 255
+
+type Workers = Int where 1 <= it <= longest_burst
+type LongWait = Duration where it >= 1s
+
+// What the advisor saw of the keys before the bursts.
+type Past = calm | nothing | rush
+
+// Runs bursts of any length within the limit. A longer calm follows each, including the last.
+fn run_bursts(edit advisor: Advisor<Text>, crowd: Crowd, edit rng: random.Rng) -> Plans {
+  var is_burst = List<Bool>()
+  while is_burst.size < crowd.rounds {
+    length = rng.between(1, longest_burst / crowd.workers)
+    is_burst.grow_by(length, true)
+    is_burst.grow_by(length + rng.between(3, 8), false)
+  }
+
+  run_rounds(edit advisor, Crowd { ..crowd, rounds: is_burst.size }, round => is_burst[round - 1])
+}
+
+test "no bursts within the limit send operations into a long queue, if most attempts get through" (
+  workers: Workers,
+  allowed_failures: Failures,
+  hot_keys: HotKeys,
+  wait: LongWait,
+  naming: Naming,
+  past: Past,
+  seed: u64,
+) {
+  var advisor = Advisor<Text>.new(Options { allowed_failures }), rng = random.new(seed)
+  keys = List.filled_by(hot_keys, n => "price {n}")
+  crowd = Crowd { keys, workers, rounds: 200 + 10_000 / workers, wait, naming }
+  if past == :rush {
+    _ = run(edit advisor, Workload { keys, wait }, all_but_quiet)
+  }
+
+  if past == :calm {
+    advisor.record(Report { keys, reserved: [], duration: 10ms, conflicts: keys })
+    _ = run(edit advisor, Workload { keys, wait }, _ => [])
+  } else {
+    // Keys that have never been seen to get through may be misjudged for a while.
+    _ = run_bursts(edit advisor, Crowd { ..crowd, rounds: 30_000 / workers }, edit rng)
+  }
+
+  expect run_bursts(edit advisor, crowd, edit rng).percent_listing() <= 10.0
 }
 
 // An attempt on the price, in simulated time.

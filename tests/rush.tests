@@ -74,19 +74,19 @@ test "a key is released when its rush is over, whether or not its queue is gone"
   expect calm.first_plans.last_items(1000).all(plan => plan.is_empty())
 }
 
-type Failures = Int where 1 <= it <= 40
-type HotKeys = Int where 1 <= it <= 4
+pub type Failures = Int where 1 <= it <= 40
+pub type HotKeys = Int where 1 <= it <= 4
 type Wait = Duration where it >= 0s
 type Work = Duration where 0s <= it <= 1h
 
 // Which of the keys that could have caused a conflict the store names.
-type Naming = all_of_them | the_first | any_one
+pub type Naming = all_of_them | the_first | any_one
 
 // What the advisor saw of the keys before the rush.
 type Past = nothing | calm | mixed
 
 // The store during a rush. An attempt fails unless it reserves all but the quiet key.
-fn Naming.conflicts(self, exposed: [Text], edit rng: random.Rng) -> List<Text> {
+pub fn Naming.conflicts(self, exposed: [Text], edit rng: random.Rng) -> List<Text> {
   hot = all_but_quiet(exposed)
   match self {
     :all_of_them => hot
