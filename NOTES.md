@@ -10,7 +10,8 @@ None.
 4. A key is never blamed for a conflict that didn't name it, and a key that no conflict has named is only reserved under rule 3.
 5. Memory stays fixed, however many keys go by, and a crowd of quiet keys can't push out a heavily contended one.
 6. A key is reserved while retrying costs clearly more than waiting, and goes back to optimism when it no longer does.
-7. A longer queue never sends my operations into retries that are sure to fail and end in that same queue. An occasional optimistic trial is fine.
+7. A longer queue never keeps my operations in retries that are sure to fail and end in that same queue. An occasional optimistic trial is fine, and so is the time that README.md allows for noticing a rush.
+8. A key whose queue costs far more than its retries stays optimistic while most attempts get through, also when its conflicts come in bursts, up to README.md's limit. A key with no past may be misjudged for a while.
 
 ## Other rules that a user would notice
 - A report says which keys the attempt had reserved, so that its waiting can be charged to keys.
@@ -21,9 +22,10 @@ None.
 - A conflict on a key that was reserved counts against reserving it, since reserving didn't help.
 - A failure that names no key blames nobody, and counts as an attempt that got past each of its keys.
 - Each estimate starts as if 12 attempts had cost nothing. With the default options, a new key is reserved after three equally long conflicts in a row, and a steady one when more than about one attempt in six fails on it, unless its queue counts against that.
-- A key's queue stops counting after 16 optimistic conflicts in a row, and counts again once an attempt gets through or the key's conflicts have faded away. An attempt that only failed on other keys neither adds to that run nor ends it, and a new key starts as if 16 had got through.
-- Such a run can come by chance, and the key is then reserved until its next trial. That's rare if most attempts get through, and usual if more than about two in three fail.
-- If a store names one key for each conflict, each key of a group with a long queue needs its own run of 16, and has its own trials, about one in 128 operations.
+- A key's queue stops counting after 16 optimistic conflicts in a row if it has no credit left, and counts again once an attempt gets through or the key's conflicts have faded away. A new key starts as if its latest 16 had got through, but with no credit.
+- An attempt that only failed on other keys, or that reserved the key, changes neither its run of conflicts nor its credit. Credit doesn't fade, and is lost if the key is forgotten.
+- Such a run can come by chance, and the key is then reserved until its next trial. That's usual if more than about two in three attempts fail. If fewer do, the key builds up credit, and it's rare.
+- If a store names one key for each conflict, each key of a group with a long queue needs its own run of conflicts, and has its own trials, about one in 128 operations.
 - A key's totals are also halved when they reach 256 attempts, so a busy key is judged by its latest ones.
 - Two keys are linked when each was in at least three, and more than half, of the other's recent conflicts. A plan follows only links between the operation's own keys.
 - When a new key finds the table full, the lighter half of the keys are forgotten, or more if they tie.

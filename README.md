@@ -48,7 +48,7 @@ A key is tracked from its first conflict. For each, the advisor estimates what t
 - `retry_cost` is the work that optimistic attempts lose to the key.
 - `reserve_cost` is any work that's lost to it though it's reserved, plus the waiting that retrying would have avoided, times `wait_weight`.
 
-An operation that uses up its allowed failures queues after all, so that waiting is in neither cost. The chance of that is the share of the key's latest 16 optimistic attempts that failed on it, to the power of `allowed_failures`. So a long queue keeps a key optimistic while most attempts get through, and counts for nothing once they all fail. `waited` still shows the whole queue.
+An operation that uses up its allowed failures queues after all, so that waiting is in neither cost. The chance of that is the share of the key's latest 16 optimistic attempts that failed on it, to the power of `allowed_failures`. In a burst (see below), that share counts as at most a half. So a long queue keeps a key optimistic while most attempts get through, and counts for nothing in a rush, when they all fail. `waited` still shows the whole queue.
 
 A key is reserved if `retry_cost` exceeds `reserve_cost` by more than `min_saving` of an attempt's mean duration. Keys that clash together are also weighed as a group, by the sums of their costs, and so are an operation's keys whose latest attempts all failed.
 
@@ -57,6 +57,15 @@ Evidence fades, so the choice that's not in use is tried again now and then: a k
 Reserving everything only guarantees success if your store doesn't let an optimistic write commit over a reserved key.
 
 A `plan` and a `record` of four keys take about 0.3 µs together. When the table is full, and once in each half-life, a `record` also makes a pass over all of the tracked keys.
+
+## A burst or a rush
+One write can fail every attempt that's under way, and at first that looks just like a rush. One rule tells them apart: **each optimistic attempt that gets through earns the key credit for two conflicts, up to 256, and each optimistic conflict on it spends one.** While there's credit left, it's a burst. When there's none, and the latest 16 have all failed, it's a rush.
+
+- **A burst of up to 255 conflicts is ridden out,** if at least 128 attempts have got through since the last one. After fewer, it has to be shorter than twice their number, plus any credit that was left over. Bursts that come close together add up. With 32 workers, the limit is seven writes in a row that each fail them all.
+- **A rush goes unnoticed for at most 256 conflicts in a row,** plus the attempts that are already under way. One that gets through meanwhile earns its credit, and starts the count of 16 again. If your store names only one key for each conflict, that's 256 for each key.
+- **A key with no past has no credit,** since it's only tracked from its first conflict, and nor has one that's just been in a rush. So 16 conflicts in a row count as a rush, and it's reserved until a trial falls between bursts, with enough successes to cover the next. Trials come some hundreds of attempts apart. If your bursts are perfectly regular, many trials in a row can hit one, which has lasted for about 10,000 operations in simulation.
+
+A burst's lost work still counts in `retry_cost`, so a key with a short queue may be reserved for it. So may one whose queue hasn't been seen lately, until the first reserved attempts report their waiting.
 
 ## What's proved
 - Every list is in strictly ascending key order, so it has no repeats, and it has only the operation's own keys.
@@ -71,5 +80,6 @@ The code is generic, and the proofs are checked for Int and Text keys.
 ## What's only tested
 - That a named key is charged its share of the lost work, the cost estimates, the groups, and which tracked keys are worth reserving. They're compared with a plain model on short runs, and fading is tested by examples.
 - That keys whose optimistic attempts all fail are reserved however long their queue is, that a key with a long queue stays optimistic if most attempts get through, and that a cooled one is released. Operations follow the advice through fixed and generated rushes.
+- That bursts are ridden out and rushes noticed, within the limits above. Up to 255 workers follow the advice through fixed and generated bursts, and 32 read a price that's seldom written, in simulated time.
 - That a key with more than 2 / `capacity` of the contention stays tracked.
 - That concurrent workers who follow the advice all finish, and lose far less work than by retrying. This is simulated with the demo's store, with up to 64 workers.

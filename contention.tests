@@ -154,6 +154,33 @@ test "after 16 conflicts in a row no queue counts, until an optimistic attempt g
   expect advisor.plan(["a"], failures: 0).is_empty()
 }
 
+test "each attempt that got through lets a burst be two conflicts longer, up to 255" {
+  (got_through, longest_burst) = each((1, 15), (8, 15), (9, 17), (50, 99), (128, 255), (5000, 255))
+  var advisor = Advisor<Text>.new(Options { allowed_failures: each(1, 3, 10) })
+  advisor.record(tried(["a"], conflicts: ["a"]))
+  advisor.repeat(got_through, tried(["a"]))
+
+  // Neither a reserved attempt nor a conflict on another key changes how long a burst may be.
+  for _ in 0..longest_burst {
+    advisor.record(tried(["a"], conflicts: ["a"]))
+    advisor.record(queued(["a"], 1h))
+    advisor.record(tried(["a", "b"], conflicts: ["b"]))
+    expect advisor.plan(["a"], failures: 0).is_empty()
+  }
+
+  advisor.record(tried(["a"], conflicts: ["a"]))
+  expect advisor.plan(["a"], failures: 0) == ["a"] and advisor.stats("a")?.reserve_cost == 0.0
+}
+
+test "a burst counts as lost work, so a key with no queue is reserved for it" {
+  var advisor = Advisor<Text>.new()
+  advisor.record(tried(["a"], conflicts: ["a"]))
+  advisor.repeat(128, tried(["a"]))
+  advisor.repeat(32, tried(["a"], conflicts: ["a"]))
+  advisor.repeat(32, queued(["a"], 0s))
+  expect advisor.stats("a")?.lost == 330ms and advisor.plan(["a"], failures: 0) == ["a"]
+}
+
 test "a key that always fails is weighed once, however often a request repeats it" {
   var advisor = Advisor<Text>.new(Options { min_saving: 2.0 })
   advisor.repeat(16, tried(["a"], conflicts: ["a"]))

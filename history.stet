@@ -14,7 +14,16 @@ const free_attempts = 12
 // The chance of failing is judged by this many optimistic attempts, one for each bit of a u16.
 const latest_attempts = 16
 
+// A burst of conflicts is told from a rush by the attempts that got through before it. Each earns
+// the key this much credit, and each conflict spends one. If it earned only one, a key that gets
+// through a little more than half of the time would keep running out by chance.
+const credit_earned = 2
+
+// This is the most conflicts in a row that it can take to notice a rush.
+const max_credit = 256
+
 type Count = Int where 0 <= it <= window
+type Credit = u16 where it <= max_credit
 
 // One attempt, as it concerns one of its keys.
 pub data Visit {
@@ -77,6 +86,8 @@ pub type History {
   // tally won't do here: it takes so long to forget a success that a long queue would always seem
   // avoidable. The bits start clear, so that a little bad luck doesn't make it seem unavoidable.
   latest: u16 = 0,
+  // How many more conflicts can be put down to a burst. A key with no past has none.
+  credit: Credit = 0,
 }
 
 pub fn History.new() -> History { History {} }
@@ -86,10 +97,14 @@ pub fn History.conflicts(self) -> Int { @optimistic.conflicts + @reserved.confli
 pub fn History.lost(self) -> Duration { @optimistic.lost + @reserved.lost }
 pub fn History.waited(self) -> Duration { @reserved.waited }
 
-// How many of the latest optimistic attempts failed on the key. They stop counting once its
-// conflicts have faded away, or a key that has cooled could stay reserved for as long as its group.
+// How many of the latest optimistic attempts count as having failed on the key.
 fn History.latest_failures(self) -> Int {
-  if @optimistic.conflicts == 0 { 0 } else { @latest.count_ones() }
+  // They stop counting once its conflicts have faded away, or a key that has cooled could stay
+  // reserved for as long as its group.
+  if @optimistic.conflicts == 0 { return 0 }
+
+  // One write can fail them all at once, which says little about the attempts that come next.
+  if @credit > 0 { min(@latest.count_ones(), latest_attempts / 2) } else { @latest.count_ones() }
 }
 
 pub fn History.always_fails(self) -> Bool { @latest_failures() == latest_attempts }
@@ -121,6 +136,8 @@ pub fn History.add(edit self, visit: Visit) {
   // key is to blame.
   if not visit.was_reserved and (visit.got_through or visit.lost is not none) {
     @latest = (@latest <<% 1) | if visit.got_through { 0 } else { 1 }
+    credit = Int(@credit) + if visit.got_through { credit_earned } else { -1 }
+    @credit = u16(credit.clamp(0, max_credit))
   }
 
   edit tally = if visit.was_reserved { @reserved } else { @optimistic }

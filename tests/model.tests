@@ -35,14 +35,21 @@ fn Model.seen(self, key: Int) -> List<Int> {
 }
 
 // The share of a key's latest 16 optimistic attempts that it made fail. Those that only failed on
-// other keys are left out, and any that are missing count as successes.
+// other keys are left out, and any that are missing count as successes. It's at most a half in a
+// burst, which is when, counting back to some attempt, more than one in three got through. These
+// runs are too short to reach the limit on a burst's length.
 fn Model.failing(self, key: Int) -> F64 {
   latest = @seen(key)
     .map(at => @log[at])
     .filter(report => not report.reserved.has(key))
     .filter(report => report.conflicts.is_empty() or report.conflicts.has(key))
 
-  F64(latest.last_items(16).count(report => report.conflicts.has(key))) / 16.0
+  share = F64(latest.last_items(16).count(report => report.conflicts.has(key))) / 16.0
+  is_burst = List.filled_by(latest.size, start => start).any(start => {
+    3 * latest[start..].count(report => report.conflicts.is_empty()) > latest.size - start
+  })
+
+  if is_burst { min(share, 0.5) } else { share }
 }
 
 fn Model.cost(self, key: Int, is_reserved: Bool) -> F64 {

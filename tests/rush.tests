@@ -118,11 +118,40 @@ test "no queue sends operations into retries that are sure to fail" (
     _ = run(edit advisor, Workload { ..load, keys: hot }, keys => by_chance(keys, chance, edit rng))
   }
 
-  // The advisor gets one stretch to notice the rush, and is judged on the next.
-  _ = run(edit advisor, load, exposed => naming.conflicts(exposed, edit rng))
+  // The advisor gets one stretch to notice the rush, and is judged on the next. Keys that used to
+  // get through may pass off 256 conflicts as a burst, and that's for each if they're named singly.
+  // With a short queue they're mostly reserved meanwhile, so it takes many operations to get there.
+  runs = if naming == :all_of_them { 1 } else { hot_keys }
+  operations = load.operations + if past == :nothing { 0 } else { 20 * 256 * runs }
+  noticing = Workload { ..load, operations }
+  early = run(edit advisor, noticing, exposed => naming.conflicts(exposed, edit rng))
+  expect early.failures <= runs * (256 + operations / 50)
+
   rush = run(edit advisor, load, exposed => naming.conflicts(exposed, edit rng))
   expect rush.failures <= 30 and rush.first_plans.count(plan => plan == hot) >= 270
   expect rush.listing("quiet") == 0
+}
+
+test "a rush is noticed within 256 conflicts, whatever came before it" (
+  past: List<(Bool, u8)>,
+  allowed_failures: Failures,
+  wait: Wait,
+) {
+  var advisor = Advisor<Text>.new(Options { allowed_failures })
+  for (is_burst, operations) in past {
+    _ = run(edit advisor, Workload { operations, wait }, keys => keys.filter(_ => is_burst))
+  }
+
+  // The rest are the trials, which are fewer than one in 50 operations.
+  expect run(edit advisor, Workload { wait }, all_but_quiet).failures <= 256 + 20
+}
+
+test "a rush is reserved though an attempt gets through now and then" {
+  var advisor = Advisor<Text>.new(), rng = random.new(each(1, 2, 3))
+  _ = run(edit advisor, Workload {}, keys => by_chance(keys, 0.1, edit rng))
+  load = Workload { operations: 5000, wait: 1h }
+  rush = run(edit advisor, load, keys => by_chance(keys, 0.97, edit rng))
+  expect rush.listing("hot") >= 4500
 }
 
 test "a partner's queue doesn't keep keys whose attempts all fail from being reserved" (
