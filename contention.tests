@@ -229,6 +229,43 @@ test "what was seen counts half as much after each half-life" {
   expect advisor.stats("a")?.lost == 20ms
 }
 
+test "waiting counts half as much after each half-life" {
+  var advisor = Advisor<Text>.new(Options { half_life: 8 })
+  advisor.record(tried(["a"], conflicts: ["a"]))
+  advisor.repeat(7, queued(["a"], 40ms))
+  expect advisor.stats("a")?.waited == 280ms
+  advisor.repeat(8, tried(["b"]))
+  expect advisor.stats("a")?.waited == 140ms
+  advisor.record(tried([]))
+  expect advisor.stats("a")?.waited == 70ms
+}
+
+test "a busy key's totals are halved once they reach 256 attempts" {
+  var advisor = Advisor<Text>.new()
+  advisor.repeat(56, tried(["a"], conflicts: ["a"]))
+  advisor.repeat(200, queued(["a"], 1ms))
+  expect advisor.stats("a") is some(full)
+    and (full.attempts, full.conflicts, full.lost, full.waited) == (256, 56, 560ms, 200ms)
+
+  advisor.record(tried(["a"]))
+  expect advisor.stats("a") is some(half)
+    and (half.attempts, half.conflicts, half.lost, half.waited) == (129, 28, 280ms, 100ms)
+}
+
+test "a queue that's long gone stops counting against reserving" {
+  // The first fades by the half-life alone, and the second by the key's own attempts alone.
+  var advisor = after_trying_both(1s, Options { half_life: each(100, 1_000_000) })
+  expect advisor.plan(["a"], failures: 0).is_empty()
+
+  // Half of the attempts go on failing. That's no rush, so any queue would still count.
+  for _ in 0..1000 {
+    advisor.record(tried(["a"], conflicts: ["a"]))
+    advisor.record(tried(["a"]))
+  }
+
+  expect advisor.plan(["a"], failures: 0) == ["a"]
+}
+
 test "a key that nobody uses any more is released, overtaken and then forgotten" {
   var advisor = Advisor<Text>.new(Options { half_life: 100 })
   advisor.repeat(100, tried(["old"], conflicts: ["old"]))
