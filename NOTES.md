@@ -28,5 +28,7 @@ None.
 - If a store names one key for each conflict, each key of a group with a long queue needs its own run of conflicts, and has its own trials, about one in 128 operations.
 - A key's totals are also halved when they reach 256 attempts, so a busy key is judged by its latest ones.
 - Two keys are linked when each was in at least three, and more than half, of the other's recent conflicts. A plan follows only links between the operation's own keys.
-- When a new key finds the table full, the lighter half of the keys are forgotten, or more if they tie.
+- A key's weight is the lost work and waiting that it has been charged. It's halved each half-life, and a key is forgotten when it has none left. `most_contended` goes by it.
+- When a new key finds the table full, the lighter half of the keys are forgotten, or more if they tie. The heaviest of their weights is taken off each of the others.
+- A key's counts of conflicts with its partners are halved each half-life, and when it reaches 32 conflicts.
 - Time is counted in reports, so an idle advisor forgets nothing, and the same reports always give the same advice.

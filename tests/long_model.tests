@@ -1,0 +1,276 @@
+// Compares the package with a model after each report of a long run, so that evidence fades,
+// windows fill, credit reaches its limit and keys are evicted. The model follows README.md and
+// NOTES.md, and counts time in microseconds.
+import contention { Advisor, Options, Report }
+import random
+
+const names: List<Int> = [0, 1, 2, 3, 4, 5]
+
+// What the attempts that used a key in one way add up to.
+data Totals { passes: Int = 0, conflicts: Int = 0, worked: Int = 0, lost: Int = 0, waited: Int = 0 }
+
+fn Totals.halved(self) -> Totals {
+  Totals {
+    passes: @passes / 2,
+    conflicts: @conflicts / 2,
+    worked: @worked / 2,
+    lost: @lost / 2,
+    waited: @waited / 2,
+  }
+}
+
+data Tracked {
+  weight: Int = 0,
+  optimistic: Totals = Totals {},
+  reserved: Totals = Totals {},
+  // Whether each optimistic attempt failed, leaving out those that only failed on other keys.
+  failed: List<Bool> = [],
+  credit: Int = 0,
+  // The key's recent conflicts, and how many of them each name was in.
+  clashes: Int = 0,
+  clashes_with: [Int; 6] = [0; 6],
+}
+
+fn Tracked.both(self, part: fn(Totals) -> Int) -> Int { part(@optimistic) + part(@reserved) }
+fn Tracked.attempts(self) -> Int { @both(totals => totals.passes + totals.conflicts) }
+
+fn Tracked.halve_totals(edit self) {
+  @optimistic = @optimistic.halved()
+  @reserved = @reserved.halved()
+}
+
+fn Tracked.halve_clashes(edit self) {
+  @clashes /= 2
+  for edit count in @clashes_with { count /= 2 }
+}
+
+fn Tracked.failing(self) -> F64 {
+  share = F64(@failed.last_items(16).count(has_failed => has_failed)) / 16.0
+  if @optimistic.conflicts == 0 { 0.0 } else if @credit > 0 { min(share, 0.5) } else { share }
+}
+
+fn Tracked.retry_cost(self) -> F64 { F64(@optimistic.lost) / F64(@optimistic.passes + 12) }
+
+fn Tracked.reserve_cost(self, options: Options) -> F64 {
+  avoided = (1.0 - @failing().pow(F64(options.allowed_failures))) * F64(@reserved.waited)
+  (F64(@reserved.lost) + options.wait_weight * avoided) / F64(@reserved.passes + 12)
+}
+
+// The rules that a short run never reaches.
+type Event = faded | faded_away | evicted | window_filled | clashes_filled | credit_filled | rush
+
+type Model {
+  options: Options,
+  tracked: Map<Int, Tracked> = Map(),
+  reports: Int = 0,
+  events: Set<Event> = Set(),
+}
+
+fn Model.record(edit self, report: Report<Int>) {
+  if @reports > 0 and @reports % @options.half_life == 0 { @fade() }
+  @reports += 1
+
+  worked = max(report.duration.micros(), 1)
+  lost = worked.ceil_div(max(report.conflicts.size, 1))
+  for key in report.conflicts {
+    if not @tracked.has(key) and @tracked.size == @options.capacity { @evict() }
+    @tracked.get_or_insert(key, Tracked {}).weight += lost
+  }
+
+  queues = report.reserved.count(key => @tracked.has(key))
+  for key in report.keys {
+    edit seen = @tracked.get(key) else continue
+    is_named = report.conflicts.has(key)
+    is_reserved = report.reserved.has(key)
+    waited = if is_reserved { report.waited.micros().ceil_div(queues) } else { 0 }
+    seen.weight += waited
+
+    if seen.attempts() == 256 {
+      seen.halve_totals()
+      @events.add(:window_filled)
+    }
+
+    edit totals = if is_reserved { seen.reserved } else { seen.optimistic }
+    totals.worked += worked
+    totals.waited += waited
+    totals.lost += if is_named { lost } else { 0 }
+    if is_named { totals.conflicts += 1 } else { totals.passes += 1 }
+
+    if not is_reserved and (is_named or report.conflicts.is_empty()) {
+      seen.failed.push(is_named)
+      if not is_named and seen.credit > 254 { @events.add(:credit_filled) }
+      seen.credit = if is_named { max(seen.credit - 1, 0) } else { min(seen.credit + 2, 256) }
+      if seen.failing() == 1.0 { @events.add(:rush) }
+    }
+
+    if is_named {
+      if seen.clashes == 32 {
+        seen.halve_clashes()
+        @events.add(:clashes_filled)
+      }
+
+      seen.clashes += 1
+      for other in report.keys { seen.clashes_with[other] += 1 }
+    }
+  }
+}
+
+fn Model.fade(edit self) {
+  for _, edit seen in @tracked {
+    seen.weight /= 2
+    seen.halve_totals()
+    seen.halve_clashes()
+    @events.add(if seen.weight == 0 { :faded_away } else { :faded })
+  }
+
+  @tracked.retain((_, seen) => seen.weight > 0)
+}
+
+// Takes the least weight off every key that leaves at least half of them with nothing.
+fn Model.evict(edit self) {
+  weights = @tracked.map((_, seen) => seen.weight)
+  enough = weights.filter(cut => 2 * weights.count(weight => weight <= cut) >= weights.size)
+  cut = enough.min() else panic("the heaviest weight is always enough")
+  for _, edit seen in @tracked { seen.weight -= cut }
+  @tracked.retain((_, seen) => seen.weight > 0)
+  @events.add(:evicted)
+}
+
+fn Model.follows(self, key: Int, other: Int) -> Bool {
+  together = @tracked[key].clashes_with[other]
+  together >= 3 and together > @tracked[key].clashes - together
+}
+
+fn Model.group_of(self, key: Int, among: [Int]) -> List<Int> {
+  var group: List<Int> = [key]
+  loop {
+    wider = among.filter(a => group.any(b => a == b or (@follows(a, b) and @follows(b, a))))
+    if wider == group { return group }
+    group = wider
+  }
+}
+
+// The microseconds by which reserving these keys beats the saving that's asked of it.
+fn Model.margin(self, keys: [Int]) -> F64 {
+  var saving = 0.0, longest = 0.0
+  for key in keys {
+    seen = @tracked[key]
+    saving += seen.retry_cost() - seen.reserve_cost(@options)
+    longest = max(longest, F64(seen.both(totals => totals.worked)) / F64(max(seen.attempts(), 1)))
+  }
+
+  saving - @options.min_saving * longest
+}
+
+fn Model.expect_of(self, advisor: Advisor<Int>, asked: [Int]) {
+  tracked = names.filter(key => @tracked.has(key))
+  expect advisor.most_contended() == tracked.sorted_by(key => -@tracked[key].weight)
+  for key, seen in @tracked {
+    stats = advisor.stats(key) else panic("a key that's listed has stats")
+    expect stats.attempts == seen.attempts()
+    expect stats.conflicts == seen.both(totals => totals.conflicts)
+    expect stats.lost.micros() == seen.both(totals => totals.lost)
+    expect stats.waited.micros() == seen.reserved.waited
+    expect stats.retry_cost.is_near(seen.retry_cost() / 1e6, 1e-12)
+    expect stats.reserve_cost.is_near(seen.reserve_cost(@options) / 1e6, 1e-12)
+  }
+
+  groups = Set.of(tracked.map(key => @group_of(key, tracked))).keys()
+  expect advisor.groups() == groups.filter(group => group.size > 1)
+
+  plan = advisor.plan(asked, failures: 0)
+  candidates = tracked.filter(key => asked.has(key))
+  expect plan.all(key => candidates.has(key))
+  in_a_rush = candidates.filter(key => @tracked[key].failing() == 1.0)
+  for key in candidates {
+    var margin = max(@margin([key]), @margin(@group_of(key, candidates)))
+    if in_a_rush.has(key) { margin = max(margin, @margin(in_a_rush)) }
+
+    // On an exact tie, rounding decides.
+    if margin.abs() > 1e-6 { expect plan.has(key) == (margin > 0.0) }
+  }
+}
+
+// A stretch of attempts that are alike. It has to be long to fill a window, or to use up credit.
+data Spell {
+  attempts: Int,
+  keys: List<Int>,
+  follows_advice: Bool,
+  // The chance that a key fails an attempt, by whether it was reserved.
+  fails_optimistic: F64,
+  fails_reserved: F64,
+  // The longest times, in microseconds.
+  work: Int,
+  wait: Int,
+}
+
+fn pick<T: Copy>(edit rng: random.Rng, choices: [T]) -> T { choices[rng.below(choices.size)] }
+
+fn Spell.draw(edit rng: random.Rng) -> Spell {
+  Spell {
+    attempts: rng.between(1, pick(edit rng, [30, 400])),
+    keys: rng.sample(names, rng.between(1, 4)),
+    follows_advice: rng.chance(0.5),
+    fails_optimistic: pick(edit rng, [0.0, 0.0, 0.1, 0.5, 1.0]),
+    fails_reserved: pick(edit rng, [0.0, 0.0, 0.1]),
+    work: pick(edit rng, [2, 1000, 1000]),
+    wait: pick(edit rng, [0, 1000, 100_000]),
+  }
+}
+
+fn Spell.attempt(self, advisor: Advisor<Int>, edit rng: random.Rng) -> Report<Int> {
+  keys = @keys.filter(_ => rng.chance(0.9))
+  reserved = if @follows_advice { advisor.plan(keys, 0) } else { keys.filter(_ => rng.chance(0.1)) }
+  conflicts = keys.filter(key => {
+    rng.chance(if reserved.has(key) { @fails_reserved } else { @fails_optimistic })
+  })
+
+  duration = rng.between(0, @work) * 1us
+  Report { keys, reserved, duration, waited: rng.between(0, @wait) * 1us, conflicts }
+}
+
+// Returns the events that the run reached.
+fn compare(options: Options, seed: u64) -> Set<Event> {
+  var advisor = Advisor<Int>.new(options), model = Model { options }, rng = random.new(seed)
+  while model.reports < 1500 {
+    spell = Spell.draw(edit rng)
+    for _ in 0..spell.attempts {
+      report = spell.attempt(advisor, edit rng)
+      advisor.record(report)
+      model.record(report)
+      model.expect_of(advisor, rng.sample(names, rng.between(1, names.size)))
+    }
+  }
+
+  model.events
+}
+
+type Few = Int where 1 <= it <= 6
+type HalfLife = Int where 1 <= it <= 2000
+type Tenths = Int where 0 <= it <= 20
+
+test "a long run agrees with the model, whatever the options" (
+  allowed_failures: Few,
+  capacity: Few,
+  half_life: HalfLife,
+  wait_weight: Tenths,
+  min_saving: Tenths,
+  seed: u64,
+) {
+  options = Options {
+    allowed_failures,
+    capacity,
+    half_life,
+    wait_weight: F64(wait_weight) / 10.0,
+    min_saving: F64(min_saving) / 10.0,
+  }
+
+  _ = compare(options, seed)
+}
+
+test "the runs that are compared with the model reach all of its rules" {
+  options = Options { capacity: each(3, 4), half_life: each(400, 700) }
+  var events = Set<Event>()
+  for seed in 1..=8 { events.add_all(compare(options, u64(seed))) }
+  expect Event.all.filter(event => not events.has(event)).is_empty()
+}
