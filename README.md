@@ -41,7 +41,7 @@ fn main() {
 | `wait_weight` | 0.5 | How bad waiting is, beside the same time in lost work. |
 | `min_saving` | 0.2 | The share of an attempt's duration that reserving has to save. |
 | `half_life` | 10,000 | The number of reports after which old evidence counts half. |
-| `max_partners` | 16 | The most other keys that are remembered with each key, to find its group. |
+| `max_partners` | 16 | The most other keys that are remembered with each key, to find its group. Allow one fewer than your largest group has keys (see below). |
 
 ## How it decides
 A key is tracked from its first conflict. For each, the advisor estimates what the two choices cost for one operation, in seconds of work:
@@ -66,6 +66,14 @@ One write can fail every attempt that's under way, and at first that looks just 
 - **A key with no past has no credit,** since it's only tracked from its first conflict, and nor has one that's just been in a rush. So 16 conflicts in a row count as a rush, and it's reserved until a trial falls between bursts, with enough successes to cover the next. Trials come some hundreds of attempts apart. If your bursts are perfectly regular, many trials in a row can hit one, which has lasted for about 10,000 operations in simulation.
 
 A burst's lost work still counts in `retry_cost`, so a key with a short queue may be reserved for it. So may one whose queue hasn't been seen lately, until the first reserved attempts report their waiting.
+
+## How large a group can be
+Two keys are linked only if each remembers the other, so `max_partners` limits the groups that are found.
+- **A group of up to `max_partners` + 1 keys** is found whole, even if your store names one key for each conflict. Other tracked keys that its operations use compete for those places.
+- **A larger one** is found whole if every conflict names all of its keys, and `max_partners` is at least 2. If conflicts name only some, it may be found in pieces, or not at all.
+- **With a `max_partners` of 1,** no group has more than two keys. Six keys that always fail together give one pair, and the other four are in no group. With 0, there are no groups.
+
+A key that's left out of its group is still weighed by itself, and with the other keys that are in a rush.
 
 ## What's proved
 - Every list is in strictly ascending key order, so it has no repeats, and it has only the operation's own keys.

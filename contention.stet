@@ -25,7 +25,8 @@ pub data Options {
   min_saving: Ratio = 0.2,
   // After this many reports, all that has been seen so far counts half as much.
   half_life: Int = 10_000,
-  // The most other keys that are remembered with each tracked key, to find its group.
+  // The most other keys that are remembered with each tracked key, to find its group. Allow one
+  // fewer than the largest group has keys. With 1, a group is at most a pair.
   max_partners: Size = 16,
 } where capacity >= 1 and half_life >= 1
 
@@ -220,7 +221,8 @@ fn Advisor.note_partners(edit self, keys: Set<K>, named: Set<K>) {
   limit = @options.max_partners
   ranked = @tracker.heaviest_first(keys.keys().sorted()).sorted_by(key => not named.has(key))
   for at, key in ranked.first_items(named.size) {
-    // Each takes its neighbors in the ranking, so a chain of links can span any number of keys.
+    // Each takes its neighbors in the ranking. If it has room for two, a chain of links can span
+    // any number of keys.
     others = ranked.first_items(max(limit, at + limit / 2) + 1)
       .last_items(limit + 1)
       .filter(other => other != key)

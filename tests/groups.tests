@@ -1,0 +1,59 @@
+// Finds groups at the limits that README.md gives for `max_partners`.
+import contention { Advisor, Options, Report }
+import random
+
+type Several = Int where 2 <= it <= 40
+type Few = Int where 0 <= it <= 20
+
+fn failure(keys: [Int], conflicts: [Int]) -> Report<Int> {
+  Report { keys, reserved: [], duration: 10ms, conflicts }
+}
+
+fn numbers(count: Size) -> List<Int> { List.filled_by(count, n => n) }
+
+test "any number of keys that each conflict names are one group, with two partners or more" (
+  size: Several,
+  max_partners: Several,
+  bystanders: Few,
+  seed: u64,
+) {
+  var advisor = Advisor<Int>.new(Options { max_partners }), rng = random.new(seed)
+  group = numbers(size)
+
+  // Some have failed alone, so they don't all weigh the same.
+  for key in rng.sample(group, size / 2) { advisor.record(failure([key], [key])) }
+  for _ in 0..3 {
+    keys = rng.sample(numbers(size + bystanders), size + bystanders)
+    advisor.record(failure(keys, keys.filter(key => key < size)))
+  }
+
+  expect advisor.groups() == [group]
+}
+
+test "keys that are named one at a time are one group, if there's room for each one's partners" (
+  size: Several,
+  spare: Few,
+  bystanders: Few,
+  seed: u64,
+) {
+  var advisor = Advisor<Int>.new(Options { max_partners: size - 1 + spare }), rng = random.new(seed)
+
+  // In the first round, a key that hasn't failed yet looks like a bystander.
+  for _ in 0..4 {
+    for key in rng.sample(numbers(size), size) {
+      advisor.record(failure(rng.sample(numbers(size + bystanders), size + bystanders), [key]))
+    }
+  }
+
+  expect advisor.groups() == [numbers(size)]
+}
+
+test "with one partner a group is only a pair, and with none there are no groups" {
+  max_partners = each(0, 1)
+  var advisor = Advisor<Int>.new(Options { max_partners })
+  for _ in 0..20 { advisor.record(failure(numbers(6), numbers(6))) }
+  expect advisor.groups().map(group => group.size) == List.filled(max_partners, 2)
+
+  // Keys in a rush are weighed together whatever their links, so all six are still reserved.
+  expect advisor.plan(numbers(6), failures: 0) == numbers(6)
+}
