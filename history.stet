@@ -90,7 +90,11 @@ pub type History {
   credit: Credit = 0,
 }
 
-pub fn History.new() -> History { History {} }
+pub fn History.new() -> History {
+  claim result.is_blank()
+
+  History {}
+}
 
 pub fn History.attempts(self) -> Int { @optimistic.attempts() + @reserved.attempts() }
 pub fn History.conflicts(self) -> Int { @optimistic.conflicts + @reserved.conflicts }
@@ -107,7 +111,11 @@ fn History.latest_failures(self) -> Int {
   if @credit > 0 { min(@latest.count_ones(), latest_attempts / 2) } else { @latest.count_ones() }
 }
 
-pub fn History.always_fails(self) -> Bool { @latest_failures() == latest_attempts }
+pub fn History.always_fails(self) -> Bool {
+  claim result == @is_in_rush()
+
+  @latest_failures() == latest_attempts
+}
 
 // The chance that an optimistic operation gets past the key before it runs out of failures. If it
 // doesn't, it's told to reserve the key, and stands in the queue after all.
@@ -126,6 +134,7 @@ pub fn History.costs(self, wait_weight: F64, allowed_failures: Size) -> Costs {
 }
 
 pub fn History.add(edit self, visit: Visit) {
+  claim self == (old self).after(visit)
   claim if visit.lost is none {
     @conflicts() <= (old self).conflicts() and @lost() <= (old self).lost()
   }
@@ -152,9 +161,76 @@ pub fn History.add(edit self, visit: Visit) {
 }
 
 pub fn History.halve(edit self) {
+  claim self == (old self).faded()
   claim @conflicts() <= (old self).conflicts() and @lost() <= (old self).lost()
   claim @attempts() <= (old self).attempts() / 2
 
   @optimistic = @optimistic.halved()
   @reserved = @reserved.halved()
+}
+
+// The rest is for claims. It gives README.md's numbers again, so that a slip in a constant shows.
+
+// Every total is halved. The credit and the latest attempts are kept.
+pub spec fn History.faded(self) -> History {
+  History { ..self, optimistic: @optimistic.faded(), reserved: @reserved.faded() }
+}
+
+spec fn Tally.faded(self) -> Tally {
+  Tally {
+    conflicts: @conflicts / 2,
+    passes: @passes / 2,
+    worked: @worked / 2,
+    lost: @lost / 2,
+    waited: @waited / 2,
+  }
+}
+
+// A visit is counted once, under the way in which it used the key.
+pub spec fn History.after(self, visit: Visit) -> History {
+  kept = if @attempts() >= 256 { @faded() } else { self }
+  if visit.was_reserved {
+    return History { ..kept, reserved: kept.reserved.plus(visit) }
+  }
+
+  counted = History { ..kept, optimistic: kept.optimistic.plus(visit) }
+  if visit.earns_credit() {
+    History { ..counted, latest: @latest <<% 1, credit: min(@credit + 2, 256) }
+  } else if visit.spends_credit() {
+    History { ..counted, latest: (@latest <<% 1) | 1, credit: max(@credit, 1) - 1 }
+  } else {
+    counted
+  }
+}
+
+spec fn Tally.plus(self, visit: Visit) -> Tally {
+  require @attempts() <= 256
+
+  Tally {
+    conflicts: @conflicts + if visit.lost is none { 0 } else { 1 },
+    passes: @passes + if visit.lost is none { 1 } else { 0 },
+    worked: @worked + visit.duration,
+    lost: @lost + (visit.lost else 0s),
+    waited: @waited + visit.waited,
+  }
+}
+
+pub spec fn Visit.earns_credit(self) -> Bool { not @was_reserved and @got_through }
+
+pub spec fn Visit.spends_credit(self) -> Bool {
+  not @was_reserved and not @got_through and @lost is not none
+}
+
+pub spec fn History.credit_left(self) -> Int { @credit }
+
+// How many of the latest 16 optimistic attempts have failed since one got through.
+pub spec fn History.failed_in_a_row(self) -> Int { (~@latest).trailing_zeros() }
+
+pub spec fn History.is_in_rush(self) -> Bool {
+  @credit == 0 and @failed_in_a_row() == 16 and @optimistic.conflicts > 0
+}
+
+pub spec fn History.is_blank(self) -> Bool {
+  none_yet = Tally { conflicts: 0, passes: 0, worked: 0s, lost: 0s, waited: 0s }
+  self == History { optimistic: none_yet, reserved: none_yet, latest: 0, credit: 0 }
 }
