@@ -79,8 +79,7 @@ fn Evidence.new() -> Evidence<K> {
 }
 
 fn Evidence.halve(edit self) {
-  claim @history.conflicts() <= (old @history).conflicts()
-  claim @history.lost() <= (old @history).lost()
+  claim @history == (old @history).faded()
   claim @partners.size() <= (old @partners).size()
 
   @history.halve()
@@ -98,7 +97,7 @@ pub type Advisor<K: Key + Ordered + Copy + Owned> {
   claim every _, entry in @tracker.entries { entry.value.partners.size() <= @options.max_partners }
 
 pub fn Advisor.new(options: Options = Options {}) -> Advisor<K> {
-  claim identical(result.options, options)
+  claim identical(result.options, options) and result.reports_since_fading == 0
   claim every key: K { result.stats(key) is none }
 
   Advisor { options, tracker: Tracker.new(options.capacity) }
@@ -164,6 +163,35 @@ pub fn Advisor.record(edit self, report: Report<K>) fails BadReport {
   claim if fails { identical(self, old self) } else { identical(@options, old @options) }
   claim every key: K { report.conflicts.has(key) or @is_spared(key, old self) }
 
+  // Each key that's tracked afterward has learned from the report. A named one may have begun anew.
+  claim if succeeds {
+    every key: K {
+      @history(key) is none
+        or @has_learned(key, report, (old self).aged_history(key))
+        or (report.conflicts.has(key) and @has_learned(key, report, History.new()))
+    }
+  }
+
+  // While there's room, only fading forgets a key.
+  claim if succeeds and (old self).has_room(Set.of(report.conflicts).size) {
+    every key: K {
+      if (old self).aged_history(key) is some(history) {
+        @has_learned(key, report, history)
+      } else if report.conflicts.has(key) {
+        @has_learned(key, report, History.new())
+      }
+    }
+  }
+
+  // A full table makes room.
+  claim if succeeds and not report.conflicts.is_empty() {
+    any key in report.conflicts { @history(key) is not none }
+  }
+
+  claim if succeeds {
+    @reports_since_fading == (old @reports_since_fading) % @options.half_life + 1
+  }
+
   duration = Span.of(report.duration) else fail :negative_time
   waited = Span.of(report.waited) else fail :negative_time
   keys = Set.of(report.keys)
@@ -177,11 +205,27 @@ pub fn Advisor.record(edit self, report: Report<K>) fails BadReport {
   lost_each = share(work, named.size)
 
   @age()
-  for key in named { @admit(key, lost_each) }
+  @admit(named, lost_each)
 
   // Nothing says which key the attempt queued for, but it's unlikely to be an untracked one.
   waited_each = share(waited, reserved.count(key => @tracker.entries.has(key)))
+  spec admitted = self
+  prove every key: K { keys.has(key) == report.keys.has(key) }
+  prove every key: K { reserved.has(key) == report.reserved.has(key) }
+  prove every key: K { named.has(key) == report.conflicts.has(key) }
+  prove named.is_empty() == report.conflicts.is_empty()
   for key in keys {
+    invariant identical(@options, admitted.options)
+      and @reports_since_fading == admitted.reports_since_fading
+    invariant every other: K {
+      @history(other)
+        == if keys.has(other) and not _rest.has(other) {
+          admitted.history(other)?.after(admitted.visit(other, report))
+        } else {
+          admitted.history(other)
+        }
+    }
+
     was_reserved = reserved.has(key)
     @note_visit(key, Visit {
       was_reserved,
@@ -193,18 +237,71 @@ pub fn Advisor.record(edit self, report: Report<K>) fails BadReport {
   }
 
   if not named.is_empty() { @note_partners(keys, named) }
+  prove every key: K {
+    @tracker.entries.has(key) == admitted.tracker.entries.has(key)
+  } by {
+    prove (@history(key) is none) == (admitted.history(key) is none)
+  }
+
+  prove reserved.count(key => @tracker.entries.has(key))
+    == reserved.count(key => admitted.tracker.entries.has(key))
+  prove every key: K { @visit(key, report) == admitted.visit(key, report) }
+  prove every key: K {
+    @history(key) is none or @has_learned(key, report, admitted.history(key))
+  }
 }
 
-fn Advisor.admit(edit self, key: K, lost: Span) {
-  claim every other: K { other == key or @is_spared(other, old self) }
+fn Advisor.admit(edit self, named: Set<K>, lost: Span) {
+  claim identical(@options, old @options) and @reports_since_fading == old @reports_since_fading
+  claim every key: K {
+    @history(key) is none
+      or @history(key) == (old self).history(key)
+      or (named.has(key) and @history(key) == History.new())
+  }
 
-  @tracker.admit(key, lost, Evidence.new())
+  claim if (old self).has_room(named.size) {
+    every key: K {
+      @history(key)
+        == if named.has(key) {
+          (old self).history(key) else History.new()
+        } else {
+          (old self).history(key)
+        }
+    }
+  }
+
+  claim named.is_empty() or any key in named { @history(key) is not none }
+
+  spec var admitted = 0
+  for key in named {
+    invariant every other: K {
+      @history(other) is none
+        or @history(other) == (old self).history(other)
+        or (named.has(other) and @history(other) == History.new())
+    }
+
+    invariant admitted == 0 or any other in named { @history(other) is not none }
+    invariant admitted + _rest.size() == named.size
+    invariant if (old self).has_room(named.size) {
+      @tracker.entries.size <= old @tracker.entries.size + admitted and every other: K {
+        @history(other)
+          == if named.has(other) and not _rest.has(other) {
+            (old self).history(other) else History.new()
+          } else {
+            (old self).history(other)
+          }
+      }
+    }
+
+    @tracker.admit(key, lost, Evidence.new())
+    spec admitted += 1
+  }
 }
 
 fn Advisor.note_visit(edit self, key: K, visit: Visit) {
-  claim every other: K {
-    (other == key and visit.lost is not none) or @is_spared(other, old self)
-  }
+  claim identical(@options, old @options) and @reports_since_fading == old @reports_since_fading
+  claim every other: K { other == key or @history(other) == (old self).history(other) }
+  claim @history(key) == (old self).history(key)?.after(visit)
 
   @tracker.update(key, (edit entry) => {
     entry.weight += visit.waited
@@ -216,7 +313,8 @@ fn Advisor.note_visit(edit self, key: K, visit: Visit) {
 // those that were named too, and then the most contended. An untracked key can be one, since its
 // own conflicts may only come to light once the first key is reserved.
 fn Advisor.note_partners(edit self, keys: Set<K>, named: Set<K>) {
-  claim every key: K { @is_spared(key, old self) }
+  claim identical(@options, old @options) and @reports_since_fading == old @reports_since_fading
+  claim every key: K { @history(key) == (old self).history(key) }
 
   limit = @options.max_partners
   ranked = @tracker.heaviest_first(keys.keys().sorted()).sorted_by(key => not named.has(key))
@@ -233,10 +331,18 @@ fn Advisor.note_partners(edit self, keys: Set<K>, named: Set<K>) {
 
 // Reports are the only clock, so the same reports always lead to the same advice.
 fn Advisor.age(edit self) {
-  claim every key: K { @is_spared(key, old self) }
+  claim identical(@options, old @options)
+  claim every key: K { @history(key) == (old self).aged_history(key) }
+  claim @tracker.entries.size <= old @tracker.entries.size
+  claim @reports_since_fading == (old @reports_since_fading) % @options.half_life + 1
 
   if @reports_since_fading == @options.half_life {
     @tracker.halve((edit evidence) => evidence.halve())
+    prove every key, _ in @tracker.entries { (old @tracker.entries).has(key) }
+    prove every key, entry in @tracker.entries {
+      entry.value.history == (old @tracker.entries)[key].value.history.faded()
+    }
+
     @reports_since_fading = 0
   }
 
@@ -245,6 +351,12 @@ fn Advisor.age(edit self) {
 
 // Returns none if the key isn't tracked, because it has had no conflicts or has been forgotten.
 pub fn Advisor.stats(self, key: K) -> Stats? {
+  claim (result is none) == (@history(key) is none)
+  claim if result is some(stats) and @history(key) is some(seen) {
+    (stats.attempts, stats.conflicts, stats.lost, stats.waited)
+      == (seen.attempts(), seen.conflicts(), seen.lost(), seen.waited())
+  }
+
   history = (try @tracker.get(key)).history
   costs = try @costs(key)
   Stats {
@@ -279,8 +391,43 @@ pub spec fn Advisor.is_spared(self, key: K, before: Advisor<K>) -> Bool {
   }
 }
 
+spec fn Advisor.history(self, key: K) -> History? { @tracker.entries.get(key)?.value.history }
+
+spec fn Advisor.has_room(self, keys: Int) -> Bool {
+  @tracker.entries.size + keys <= @options.capacity
+}
+
+// A key's history as the next report finds it. If a half-life is up, it has faded, or is gone.
+spec fn Advisor.aged_history(self, key: K) -> History? {
+  entry = try @tracker.entries.get(key)
+  if @reports_since_fading < @options.half_life { return entry.value.history }
+  if entry.weight >= 2us { entry.value.history.faded() } else { none }
+}
+
+// Whether a key's history is `before`, with the report added if it used the key.
+spec fn Advisor.has_learned(self, key: K, report: Report<K>, before: History?) -> Bool {
+  before is some(history)
+    and @history(key)
+      == if report.keys.has(key) { history.after(@visit(key, report)) } else { history }
+}
+
+// What a report says about one of its keys.
+spec fn Advisor.visit(self, key: K, report: Report<K>) -> Visit {
+  work = max(report.duration, 1us)
+  queues = Set.of(report.reserved).count(other => @tracker.entries.has(other))
+  Visit {
+    was_reserved: report.reserved.has(key),
+    got_through: report.conflicts.is_empty(),
+    duration: work,
+    waited: if report.reserved.has(key) { share(max(report.waited, 0s), queues) } else { 0s },
+    lost: if report.conflicts.has(key) { share(work, Set.of(report.conflicts).size) } else { none },
+  }
+}
+
 // Splits a time equally between keys. It rounds up, so that many keys can't make it vanish.
 fn share(time: Span, keys: Size) -> Span {
+  claim keys == 0 or time.micros() <= result.micros() * keys < time.micros() + keys
+
   if keys == 0 { 0s } else { time.micros().ceil_div(keys) * 1us }
 }
 

@@ -139,6 +139,14 @@ pub fn History.add(edit self, visit: Visit) {
     @conflicts() <= (old self).conflicts() and @lost() <= (old self).lost()
   }
 
+  // Until the window is full, the totals that a user reads grow by just what the visit says.
+  claim if (old self).attempts() < 256 {
+    @attempts() == (old self).attempts() + 1
+      and @conflicts() == (old self).conflicts() + Int(visit.lost is not none)
+      and @lost() == (old self).lost() + (visit.lost else 0s)
+      and @waited() == (old self).waited() + if visit.was_reserved { visit.waited } else { 0s }
+  }
+
   if @attempts() >= window { @halve() }
 
   // An attempt that only failed on other keys shows neither that one can get through, nor that this
@@ -163,7 +171,7 @@ pub fn History.add(edit self, visit: Visit) {
 pub fn History.halve(edit self) {
   claim self == (old self).faded()
   claim @conflicts() <= (old self).conflicts() and @lost() <= (old self).lost()
-  claim @attempts() <= (old self).attempts() / 2
+  claim @attempts() <= (old self).attempts() / 2 and @waited() == (old self).waited() / 2
 
   @optimistic = @optimistic.halved()
   @reserved = @reserved.halved()
@@ -204,7 +212,7 @@ pub spec fn History.after(self, visit: Visit) -> History {
 }
 
 spec fn Tally.plus(self, visit: Visit) -> Tally {
-  require @attempts() <= 256
+  require @conflicts < 256, @passes < 256
 
   Tally {
     conflicts: @conflicts + if visit.lost is none { 0 } else { 1 },

@@ -31,6 +31,18 @@ pub fn Tracker.heaviest_first(self, keys: [K]) -> List<K> {
 // Starts to track a key with the value `blank`, unless it's tracked already, and adds to its
 // weight.
 pub fn Tracker.admit(edit self, key: K, weight: Span, take blank: V) {
+  claim @capacity == old @capacity and @entries.size <= old @entries.size + 1
+  claim @entries.has(key)
+    and identical(@entries[key].value, (old @entries).get(key)?.value else old blank)
+  claim every other, entry in @entries {
+    other == key
+      or ((old @entries).has(other) and identical(entry.value, (old @entries)[other].value))
+  }
+
+  claim if old @entries.size < @capacity {
+    every other, _ in old @entries { @entries.has(other) }
+  }
+
   if not @entries.has(key) and @entries.size == @capacity { forget_lighter_half(edit @entries) }
   @entries.get_or_insert(key, Entry { weight: 0s, value: blank }).weight += weight
 }
@@ -54,6 +66,9 @@ fn forget_lighter_half<K: Key + Copy + Owned, V: Copy + Owned>(edit entries: Map
   require entries.size > 0
 
   claim entries.size < old entries.size
+  claim every key, entry in entries {
+    (old entries).has(key) and identical(entry.value, (old entries)[key].value)
+  }
 
   weights = entries.map((_, entry) => entry.weight).sorted()
   median = weights[(weights.size - 1) / 2]
