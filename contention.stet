@@ -8,7 +8,7 @@ pub module
 
 must only panic explicitly
 
-import ./groups { Partners, connect }
+import ./groups { Partners, are_apart, connect }
 import ./history { Costs, History, Visit, favor_reserving }
 import ./tracker { Span, Tracker }
 
@@ -81,6 +81,9 @@ fn Evidence.new() -> Evidence<K> {
 fn Evidence.halve(edit self) {
   claim @history == (old @history).faded()
   claim @partners.size() <= (old @partners).size()
+  claim every other: K {
+    not @partners.follows(other) or (old @partners).follows(other)
+  }
 
   @history.halve()
   @partners.halve()
@@ -127,7 +130,7 @@ pub fn Advisor.plan(self, keys: [K], failures: Size) -> List<K> {
 // on the next. If that doesn't pay, each still has its own chance.
 fn Advisor.worth_reserving(self, keys: [K]) -> Set<K> {
   var chosen = Set<K>()
-  for group in connect(keys, key => @links(key)) {
+  for group in @split(keys) {
     chosen.extend(if @pays(group) { group } else { group.filter(key => @pays([key])) })
   }
 
@@ -146,7 +149,38 @@ fn Advisor.costs(self, key: K) -> Costs? {
   @tracker.get(key)?.history.costs(@options.wait_weight, @options.allowed_failures)
 }
 
+// Splits keys into the groups that the links between them connect.
+fn Advisor.split(self, keys: [K]) -> List<List<K>> {
+  claim every key in keys {
+    any group in result { group.has(key) }
+  }
+
+  claim every group in result {
+    @is_chain(group) and every key in group { keys.has(key) }
+  }
+
+  claim are_apart(result)
+  claim every group in result {
+    every key in group {
+      every other in keys { not @are_linked(key, other) or group.has(other) }
+    }
+  }
+
+  groups = connect(keys, key => @links(key))
+  prove every i, group in groups {
+    every j, others in groups {
+      i == j or every key in group {
+        every other in others { not @are_linked(key, other) }
+      }
+    }
+  }
+
+  groups
+}
+
 fn Advisor.links(self, key: K) -> List<K> {
+  claim every other: K { result.has(other) == @are_linked(key, other) }
+
   evidence = @tracker.get(key) else return []
   evidence.partners.usual()
     .filter(other => @tracker.get(other) is some(theirs) and theirs.partners.is_usual(key))
@@ -179,6 +213,15 @@ pub fn Advisor.record(edit self, report: Report<K>) fails BadReport {
         @has_learned(key, report, history)
       } else if report.conflicts.has(key) {
         @has_learned(key, report, History.new())
+      }
+    }
+  }
+
+  // Two keys only become linked by a conflict on one of them, in an attempt that used both.
+  claim every key: K {
+    every other: K {
+      if @follows(key, other) and not (old self).follows(key, other) {
+        report.conflicts.has(key) and report.keys.has(other)
       }
     }
   }
@@ -252,6 +295,7 @@ pub fn Advisor.record(edit self, report: Report<K>) fails BadReport {
 }
 
 fn Advisor.admit(edit self, named: Set<K>, lost: Span) {
+  claim @has_no_new_partner(old self)
   claim identical(@options, old @options) and @reports_since_fading == old @reports_since_fading
   claim every key: K {
     @history(key) is none
@@ -299,6 +343,7 @@ fn Advisor.admit(edit self, named: Set<K>, lost: Span) {
 }
 
 fn Advisor.note_visit(edit self, key: K, visit: Visit) {
+  claim @has_no_new_partner(old self)
   claim identical(@options, old @options) and @reports_since_fading == old @reports_since_fading
   claim every other: K { other == key or @history(other) == (old self).history(other) }
   claim @history(key) == (old self).history(key)?.after(visit)
@@ -315,10 +360,28 @@ fn Advisor.note_visit(edit self, key: K, visit: Visit) {
 fn Advisor.note_partners(edit self, keys: Set<K>, named: Set<K>) {
   claim identical(@options, old @options) and @reports_since_fading == old @reports_since_fading
   claim every key: K { @history(key) == (old self).history(key) }
+  claim every key: K {
+    every other: K {
+      not @follows(key, other)
+        or (old self).follows(key, other)
+        or (named.has(key) and keys.has(other))
+    }
+  }
 
   limit = @options.max_partners
   ranked = @tracker.heaviest_first(keys.keys().sorted()).sorted_by(key => not named.has(key))
-  for at, key in ranked.first_items(named.size) {
+  prove every key in ranked { keys.has(key) }
+  for at, key in ranked {
+    invariant every one: K {
+      every other: K {
+        not @follows(one, other)
+          or (old self).follows(one, other)
+          or (named.has(one) and keys.has(other))
+      }
+    }
+
+    if not named.has(key) { break }
+
     // Each takes its neighbors in the ranking. If it has room for two, a chain of links can span
     // any number of keys.
     others = ranked.first_items(max(limit, at + limit / 2) + 1)
@@ -331,6 +394,7 @@ fn Advisor.note_partners(edit self, keys: Set<K>, named: Set<K>) {
 
 // Reports are the only clock, so the same reports always lead to the same advice.
 fn Advisor.age(edit self) {
+  claim @has_no_new_partner(old self)
   claim identical(@options, old @options)
   claim every key: K { @history(key) == (old self).aged_history(key) }
   claim @tracker.entries.size <= old @tracker.entries.size
@@ -341,6 +405,13 @@ fn Advisor.age(edit self) {
     prove every key, _ in @tracker.entries { (old @tracker.entries).has(key) }
     prove every key, entry in @tracker.entries {
       entry.value.history == (old @tracker.entries)[key].value.history.faded()
+    }
+
+    prove every key, entry in @tracker.entries {
+      every other: K {
+        not entry.value.partners.follows(other)
+          or (old @tracker.entries)[key].value.partners.follows(other)
+      }
     }
 
     @reports_since_fading = 0
@@ -377,9 +448,36 @@ pub fn Advisor.most_contended(self) -> List<K> {
 // Returns the groups of two or more keys that clash together. The keys in each, and the groups by
 // their first keys, are in the global order.
 pub fn Advisor.groups(self) -> List<List<K>> {
-  connect(@tracker.entries.keys().sorted(), key => @links(key))
-    .filter(group => group.size > 1)
-    .map(group => group.sorted())
+  claim are_apart(result)
+  claim every group in result { group.size >= 2 and group.is_sorted() }
+  claim every group in result {
+    any order: List<K> { is_permutation(group, order) and @is_chain(order) }
+  }
+
+  claim every key: K {
+    every other: K {
+      if key != other and @are_linked(key, other) {
+        any group in result { group.has(key) and group.has(other) }
+      }
+    }
+  }
+
+  all = @split(@tracker.entries.keys().sorted())
+  several = all.filter(group => group.size > 1)
+  prove are_apart(several)
+  prove every key: K {
+    every other: K {
+      if key != other and @are_linked(key, other) {
+        any group in several { group.has(key) and group.has(other) }
+      }
+    }
+  } by {
+    prove any group in all { group.has(key) and group.has(other) }
+  }
+
+  sorted = several.map(group => group.sorted())
+  prove every i, group in sorted { is_permutation(group, several[i]) and @is_chain(several[i]) }
+  sorted
 }
 
 // Whether a key has gained no blame since `before`, and hasn't begun to be tracked.
@@ -392,6 +490,28 @@ pub spec fn Advisor.is_spared(self, key: K, before: Advisor<K>) -> Bool {
 }
 
 spec fn Advisor.history(self, key: K) -> History? { @tracker.entries.get(key)?.value.history }
+
+spec fn Advisor.follows(self, key: K, other: K) -> Bool {
+  @tracker.entries.get(key) is some(entry) and entry.value.partners.follows(other)
+}
+
+spec fn Advisor.are_linked(self, key: K, other: K) -> Bool {
+  @follows(key, other) and @follows(other, key)
+}
+
+// Whether each key but the first is linked to an earlier one, so that links connect them all.
+spec fn Advisor.is_chain(self, keys: [K]) -> Bool {
+  every j in 1..keys.size {
+    any i in 0..j { @are_linked(keys[i], keys[j]) }
+  }
+}
+
+// Whether no key has begun to follow another since `before`.
+spec fn Advisor.has_no_new_partner(self, before: Advisor<K>) -> Bool {
+  every key: K {
+    every other: K { not @follows(key, other) or before.follows(key, other) }
+  }
+}
 
 spec fn Advisor.has_room(self, keys: Int) -> Bool {
   @tracker.entries.size + keys <= @options.capacity
