@@ -120,29 +120,122 @@ pub fn Advisor.plan(self, keys: [K], failures: Size) -> List<K> {
     every key in result { @stats(key) is not none }
   }
 
+  // Before that, the costs decide.
+  claim failures >= @options.allowed_failures
+    or every key in keys { result.has(key) == @is_worth_reserving(key, @tracked(keys)) }
+
+  // So a key whose retries cost clearly more than its queue is always listed. One whose retries
+  // don't is only listed for the sake of others, and no list is made that saves nothing on any key.
+  claim every key in keys { not @pays_alone(key) or result.has(key) }
+  claim failures >= @options.allowed_failures
+    or every key in result { @pays_alone(key) or @has_company(key, keys) }
+  claim failures >= @options.allowed_failures
+    or result.is_empty()
+    or any key in result { @saves_anything(key) }
+
+  // No queue, however long, keeps a key that's in a rush from being listed.
+  claim every key in keys { not @is_in_costly_rush(key) or result.has(key) }
+
+  // A burst doesn't send operations into a long queue, except for the sake of other keys.
+  claim failures >= @options.allowed_failures or every key in result {
+    not @has_credit_and_long_queue(key) or @has_company(key, keys)
+  }
+
+  prove every key in keys { not @is_in_costly_rush(key) or @pays_alone(key) } by {
+    rush_and_burst(self, key)
+  }
+
+  prove every key in keys {
+    failures >= @options.allowed_failures
+      or not (@has_credit_and_long_queue(key) and @pays_alone(key))
+  } by {
+    rush_and_burst(self, key)
+  }
+
   if failures >= @options.allowed_failures { return in_order(keys) }
-  tracked = keys.filter(key => @tracker.entries.has(key))
+  tracked = @tracked(keys)
   chosen = @worth_reserving(tracked)
-  in_order(tracked.filter(key => chosen.has(key)))
+  prove every key in keys { tracked.has(key) or not @is_worth_reserving(key, tracked) }
+  prove every key in keys { chosen.has(key) == @is_worth_reserving(key, tracked) }
+  prove every key in keys { not @has_company(key, tracked) or @has_company(key, keys) }
+  ordered = in_order(tracked.filter(key => chosen.has(key)))
+  prove every key: K { ordered.has(key) == chosen.has(key) }
+  prove ordered.is_empty() or chosen.has(ordered[0])
+  ordered
 }
+
+fn Advisor.tracked(self, keys: [K]) -> List<K> { keys.filter(key => @tracker.entries.has(key)) }
 
 // Keys that clash together are weighed together, since it's no use to queue for one and then fail
 // on the next. If that doesn't pay, each still has its own chance.
 fn Advisor.worth_reserving(self, keys: [K]) -> Set<K> {
+  claim every key in keys { result.has(key) == @is_worth_reserving(key, keys) }
+  claim every key in result {
+    keys.has(key) and (@pays_alone(key) or @has_company(key, keys))
+  }
+
+  claim result.is_empty() or any key in result { @saves_anything(key) }
+
   var chosen = Set<K>()
-  for group in @split(keys) {
+  groups = @split(keys)
+  for at, group in groups {
+    invariant every key: K {
+      chosen.has(key)
+        == any done in groups[..at] { done.has(key) and (@pays(done) or @pays_alone(key)) }
+    }
+
     chosen.extend(if @pays(group) { group } else { group.filter(key => @pays([key])) })
   }
 
+  prove every group in groups {
+    every key in group { group.size == 1 or @has_company(key, keys) }
+  } by {
+    chain_has_company(self, group, key, keys)
+  }
+
+  prove every key in chosen {
+    keys.has(key) and (@pays_alone(key) or @has_company(key, keys))
+  }
+
+  prove chosen.is_empty() or any key in chosen { @saves_anything(key) }
+
   // The operation can't get through while any of these is unreserved. So they're weighed together
   // too, whatever their links, and without the queues of their partners.
-  failing = keys.filter(key => @tracker.get(key) is some(seen) and seen.history.always_fails())
-  if @pays(in_order(failing)) { chosen.extend(failing) }
+  failing = @failing(keys)
+  prove every key in failing { failing.size == 1 or @has_company(key, keys) } by {
+    prove failing.size == 1 or failing[0] != key or failing[1] != key
+  }
+
+  if @pays(failing) { chosen.extend(failing) }
   chosen
 }
 
+// Returns those of the keys that are in a rush, once each.
+fn Advisor.failing(self, keys: [K]) -> List<K> {
+  claim every key: K { result.has(key) == (keys.has(key) and @is_in_rush(key)) }
+  claim every j in 0..result.size {
+    every i in 0..j { result[i] != result[j] }
+  }
+
+  in_order(keys.filter(key => @tracker.get(key) is some(seen) and seen.history.always_fails()))
+}
+
 fn Advisor.pays(self, keys: [K]) -> Bool {
-  favor_reserving(keys.filter_map(key => @costs(key)), @options.min_saving)
+  claim if keys.size == 1 { result == @pays_alone(keys[0]) }
+  claim if result {
+    any key in keys { @saves_anything(key) }
+  }
+
+  costs = keys.filter_map(key => @costs(key))
+  prove if keys.size == 1 {
+    if @costs(keys[0]) is some(only) {
+      costs.size == 1 and identical(costs[0], only)
+    } else {
+      costs.size == 0
+    }
+  }
+
+  favor_reserving(costs, @options.min_saving)
 }
 
 fn Advisor.costs(self, key: K) -> Costs? {
@@ -423,6 +516,10 @@ fn Advisor.age(edit self) {
 // Returns none if the key isn't tracked, because it has had no conflicts or has been forgotten.
 pub fn Advisor.stats(self, key: K) -> Stats? {
   claim (result is none) == (@history(key) is none)
+  claim if result is some(stats) and @costs(key) is some(costs) {
+    identical((stats.retry_cost, stats.reserve_cost), (costs.retrying, costs.reserving))
+  }
+
   claim if result is some(stats) and @history(key) is some(seen) {
     (stats.attempts, stats.conflicts, stats.lost, stats.waited)
       == (seen.attempts(), seen.conflicts(), seen.lost(), seen.waited())
@@ -499,6 +596,48 @@ spec fn Advisor.are_linked(self, key: K, other: K) -> Bool {
   @follows(key, other) and @follows(other, key)
 }
 
+// Whether a key pays by itself, with its group, or with the others that are in a rush.
+spec fn Advisor.is_worth_reserving(self, key: K, tracked: [K]) -> Bool {
+  @pays_alone(key)
+    or (any group in @split(tracked) { group.has(key) and @pays(group) })
+    or (@is_in_rush(key) and @pays(@failing(tracked)))
+}
+
+spec fn Advisor.pays_alone(self, key: K) -> Bool {
+  @costs(key) is some(costs)
+    and costs.retrying - costs.reserving > @options.min_saving * costs.attempt
+}
+
+spec fn Advisor.saves_anything(self, key: K) -> Bool {
+  @costs(key) is some(costs) and costs.retrying > costs.reserving
+}
+
+spec fn Advisor.is_in_rush(self, key: K) -> Bool {
+  @history(key) is some(seen) and seen.is_in_rush()
+}
+
+// Whether a key is in a rush, and reserving would save enough lost work. Waiting has no part in it.
+spec fn Advisor.is_in_costly_rush(self, key: K) -> Bool {
+  seen = @history(key) else return false
+  saved = seen.lost_by_retrying() - seen.lost_though_reserved()
+  seen.is_in_rush() and saved > @options.min_saving * seen.mean_duration()
+}
+
+// Whether a key has credit, and half of its queue outweighs its retries, with room for rounding.
+spec fn Advisor.has_credit_and_long_queue(self, key: K) -> Bool {
+  seen = @history(key) else return false
+  seen.credit_left() > 0
+    and @options.wait_weight <= 1e30
+    and seen.lost_by_retrying() <= 0.499 * @options.wait_weight * seen.queue() - 1e-30
+}
+
+// Whether another of the keys is linked to this one, or is in a rush along with it.
+spec fn Advisor.has_company(self, key: K, keys: [K]) -> Bool {
+  any other in keys {
+    other != key and (@are_linked(key, other) or (@is_in_rush(key) and @is_in_rush(other)))
+  }
+}
+
 // Whether each key but the first is linked to an earlier one, so that links connect them all.
 spec fn Advisor.is_chain(self, keys: [K]) -> Bool {
   every j in 1..keys.size {
@@ -556,4 +695,27 @@ fn in_order<K: Ordered + Copy>(keys: [K]) -> List<K> {
   var ordered = keys.sorted()
   ordered.dedup()
   ordered
+}
+
+proof fn rush_and_burst<K: Key + Ordered + Copy + Owned>(advisor: Advisor<K>, key: K) {
+  claim if advisor.is_in_costly_rush(key) { advisor.pays_alone(key) }
+  claim if advisor.has_credit_and_long_queue(key) and advisor.options.allowed_failures >= 1 {
+    not advisor.pays_alone(key)
+  }
+}
+
+proof fn chain_has_company<K: Key + Ordered + Copy + Owned>(
+  advisor: Advisor<K>,
+  group: [K],
+  key: K,
+  keys: [K],
+) {
+  require advisor.is_chain(group), group.has(key), every other in group { keys.has(other) }
+  require every j in 0..group.size {
+    every i in 0..j { group[i] != group[j] }
+  }
+
+  claim group.size == 1 or advisor.has_company(key, keys)
+
+  prove group.size == 1 or advisor.are_linked(group[0], group[1])
 }

@@ -70,8 +70,23 @@ pub data Costs { retrying: F64, reserving: F64, attempt: F64 }
 
 // Whether reserving all of these keys saves more than `min_saving` of an attempt's work.
 pub fn favor_reserving(keys: [Costs], min_saving: F64) -> Bool {
+  claim result == (total_saving(keys) > min_saving * longest_attempt(keys))
+  claim if keys is [only] and only.attempt >= 0.0 {
+    result == (only.retrying - only.reserving > min_saving * only.attempt)
+  }
+
+  claim if result and min_saving >= 0.0 {
+    any costs in keys { costs.retrying > costs.reserving }
+  }
+
   var saving = 0.0, attempt = 0.0
-  for costs in keys {
+  for at, costs in keys {
+    invariant identical(saving, total_saving(keys[..at]))
+      and identical(attempt, longest_attempt(keys[..at]))
+    invariant not (attempt < 0.0)
+    invariant not (saving > 0.0)
+      or any earlier in keys[..at] { earlier.retrying > earlier.reserving }
+
     saving += costs.retrying - costs.reserving
     attempt = max(attempt, costs.attempt)
   }
@@ -120,14 +135,56 @@ pub fn History.always_fails(self) -> Bool {
 // The chance that an optimistic operation gets past the key before it runs out of failures. If it
 // doesn't, it's told to reserve the key, and stands in the queue after all.
 fn History.chance_to_avoid_queue(self, allowed_failures: Size) -> F64 {
-  1.0 - (F64(@latest_failures()) / F64(latest_attempts)).powi(allowed_failures)
+  claim 0.0 <= result <= 1.0
+  claim if @is_in_rush() { result == 0.0 }
+  claim if @credit > 0 and allowed_failures >= 1 { result >= 0.5 }
+
+  1.0 - in_a_row(F64(@latest_failures()) / F64(latest_attempts), allowed_failures)
+}
+
+// The chance that something happens so many times in a row. Proofs can't see inside `powi`.
+fn in_a_row(chance: F64, times: Size) -> F64 {
+  proved require 0.0 <= chance <= 1.0
+
+  claim 0.0 <= result <= 1.0
+  claim if chance == 1.0 { result == 1.0 }
+  claim if times >= 1 and chance <= 0.5 { result <= 0.5 }
+
+  var product = 1.0, square = chance, left = times
+  while left > 0 {
+    invariant 0.0 <= product <= 1.0 and 0.0 <= square <= 1.0
+    invariant if chance == 1.0 { product == 1.0 and square == 1.0 }
+    invariant if times >= 1 and chance <= 0.5 { square <= 0.5 and (left > 0 or product <= 0.5) }
+    decreases left
+
+    if left % 2 == 1 { product *= square }
+    square *= square
+    left /= 2
+  }
+
+  product
 }
 
 // A conflict on a key that was reserved counts against reserving it, since that didn't help.
 pub fn History.costs(self, wait_weight: F64, allowed_failures: Size) -> Costs {
+  proved require wait_weight.is_finite() and wait_weight >= 0.0
+
+  claim result.retrying == @lost_by_retrying() and result.attempt == @mean_duration() >= 0.0
+  claim if @is_in_rush() { result.reserving == @lost_though_reserved() }
+
+  // The whole queue is the most that can count, and while there's credit at least half of it does.
+  // These leave room for rounding, and leave out a weight so large that a cost could overflow.
+  claim if wait_weight <= 1e30 {
+    0.0 <= result.reserving <= 1.001 * (@lost_though_reserved() + wait_weight * @queue()) + 1e-30
+  }
+
+  claim if wait_weight <= 1e30 and @credit > 0 and allowed_failures >= 1 {
+    result.reserving >= 0.499 * wait_weight * @queue() - 1e-30
+  }
+
   worked = @optimistic.worked + @reserved.worked
   Costs {
-    retrying: @optimistic.cost(wait_weight),
+    retrying: @optimistic.cost(wait_weight: 0.0),
     reserving: @reserved.cost(wait_weight * @chance_to_avoid_queue(allowed_failures)),
     attempt: worked.float_seconds() / F64(max(@attempts(), 1)),
   }
@@ -241,4 +298,25 @@ pub spec fn History.is_in_rush(self) -> Bool {
 pub spec fn History.is_blank(self) -> Bool {
   none_yet = Tally { conflicts: 0, passes: 0, worked: 0s, lost: 0s, waited: 0s }
   self == History { optimistic: none_yet, reserved: none_yet, latest: 0, credit: 0 }
+}
+
+// These three are in seconds, for each operation that got past the key.
+pub spec fn History.lost_by_retrying(self) -> F64 { @optimistic.spread(@optimistic.lost) }
+pub spec fn History.lost_though_reserved(self) -> F64 { @reserved.spread(@reserved.lost) }
+pub spec fn History.queue(self) -> F64 { @reserved.spread(@reserved.waited) }
+
+spec fn Tally.spread(self, time: Duration) -> F64 { time.float_seconds() / F64(@passes + 12) }
+
+pub spec fn History.mean_duration(self) -> F64 {
+  (@optimistic.worked + @reserved.worked).float_seconds() / F64(max(@attempts(), 1))
+}
+
+pub spec fn total_saving(keys: [Costs]) -> F64 {
+  last = keys.last() else return 0.0
+  total_saving(keys[..keys.size - 1]) + (last.retrying - last.reserving)
+}
+
+pub spec fn longest_attempt(keys: [Costs]) -> F64 {
+  last = keys.last() else return 0.0
+  max(longest_attempt(keys[..keys.size - 1]), last.attempt)
 }
