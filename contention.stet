@@ -8,9 +8,11 @@ pub module
 
 must only panic explicitly
 
+part proofs/contention
+
 import ./groups { Partners, are_apart, connect }
 import ./history { Costs, History, Visit, favor_reserving }
-import ./tracker { Span, Tracker }
+import ./tracker { Span, Tracker, max_micros }
 
 pub type Ratio = F64 where it.is_finite() and it >= 0.0
 
@@ -102,6 +104,7 @@ pub type Advisor<K: Key + Ordered + Copy + Owned> {
 pub fn Advisor.new(options: Options = Options {}) -> Advisor<K> {
   claim identical(result.options, options) and result.reports_since_fading == 0
   claim every key: K { result.stats(key) is none }
+  claim result.total_weight() == 0
 
   Advisor { options, tracker: Tracker.new(options.capacity) }
 }
@@ -319,6 +322,22 @@ pub fn Advisor.record(edit self, report: Report<K>) fails BadReport {
     }
   }
 
+  // No crowd can push out a key whose lead is more than twice what the report cost.
+  claim every key: K {
+    if succeeds and (old self).aged_lead(key) > 2 * report.cost() {
+      @has_learned(key, report, (old self).aged_history(key))
+    }
+  }
+
+  // A lead only changes by the time that's charged. proved.stet follows that through many reports.
+  claim if succeeds { @total_weight() <= (old self).aged_total() + report.cost() }
+  claim every key: K {
+    if succeeds and (old self).aged_total() + report.cost() <= max_micros {
+      @lead(key)
+        >= (old self).aged_lead(key) + @options.capacity * @charge(key, report) - 2 * report.cost()
+    }
+  }
+
   // A full table makes room.
   claim if succeeds and not report.conflicts.is_empty() {
     any key in report.conflicts { @history(key) is not none }
@@ -338,100 +357,143 @@ pub fn Advisor.record(edit self, report: Report<K>) fails BadReport {
 
   // A Duration counts microseconds. Faster work would seem free to repeat if it counted as none.
   work = max(duration, 1us)
-  lost_each = share(work, named.size)
+  attempt = Attempt { keys, reserved, named, work, lost_each: share(work, named.size), waited }
+  proof costs_no_more(attempt, report)
 
   @age()
-  @admit(named, lost_each)
-
-  // Nothing says which key the attempt queued for, but it's unlikely to be an untracked one.
-  waited_each = share(waited, reserved.count(key => @tracker.entries.has(key)))
+  spec aged = self
+  @admit(attempt.named, attempt.lost_each)
   spec admitted = self
-  prove every key: K { keys.has(key) == report.keys.has(key) }
-  prove every key: K { reserved.has(key) == report.reserved.has(key) }
-  prove every key: K { named.has(key) == report.conflicts.has(key) }
-  prove named.is_empty() == report.conflicts.is_empty()
-  for key in keys {
-    invariant identical(@options, admitted.options)
-      and @reports_since_fading == admitted.reports_since_fading
-    invariant every other: K {
-      @history(other)
-        == if keys.has(other) and not _rest.has(other) {
-          admitted.history(other)?.after(admitted.visit(other, report))
-        } else {
-          admitted.history(other)
-        }
-    }
+  @note_visits(attempt)
+  spec visited = self
+  if not attempt.named.is_empty() { @note_partners(attempt.keys, attempt.named) }
 
-    was_reserved = reserved.has(key)
-    @note_visit(key, Visit {
-      was_reserved,
-      got_through: named.is_empty(),
-      duration: work,
-      waited: if was_reserved { waited_each } else { 0s },
-      lost: if named.has(key) { lost_each } else { none },
-    })
-  }
-
-  if not named.is_empty() { @note_partners(keys, named) }
-  prove every key: K {
-    @tracker.entries.has(key) == admitted.tracker.entries.has(key)
-  } by {
-    prove (@history(key) is none) == (admitted.history(key) is none)
-  }
-
-  prove reserved.count(key => @tracker.entries.has(key))
-    == reserved.count(key => admitted.tracker.entries.has(key))
-  prove every key: K { @visit(key, report) == admitted.visit(key, report) }
+  proof same_visits(self, admitted, attempt, report)
   prove every key: K {
     @history(key) is none or @has_learned(key, report, admitted.history(key))
   }
+
+  prove every key: K { report.conflicts.has(key) or @is_spared(key, old self) } by {
+    is_no_blame(self, old self, key, report)
+  }
+
+  prove every key: K { @lead(key) == visited.lead(key) } by {
+    prove @tracker.weight(key) == visited.tracker.weight(key)
+  }
+
+  prove every key: K { aged.lead(key) <= 0 or aged.history(key) is not none }
+  prove every key: K {
+    aged.lead(key) <= 2 * report.cost() or admitted.history(key) == aged.history(key)
+  }
+
+  prove every key: K {
+    admitted.history(key) is none or @has_learned(key, report, admitted.history(key))
+  }
+
+  prove report.conflicts.is_empty()
+    or any key in report.conflicts { admitted.history(key) is not none }
+  prove @has_charged(aged, report.cost(), key => @charge(key, report)) by {
+    prove every key: K {
+      @charge(key, report) == attempt.lost_by(key) + admitted.waiting_of(key, attempt)
+    }
+
+    charges_add_up(
+      aged,
+      admitted,
+      self,
+      attempt.named.size * attempt.lost_each.micros(),
+      attempt.most_waiting(),
+      report.cost(),
+      key => attempt.lost_by(key),
+      key => admitted.waiting_of(key, attempt),
+    )
+  }
+}
+
+// A report that has been checked, with no key repeated.
+data Attempt<K: Key + Copy + Owned> {
+  keys: Set<K>,
+  reserved: Set<K>,
+  named: Set<K>,
+  work: Span,
+  // Each named key's share of the work.
+  lost_each: Span,
+  waited: Span,
 }
 
 fn Advisor.admit(edit self, named: Set<K>, lost: Span) {
   claim @has_no_new_partner(old self)
   claim identical(@options, old @options) and @reports_since_fading == old @reports_since_fading
-  claim every key: K {
-    @history(key) is none
-      or @history(key) == (old self).history(key)
-      or (named.has(key) and @history(key) == History.new())
-  }
+  claim @has_admitted(old self, named.size, lost, key => named.has(key))
 
-  claim if (old self).has_room(named.size) {
-    every key: K {
-      @history(key)
-        == if named.has(key) {
-          (old self).history(key) else History.new()
-        } else {
-          (old self).history(key)
-        }
-    }
-  }
-
-  claim named.is_empty() or any key in named { @history(key) is not none }
-
-  spec var admitted = 0
+  spec var done = 0
   for key in named {
-    invariant every other: K {
-      @history(other) is none
-        or @history(other) == (old self).history(other)
-        or (named.has(other) and @history(other) == History.new())
-    }
-
-    invariant admitted == 0 or any other in named { @history(other) is not none }
-    invariant admitted + _rest.size() == named.size
-    invariant if (old self).has_room(named.size) {
-      @tracker.entries.size <= old @tracker.entries.size + admitted and every other: K {
-        @history(other)
-          == if named.has(other) and not _rest.has(other) {
-            (old self).history(other) else History.new()
-          } else {
-            (old self).history(other)
-          }
-      }
-    }
+    invariant done + _rest.size() == named.size
+    invariant @has_admitted(
+      old self,
+      done,
+      lost,
+      other => named.has(other) and not _rest.has(other),
+    )
 
     @tracker.admit(key, lost, Evidence.new())
-    spec admitted += 1
+    spec done += 1
+  }
+}
+
+fn Advisor.note_visits(edit self, attempt: Attempt<K>) {
+  proved require every key in attempt.reserved { attempt.keys.has(key) }
+
+  claim @has_no_new_partner(old self)
+  claim identical(@options, old @options) and @reports_since_fading == old @reports_since_fading
+  claim @has_visited(old self, attempt, key => attempt.keys.has(key))
+  claim @has_charged(old self, attempt.most_waiting(), key => (old self).waiting_of(key, attempt))
+
+  // Nothing says which key the attempt queued for, but it's unlikely to be an untracked one.
+  queues = attempt.reserved.count(key => @tracker.entries.has(key))
+  waited_each = share(attempt.waited, queues)
+  spec var charged = List<K>()
+  for key in attempt.keys {
+    invariant identical(@options, old @options)
+      and @reports_since_fading == old @reports_since_fading
+    invariant @has_visited(
+      old self,
+      attempt,
+      other => attempt.keys.has(other) and not _rest.has(other),
+    )
+    invariant charged.all_distinct(other => other)
+    invariant every other: K {
+      charged.has(other) == ((old self).is_queue(other, attempt) and not _rest.has(other))
+    }
+
+    invariant @has_charged(
+      old self,
+      charged.size * waited_each.micros(),
+      other => Int(charged.has(other)) * waited_each.micros(),
+    )
+
+    spec charged = if (old self).is_queue(key, attempt) { charged + [key] } else { charged }
+    was_reserved = attempt.reserved.has(key)
+    @note_visit(key, Visit {
+      was_reserved,
+      got_through: attempt.named.is_empty(),
+      duration: attempt.work,
+      waited: if was_reserved { waited_each } else { 0s },
+      lost: if attempt.named.has(key) { attempt.lost_each } else { none },
+    })
+  }
+
+  prove charged.size <= queues by {
+    pigeonhole(
+      charged,
+      key => key,
+      attempt.reserved.keys().filter(key => (old @tracker.entries).has(key)),
+    )
+  }
+
+  prove charged.size * waited_each.micros() <= attempt.most_waiting()
+  prove every key: K {
+    Int(charged.has(key)) * waited_each.micros() == (old self).waiting_of(key, attempt)
   }
 }
 
@@ -440,6 +502,8 @@ fn Advisor.note_visit(edit self, key: K, visit: Visit) {
   claim identical(@options, old @options) and @reports_since_fading == old @reports_since_fading
   claim every other: K { other == key or @history(other) == (old self).history(other) }
   claim @history(key) == (old self).history(key)?.after(visit)
+  spec added = if old @tracker.entries.has(key) { visit.waited.micros() } else { 0 }
+  claim @has_charged(old self, added, other => if other == key { added } else { 0 })
 
   @tracker.update(key, (edit entry) => {
     entry.weight += visit.waited
@@ -453,6 +517,8 @@ fn Advisor.note_visit(edit self, key: K, visit: Visit) {
 fn Advisor.note_partners(edit self, keys: Set<K>, named: Set<K>) {
   claim identical(@options, old @options) and @reports_since_fading == old @reports_since_fading
   claim every key: K { @history(key) == (old self).history(key) }
+  claim @total_weight() == (old self).total_weight()
+    and every key: K { @tracker.weight(key) == (old @tracker).weight(key) }
   claim every key: K {
     every other: K {
       not @follows(key, other)
@@ -491,6 +557,8 @@ fn Advisor.age(edit self) {
   claim identical(@options, old @options)
   claim every key: K { @history(key) == (old self).aged_history(key) }
   claim @tracker.entries.size <= old @tracker.entries.size
+  claim @total_weight() <= (old self).aged_total()
+    and every key: K { @lead(key) >= (old self).aged_lead(key) }
   claim @reports_since_fading == (old @reports_since_fading) % @options.half_life + 1
 
   if @reports_since_fading == @options.half_life {
@@ -507,6 +575,8 @@ fn Advisor.age(edit self) {
       }
     }
 
+    prove every key: K { 2 * @tracker.weight(key) >= (old @tracker).weight(key) - 1 }
+    prove every key: K { 2 * @lead(key) >= (old self).lead(key) - @options.capacity }
     @reports_since_fading = 0
   }
 
@@ -645,21 +715,44 @@ spec fn Advisor.is_chain(self, keys: [K]) -> Bool {
   }
 }
 
-// Whether no key has begun to follow another since `before`.
-spec fn Advisor.has_no_new_partner(self, before: Advisor<K>) -> Bool {
-  every key: K {
-    every other: K { not @follows(key, other) or before.follows(key, other) }
-  }
-}
-
 spec fn Advisor.has_room(self, keys: Int) -> Bool {
   @tracker.entries.size + keys <= @options.capacity
+}
+
+// Whether the next report begins a new half-life.
+pub spec fn Advisor.is_due_to_fade(self) -> Bool { @reports_since_fading == @options.half_life }
+
+// Weights, costs and charges are in microseconds.
+pub spec fn Advisor.total_weight(self) -> Int { @tracker.total() }
+
+// This is positive if a key has more than 2 / capacity of the weight.
+pub spec fn Advisor.lead(self, key: K) -> Int { @tracker.lead(key) }
+
+// Limits on those two as the next report finds them. Halving rounds each weight down.
+pub spec fn Advisor.aged_total(self) -> Int {
+  if @is_due_to_fade() { @total_weight() / 2 } else { @total_weight() }
+}
+
+pub spec fn Advisor.aged_lead(self, key: K) -> Int {
+  if @is_due_to_fade() { (@lead(key) - @options.capacity).ceil_div(2) } else { @lead(key) }
+}
+
+// An attempt's lost work and waiting, with a microsecond for each share that may be rounded up.
+pub spec fn Report.cost(self) -> Int {
+  lost = if @conflicts.is_empty() { 0 } else { max(@duration.micros(), 0) + @conflicts.size }
+  lost + if @reserved.is_empty() { 0 } else { max(@waited.micros(), 0) + @reserved.size }
+}
+
+// A key's share of the report that was just recorded. Only a tracked key is charged for waiting.
+pub spec fn Advisor.charge(self, key: K, report: Report<K>) -> Int {
+  visit = @visit(key, report)
+  (visit.lost else 0s).micros() + if @history(key) is none { 0 } else { visit.waited.micros() }
 }
 
 // A key's history as the next report finds it. If a half-life is up, it has faded, or is gone.
 spec fn Advisor.aged_history(self, key: K) -> History? {
   entry = try @tracker.entries.get(key)
-  if @reports_since_fading < @options.half_life { return entry.value.history }
+  if not @is_due_to_fade() { return entry.value.history }
   if entry.weight >= 2us { entry.value.history.faded() } else { none }
 }
 
@@ -695,27 +788,4 @@ fn in_order<K: Ordered + Copy>(keys: [K]) -> List<K> {
   var ordered = keys.sorted()
   ordered.dedup()
   ordered
-}
-
-proof fn rush_and_burst<K: Key + Ordered + Copy + Owned>(advisor: Advisor<K>, key: K) {
-  claim if advisor.is_in_costly_rush(key) { advisor.pays_alone(key) }
-  claim if advisor.has_credit_and_long_queue(key) and advisor.options.allowed_failures >= 1 {
-    not advisor.pays_alone(key)
-  }
-}
-
-proof fn chain_has_company<K: Key + Ordered + Copy + Owned>(
-  advisor: Advisor<K>,
-  group: [K],
-  key: K,
-  keys: [K],
-) {
-  require advisor.is_chain(group), group.has(key), every other in group { keys.has(other) }
-  require every j in 0..group.size {
-    every i in 0..j { group[i] != group[j] }
-  }
-
-  claim group.size == 1 or advisor.has_company(key, keys)
-
-  prove group.size == 1 or advisor.are_linked(group[0], group[1])
 }

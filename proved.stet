@@ -1,6 +1,48 @@
-// The rules that span several calls. Nothing here is built.
+// The rules that span several calls. Nothing calls these, but they're proved with the package.
 
+import ./contention { Advisor, Options, Report }
 import ./history { History, Visit }
+import ./tracker { max_micros }
+
+// After any reports at all, a key is tracked if it has lately cost more than 2 / capacity of all
+// the time. `own` and `all` count microseconds, which fade, but aren't lost when a key is evicted.
+pub fn a_heavy_key_is_tracked(options: Options, reports: [Report<Int>], key: Int) {
+  var advisor = Advisor<Int>.new(options)
+  spec var own = 0
+  spec var all = 0
+  spec var has_overflowed = false
+  for report in reports {
+    invariant identical(advisor.options, options)
+      and own >= 0
+      and 0 <= advisor.total_weight() <= all
+    invariant has_overflowed or options.capacity * (own - 1) - 2 * all <= advisor.lead(key)
+
+    spec divisor = if advisor.is_due_to_fade() { 2 } else { 1 }
+    spec before = advisor
+    spec own_left = own / divisor
+    spec all_left = all.ceil_div(divisor)
+    prove before.aged_total() <= all_left
+    prove has_overflowed
+        or options.capacity * (own_left - 1) - 2 * all_left <= before.aged_lead(key) by {
+      prove options.capacity * divisor * own_left <= options.capacity * own
+    }
+
+    advisor.record(report) catch _ { continue }
+    spec own = own_left + advisor.charge(key, report)
+    spec all = all_left + report.cost()
+    spec has_overflowed = has_overflowed or all > max_micros
+    prove has_overflowed
+      or advisor.lead(key)
+        >= before.aged_lead(key)
+          + options.capacity * advisor.charge(key, report)
+          - 2 * report.cost()
+  }
+
+  // This is the rule. It's no claim, since a claim can't name `own` and `all`.
+  prove if not has_overflowed and options.capacity * (own - 1) > 2 * all {
+    advisor.stats(key) is not none
+  }
+}
 
 // All that can happen to a key's history while it's tracked.
 pub type Event = attempt(Visit) | half_life

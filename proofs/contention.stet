@@ -1,0 +1,174 @@
+// Lemmas, and the terms that only the private helpers' claims use.
+
+part of contention
+
+// Whether no key has begun to follow another since `before`.
+spec fn Advisor.has_no_new_partner(self, before: Advisor<K>) -> Bool {
+  every key: K {
+    every other: K { not @follows(key, other) or before.follows(key, other) }
+  }
+}
+
+// Whether no more than `total` has been added to the weights since `before`, and each key's lead
+// shows its part of that.
+spec fn Advisor.has_charged(self, before: Advisor<K>, total: Int, part: fn(K) -> Int) -> Bool {
+  @total_weight() <= before.total_weight() + total and every key: K {
+    gained = if before.total_weight() + total <= max_micros { part(key) } else { 0 }
+    @lead(key) >= before.lead(key) + @options.capacity * gained - 2 * total
+  }
+}
+
+// Whether `count` keys, which `is_done` picks out, have been admitted since `before`.
+spec fn Advisor.has_admitted(
+  self,
+  before: Advisor<K>,
+  count: Int,
+  lost: Span,
+  is_done: fn(K) -> Bool,
+) -> Bool {
+  added = count * lost.micros()
+  @has_charged(before, added, key => Int(is_done(key)) * lost.micros())
+    and @tracker.entries.size <= before.tracker.entries.size + count
+    and (count == 0 or any key: K { is_done(key) and @history(key) is not none })
+    and every key: K {
+      if before.has_room(count) or before.lead(key) > 2 * added {
+        @history(key)
+          == if is_done(key) { before.history(key) else History.new() } else { before.history(key) }
+      } else {
+        @history(key) is none
+          or @history(key) == before.history(key)
+          or (is_done(key) and @history(key) == History.new())
+      }
+    }
+}
+
+// Whether the keys that `is_done` picks out have had their visits since `before`, and no others.
+spec fn Advisor.has_visited(
+  self,
+  before: Advisor<K>,
+  attempt: Attempt<K>,
+  is_done: fn(K) -> Bool,
+) -> Bool {
+  every key: K {
+    seen = before.history(key)
+    @history(key) == if is_done(key) { seen?.after(before.visit_in(key, attempt)) } else { seen }
+  }
+}
+
+spec fn Advisor.visit_in(self, key: K, attempt: Attempt<K>) -> Visit {
+  queues = attempt.reserved.count(other => @tracker.entries.has(other))
+  Visit {
+    was_reserved: attempt.reserved.has(key),
+    got_through: attempt.named.is_empty(),
+    duration: attempt.work,
+    waited: if attempt.reserved.has(key) { share(attempt.waited, queues) } else { 0s },
+    lost: if attempt.named.has(key) { attempt.lost_each } else { none },
+  }
+}
+
+spec fn Advisor.is_queue(self, key: K, attempt: Attempt<K>) -> Bool {
+  attempt.reserved.has(key) and @history(key) is not none
+}
+
+spec fn Advisor.waiting_of(self, key: K, attempt: Attempt<K>) -> Int {
+  if @is_queue(key, attempt) { @visit_in(key, attempt).waited.micros() } else { 0 }
+}
+
+spec fn Attempt.lost_by(self, key: K) -> Int { Int(@named.has(key)) * @lost_each.micros() }
+
+spec fn Attempt.most_waiting(self) -> Int {
+  if @reserved.is_empty() { 0 } else { @waited.micros() + @reserved.size }
+}
+
+spec fn Attempt.is_of(self, report: Report<K>) -> Bool {
+  identical(@reserved, Set.of(report.reserved))
+    and identical(@named, Set.of(report.conflicts))
+    and report.duration >= 0s
+    and @work == max(report.duration, 1us)
+    and @lost_each == share(@work, @named.size)
+    and @waited == report.waited
+}
+
+proof fn rush_and_burst<K: Key + Ordered + Copy + Owned>(advisor: Advisor<K>, key: K) {
+  claim if advisor.is_in_costly_rush(key) { advisor.pays_alone(key) }
+  claim if advisor.has_credit_and_long_queue(key) and advisor.options.allowed_failures >= 1 {
+    not advisor.pays_alone(key)
+  }
+}
+
+proof fn chain_has_company<K: Key + Ordered + Copy + Owned>(
+  advisor: Advisor<K>,
+  group: [K],
+  key: K,
+  keys: [K],
+) {
+  require advisor.is_chain(group), group.has(key), every other in group { keys.has(other) }
+  require every j in 0..group.size {
+    every i in 0..j { group[i] != group[j] }
+  }
+
+  claim group.size == 1 or advisor.has_company(key, keys)
+
+  prove group.size == 1 or advisor.are_linked(group[0], group[1])
+}
+
+proof fn costs_no_more<K: Key + Copy + Owned>(attempt: Attempt<K>, report: Report<K>) {
+  require Set.of(report.reserved) returns _, Set.of(report.conflicts) returns _
+  require attempt.is_of(report)
+
+  claim attempt.named.size * attempt.lost_each.micros() + attempt.most_waiting() <= report.cost()
+
+  prove attempt.named.size <= report.conflicts.size
+    and attempt.reserved.size <= report.reserved.size
+}
+
+proof fn same_visits<K: Key + Ordered + Copy + Owned>(
+  now: Advisor<K>,
+  before: Advisor<K>,
+  attempt: Attempt<K>,
+  report: Report<K>,
+) {
+  require Set.of(report.reserved) returns _, Set.of(report.conflicts) returns _
+  require attempt.is_of(report)
+  require every key: K { (now.history(key) is none) == (before.history(key) is none) }
+
+  claim every key: K { now.visit(key, report) == before.visit_in(key, attempt) }
+
+  prove every key: K {
+    now.tracker.entries.has(key) == before.tracker.entries.has(key)
+  } by {
+    prove (now.history(key) is none) == (before.history(key) is none)
+  }
+
+  prove attempt.reserved.count(key => now.tracker.entries.has(key))
+    == attempt.reserved.count(key => before.tracker.entries.has(key))
+}
+
+proof fn is_no_blame<K: Key + Ordered + Copy + Owned>(
+  now: Advisor<K>,
+  before: Advisor<K>,
+  key: K,
+  report: Report<K>,
+) {
+  claim if not report.conflicts.has(key)
+      and (now.history(key) is none or now.has_learned(key, report, before.aged_history(key))) {
+    now.is_spared(key, before)
+  }
+}
+
+proof fn charges_add_up<K: Key + Ordered + Copy + Owned>(
+  a: Advisor<K>,
+  b: Advisor<K>,
+  c: Advisor<K>,
+  first: Int,
+  second: Int,
+  total: Int,
+  f: fn(K) -> Int,
+  g: fn(K) -> Int,
+) {
+  require b.options.capacity == c.options.capacity, first >= 0, second >= 0, first + second <= total
+  require b.has_charged(a, first, f), c.has_charged(b, second, g)
+  require every key: K { f(key) >= 0 and g(key) >= 0 }
+
+  claim c.has_charged(a, total, key => f(key) + g(key))
+}
