@@ -629,7 +629,16 @@ pub fn Advisor.groups(self) -> List<List<K>> {
     }
   }
 
+  claim @options.max_partners >= 2
+    or every group in result { group.size <= @options.max_partners + 1 }
+
   all = @split(@tracker.entries.keys().sorted())
+  prove every group in all {
+    @options.max_partners >= 2 or group.size <= @options.max_partners + 1
+  } by {
+    few_partners_make_small_groups(self, group)
+  }
+
   several = all.filter(group => group.size > 1)
   prove are_apart(several)
   prove every key: K {

@@ -172,3 +172,22 @@ proof fn charges_add_up<K: Key + Ordered + Copy + Owned>(
 
   claim c.has_charged(a, total, key => f(key) + g(key))
 }
+
+// In a chain of three keys, one has two partners.
+proof fn few_partners_make_small_groups<K: Key + Ordered + Copy + Owned>(
+  advisor: Advisor<K>,
+  group: [K],
+) {
+  require advisor.is_chain(group),
+    every j in 0..group.size {
+      every i in 0..j { group[i] != group[j] }
+    }
+
+  claim group.size < 2 or advisor.options.max_partners >= 1
+  claim group.size < 3 or advisor.options.max_partners >= 2
+
+  prove group.size < 2 or advisor.are_linked(group[0], group[1])
+  prove group.size < 3
+    or advisor.are_linked(group[0], group[2])
+    or advisor.are_linked(group[1], group[2])
+}
