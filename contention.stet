@@ -163,7 +163,6 @@ pub fn Advisor.plan(self, keys: [K], failures: Size) -> List<K> {
   prove every key in keys { not @has_company(key, tracked) or @has_company(key, keys) }
   ordered = in_order(tracked.filter(key => chosen.has(key)))
   prove every key: K { ordered.has(key) == chosen.has(key) }
-  prove ordered.is_empty() or chosen.has(ordered[0])
   ordered
 }
 
@@ -358,45 +357,25 @@ pub fn Advisor.record(edit self, report: Report<K>) fails BadReport {
   // A Duration counts microseconds. Faster work would seem free to repeat if it counted as none.
   work = max(duration, 1us)
   attempt = Attempt { keys, reserved, named, work, lost_each: share(work, named.size), waited }
-  proof costs_no_more(attempt, report)
 
   @age()
   spec aged = self
   @admit(attempt.named, attempt.lost_each)
   spec admitted = self
   @note_visits(attempt)
-  spec visited = self
   if not attempt.named.is_empty() { @note_partners(attempt.keys, attempt.named) }
 
   proof same_visits(self, admitted, attempt, report)
-  prove every key: K {
-    @history(key) is none or @has_learned(key, report, admitted.history(key))
-  }
 
   prove every key: K { report.conflicts.has(key) or @is_spared(key, old self) } by {
     is_no_blame(self, old self, key, report)
   }
 
-  prove every key: K { @lead(key) == visited.lead(key) } by {
-    prove @tracker.weight(key) == visited.tracker.weight(key)
-  }
-
   prove every key: K { aged.lead(key) <= 0 or aged.history(key) is not none }
-  prove every key: K {
-    aged.lead(key) <= 2 * report.cost() or admitted.history(key) == aged.history(key)
-  }
-
-  prove every key: K {
-    admitted.history(key) is none or @has_learned(key, report, admitted.history(key))
-  }
 
   prove report.conflicts.is_empty()
     or any key in report.conflicts { admitted.history(key) is not none }
   prove @has_charged(aged, report.cost(), key => @charge(key, report)) by {
-    prove every key: K {
-      @charge(key, report) == attempt.lost_by(key) + admitted.waiting_of(key, attempt)
-    }
-
     charges_add_up(
       aged,
       admitted,

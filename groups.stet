@@ -49,12 +49,10 @@ pub fn Partners.add(edit self, others: Set<K>, limit: Size) {
   // This conflict's keys go first, so that on a tie they replace those that were seen earlier.
   var counts = others.map(other => (other, (@shared.get(other) else 0) + 1))
   for other, count in @shared {
-    invariant counts.all(((_, n)) => 0 <= n <= @conflicts + 1)
     invariant counts.all(
       ((key, n)) => n == @shared_with(key) + Int(others.has(key))
         and (others.has(key) or @shared.has(key))
     )
-    invariant counts.size + _rest.size() <= others.size + @shared.size
     invariant every key: K {
       if others.has(key) or (@shared.has(key) and not _rest.has(key)) {
         counts.any(pair => pair.0 == key)

@@ -112,16 +112,6 @@ proof fn chain_has_company<K: Key + Ordered + Copy + Owned>(
   prove group.size == 1 or advisor.are_linked(group[0], group[1])
 }
 
-proof fn costs_no_more<K: Key + Copy + Owned>(attempt: Attempt<K>, report: Report<K>) {
-  require Set.of(report.reserved) returns _, Set.of(report.conflicts) returns _
-  require attempt.is_of(report)
-
-  claim attempt.named.size * attempt.lost_each.micros() + attempt.most_waiting() <= report.cost()
-
-  prove attempt.named.size <= report.conflicts.size
-    and attempt.reserved.size <= report.reserved.size
-}
-
 proof fn same_visits<K: Key + Ordered + Copy + Owned>(
   now: Advisor<K>,
   before: Advisor<K>,
@@ -136,8 +126,6 @@ proof fn same_visits<K: Key + Ordered + Copy + Owned>(
 
   prove every key: K {
     now.tracker.entries.has(key) == before.tracker.entries.has(key)
-  } by {
-    prove (now.history(key) is none) == (before.history(key) is none)
   }
 
   prove attempt.reserved.count(key => now.tracker.entries.has(key))
@@ -186,7 +174,6 @@ proof fn few_partners_make_small_groups<K: Key + Ordered + Copy + Owned>(
   claim group.size < 2 or advisor.options.max_partners >= 1
   claim group.size < 3 or advisor.options.max_partners >= 2
 
-  prove group.size < 2 or advisor.are_linked(group[0], group[1])
   prove group.size < 3
     or advisor.are_linked(group[0], group[2])
     or advisor.are_linked(group[1], group[2])

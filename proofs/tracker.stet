@@ -22,7 +22,6 @@ proof fn median_lowers_total<K: Key + Copy + Owned, V: Copy + Owned>(
   cut_lowers_total(rows, median)
   spec heavy = rows.count(row => row.value.weight >= median)
   prove 2 * heavy >= rows.size
-  prove 2 * heavy * median.micros() >= rows.size * median.micros()
 }
 
 proof fn half_reach_the_median<K: Key + Copy + Owned, V: Copy + Owned>(
@@ -37,7 +36,6 @@ proof fn half_reach_the_median<K: Key + Copy + Owned, V: Copy + Owned>(
   claim 2 * rows.count(row => row.value.weight >= weights[middle]) >= rows.size
 
   prove weights[middle..].count(weight => weight >= weights[middle]) == weights.size - middle
-  prove 2 * weights.count(weight => weight >= weights[middle]) >= weights.size
 }
 
 // Each key that weighs at least `cut` loses all of it.
