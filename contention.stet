@@ -11,7 +11,7 @@ must only panic explicitly
 part proofs/contention
 
 import ./groups { Partners, are_apart, connect }
-import ./history { Costs, History, Visit, favor_reserving }
+import ./history { Costs, History, Visit, favor_reserving, longest_attempt, total_saving }
 import ./tracker { Span, Tracker, max_micros }
 
 pub type Ratio = F64 where it.is_finite() and it >= 0.0
@@ -166,7 +166,13 @@ pub fn Advisor.plan(self, keys: [K], failures: Size) -> List<K> {
   ordered
 }
 
-fn Advisor.tracked(self, keys: [K]) -> List<K> { keys.filter(key => @tracker.entries.has(key)) }
+fn Advisor.tracked(self, keys: [K]) -> List<K> {
+  claim every key: K {
+    result.has(key) == (keys.has(key) and @history(key) is not none)
+  }
+
+  keys.filter(key => @tracker.entries.has(key))
+}
 
 // Keys that clash together are weighed together, since it's no use to queue for one and then fail
 // on the next. If that doesn't pay, each still has its own chance.
@@ -186,30 +192,35 @@ fn Advisor.worth_reserving(self, keys: [K]) -> Set<K> {
         == any done in groups[..at] { done.has(key) and (@pays(done) or @pays_alone(key)) }
     }
 
-    chosen.extend(if @pays(group) { group } else { group.filter(key => @pays([key])) })
-  }
+    invariant every key in chosen {
+      keys.has(key) and (@pays_alone(key) or @has_company(key, keys))
+    }
 
-  prove every group in groups {
-    every key in group { group.size == 1 or @has_company(key, keys) }
-  } by {
-    chain_has_company(self, group, key, keys)
-  }
+    invariant chosen.is_empty() or any key in chosen { @saves_anything(key) }
 
-  prove every key in chosen {
-    keys.has(key) and (@pays_alone(key) or @has_company(key, keys))
-  }
+    prove every key in group { group.size == 1 or @has_company(key, keys) } by {
+      chain_has_company(self, group, key, keys)
+    }
 
-  prove chosen.is_empty() or any key in chosen { @saves_anything(key) }
+    chosen.extend(@paying_part(group))
+  }
 
   // The operation can't get through while any of these is unreserved. So they're weighed together
   // too, whatever their links, and without the queues of their partners.
   failing = @failing(keys)
-  prove every key in failing { failing.size == 1 or @has_company(key, keys) } by {
-    prove failing.size == 1 or failing[0] != key or failing[1] != key
-  }
-
   if @pays(failing) { chosen.extend(failing) }
   chosen
+}
+
+fn Advisor.paying_part(self, group: [K]) -> List<K> {
+  claim every key: K {
+    result.has(key) == (group.has(key) and (@pays(group) or @pays_alone(key)))
+  }
+
+  claim result.is_empty() or any key in result { @saves_anything(key) }
+  claim every key in result { group.size > 1 or @pays_alone(key) }
+
+  if @pays(group) { copy group } else { group.filter(key => @pays([key])) }
 }
 
 // Returns those of the keys that are in a rush, once each.
@@ -219,10 +230,16 @@ fn Advisor.failing(self, keys: [K]) -> List<K> {
     every i in 0..j { result[i] != result[j] }
   }
 
+  claim every key in result { result.size == 1 or @has_company(key, keys) } by {
+    prove result.size == 1 or result[0] != key or result[1] != key
+  }
+
   in_order(keys.filter(key => @tracker.get(key) is some(seen) and seen.history.always_fails()))
 }
 
 fn Advisor.pays(self, keys: [K]) -> Bool {
+  spec all = keys.filter_map(key => @costs(key))
+  claim result == (total_saving(all) > @options.min_saving * longest_attempt(all))
   claim if keys.size == 1 { result == @pays_alone(keys[0]) }
   claim if result {
     any key in keys { @saves_anything(key) }
@@ -356,7 +373,8 @@ pub fn Advisor.record(edit self, report: Report<K>) fails BadReport {
 
   // A Duration counts microseconds. Faster work would seem free to repeat if it counted as none.
   work = max(duration, 1us)
-  attempt = Attempt { keys, reserved, named, work, lost_each: share(work, named.size), waited }
+  lost_each = share(work, named.size)
+  attempt = Attempt { keys, reserved, named, work, lost_each, waited }
 
   @age()
   spec aged = self
@@ -366,13 +384,11 @@ pub fn Advisor.record(edit self, report: Report<K>) fails BadReport {
   if not attempt.named.is_empty() { @note_partners(attempt.keys, attempt.named) }
 
   proof same_visits(self, admitted, attempt, report)
-
   prove every key: K { report.conflicts.has(key) or @is_spared(key, old self) } by {
     is_no_blame(self, old self, key, report)
   }
 
   prove every key: K { aged.lead(key) <= 0 or aged.history(key) is not none }
-
   prove report.conflicts.is_empty()
     or any key in report.conflicts { admitted.history(key) is not none }
   prove @has_charged(aged, report.cost(), key => @charge(key, report)) by {
@@ -574,6 +590,14 @@ pub fn Advisor.stats(self, key: K) -> Stats? {
       == (seen.attempts(), seen.conflicts(), seen.lost(), seen.waited())
   }
 
+  // Retrying costs just the work that it loses. Reserving costs at most its lost work and its whole
+  // queue, with room for rounding.
+  claim if result is some(stats) and @history(key) is some(seen) {
+    most = 1.001 * (seen.lost_though_reserved() + @options.wait_weight * seen.queue()) + 1e-30
+    stats.retry_cost == seen.lost_by_retrying()
+      and (@options.wait_weight > 1e30 or 0.0 <= stats.reserve_cost <= most)
+  }
+
   history = (try @tracker.get(key)).history
   costs = try @costs(key)
   Stats {
@@ -634,6 +658,22 @@ pub fn Advisor.groups(self) -> List<List<K>> {
   prove every i, group in sorted { is_permutation(group, several[i]) and @is_chain(several[i]) }
   sorted
 }
+
+// Splits a time equally between keys. It rounds up, so that many keys can't make it vanish.
+fn share(time: Span, keys: Size) -> Span {
+  claim keys == 0 or time.micros() <= result.micros() * keys < time.micros() + keys
+
+  if keys == 0 { 0s } else { time.micros().ceil_div(keys) * 1us }
+}
+
+// Returns each of the keys once, in the global order.
+fn in_order<K: Ordered + Copy>(keys: [K]) -> List<K> {
+  var ordered = keys.sorted()
+  ordered.dedup()
+  ordered
+}
+
+// The rest is for claims.
 
 // Whether a key has gained no blame since `before`, and hasn't begun to be tracked.
 pub spec fn Advisor.is_spared(self, key: K, before: Advisor<K>) -> Bool {
@@ -762,18 +802,4 @@ spec fn Advisor.visit(self, key: K, report: Report<K>) -> Visit {
     waited: if report.reserved.has(key) { share(max(report.waited, 0s), queues) } else { 0s },
     lost: if report.conflicts.has(key) { share(work, Set.of(report.conflicts).size) } else { none },
   }
-}
-
-// Splits a time equally between keys. It rounds up, so that many keys can't make it vanish.
-fn share(time: Span, keys: Size) -> Span {
-  claim keys == 0 or time.micros() <= result.micros() * keys < time.micros() + keys
-
-  if keys == 0 { 0s } else { time.micros().ceil_div(keys) * 1us }
-}
-
-// Returns each of the keys once, in the global order.
-fn in_order<K: Ordered + Copy>(keys: [K]) -> List<K> {
-  var ordered = keys.sorted()
-  ordered.dedup()
-  ordered
 }

@@ -39,6 +39,8 @@ fn many_operations() {
   if advisor.most_contended().first_items(100).any(key => key >= 100) {
     fail Wrong { what: "a hot key was lost" }
   }
+
+  if not advisor.groups().is_empty() { fail Wrong { what: "keys that met by chance were grouped" } }
 }
 
 fn wide_operations() {
