@@ -76,18 +76,44 @@ Two keys are linked only if each remembers the other, so `max_partners` limits t
 A key that's left out of its group is still weighed by itself, and with the other keys that are in a rush.
 
 ## What's proved
+**Lists**
 - Every list is in strictly ascending key order, so it has no repeats, and it has only the operation's own keys.
-- From the allowed number of failures on, the list has all of the operation's keys. Before that, it has only tracked keys.
-- A new advisor tracks nothing. A report never starts tracking a key that its conflict didn't name, and never raises such a key's conflicts or lost work.
-- At most `capacity` keys are tracked, each with at most `max_partners` partners.
-- A report is refused exactly in the cases above, and then changes nothing.
-- No arithmetic or index in the package can panic. The ranges of the options are checked when you build them.
+- From the allowed number of failures on, the list has all of the operation's keys. Before that, it has just the tracked keys that pay by themselves, with their group, or with the operation's other keys that are in a rush.
+- So a key whose `retry_cost` exceeds its `reserve_cost` by the minimum saving is always listed. Before the allowed number of failures, any other key is only listed if it's linked to another of the operation's keys or in a rush along with one, and the list is empty if reserving would save nothing on any key.
 
-The code is generic, and the proofs are checked for Int and Text keys.
+**Costs**
+- `retry_cost` is the optimistic attempts' lost work, divided by 12 more than the number that got past the key. `reserve_cost` counts at most the whole queue. The exact share that it counts is only tested.
+- In a rush, no waiting counts. The key is listed if the lost work that reserving saves is over the minimum, however long its queue is.
+- While a key has credit, it's not listed for its own sake if half of its weighted queue outweighs its retries. It may still be listed for its group, or after the allowed number of failures.
+- While a key stays tracked, the 256th optimistic conflict in a row finds it in a rush, whatever came before, and so does the 16th if it had no credit. A burst of up to 255 leaves it with credit, if it's shorter than twice the attempts that got through since the last conflict.
+
+The two bounds on the queue leave about 0.2% for rounding, and say nothing if `wait_weight` is over 1e30.
+
+**Learning**
+- A new advisor tracks nothing. A report never starts tracking a key that its conflict didn't name, and never raises such a key's conflicts or lost work.
+- A report adds one attempt to each of its keys that's tracked afterward, with that key's share of the lost work and of the waiting. Other keys' totals only fade.
+- If the table has a free place for each key that a conflict names, they're all tracked, and only fading forgets a key. If it hasn't, at least one of them is tracked.
+- All of a key's totals, including its waiting, are halved once in each half-life, and when it has had 256 attempts.
+- A report is refused exactly in the cases above, and then changes nothing.
+
+**Space**
+- At most `capacity` keys are tracked, each with at most `max_partners` partners.
+- After any reports at all, a key is tracked if it has lately cost more than 2 / `capacity` of all the lost work and waiting. Both sides fade, and a key's waiting only counts while it's tracked. This allows a microsecond of rounding for each key in a report and each half-life, and stops if the total ever passes 36,000 years.
+
+**Groups**
+- `groups()` gives exactly the sets of two or more keys that links connect, each in order, and no key is in two. With a `max_partners` of 1 they're pairs, and with 0 there are none.
+- Two keys only become linked by a conflict on one of them, in an attempt that used both. That they do become linked is only tested.
+
+No arithmetic or index in the package can panic. The ranges of the options are checked at run time, when you build them.
+
+The code is generic, and the proofs are checked for Int and Text keys. [proved.stet](proved.stet) has the rules that span many reports, and it follows a heavy key for Int alone.
 
 ## What's only tested
-- That a named key is charged its share of the lost work, the cost estimates, the groups, and which tracked keys are worth reserving. They're compared with a plain model on short runs, and fading is tested by examples.
-- That keys whose optimistic attempts all fail are reserved however long their queue is, that a key with a long queue stays optimistic if most attempts get through, and that a cooled one is released. Operations follow the advice through fixed and generated rushes.
-- That bursts are ridden out and rushes noticed, within the limits above. Up to 255 workers follow the advice through fixed and generated bursts, and 32 read a price that's seldom written, in simulated time.
-- That a key with more than 2 / `capacity` of the contention stays tracked.
-- That concurrent workers who follow the advice all finish, and lose far less work than by retrying. This is simulated with the demo's store, with up to 64 workers.
+The proofs say what the advice is, given the reports. That it works out well for operations that follow it is only tested:
+- Keys whose optimistic attempts all fail are reserved however long their queue is, a key with a long queue stays optimistic if most attempts get through, and a cooled one is released. Operations follow the advice through fixed and generated rushes.
+- Few operations queue in a burst, and few fail in a rush. Up to 255 workers follow the advice through fixed and generated bursts, and 32 read a price that's seldom written, in simulated time.
+- Concurrent workers who follow the advice all finish, and lose far less work than by retrying. This is simulated with the demo's store, with up to 64 workers.
+
+So are these details:
+- The exact `reserve_cost`, which keys a full table forgets, the order of `most_contended` and of the groups, and which keys become linked. Two plain models check them. One keeps every report of a short run. The other follows six keys through runs of 1,500 reports or more, which fade, evict, fill the windows and reach the limit on credit.
+- Which partners a key keeps when there's no room for them all, and so which large groups are found whole. Groups of up to 40 keys are generated.
