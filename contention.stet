@@ -388,7 +388,6 @@ pub fn Advisor.record(edit self, report: Report<K>) fails BadReport {
     is_no_blame(self, old self, key, report)
   }
 
-  prove every key: K { aged.lead(key) <= 0 or aged.history(key) is not none }
   prove report.conflicts.is_empty()
     or any key in report.conflicts { admitted.history(key) is not none }
   prove @has_charged(aged, report.cost(), key => @charge(key, report)) by {

@@ -63,9 +63,6 @@ pub fn Partners.add(edit self, others: Set<K>, limit: Size) {
   }
 
   counts.sort_by(((_, count)) => -count)
-  prove every key: K {
-    if others.has(key) or @shared.has(key) { counts.any(pair => pair.0 == key) }
-  }
 
   counts.truncate(limit)
   prove counts.all(

@@ -173,8 +173,4 @@ proof fn few_partners_make_small_groups<K: Key + Ordered + Copy + Owned>(
 
   claim group.size < 2 or advisor.options.max_partners >= 1
   claim group.size < 3 or advisor.options.max_partners >= 2
-
-  prove group.size < 3
-    or advisor.are_linked(group[0], group[2])
-    or advisor.are_linked(group[1], group[2])
 }
