@@ -41,7 +41,7 @@ fn main() {
 | `wait_weight` | 0.5 | How bad waiting is, beside the same time in lost work. |
 | `min_saving` | 0.2 | The share of an attempt's duration that reserving has to save. |
 | `half_life` | 10,000 | The number of reports after which old evidence counts half. |
-| `max_partners` | 16 | The most other keys that are remembered with each key, to find its group. Allow one fewer than your largest group has keys (see below). |
+| `max_partners` | 16 | The most other keys that are remembered with each key, to find its group. For groups of n keys, allow at least n - 1 (see below). |
 
 ## How it decides
 A key is tracked from its first conflict. For each, the advisor estimates what the two choices cost for one operation, in seconds of work:
@@ -85,13 +85,13 @@ A key that's left out of its group is still weighed by itself, and with the othe
 - `retry_cost` is the optimistic attempts' lost work, divided by 12 more than the number that got past the key. `reserve_cost` counts at most the whole queue. The exact share that it counts is only tested.
 - In a rush, no waiting counts. The key is listed if the lost work that reserving saves is over the minimum, however long its queue is.
 - While a key has credit, it's not listed for its own sake if half of its weighted queue outweighs its retries. It may still be listed for its group, or after the allowed number of failures.
-- While a key stays tracked, the 256th optimistic conflict in a row finds it in a rush, whatever came before, and so does the 16th if it had no credit. A burst of up to 255 leaves it with credit, if it's shorter than twice the attempts that got through since the last conflict.
+- Unless a key is forgotten meanwhile, the 256th optimistic conflict in a row finds it in a rush, whatever came before, and so does the 16th if it had no credit. A burst of up to 255 leaves it with credit, if it's shorter than twice the attempts that got through since the last conflict.
 
 The two bounds on the queue leave about 0.2% for rounding, and say nothing if `wait_weight` is over 1e30.
 
 **Learning**
 - A new advisor tracks nothing. A report never starts tracking a key that its conflict didn't name, and never raises such a key's conflicts or lost work.
-- A report adds one attempt to each of its keys that's tracked afterward, with that key's share of the lost work and of the waiting. Other keys' totals only fade.
+- A report adds one attempt to each of its keys that's tracked afterward, with that key's share of the lost work and of the waiting. A named key may have been forgotten first, and begun anew. Other keys' totals only fade.
 - If the table has a free place for each key that a conflict names, they're all tracked, and only fading forgets a key. If it hasn't, at least one of them is tracked.
 - All of a key's totals, including its waiting, are halved once in each half-life, and when it has had 256 attempts.
 - A report is refused exactly in the cases above, and then changes nothing.

@@ -27,8 +27,8 @@ pub data Options {
   min_saving: Ratio = 0.2,
   // After this many reports, all that has been seen so far counts half as much.
   half_life: Int = 10_000,
-  // The most other keys that are remembered with each tracked key, to find its group. Allow one
-  // fewer than the largest group has keys. With 1, a group is at most a pair.
+  // The most other keys that are remembered with each tracked key, to find its group. For groups
+  // of n keys, allow at least n - 1. With 1, a group is at most a pair.
   max_partners: Size = 16,
 } where capacity >= 1 and half_life >= 1
 
