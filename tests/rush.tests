@@ -186,6 +186,18 @@ test "keys that take turns to fail every attempt are reserved, even if they outn
   expect rush.first_plans.count(plan => plan.size == 24) >= 240
 }
 
+test "a hundred keys that take turns to fail every attempt are reserved" {
+  var advisor = Advisor<Text>.new(), rng = random.new(1)
+  naming: Naming = each(:any_one, :the_first)
+  hot = List.filled_by(100, n => "hot {n}")
+  load = Workload { keys: hot, operations: 1500, wait: each(400ms, 0s) }
+  _ = run(edit advisor, load, exposed => naming.conflicts(exposed, edit rng))
+
+  later = Workload { ..load, operations: 300 }
+  rush = run(edit advisor, later, exposed => naming.conflicts(exposed, edit rng))
+  expect rush.failures <= 30 and rush.first_plans.count(plan => plan.size == 100) >= 270
+}
+
 test "a key that has cooled is released, though its partner is still in a rush" {
   var advisor = Advisor<Text>.new()
   load = Workload { keys: ["a", "b"], wait: each(400ms, 1h) }
