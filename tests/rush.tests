@@ -198,6 +198,49 @@ test "a hundred keys that take turns to fail every attempt are reserved" {
   expect rush.failures <= 30 and rush.first_plans.count(plan => plan.size == 100) >= 270
 }
 
+type ManyKeys = Int where 1 <= it <= 32
+
+test "trials stay occasional, however many of an operation's keys are in a rush" (
+  hot_keys: ManyKeys,
+  allowed_failures: Failures,
+  wait: Wait,
+  naming: Naming,
+  is_staggered: Bool,
+  seed: u64,
+) {
+  set_time_limit(120s)
+  var advisor = Advisor<Text>.new(Options { allowed_failures }), rng = random.new(seed)
+  hot = List.filled_by(hot_keys, n => "hot {n}")
+
+  // Keys that were first used apart don't come up for their trials together.
+  for key in hot.filter(_ => is_staggered) {
+    _ = run(edit advisor, Workload { keys: [key], operations: rng.below(128), wait }, all_but_quiet)
+  }
+
+  // Each key needs its own run of 16 conflicts. Beyond those, one operation in 25 may fail.
+  load = Workload { keys: hot, operations: 2500, wait }
+  rush = run(edit advisor, load, exposed => naming.conflicts(exposed, edit rng))
+  expect rush.failures <= 16 * hot_keys + 100
+}
+
+test "keys that have cooled are released, however many were in the rush with them" {
+  var advisor = Advisor<Text>.new(), rng = random.new(1)
+  hot = List.filled_by(20, n => "hot {n}")
+  load = Workload { keys: hot, wait: each(400ms, 1h) }
+  _ = run(edit advisor, load, exposed => rng.sample(exposed, 1))
+
+  // One that cools alone may have to wait 100 operations for each of the others.
+  (cooled, operations) = each((1, 2000), (20, 1000))
+  still_hot = hot[cooled..]
+  later = run(edit advisor, Workload { ..load, operations: operations + 300 }, exposed => {
+    rng.sample(exposed.filter(key => still_hot.has(key)), 1)
+  })
+
+  // Reserving has its trials too.
+  expect later.first_plans.last_items(300).count(plan => plan.any(key => not still_hot.has(key)))
+    <= 15
+}
+
 test "a key that has cooled is released, though its partner is still in a rush" {
   var advisor = Advisor<Text>.new()
   load = Workload { keys: ["a", "b"], wait: each(400ms, 1h) }
