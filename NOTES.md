@@ -22,10 +22,11 @@ None.
 - A conflict on a key that was reserved counts against reserving it, since reserving didn't help.
 - A failure that names no key blames nobody, and counts as an attempt that got past each of its keys.
 - Each estimate starts as if 12 attempts had cost nothing. With the default options, a new key is reserved after three equally long conflicts in a row, and a steady one when more than about one attempt in six fails on it, unless its queue counts against that.
-- A key's queue stops counting after 16 optimistic conflicts in a row if it has no credit left, and counts again once an attempt gets through or the key's conflicts have faded away. A new key starts as if its latest 16 had got through, but with no credit.
+- A key's queue stops counting after 16 optimistic conflicts in a row if it has no credit left, and counts again once an attempt gets through or the key is due for a trial. A new key starts as if its latest 16 had got through, but with no credit.
 - An attempt that only failed on other keys, or that reserved the key, changes neither its run of conflicts nor its credit. Credit doesn't fade, and is lost if the key is forgotten.
 - Such a run can come by chance, and the key is then reserved until its next trial. That's usual if more than about two in three attempts fail. If fewer do, the key builds up credit, and it's rare.
-- If a store names one key for each conflict, each key of a group with a long queue needs its own run of conflicts, and has its own trials, about one in 128 operations.
+- If a store names one key for each conflict, each key of a group with a long queue needs its own run of conflicts.
+- A key in a rush is due for a trial once its conflicts have faded away, and it has been reserved 100 times for each tracked key that was reserved in its latest conflict. That count doesn't fade.
 - A key's totals are also halved when they reach 256 attempts, so a busy key is judged by its latest ones.
 - Two keys are linked when each was in at least three, and more than half, of the other's recent conflicts. A plan follows only links between the operation's own keys.
 - A key's weight is the lost work and waiting that it has been charged. It's halved each half-life, and a key is forgotten when it has none left. `most_contended` goes by it.

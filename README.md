@@ -52,7 +52,7 @@ An operation that uses up its allowed failures queues after all, so that waiting
 
 A key is reserved if `retry_cost` exceeds `reserve_cost` by more than `min_saving` of an attempt's mean duration. Keys that clash together are also weighed as a group, by the sums of their costs, and so are an operation's keys whose latest attempts all failed.
 
-Evidence fades, so the choice that's not in use is tried again now and then: a key that stays hot still has a few conflicts, and one that has cooled is released.
+Evidence fades, so the choice that's not in use is tried again now and then: a key that stays hot still has a few conflicts, and one that has cooled is released. An operation's keys that are in a rush share their trials, so that only about one operation in 50 fails, however many keys it has. In return, one that cools while the others don't may stay reserved for 100 operations for each of them.
 
 Reserving everything only guarantees success if your store doesn't let an optimistic write commit over a reserved key.
 
@@ -110,7 +110,7 @@ The code is generic, and the proofs are checked for Int and Text keys. [proved.s
 
 ## What's only tested
 The proofs say what the advice is, given the reports. That it works out well for operations that follow it is only tested:
-- Keys whose optimistic attempts all fail are reserved however long their queue is, a key with a long queue stays optimistic if most attempts get through, and a cooled one is released. Operations follow the advice through fixed and generated rushes.
+- Keys whose optimistic attempts all fail are reserved however long their queue is, a key with a long queue stays optimistic if most attempts get through, and a cooled one is released. Operations follow the advice through fixed and generated rushes, on up to 100 keys.
 - Few operations queue in a burst, and few fail in a rush. Up to 255 workers follow the advice through fixed and generated bursts, and 32 read a price that's seldom written, in simulated time.
 - Concurrent workers who follow the advice all finish, and lose far less work than by retrying. This is simulated with the demo's store, with up to 64 workers.
 

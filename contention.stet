@@ -474,6 +474,7 @@ fn Advisor.note_visits(edit self, attempt: Attempt<K>) {
       duration: attempt.work,
       waited: if was_reserved { waited_each } else { 0s },
       lost: if attempt.named.has(key) { attempt.lost_each } else { none },
+      queues,
     })
   }
 
@@ -800,5 +801,6 @@ spec fn Advisor.visit(self, key: K, report: Report<K>) -> Visit {
     duration: work,
     waited: if report.reserved.has(key) { share(max(report.waited, 0s), queues) } else { 0s },
     lost: if report.conflicts.has(key) { share(work, Set.of(report.conflicts).size) } else { none },
+    queues,
   }
 }

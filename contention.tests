@@ -172,6 +172,22 @@ test "each attempt that got through lets a burst be two conflicts longer, up to 
   expect advisor.plan(["a"], failures: 0) == ["a"] and advisor.stats("a")?.reserve_cost == 0.0
 }
 
+test "a rush outlasts its conflicts by 100 reserved attempts for each queue that it wasted" {
+  var advisor = Advisor<Text>.new()
+  others: List<Text> = ["b", "c", "d", "e", "f", "g", "h"]
+  advisor.record(tried(others, conflicts: others))
+  advisor.repeat(15, tried(["a"], conflicts: ["a"]))
+
+  // Only the seven tracked keys count as queues.
+  reserved = others + ["quiet"]
+  advisor.record(Report { ..tried(reserved + ["a"], conflicts: ["a"]), reserved })
+  advisor.repeat(699, queued(["a"], 1s))
+  advisor.repeat(200, tried(["a", "b"], conflicts: ["b"]))
+  expect advisor.stats("a") is some(a) and a.conflicts == 0 and a.reserve_cost == 0.0
+  advisor.record(queued(["a"], 1s))
+  expect advisor.stats("a") is some(due) and due.reserve_cost > 0.0
+}
+
 test "a burst counts as lost work, so a key with no queue is reserved for it" {
   var advisor = Advisor<Text>.new()
   advisor.record(tried(["a"], conflicts: ["a"]))

@@ -22,8 +22,14 @@ const credit_earned = 2
 // This is the most conflicts in a row that it can take to notice a rush.
 const max_credit = 256
 
+// A conflict in a rush puts off the key's next trial by this many reserved attempts, for each queue
+// that the failed attempt had stood in. So an operation's keys have about as many trials between
+// them as one would. If each had its own, every attempt with enough keys would be a trial of one.
+const trial_delay = 100
+
 type Count = Int where 0 <= it <= window
 type Credit = u16 where it <= max_credit
+type Delay = Int where it >= 0
 
 // One attempt, as it concerns one of its keys.
 pub data Visit {
@@ -35,6 +41,8 @@ pub data Visit {
   waited: Span = 0s,
   // The key's share of the work that was lost, or none if the conflict didn't name it.
   lost: Span? = none,
+  // How many tracked keys the attempt had reserved.
+  queues: Size = 0,
 }
 
 // The attempts that used a key in one way, either optimistically or with it reserved.
@@ -103,6 +111,8 @@ pub type History {
   latest: u16 = 0,
   // How many more conflicts can be put down to a burst. A key with no past has none.
   credit: Credit = 0,
+  // For how many more reserved attempts a rush lasts, even if its conflicts fade away.
+  until_trial: Delay = 0,
 }
 
 pub fn History.new() -> History {
@@ -118,9 +128,9 @@ pub fn History.waited(self) -> Duration { @reserved.waited }
 
 // How many of the latest optimistic attempts count as having failed on the key.
 fn History.latest_failures(self) -> Int {
-  // They stop counting once its conflicts have faded away, or a key that has cooled could stay
-  // reserved for as long as its group.
-  if @optimistic.conflicts == 0 { return 0 }
+  // They stop counting once its conflicts have faded away and it's due for a trial, or a key that
+  // has cooled could stay reserved for as long as its group.
+  if @optimistic.conflicts == 0 and @until_trial == 0 { return 0 }
 
   // One write can fail them all at once, which says little about the attempts that come next.
   if @credit > 0 { min(@latest.count_ones(), latest_attempts / 2) } else { @latest.count_ones() }
@@ -212,7 +222,11 @@ pub fn History.add(edit self, visit: Visit) {
     @latest = (@latest <<% 1) | if visit.got_through { 0 } else { 1 }
     credit = Int(@credit) + if visit.got_through { credit_earned } else { -1 }
     @credit = u16(credit.clamp(0, max_credit))
+    is_rush = @credit == 0 and @latest.count_ones() == latest_attempts
+    @until_trial = if is_rush { trial_delay * visit.queues } else { 0 }
   }
+
+  if visit.was_reserved and @until_trial > 0 { @until_trial -= 1 }
 
   edit tally = if visit.was_reserved { @reserved } else { @optimistic }
   tally.worked += visit.duration
@@ -236,7 +250,7 @@ pub fn History.halve(edit self) {
 
 // The rest is for claims. It gives README.md's numbers again, so that a slip in a constant shows.
 
-// Every total is halved. The credit and the latest attempts are kept.
+// Every total is halved. The credit, the latest attempts and the delay of a trial are kept.
 pub spec fn History.faded(self) -> History {
   History { ..self, optimistic: @optimistic.faded(), reserved: @reserved.faded() }
 }
@@ -255,14 +269,19 @@ spec fn Tally.faded(self) -> Tally {
 pub spec fn History.after(self, visit: Visit) -> History {
   kept = if @attempts() >= 256 { @faded() } else { self }
   if visit.was_reserved {
-    return History { ..kept, reserved: kept.reserved.plus(visit) }
+    return History {
+      ..kept,
+      reserved: kept.reserved.plus(visit),
+      until_trial: max(@until_trial - 1, 0),
+    }
   }
 
   counted = History { ..kept, optimistic: kept.optimistic.plus(visit) }
   if visit.earns_credit() {
-    History { ..counted, latest: @latest <<% 1, credit: min(@credit + 2, 256) }
+    History { ..counted, latest: @latest <<% 1, credit: min(@credit + 2, 256), until_trial: 0 }
   } else if visit.spends_credit() {
-    History { ..counted, latest: (@latest <<% 1) | 1, credit: max(@credit, 1) - 1 }
+    until_trial = if @credit <= 1 and @failed_in_a_row() >= 15 { 100 * visit.queues } else { 0 }
+    History { ..counted, latest: (@latest <<% 1) | 1, credit: max(@credit, 1) - 1, until_trial }
   } else {
     counted
   }
@@ -292,12 +311,12 @@ pub spec fn History.credit_left(self) -> Int { @credit }
 pub spec fn History.failed_in_a_row(self) -> Int { (~@latest).trailing_zeros() }
 
 pub spec fn History.is_in_rush(self) -> Bool {
-  @credit == 0 and @failed_in_a_row() == 16 and @optimistic.conflicts > 0
+  @credit == 0 and @failed_in_a_row() == 16 and (@optimistic.conflicts > 0 or @until_trial > 0)
 }
 
 pub spec fn History.is_blank(self) -> Bool {
   none_yet = Tally { conflicts: 0, passes: 0, worked: 0s, lost: 0s, waited: 0s }
-  self == History { optimistic: none_yet, reserved: none_yet, latest: 0, credit: 0 }
+  self == History { optimistic: none_yet, reserved: none_yet, latest: 0, credit: 0, until_trial: 0 }
 }
 
 // These three are in seconds, for each operation that got past the key.

@@ -63,6 +63,7 @@ spec fn Advisor.visit_in(self, key: K, attempt: Attempt<K>) -> Visit {
     duration: attempt.work,
     waited: if attempt.reserved.has(key) { share(attempt.waited, queues) } else { 0s },
     lost: if attempt.named.has(key) { attempt.lost_each } else { none },
+    queues,
   }
 }
 

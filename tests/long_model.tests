@@ -26,6 +26,9 @@ data Tracked {
   // Whether each optimistic attempt failed, leaving out those that only failed on other keys.
   failed: List<Bool> = [],
   credit: Int = 0,
+  // The reserved attempts since the latest of those, and how many of them a rush outlasts.
+  reserved_since: Int = 0,
+  rush_lasts: Int = 0,
   // The key's recent conflicts, and how many of them each name was in.
   clashes: Int = 0,
   clashes_with: [Int; 6] = [0; 6],
@@ -46,7 +49,8 @@ fn Tracked.halve_clashes(edit self) {
 
 fn Tracked.failing(self) -> F64 {
   share = F64(@failed.last_items(16).count(has_failed => has_failed)) / 16.0
-  if @optimistic.conflicts == 0 { 0.0 } else if @credit > 0 { min(share, 0.5) } else { share }
+  has_faded = @optimistic.conflicts == 0 and @reserved_since >= @rush_lasts
+  if has_faded { 0.0 } else if @credit > 0 { min(share, 0.5) } else { share }
 }
 
 fn Tracked.retry_cost(self) -> F64 { F64(@optimistic.lost) / F64(@optimistic.passes + 12) }
@@ -57,7 +61,15 @@ fn Tracked.reserve_cost(self, options: Options) -> F64 {
 }
 
 // The rules that a short run never reaches.
-type Event = faded | faded_away | evicted | window_filled | clashes_filled | credit_filled | rush
+type Event =
+  | faded
+  | faded_away
+  | evicted
+  | window_filled
+  | clashes_filled
+  | credit_filled
+  | rush
+  | trial_delayed
 
 type Model {
   options: Options,
@@ -100,8 +112,13 @@ fn Model.record(edit self, report: Report<Int>) {
       seen.failed.push(is_named)
       if not is_named and seen.credit > 254 { @events.add(:credit_filled) }
       seen.credit = if is_named { max(seen.credit - 1, 0) } else { min(seen.credit + 2, 256) }
+      seen.reserved_since = 0
+      seen.rush_lasts = if seen.failing() == 1.0 { 100 * queues } else { 0 }
       if seen.failing() == 1.0 { @events.add(:rush) }
     }
+
+    if is_reserved { seen.reserved_since += 1 }
+    if seen.optimistic.conflicts == 0 and seen.failing() == 1.0 { @events.add(:trial_delayed) }
 
     if is_named {
       if seen.clashes == 32 {
@@ -196,6 +213,8 @@ data Spell {
   attempts: Int,
   keys: List<Int>,
   follows_advice: Bool,
+  // The most keys that a conflict names.
+  most_named: Size,
   // The chance that a key fails an attempt, by whether it was reserved.
   fails_optimistic: F64,
   fails_reserved: F64,
@@ -211,6 +230,7 @@ fn Spell.draw(edit rng: random.Rng) -> Spell {
     attempts: rng.between(1, pick(edit rng, [30, 400])),
     keys: rng.sample(names, rng.between(1, 4)),
     follows_advice: rng.chance(0.5),
+    most_named: if rng.chance(0.5) { 1 } else { 4 },
     fails_optimistic: pick(edit rng, [0.0, 0.0, 0.1, 0.5, 1.0]),
     fails_reserved: pick(edit rng, [0.0, 0.0, 0.1]),
     work: pick(edit rng, [2, 1000, 1000]),
@@ -221,10 +241,11 @@ fn Spell.draw(edit rng: random.Rng) -> Spell {
 fn Spell.attempt(self, advisor: Advisor<Int>, edit rng: random.Rng) -> Report<Int> {
   keys = @keys.filter(_ => rng.chance(0.9))
   reserved = if @follows_advice { advisor.plan(keys, 0) } else { keys.filter(_ => rng.chance(0.1)) }
-  conflicts = keys.filter(key => {
+  failed = keys.filter(key => {
     rng.chance(if reserved.has(key) { @fails_reserved } else { @fails_optimistic })
   })
 
+  conflicts = copy failed.first_items(@most_named)
   duration = rng.between(0, @work) * 1us
   Report { keys, reserved, duration, waited: rng.between(0, @wait) * 1us, conflicts }
 }
@@ -271,6 +292,10 @@ test "a long run agrees with the model, whatever the options" (
 test "the runs that are compared with the model reach all of its rules" {
   options = Options { capacity: each(3, 4), half_life: each(400, 700) }
   var events = Set<Event>()
-  for seed in 1..=8 { events.add_all(compare(options, u64(seed))) }
-  expect Event.all.filter(event => not events.has(event)).is_empty()
+  for seed in 1..=16 { events.add_all(compare(options, u64(seed))) }
+  expect Event.all.all(event => events.has(event) or event == :trial_delayed)
+
+  // With so few keys, a rush only outlasts its conflicts if they fade quickly.
+  quick = Options { ..options, half_life: 20 }
+  expect List.filled_by(24, seed => compare(quick, u64(seed))).any(run => run.has(:trial_delayed))
 }

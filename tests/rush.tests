@@ -181,9 +181,7 @@ test "keys that take turns to fail every attempt are reserved, even if they outn
   load = Workload { keys: List.filled_by(24, n => "hot {n}"), operations: 300, wait: 1h }
   _ = run(edit advisor, load, exposed => rng.sample(exposed, 1))
   rush = run(edit advisor, load, exposed => rng.sample(exposed, 1))
-
-  // Each key has its own trial now and then, so there are more of them than for a few keys.
-  expect rush.first_plans.count(plan => plan.size == 24) >= 240
+  expect rush.first_plans.count(plan => plan.size == 24) >= 270
 }
 
 test "a hundred keys that take turns to fail every attempt are reserved" {
