@@ -30,6 +30,22 @@ test "any number of keys that each conflict names are one group, with two partne
   expect advisor.groups() == [group]
 }
 
+test "keys that always fail together stay one group, though each has a queue of its own" {
+  var advisor = Advisor<Int>.new(), rng = random.new(1)
+  group = numbers(200)
+  for _ in 0..20 {
+    advisor.record(failure(group, group))
+    advisor.record(failure(group, []))
+    for key in group {
+      advisor.record(Report { ..failure([key], []), reserved: [key], waited: rng.below(20) * 1us })
+    }
+  }
+
+  // Each one's share of the lost work is too small to count by itself.
+  expect advisor.groups().map(found => found.size) == [200]
+  expect advisor.plan(group, failures: 0) == group
+}
+
 test "keys that are named one at a time are one group, if there's room for each one's partners" (
   size: Several,
   spare: Few,
