@@ -46,6 +46,32 @@ test "keys that always fail together stay one group, though each has a queue of 
   expect advisor.plan(group, failures: 0) == group
 }
 
+// An attempt that gets through, and reserves some of the keys that it uses.
+fn any_success(group: [Int], edit rng: random.Rng) -> Report<Int> {
+  keys = rng.sample(group, rng.between(1, 2))
+  reserved = keys.filter(_ => rng.chance(0.5))
+  Report { keys, reserved, duration: rng.below(1000) * 1ms, waited: rng.below(1000) * 1ms }
+}
+
+test "nothing that happens between their conflicts parts keys that each conflict names" (
+  size: Several,
+  max_partners: Several,
+  between: u8,
+  seed: u64,
+) {
+  var advisor = Advisor<Int>.new(Options { max_partners }), rng = random.new(seed)
+  group = numbers(size).map(n => 1000 * n)
+  for key in rng.sample(group, size / 2) { advisor.record(failure([key], [key])) }
+  for round in 1..=30 {
+    // Keys that are never seen again may be named too, and they sort among the group's.
+    strays = group.filter(_ => round > 1 and rng.chance(0.3)).map(key => key + round)
+    advisor.record(failure(group + strays, group + strays))
+    if round >= 3 { expect advisor.groups() == [group] }
+
+    for _ in 0..between { advisor.record(any_success(group, edit rng)) }
+  }
+}
+
 test "keys that are named one at a time are one group, if there's room for each one's partners" (
   size: Several,
   spare: Few,
