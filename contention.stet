@@ -74,7 +74,13 @@ pub data Stats {
   reserve_cost: F64,
 }
 
-type Evidence<K: Key + Copy + Owned> { history: History, partners: Partners<K> }
+type Evidence<K: Key + Copy + Owned> {
+  history: History,
+  partners: Partners<K>,
+  // The work that's been lost to the key. Only a half-life halves this, and it halves every key's
+  // at once, so keys that always fail together keep their order by it.
+  blame: Span = 0s,
+}
 
 fn Evidence.new() -> Evidence<K> {
   Evidence { history: History.new(), partners: Partners.new() }
@@ -89,6 +95,7 @@ fn Evidence.halve(edit self) {
 
   @history.halve()
   @partners.halve()
+  @blame /= 2
 }
 
 // K is the type of the keys. Its `<` is the one global order in which they're reserved.
@@ -381,7 +388,7 @@ pub fn Advisor.record(edit self, report: Report<K>) fails BadReport {
   @admit(attempt.named, attempt.lost_each)
   spec admitted = self
   @note_visits(attempt)
-  if not attempt.named.is_empty() { @note_partners(attempt.keys, attempt.named) }
+  if not attempt.named.is_empty() { @note_partners(attempt.keys, attempt.named, lost_each) }
 
   proof same_visits(self, admitted, attempt, report)
   prove every key: K { report.conflicts.has(key) or @is_spared(key, old self) } by {
@@ -507,9 +514,9 @@ fn Advisor.note_visit(edit self, key: K, visit: Visit) {
 }
 
 // An operation may have more keys than there's room for, so the likeliest partners are picked:
-// those that were named too, and then the most contended. An untracked key can be one, since its
-// own conflicts may only come to light once the first key is reserved.
-fn Advisor.note_partners(edit self, keys: Set<K>, named: Set<K>) {
+// those that were named too, and then those with the most blame. An untracked key can be one, since
+// its own conflicts may only come to light once the first key is reserved.
+fn Advisor.note_partners(edit self, keys: Set<K>, named: Set<K>, lost: Span) {
   claim identical(@options, old @options) and @reports_since_fading == old @reports_since_fading
   claim every key: K { @history(key) == (old self).history(key) }
   claim @total_weight() == (old self).total_weight()
@@ -523,7 +530,11 @@ fn Advisor.note_partners(edit self, keys: Set<K>, named: Set<K>) {
   }
 
   limit = @options.max_partners
-  ranked = @tracker.heaviest_first(keys.keys().sorted()).sorted_by(key => not named.has(key))
+  ranked = keys.keys().sorted().sorted_by(key => {
+    blame = @tracker.get(key)?.blame
+    (not named.has(key), blame is none, -(blame else 0s))
+  })
+
   prove every key in ranked { keys.has(key) }
   for at, key in ranked {
     invariant every one: K {
@@ -537,12 +548,16 @@ fn Advisor.note_partners(edit self, keys: Set<K>, named: Set<K>) {
     if not named.has(key) { break }
 
     // Each takes its neighbors in the ranking. If it has room for two, a chain of links can span
-    // any number of keys.
+    // any number of keys, so long as the ranking stays the same. By weight it wouldn't, since each
+    // key has its own waiting.
     others = ranked.first_items(max(limit, at + limit / 2) + 1)
       .last_items(limit + 1)
       .filter(other => other != key)
 
-    @tracker.update(key, (edit entry) => entry.value.partners.add(Set.of(others), limit))
+    @tracker.update(key, (edit entry) => {
+      entry.value.partners.add(Set.of(others), limit)
+      entry.value.blame += lost
+    })
   }
 }
 

@@ -371,6 +371,17 @@ test "a pair is found in operations that have more keys than max_partners" {
   expect advisor.groups() == [["x", "y"]]
 }
 
+test "a key that lost much work long ago doesn't keep a partner's place" {
+  var advisor = Advisor<Text>.new(Options { max_partners: 1, half_life: 100 })
+  advisor.record(Report { ..tried(["old"], conflicts: ["old"]), duration: 1s })
+  advisor.repeat(1000, tried(["other"]))
+  for _ in 0..5 {
+    for key in ["x", "y"] { advisor.record(tried(["old", "x", "y"], conflicts: [key])) }
+  }
+
+  expect advisor.stats("old") is not none and advisor.groups() == [["x", "y"]]
+}
+
 test "a group breaks up when its keys go separate ways, or fall quiet" {
   var advisor = Advisor<Text>.new(Options { half_life: 100 })
   advisor.repeat(20, tried(["a", "b"], conflicts: ["a", "b"]))
