@@ -90,6 +90,22 @@ test "keys that are named one at a time are one group, if there's room for each 
   expect advisor.groups() == [numbers(size)]
 }
 
+test "a small group is found whole, though its operations use many keys that never fail" {
+  var advisor = Advisor<Int>.new()
+  group: List<Int> = [100, 101, 102, 103]
+  keys = numbers(20) + group
+
+  // The store names the first key that's in the way, so each only shows once those before it are
+  // reserved.
+  for _ in 0..3 {
+    for key in group {
+      for _ in 0..10 { advisor.record(failure(keys, [key])) }
+    }
+  }
+
+  expect advisor.groups() == [group]
+}
+
 test "with one partner a group is only a pair, and with none there are no groups" {
   max_partners = each(0, 1)
   var advisor = Advisor<Int>.new(Options { max_partners })
