@@ -106,6 +106,39 @@ test "a small group is found whole, though its operations use many keys that nev
   expect advisor.groups() == [group]
 }
 
+test "a group that has room is found within 18 conflicts on each key, in whatever order they began" (
+  size: Several,
+  spare: Few,
+  bystanders: Few,
+  earlier: List<(u8, Few)>,
+  seed: u64,
+) {
+  var advisor = Advisor<Int>.new(Options { max_partners: size - 1 + spare }), rng = random.new(seed)
+  keys = rng.sample(numbers(size + bystanders), size + bystanders)
+  group = keys[..size]
+  for (which, times) in earlier.first_items(50) {
+    for _ in 0..times { advisor.record(failure(keys, [group[Int(which) % size]])) }
+  }
+
+  // The first round only makes sure that each key is tracked.
+  for _ in 0..=18 {
+    for key in rng.sample(group, size) { advisor.record(failure(keys, [key])) }
+  }
+
+  expect advisor.groups() == [group.sorted()]
+}
+
+test "a partner keeps its place among passing keys, until its own conflicts show" {
+  var advisor = Advisor<Int>.new()
+  for round in 1..=20 {
+    passing = numbers(10).map(n => 100 * round + n)
+    advisor.record(failure([0, 1] + passing, [0]))
+  }
+
+  for _ in 0..3 { advisor.record(failure([0, 1], [1])) }
+  expect advisor.groups() == [[0, 1]]
+}
+
 test "with one partner a group is only a pair, and with none there are no groups" {
   max_partners = each(0, 1)
   var advisor = Advisor<Int>.new(Options { max_partners })
