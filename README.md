@@ -69,7 +69,7 @@ A burst's lost work still counts in `retry_cost`, so a key with a short queue ma
 
 ## How large a group can be
 Two keys are linked only if each remembers the other, so `max_partners` limits the groups that are found.
-- **A group of up to `max_partners` + 1 keys** is found whole, even if your store names one key for each conflict. Other tracked keys that its operations use compete for those places.
+- **A group of up to `max_partners` + 1 keys** is found whole, even if your store names one key for each conflict. That takes up to 18 conflicts on each key once they're all tracked. Other tracked keys that its operations use compete for those places, and so for a while do any keys that they used to use.
 - **A larger one** is found whole if every conflict names all of its keys, and `max_partners` is at least 2. Any other keys that those conflicts name have to have lost less work. If conflicts name only some, it may be found in pieces, or not at all.
 - **With a `max_partners` of 1,** no group has more than two keys. Six keys that always fail together give one pair, and the other four are in no group. With 0, there are no groups.
 

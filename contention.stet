@@ -530,6 +530,7 @@ fn Advisor.note_partners(edit self, keys: Set<K>, named: Set<K>, lost: Span) {
   }
 
   limit = @options.max_partners
+  quiet = Set.of(keys.keys().filter(key => not @tracker.entries.has(key)))
   ranked = keys.keys().sorted().sorted_by(key => {
     blame = @tracker.get(key)?.blame
     (not named.has(key), blame is none, -(blame else 0s))
@@ -555,7 +556,7 @@ fn Advisor.note_partners(edit self, keys: Set<K>, named: Set<K>, lost: Span) {
       .filter(other => other != key)
 
     @tracker.update(key, (edit entry) => {
-      entry.value.partners.add(Set.of(others), limit)
+      entry.value.partners.add(Set.of(others), quiet, limit)
       entry.value.blame += lost
     })
   }

@@ -24,7 +24,8 @@ pub fn Partners.new() -> Partners<K> { Partners { conflicts: 0, shared: Map() } 
 pub fn Partners.size(self) -> Size { @shared.size }
 
 // Notes a conflict in an operation that also used `others`, and keeps at most `limit` partners.
-pub fn Partners.add(edit self, others: Set<K>, limit: Size) {
+// `quiet` are the operation's keys that have no conflicts of their own on record.
+pub fn Partners.add(edit self, others: Set<K>, quiet: Set<K>, limit: Size) {
   claim @size() <= limit
 
   // A partner's count only rises if the operation used it, and none is dropped while there's room.
@@ -47,7 +48,7 @@ pub fn Partners.add(edit self, others: Set<K>, limit: Size) {
   if @conflicts == window { @halve() }
 
   // This conflict's keys go first, so that on a tie they replace those that were seen earlier.
-  var counts = others.map(other => (other, (@shared.get(other) else 0) + 1))
+  var counts = others.keys().map(other => (other, (@shared.get(other) else 0) + 1))
   for other, count in @shared {
     invariant counts.all(
       ((key, n)) => n == @shared_with(key) + Int(others.has(key))
@@ -63,6 +64,10 @@ pub fn Partners.add(edit self, others: Set<K>, limit: Size) {
   }
 
   counts.sort_by(((_, count)) => -count)
+
+  // A quiet key can't be linked yet, so it mustn't keep out one that can.
+  last_linkable = counts.find_last_where(((key, _)) => others.has(key) and not quiet.has(key))
+  if last_linkable is some(at) and at >= limit { counts.sort_by(((key, _)) => quiet.has(key)) }
 
   counts.truncate(limit)
   prove counts.all(

@@ -1,6 +1,6 @@
 fn partners_after(conflicts: [List<Int>], limit: Size = 4) -> Partners<Int> {
   var partners = Partners<Int>.new()
-  for others in conflicts { partners.add(Set.of(others), limit) }
+  for others in conflicts { partners.add(Set.of(others), quiet: Set(), limit: limit) }
   partners
 }
 
