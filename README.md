@@ -98,6 +98,7 @@ The two bounds on the queue leave about 0.2% for rounding, and say nothing if `w
 
 **Space**
 - At most `capacity` keys are tracked, each with at most `max_partners` partners.
+- `most_contended()` lists each tracked key once, and never a lighter before a heavier. A key's exact weight is only tested.
 - After any reports at all, a key is tracked if it has lately cost more than 2 / `capacity` of all the lost work and waiting. Both sides fade, and a key's waiting only counts while it's tracked. This allows a microsecond of rounding for each key in a report and each half-life, and stops if the total ever passes 36,000 years.
 
 **Groups**
@@ -115,5 +116,5 @@ The proofs say what the advice is, given the reports. That it works out well for
 - Concurrent workers who follow the advice all finish, and lose far less work than by retrying. This is simulated with the demo's store, with up to 64 workers.
 
 So are these details:
-- The exact `reserve_cost`, which keys a full table forgets, the order of `most_contended` and of the groups, and which keys become linked. Two plain models check them. One keeps every report of a short run. The other follows six keys through runs of 1,500 reports or more, which fade, evict, fill the windows and reach the limit on credit.
+- The exact `reserve_cost`, which keys a full table forgets, the weights that order `most_contended`, the order of the groups, and which keys become linked. Two plain models check them. One keeps every report of a short run. The other follows six keys through runs of 1,500 reports or more, which fade, evict, fill the windows and reach the limit on credit.
 - Which partners a key keeps when there's no room for them all, and so which large groups are found whole. Groups of up to 40 keys are generated.

@@ -628,6 +628,12 @@ pub fn Advisor.stats(self, key: K) -> Stats? {
 
 // Returns the tracked keys, starting with the one that has cost the most time lately.
 pub fn Advisor.most_contended(self) -> List<K> {
+  claim every key: K { result.has(key) == (@history(key) is not none) }
+  claim result.size == @tracker.entries.size
+  claim every j in 0..result.size {
+    every i in 0..j { @tracker.weight(result[i]) >= @tracker.weight(result[j]) }
+  }
+
   @tracker.heaviest_first(@tracker.entries.keys().sorted())
 }
 
