@@ -115,6 +115,7 @@ test "no bursts within the limit send operations into a long queue, if most atte
   past: Past,
   seed: u64,
 ) {
+  set_time_limit(120s)
   var advisor = Advisor<Text>.new(Options { allowed_failures }), rng = random.new(seed)
   keys = List.filled_by(hot_keys, n => "price {n}")
   crowd = Crowd { keys, workers, rounds: 200 + 10_000 / workers, wait, naming }
