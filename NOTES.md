@@ -1,7 +1,11 @@
 # Notes
 
 ## Open questions about the spec
-None.
+Each was tried with the default options and attempts of 10 ms, unless it says otherwise. The first three are places where rule 6 or 7 doesn't hold, because a call doesn't say enough.
+1. **May a report give the waiting for each key?** Today the reserved keys share one time equally. Say that A is in a rush with a queue of 400 ms, and B, which is used with it, has no queue and fails half of the attempts. B stays optimistic, and operations wait 756 ms in place of 400, as each failure queues for A again. An optional field would settle it. With the same report, that repeated waiting could count in `retry_cost`, which would only narrow the gap.
+2. **May a report say that an attempt failed, though it names no key?** Today that counts as getting through. If half of a rush's conflicts name no key and the queue is 400 ms, every operation fails three times and then queues. With an optional flag, such an attempt would earn no credit.
+3. **May `plan` be told what kind of operation it's for?** Today a key has one estimate. Say that one operation in ten takes 100 ms and always fails, the others take 1 ms and get through, and the queue is 400 ms. Each long one fails three times and then queues. Estimates for each kind would take more space for each key.
+4. **Should all of an operation's keys be weighed together?** Today only linked keys are, and those in a rush, since the spec decides for each key. With no queue, operations on 20 keys that each fail one attempt in ten fail 2.3 times each, or 0.01 with a `min_saving` of 0. Operations on 40 keys that take turns to fail half of the attempts fail 0.87 times each, or 0.02 with a `max_partners` of 39. Weighing them all together would need neither option, but would reserve keys that barely matter.
 
 ## Rules that must always hold
 1. Operations that follow their lists can't deadlock on each other: every list is in the one ascending order of the keys, with no repeats.
@@ -29,6 +33,8 @@ None.
 - A key in a rush is due for a trial once its conflicts have faded away, and it has been reserved 100 times for each tracked key that was reserved in its latest conflict. That count doesn't fade.
 - A key's totals are also halved when they reach 256 attempts, so a busy key is judged by its latest ones.
 - Two keys are linked when each was in at least three, and more than half, of the other's recent conflicts. A plan follows only links between the operation's own keys.
+- A key that has cooled stays reserved with its group until their links fade, if its queue costs next to nothing.
+- If an operation has more keys than `max_partners`, a key picks those that the conflict named too, and then those that have lost the most work lately. An untracked one gives up its place if a tracked one would be left out.
 - A key's weight is the lost work and waiting that it has been charged. It's halved each half-life, and a key is forgotten when it has none left. `most_contended` goes by it.
 - When a new key finds the table full, the lighter half of the keys are forgotten, or more if they tie. The heaviest of their weights is taken off each of the others.
 - A key's counts of conflicts with its partners are halved each half-life, and when it reaches 32 conflicts.

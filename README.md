@@ -75,6 +75,13 @@ Two keys are linked only if each remembers the other, so `max_partners` limits t
 
 A key that's left out of its group is still weighed by itself, and with the other keys that are in a rush.
 
+## Where the advice falls short
+These are open questions in [NOTES.md](NOTES.md). In each, an operation still reserves everything after its allowed failures.
+- **A key that's used with a much hotter one.** A report has one waiting time, which its reserved keys share equally. So a key with no queue is charged for the other's, and may stay optimistic until about two attempts in three fail on it. Each of those failures stands in the other's queue again, which `retry_cost` leaves out. A `wait_weight` of 0 prevents this, by ignoring every queue.
+- **Conflicts that name no key.** Such a report looks like a success. If a third or more of a rush's conflicts are like that, it may never be noticed. So if your store doesn't say which key it was, list all that the attempt left unreserved, though that blames them all.
+- **Long operations among short ones.** A key has one estimate for all of its operations. If most get through and its queue is long, those that always fail use up their allowed failures each time.
+- **Many keys that each seldom fail.** Unless they're linked or in a rush, each has to save `min_saving` by itself, though the operation may fail most of the time. Lower that option if your operations have tens of such keys.
+
 ## What's proved
 **Lists**
 - Every list is in strictly ascending key order, so it has no repeats, and it has only the operation's own keys.
