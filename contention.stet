@@ -44,6 +44,9 @@ pub data Report<K: Owned> {
   waited: Duration = 0s,
   // The keys that caused it to fail. It's empty after a success, or a failure for another reason.
   conflicts: List<K> = [],
+  // How long it queued for each reserved key. If any time is given, each key is charged just its
+  // own, and `waited` isn't shared out. A key that's given twice is charged the sum.
+  waited_for: List<(K, Duration)> = [],
 }
 
 // A key that's spelled two ways would never be reserved for the conflicts that it causes, and a

@@ -64,6 +64,22 @@ test "waiting is shared by the reserved keys that are tracked" {
   expect advisor.most_contended() == ["b", "c", "a"]
 }
 
+test "each tracked key is charged its own waiting if a report gives it, and else an equal share" {
+  (waited_for, for_a, for_b): (List<(Text, Duration)>, Duration, Duration) = each(
+    ([("a", 400ms), ("c", 50ms)], 400ms, 0s),
+    ([], 225ms, 225ms),
+    ([("b", 1ms), ("a", 400ms), ("b", 2ms)], 400ms, 3ms),
+    ([("c", 450ms)], 0s, 0s),
+    ([("a", 0s)], 0s, 0s),
+  )
+
+  var advisor = Advisor<Text>.new()
+  advisor.record(tried(["a", "b", "c"], conflicts: ["a", "b"]))
+  advisor.record(Report { ..queued(["a", "b", "c"], 450ms), waited_for })
+  expect advisor.stats("a")?.waited == for_a and advisor.stats("b")?.waited == for_b
+  expect advisor.stats("c") is none
+}
+
 test "a bad report is refused, and changes nothing" {
   var advisor = Advisor<Text>.new()
   conflict = tried(["a"], conflicts: ["a"])

@@ -8,11 +8,20 @@ pub data Workload {
   work: Duration = 10ms,
   // How long an attempt queues, if it reserves anything.
   wait: Duration = 400ms,
+  // If there are any, each key has its own queue instead, and reports give each one's time.
+  queues: List<(Text, Duration)> = [],
+}
+
+fn Workload.report(self, reserved: List<Text>, conflicts: List<Text>) -> Report<Text> {
+  waited_for = @queues.filter(((key, _)) => reserved.has(key))
+  is_one_queue = @queues.is_empty() and not reserved.is_empty()
+  waited = if is_one_queue { @wait } else { waited_for.sum(((_, time)) => time) }
+  Report { keys: @keys, reserved, duration: @work, waited, conflicts, waited_for }
 }
 
 pub data Outcome { failures: Int = 0, first_plans: List<List<Text>> = [] }
 
-fn Outcome.listing(self, key: Text) -> Int { @first_plans.count(plan => plan.has(key)) }
+pub fn Outcome.listing(self, key: Text) -> Int { @first_plans.count(plan => plan.has(key)) }
 
 // `conflicts_of` stands for the store. It's given the keys that an attempt left unreserved.
 pub fn run(
@@ -29,8 +38,7 @@ pub fn run(
 
       exposed = load.keys.filter(key => not reserved.has(key))
       conflicts = if exposed.is_empty() { exposed } else { conflicts_of(exposed) }
-      waited = if reserved.is_empty() { 0s } else { load.wait }
-      advisor.record(Report { keys: load.keys, reserved, duration: load.work, waited, conflicts })
+      advisor.record(load.report(reserved, conflicts))
       if conflicts.is_empty() { break }
       failures += 1
     }
