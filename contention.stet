@@ -314,10 +314,18 @@ pub fn Advisor.record(edit self, report: Report<K>) fails BadReport {
     == (report.duration >= 0s
       and report.waited >= 0s
       and (every key in report.reserved { report.keys.has(key) })
-      and (every key in report.conflicts { report.keys.has(key) }))
+      and (every key in report.conflicts { report.keys.has(key) })
+      and (every (key, time) in report.waited_for { time >= 0s and report.reserved.has(key) }))
 
   claim if fails { identical(self, old self) } else { identical(@options, old @options) }
   claim every key: K { report.conflicts.has(key) or @is_spared(key, old self) }
+
+  // If a report gives each key's waiting, no key is charged for another's queue.
+  claim if succeeds and not report.waited_for.is_empty() {
+    every key: K {
+      @waiting(key) <= (old self).waiting(key) + report.own_waiting(key)
+    }
+  }
 
   // Each key that's tracked afterward has learned from the report. A named one may have begun anew.
   claim if succeeds {
@@ -709,6 +717,14 @@ pub spec fn Advisor.is_spared(self, key: K, before: Advisor<K>) -> Bool {
   }
 }
 
+// The microseconds of waiting that a user reads for a key.
+pub spec fn Advisor.waiting(self, key: K) -> Int { (@stats(key)?.waited else 0s).micros() }
+
+// The microseconds that a report says it queued for this very key.
+pub spec fn Report.own_waiting<K: Key + Copy + Owned>(self, key: K) -> Int {
+  @waited_for.sum(((other, time)) => if other == key { time.micros() } else { 0 })
+}
+
 spec fn Advisor.history(self, key: K) -> History? { @tracker.entries.get(key)?.value.history }
 
 spec fn Advisor.follows(self, key: K, other: K) -> Bool {
@@ -793,6 +809,7 @@ pub spec fn Advisor.aged_lead(self, key: K) -> Int {
 // An attempt's lost work and waiting, with a microsecond for each share that may be rounded up.
 pub spec fn Report.cost(self) -> Int {
   lost = if @conflicts.is_empty() { 0 } else { max(@duration.micros(), 0) + @conflicts.size }
+  if not @waited_for.is_empty() { return lost + @waited_for.sum(((_, time)) => time.micros()) }
   lost + if @reserved.is_empty() { 0 } else { max(@waited.micros(), 0) + @reserved.size }
 }
 
@@ -820,11 +837,17 @@ spec fn Advisor.has_learned(self, key: K, report: Report<K>, before: History?) -
 spec fn Advisor.visit(self, key: K, report: Report<K>) -> Visit {
   work = max(report.duration, 1us)
   queues = Set.of(report.reserved).count(other => @tracker.entries.has(other))
+  waited = if report.waited_for.is_empty() {
+    share(max(report.waited, 0s), queues)
+  } else {
+    report.own_waiting(key).clamp(0, max_micros) * 1us
+  }
+
   Visit {
     was_reserved: report.reserved.has(key),
     got_through: report.conflicts.is_empty(),
     duration: work,
-    waited: if report.reserved.has(key) { share(max(report.waited, 0s), queues) } else { 0s },
+    waited: if report.reserved.has(key) { waited } else { 0s },
     lost: if report.conflicts.has(key) { share(work, Set.of(report.conflicts).size) } else { none },
     queues,
   }

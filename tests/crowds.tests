@@ -29,12 +29,14 @@ fn any_attempt(advisor: Advisor<Int>, popular: F64, edit rng: random.Rng) -> Rep
   })).keys()
 
   reserved = advisor.plan(keys, failures: if rng.chance(0.1) { 3 } else { 0 })
+  timed = (reserved + reserved).filter(_ => rng.chance(0.3))
   Report {
     keys,
     reserved,
     duration: rng.between(1, 100) * 12us,
     waited: rng.between(0, 200) * 12us,
     conflicts: keys.filter(key => not reserved.has(key) and rng.chance(0.7)),
+    waited_for: timed.map(key => (key, rng.between(0, 200) * 12us)),
   }
 }
 
@@ -52,7 +54,11 @@ test "a key that has lately cost more than 2 / capacity of all the time is track
     report = any_attempt(advisor, popular, edit rng)
     advisor.record(report)
     ledger.charge(report.conflicts, report.duration)
-    ledger.charge(report.reserved.filter(key => advisor.stats(key) is not none), report.waited)
+    queues = report.reserved.filter(key => advisor.stats(key) is not none)
+    if report.waited_for.is_empty() { ledger.charge(queues, report.waited) }
+    for (key, time) in report.waited_for {
+      if queues.has(key) { ledger.charge([key], time) }
+    }
 
     // The advisor rounds down when it halves, which loses less than a microsecond in all.
     for key, cost in ledger.costs {

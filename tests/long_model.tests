@@ -94,7 +94,9 @@ fn Model.record(edit self, report: Report<Int>) {
     edit seen = @tracked.get(key) else continue
     is_named = report.conflicts.has(key)
     is_reserved = report.reserved.has(key)
-    waited = if is_reserved { report.waited.micros().ceil_div(queues) } else { 0 }
+    is_shared = is_reserved and report.waited_for.is_empty()
+    own = report.waited_for.filter(((other, _)) => other == key).sum(((_, time)) => time.micros())
+    waited = if is_shared { report.waited.micros().ceil_div(queues) } else { own }
     seen.weight += waited
 
     if seen.attempts() == 256 {
@@ -221,6 +223,8 @@ data Spell {
   // The longest times, in microseconds.
   work: Int,
   wait: Int,
+  // Whether reports may give a time for each reserved key, as well as the single one.
+  times_each_key: Bool,
 }
 
 fn pick<T: Copy>(edit rng: random.Rng, choices: [T]) -> T { choices[rng.below(choices.size)] }
@@ -235,6 +239,7 @@ fn Spell.draw(edit rng: random.Rng) -> Spell {
     fails_reserved: pick(edit rng, [0.0, 0.0, 0.1]),
     work: pick(edit rng, [2, 1000, 1000]),
     wait: pick(edit rng, [0, 1000, 100_000]),
+    times_each_key: rng.chance(0.5),
   }
 }
 
@@ -247,7 +252,11 @@ fn Spell.attempt(self, advisor: Advisor<Int>, edit rng: random.Rng) -> Report<In
 
   conflicts = copy failed.first_items(@most_named)
   duration = rng.between(0, @work) * 1us
-  Report { keys, reserved, duration, waited: rng.between(0, @wait) * 1us, conflicts }
+
+  // A key may be given twice, or not at all.
+  timed = (reserved + reserved).filter(_ => @times_each_key and rng.chance(0.5))
+  waited_for = timed.map(key => (key, rng.between(0, @wait) * 1us))
+  Report { keys, reserved, duration, waited: rng.between(0, @wait) * 1us, conflicts, waited_for }
 }
 
 // Returns the events that the run reached.

@@ -8,7 +8,7 @@ type Few = Int where 1 <= it <= 6
 // How an attempt involves one of the four keys.
 type Role = unused | used | reserved | failed | reserved_but_failed
 
-data Step { roles: [Role; 4], duration: u8, waited: u8, times: Few }
+data Step { roles: [Role; 4], duration: u8, waited: u8, waited_for: List<(Name, u8)>, times: Few }
 
 // Five steps are too few to fill any window, so the model needs no fading.
 type ShortRun = List<Step> where it.size <= 5
@@ -17,12 +17,16 @@ const names: List<Int> = [0, 1, 2, 3]
 
 // The times are multiples of 12 us, so that they can be shared exactly.
 fn Step.report(self) -> Report<Int> {
+  reserved = names.filter(key => @roles[key] is :reserved | :reserved_but_failed)
   Report {
     keys: names.filter(key => @roles[key] != :unused).reversed(),
-    reserved: names.filter(key => @roles[key] is :reserved | :reserved_but_failed),
+    reserved,
     duration: (Int(@duration) + 1) * 12us,
     waited: Int(@waited) * 12us,
     conflicts: names.filter(key => @roles[key] is :failed | :reserved_but_failed),
+    waited_for: @waited_for
+      .map(((key, time)) => (Int(key), Int(time) * 12us))
+      .filter(((key, _)) => reserved.has(key)),
   }
 }
 
@@ -63,7 +67,9 @@ fn Model.cost(self, key: Int, is_reserved: Bool) -> F64 {
     if report.reserved.has(key) != is_reserved { continue }
     if is_reserved {
       sharers = report.reserved.count(other => @seen(other).has(at))
-      micros += (1.0 - queues_anyway) * 0.5 * F64(report.waited.micros() / sharers)
+      own = report.waited_for.filter(((other, _)) => other == key).sum(((_, time)) => time)
+      waited = if report.waited_for.is_empty() { report.waited / sharers } else { own }
+      micros += (1.0 - queues_anyway) * 0.5 * F64(waited.micros())
     }
 
     if report.conflicts.has(key) {

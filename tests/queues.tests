@@ -1,7 +1,8 @@
 // Runs operations that follow the advice, on keys that each have a queue of their own.
 import contention { Advisor }
+import random
 
-import ./rush { Outcome, Workload, run }
+import ./rush { Outcome, Percent, Wait, Workload, run }
 
 // Attempts fail on "hot" unless they reserve it. Of those that leave just "warm" unreserved, one in
 // each `period` fails on it. This returns the last 1,000 of 2,000 operations.
@@ -26,4 +27,28 @@ test "a key with no queue that often fails is reserved, though it's used with a 
 
 test "a key with a long queue stays optimistic, though it's used with a short queue" {
   expect hot_and_warm(hot_wait: 10ms, warm_wait: 400ms, period: 3).listing("warm") <= 50
+}
+
+type FewWaits = List<Wait> where it.size <= 4
+
+test "the other keys' queues make no difference to a key's figures, or to its own advice" (
+  own_wait: Wait,
+  other_waits: FewWaits,
+  failing: Percent,
+  seed: u64,
+) {
+  waits = other_waits + [own_wait]
+  keys = List.filled_by(waits.size, n => "key {n}")
+  own = keys[other_waits.size]
+  busy = Workload { keys, queues: List.filled_by(keys.size, n => (keys[n], waits[n])) }
+  free = Workload { keys, queues: [(own, own_wait)] }
+  var beside_free = Advisor<Text>.new(), beside_busy = Advisor<Text>.new(), rng = random.new(seed)
+  for _ in 0..400 {
+    reserved = keys.filter(_ => rng.chance(0.5))
+    conflicts = keys.filter(key => not reserved.has(key) and rng.chance(F64(failing) / 100.0))
+    beside_free.record(free.report(reserved, conflicts))
+    beside_busy.record(busy.report(reserved, conflicts))
+    expect beside_busy.stats(own) == beside_free.stats(own)
+    expect beside_busy.plan([own], failures: 0) == beside_free.plan([own], failures: 0)
+  }
 }

@@ -12,7 +12,7 @@ pub data Workload {
   queues: List<(Text, Duration)> = [],
 }
 
-fn Workload.report(self, reserved: List<Text>, conflicts: List<Text>) -> Report<Text> {
+pub fn Workload.report(self, reserved: List<Text>, conflicts: List<Text>) -> Report<Text> {
   waited_for = @queues.filter(((key, _)) => reserved.has(key))
   is_one_queue = @queues.is_empty() and not reserved.is_empty()
   waited = if is_one_queue { @wait } else { waited_for.sum(((_, time)) => time) }
@@ -84,7 +84,7 @@ test "a key is released when its rush is over, whether or not its queue is gone"
 
 pub type Failures = Int where 1 <= it <= 40
 pub type HotKeys = Int where 1 <= it <= 4
-type Wait = Duration where it >= 0s
+pub type Wait = Duration where it >= 0s
 type Work = Duration where 0s <= it <= 1h
 
 // Which of the keys that could have caused a conflict the store names.
@@ -268,7 +268,7 @@ test "a key with a long queue stays optimistic if most attempts get through, eve
   expect outcome.listing("hot") <= 100
 }
 
-type Percent = Int where 0 <= it <= 100
+pub type Percent = Int where 0 <= it <= 100
 
 test "a key is reserved exactly when the costs that a user reads say so" (
   allowed_failures: Failures,
