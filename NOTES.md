@@ -1,11 +1,10 @@
 # Notes
 
 ## Open questions about the spec
-Each was tried with the default options and attempts of 10 ms, unless it says otherwise. The first three are places where rule 6 or 7 doesn't hold, because a call doesn't say enough.
-1. **May a report give the waiting for each key?** Today the reserved keys share one time equally. Say that A is in a rush with a queue of 400 ms, and B, which is used with it, has no queue and fails half of the attempts. B stays optimistic, and operations wait 756 ms in place of 400, as each failure queues for A again. An optional field would settle it. With the same report, that repeated waiting could count in `retry_cost`, which would only narrow the gap.
-2. **May a report say that an attempt failed, though it names no key?** Today that counts as getting through. If half of a rush's conflicts name no key and the queue is 400 ms, every operation fails three times and then queues. With an optional flag, such an attempt would earn no credit.
-3. **May `plan` be told what kind of operation it's for?** Today a key has one estimate. Say that one operation in ten takes 100 ms and always fails, the others take 1 ms and get through, and the queue is 400 ms. Each long one fails three times and then queues. Estimates for each kind would take more space for each key.
-4. **Should all of an operation's keys be weighed together?** Today only linked keys are, and those in a rush, since the spec decides for each key. With no queue, operations on 20 keys that each fail one attempt in ten fail 2.3 times each, or 0.01 with a `min_saving` of 0. Operations on 40 keys that take turns to fail half of the attempts fail 0.87 times each, or 0.02 with a `max_partners` of 39. Weighing them all together would need neither option, but would reserve keys that barely matter.
+Each was tried with the default options and attempts of 10 ms, unless it says otherwise. The first two are places where rule 6 or 7 doesn't hold, because a call doesn't say enough.
+1. **May a report say that an attempt failed, though it names no key?** Today that counts as getting through. If half of a rush's conflicts name no key and the queue is 400 ms, every operation fails three times and then queues. With an optional flag, such an attempt would earn no credit.
+2. **May `plan` be told what kind of operation it's for?** Today a key has one estimate. Say that one operation in ten takes 100 ms and always fails, the others take 1 ms and get through, and the queue is 400 ms. Each long one fails three times and then queues. Estimates for each kind would take more space for each key.
+3. **Should all of an operation's keys be weighed together?** Today only linked keys are, and those in a rush, since the spec decides for each key. With no queue, operations on 20 keys that each fail one attempt in ten fail 2.3 times each, or 0.01 with a `min_saving` of 0. Operations on 40 keys that take turns to fail half of the attempts fail 0.87 times each, or 0.02 with a `max_partners` of 39. Weighing them all together would need neither option, but would reserve keys that barely matter.
 
 ## Rules that must always hold
 1. Operations that follow their lists can't deadlock on each other: every list is in the one ascending order of the keys, with no repeats.
@@ -16,13 +15,15 @@ Each was tried with the default options and attempts of 10 ms, unless it says ot
 6. A key is reserved while retrying costs clearly more than waiting, and goes back to optimism when it no longer does.
 7. A longer queue never keeps my operations in retries that are sure to fail and end in that same queue. An occasional optimistic trial is fine, and so is the time that README.md allows for noticing a rush.
 8. A key whose queue costs far more than its retries stays optimistic while most attempts get through, also when its conflicts come in bursts, up to README.md's limit. A key with no past may be misjudged for a while.
+9. When I report each key's waiting, no key is ever charged for another's queue.
 
 ## Other rules that a user would notice
 - A report says which keys the attempt had reserved, so that its waiting can be charged to keys.
 - Two keys clash together when each has conflicts of its own, and most of them were in operations that used the other. That works with a store that names only one key for each conflict.
 - By default, a second of waiting counts half as much as a second of lost work, since a waiter is idle.
-- The keys that one conflict names share its lost work equally. The tracked keys that an attempt reserved share its waiting equally, and if there are none, it's charged to nobody. Shares round up to a microsecond, and an attempt counts as at least a microsecond of work.
-- A key that's repeated in a report or a request counts once.
+- The keys that one conflict names share its lost work equally. Unless a report gives a time for some key, the tracked keys that it reserved share its waiting equally, and if there are none, it's charged to nobody. Shares round up to a microsecond, and an attempt counts as at least a microsecond of work.
+- A key that's repeated in a report or a request counts once, but its times in `waited_for` add up. A negative one is refused even if their sum isn't, and a time of 0 counts as given.
+- `waited` needn't be the sum of `waited_for`, but it's still refused if it's negative.
 - A conflict on a key that was reserved counts against reserving it, since reserving didn't help.
 - A failure that names no key blames nobody, and counts as an attempt that got past each of its keys.
 - Each estimate starts as if 12 attempts had cost nothing. With the default options, a new key is reserved after three equally long conflicts in a row, and a steady one when more than about one attempt in six fails on it, unless its queue counts against that.

@@ -29,7 +29,7 @@ fn main() {
 |-|-|
 | `Advisor<K>.new(options)` | Makes an advisor. A key is anything that can be ordered and hashed, such as a Text, an Int or a tuple. |
 | `plan(keys, failures)` | Returns the keys to reserve, in order, for an operation that has failed that many times. |
-| `record(report)` | Learns from an attempt. Report successes too. It fails with `BadReport` on a negative time, or a reserved or conflicting key that isn't among the attempt's keys. |
+| `record(report)` | Learns from an attempt. Report successes too. It fails with `BadReport` on a negative time, a reserved or conflicting key that isn't among the attempt's keys, or a waiting time for a key that it didn't reserve. |
 | `stats(key)` | Returns a tracked key's recent conflicts, lost work and waiting, and the two estimated costs that `plan` goes by. |
 | `most_contended()` | Lists the tracked keys, costliest first. |
 | `groups()` | Lists the groups of keys that clash together. |
@@ -42,6 +42,11 @@ fn main() {
 | `min_saving` | 0.2 | The share of an attempt's duration that reserving has to save. |
 | `half_life` | 10,000 | The number of reports after which old evidence counts half. |
 | `max_partners` | 16 | The most other keys that are remembered with each key, to find its group. For groups of n keys, allow at least n - 1 (see below). |
+
+## What else a report can say
+**Give each key's waiting if you can,** as in `waited_for: [("stock", 400ms), ("customer 7", 0s)]`. If a report gives any such time, each tracked key is charged exactly its own, and `waited` isn't shared out. A reserved key with no time is charged nothing, an untracked key's time is charged to nobody, and a key that's given twice is charged the sum.
+
+With `waited` alone, the tracked keys that were reserved share it equally. So a key with no queue is charged for a hotter one's, and may stay optimistic until about two attempts in three fail on it.
 
 ## How it decides
 A key is tracked from its first conflict. For each, the advisor estimates what the two choices cost for one operation, in seconds of work:
@@ -76,8 +81,8 @@ Two keys are linked only if each remembers the other, so `max_partners` limits t
 A key that's left out of its group is still weighed by itself, and with the other keys that are in a rush.
 
 ## Where the advice falls short
-These are open questions in [NOTES.md](NOTES.md). In each, an operation still reserves everything after its allowed failures.
-- **A key that's used with a much hotter one.** A report has one waiting time, which its reserved keys share equally. So a key with no queue is charged for the other's, and may stay optimistic until about two attempts in three fail on it. Each of those failures stands in the other's queue again, which `retry_cost` leaves out. A `wait_weight` of 0 prevents this, by ignoring every queue.
+In each of these, an operation still reserves everything after its allowed failures.
+- **A key that's used with a much hotter one.** Each failure on it stands in the other's queue again, which `retry_cost` leaves out. So it's only reserved if its own lost work outweighs its own queue.
 - **Conflicts that name no key.** Such a report looks like a success. If a third or more of a rush's conflicts are like that, it may never be noticed. So if your store doesn't say which key it was, list all that the attempt left unreserved, though that blames them all.
 - **Long operations among short ones.** A key has one estimate for all of its operations. If most get through and its queue is long, those that always fail use up their allowed failures each time.
 - **Many keys that each seldom fail.** Unless they're linked or in a rush, each has to save `min_saving` by itself, though the operation may fail most of the time. Lower that option if your operations have tens of such keys.
@@ -99,6 +104,7 @@ The two bounds on the queue leave about 0.2% for rounding, and say nothing if `w
 **Learning**
 - A new advisor tracks nothing. A report never starts tracking a key that its conflict didn't name, and never raises such a key's conflicts or lost work.
 - A report adds one attempt to each of its keys that's tracked afterward, with that key's share of the lost work and of the waiting. A named key may have been forgotten first, and begun anew. Other keys' totals only fade.
+- If a report gives each key's waiting, a key's share is the sum of its own times, and its `waited` grows by no more than that. That its weight grows by no more is only tested.
 - If the table has a free place for each key that a conflict names, they're all tracked, and only fading forgets a key. If it hasn't, at least one of them is tracked.
 - All of a key's totals, including its waiting, are halved once in each half-life, and when it has had 256 attempts.
 - A report is refused exactly in the cases above, and then changes nothing.
@@ -106,7 +112,7 @@ The two bounds on the queue leave about 0.2% for rounding, and say nothing if `w
 **Space**
 - At most `capacity` keys are tracked, each with at most `max_partners` partners.
 - `most_contended()` lists each tracked key once, and never a lighter before a heavier. A key's exact weight is only tested.
-- After any reports at all, a key is tracked if it has lately cost more than 2 / `capacity` of all the lost work and waiting. Both sides fade, and a key's waiting only counts while it's tracked. This allows a microsecond of rounding for each key in a report and each half-life, and stops if the total ever passes 36,000 years.
+- After any reports at all, a key is tracked if it has lately cost more than 2 / `capacity` of all the lost work and waiting. Both sides fade, and a key's waiting only counts while it's tracked. Where a report gives each key's time, those count in place of `waited`. This allows a microsecond of rounding for each key in a report and each half-life, and stops if the total ever passes 36,000 years.
 
 **Groups**
 - `groups()` gives exactly the sets of two or more keys that links connect, each in order, and no key is in two. With a `max_partners` of 1 they're pairs, and with 0 there are none.
@@ -119,6 +125,7 @@ The code is generic, and the proofs are checked for Int and Text keys. [proved.s
 ## What's only tested
 The proofs say what the advice is, given the reports. That it works out well for operations that follow it is only tested:
 - Keys whose optimistic attempts all fail are reserved however long their queue is, a key with a long queue stays optimistic if most attempts get through, and a cooled one is released. Operations follow the advice through fixed and generated rushes, on up to 100 keys.
+- A key with no queue that often fails is reserved beside a long queue, if reports give each key's waiting.
 - Few operations queue in a burst, and few fail in a rush. Up to 255 workers follow the advice through fixed and generated bursts, and 32 read a price that's seldom written, in simulated time.
 - Concurrent workers who follow the advice all finish, and lose far less work than by retrying. This is simulated with the demo's store, with up to 64 workers.
 

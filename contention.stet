@@ -49,9 +49,13 @@ pub data Report<K: Owned> {
   waited_for: List<(K, Duration)> = [],
 }
 
-// A key that's spelled two ways would never be reserved for the conflicts that it causes, and a
-// negative time would cancel real costs. So such reports are refused.
-pub type BadReport = negative_time | reserved_unused_key | conflict_on_unused_key
+// A key that's spelled two ways would never be reserved for the conflicts that it causes, or be
+// charged for its queue, and a negative time would cancel real costs. So such reports are refused.
+pub type BadReport =
+  | negative_time
+  | reserved_unused_key
+  | conflict_on_unused_key
+  | wait_for_unreserved_key
 
 BadReport is Shown {
   fn text(self) -> Text {
@@ -59,6 +63,7 @@ BadReport is Shown {
       :negative_time => "a report's duration or waiting time is negative"
       :reserved_unused_key => "a report has a reserved key that isn't among its keys"
       :conflict_on_unused_key => "a report has a conflict on a key that isn't among its keys"
+      :wait_for_unreserved_key => "a report has a waiting time for a key that it didn't reserve"
     }
   }
 }
@@ -388,11 +393,12 @@ pub fn Advisor.record(edit self, report: Report<K>) fails BadReport {
   named = Set.of(report.conflicts)
   if not keys.has_all(reserved) { fail :reserved_unused_key }
   if not keys.has_all(named) { fail :conflict_on_unused_key }
+  waited_for = report.checked_waits(reserved)
 
   // A Duration counts microseconds. Faster work would seem free to repeat if it counted as none.
   work = max(duration, 1us)
   lost_each = share(work, named.size)
-  attempt = Attempt { keys, reserved, named, work, lost_each, waited }
+  attempt = Attempt { keys, reserved, named, work, lost_each, waited, waited_for }
 
   @age()
   spec aged = self
@@ -404,6 +410,16 @@ pub fn Advisor.record(edit self, report: Report<K>) fails BadReport {
   proof same_visits(self, admitted, attempt, report)
   prove every key: K { report.conflicts.has(key) or @is_spared(key, old self) } by {
     is_no_blame(self, old self, key, report)
+  }
+
+  prove attempt.most_waiting() >= 0
+  prove attempt.named.size * attempt.lost_each.micros() + attempt.most_waiting() <= report.cost()
+  prove every key: K {
+    if (old self).aged_lead(key) > 2 * report.cost() {
+      aged.history(key) is not none and admitted.history(key) == aged.history(key)
+    }
+  } by {
+    prove aged.lead(key) > 2 * attempt.named.size * attempt.lost_each.micros() >= 0
   }
 
   prove report.conflicts.is_empty()
@@ -431,6 +447,32 @@ data Attempt<K: Key + Copy + Owned> {
   // Each named key's share of the work.
   lost_each: Span,
   waited: Span,
+  waited_for: Map<K, Span>,
+}
+
+// Adds up the times that are given for each key.
+fn Report.checked_waits<K: Key + Copy + Owned>(self, reserved: Set<K>) -> Map<K, Span>
+    fails BadReport {
+  claim succeeds == every (key, time) in @waited_for { time >= 0s and reserved.has(key) }
+  claim if succeeds { are_totals_of(result, @waited_for) }
+
+  var totals = Map<K, Span>()
+  for at, (key, time) in @waited_for {
+    invariant every (other, earlier) in @waited_for[..at] { earlier >= 0s and reserved.has(other) }
+    invariant are_totals_of(totals, @waited_for[..at])
+
+    waited = Span.of(time) else fail :negative_time
+    if not reserved.has(key) { fail :wait_for_unreserved_key }
+    totals.get_or_insert(key, 0s) += waited
+  }
+
+  totals
+}
+
+// How long the attempt queued for one of the `queues` tracked keys that it reserved.
+fn Attempt.waiting(self, key: K, queues: Size) -> Span {
+  // If nothing says which key it queued for, that's unlikely to be an untracked one.
+  if @waited_for.is_empty() { share(@waited, queues) } else { @waited_for.get(key) else 0s }
 }
 
 fn Advisor.admit(edit self, named: Set<K>, lost: Span) {
@@ -461,9 +503,7 @@ fn Advisor.note_visits(edit self, attempt: Attempt<K>) {
   claim @has_visited(old self, attempt, key => attempt.keys.has(key))
   claim @has_charged(old self, attempt.most_waiting(), key => (old self).waiting_of(key, attempt))
 
-  // Nothing says which key the attempt queued for, but it's unlikely to be an untracked one.
   queues = attempt.reserved.count(key => @tracker.entries.has(key))
-  waited_each = share(attempt.waited, queues)
   spec var charged = List<K>()
   for key in attempt.keys {
     invariant identical(@options, old @options)
@@ -480,8 +520,8 @@ fn Advisor.note_visits(edit self, attempt: Attempt<K>) {
 
     invariant @has_charged(
       old self,
-      charged.size * waited_each.micros(),
-      other => Int(charged.has(other)) * waited_each.micros(),
+      charged.sum(other => attempt.waiting(other, queues).micros()),
+      other => if charged.has(other) { attempt.waiting(other, queues).micros() } else { 0 },
     )
 
     spec charged = if (old self).is_queue(key, attempt) { charged + [key] } else { charged }
@@ -490,7 +530,7 @@ fn Advisor.note_visits(edit self, attempt: Attempt<K>) {
       was_reserved,
       got_through: attempt.named.is_empty(),
       duration: attempt.work,
-      waited: if was_reserved { waited_each } else { 0s },
+      waited: if was_reserved { attempt.waiting(key, queues) } else { 0s },
       lost: if attempt.named.has(key) { attempt.lost_each } else { none },
       queues,
     })
@@ -504,9 +544,10 @@ fn Advisor.note_visits(edit self, attempt: Attempt<K>) {
     )
   }
 
-  prove charged.size * waited_each.micros() <= attempt.most_waiting()
+  proof waiting_adds_up(attempt, charged, queues)
   prove every key: K {
-    Int(charged.has(key)) * waited_each.micros() == (old self).waiting_of(key, attempt)
+    (old self).waiting_of(key, attempt)
+      == if charged.has(key) { attempt.waiting(key, queues).micros() } else { 0 }
   }
 }
 
@@ -722,7 +763,11 @@ pub spec fn Advisor.waiting(self, key: K) -> Int { (@stats(key)?.waited else 0s)
 
 // The microseconds that a report says it queued for this very key.
 pub spec fn Report.own_waiting<K: Key + Copy + Owned>(self, key: K) -> Int {
-  @waited_for.sum(((other, time)) => if other == key { time.micros() } else { 0 })
+  time_for(key, @waited_for)
+}
+
+spec fn time_for<K: Key + Copy + Owned>(key: K, times: [(K, Duration)]) -> Int {
+  times.sum(((other, time)) => if other == key { time.micros() } else { 0 })
 }
 
 spec fn Advisor.history(self, key: K) -> History? { @tracker.entries.get(key)?.value.history }

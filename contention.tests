@@ -90,6 +90,39 @@ test "a bad report is refused, and changes nothing" {
   expect advisor.most_contended().is_empty()
 }
 
+test "a negative time for a key is refused, and so is a time for one that wasn't reserved" {
+  var advisor = Advisor<Text>.new()
+  success = queued(["a", "b", "c"], 450ms)
+  advisor.record(tried(["a", "b", "c"], conflicts: ["a", "b"]))
+  advisor.record(Report { ..success, waited_for: each([("a", 400ms), ("c", 50ms)], []) })
+  before = success.keys.map(key => advisor.stats(key))
+
+  negative: List<(Text, Duration)> = each([("a", -1ms)], [("c", -1us)], [("a", 5ms), ("a", -1ms)])
+  expect advisor.record(Report { ..success, waited_for: negative }) fails :negative_time
+  expect advisor.record(Report {
+    ..success,
+    waited: -1us,
+    waited_for: [("a", 1ms)],
+  }) fails :negative_time
+
+  stray = Report {
+    ..success,
+    reserved: ["a"],
+    waited_for: [("a", 1ms), each(("b", 1ms), ("b", 0s), ("A", 1ms))],
+  }
+
+  expect advisor.record(stray) fails :wait_for_unreserved_key
+  expect success.keys.map(key => advisor.stats(key)) == before
+}
+
+test "a key's times may add up to more than the longest Duration" {
+  var advisor = Advisor<Text>.new()
+  longest = Duration.from_ms(Int.max_value())
+  advisor.record(tried(["a"], conflicts: ["a"]))
+  advisor.record(Report { ..queued(["a"], 0s), waited_for: List.filled(20, ("a", longest)) })
+  expect advisor.stats("a")?.waited == longest
+}
+
 test "a hot key stays tracked while thousands of others have a conflict each" {
   var advisor = Advisor<Text>.new(Options { capacity: 16 })
   for n in 0..3000 {
@@ -426,6 +459,7 @@ test "a refusal says what's wrong with the report" {
   expect "{BadReport.negative_time}".contains("negative")
   expect "{BadReport.reserved_unused_key}".contains("reserved key")
   expect "{BadReport.conflict_on_unused_key}".contains("conflict on a key")
+  expect "{BadReport.wait_for_unreserved_key}".contains("didn't reserve")
 }
 
 test "waiting is charged to nobody if no tracked key was reserved" {

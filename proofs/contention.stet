@@ -61,7 +61,7 @@ spec fn Advisor.visit_in(self, key: K, attempt: Attempt<K>) -> Visit {
     was_reserved: attempt.reserved.has(key),
     got_through: attempt.named.is_empty(),
     duration: attempt.work,
-    waited: if attempt.reserved.has(key) { share(attempt.waited, queues) } else { 0s },
+    waited: if attempt.reserved.has(key) { attempt.waiting(key, queues) } else { 0s },
     lost: if attempt.named.has(key) { attempt.lost_each } else { none },
     queues,
   }
@@ -78,6 +78,7 @@ spec fn Advisor.waiting_of(self, key: K, attempt: Attempt<K>) -> Int {
 spec fn Attempt.lost_by(self, key: K) -> Int { Int(@named.has(key)) * @lost_each.micros() }
 
 spec fn Attempt.most_waiting(self) -> Int {
+  if not @waited_for.is_empty() { return @waited_for.values().sum(time => time.micros()) }
   if @reserved.is_empty() { 0 } else { @waited.micros() + @reserved.size }
 }
 
@@ -88,6 +89,51 @@ spec fn Attempt.is_of(self, report: Report<K>) -> Bool {
     and @work == max(report.duration, 1us)
     and @lost_each == share(@work, @named.size)
     and @waited == report.waited
+    and are_totals_of(@waited_for, report.waited_for)
+}
+
+// Whether `totals` has the sum of each key's times. A sum stops growing at the longest Duration.
+spec fn are_totals_of<K: Key + Copy + Owned>(totals: Map<K, Span>, times: [(K, Duration)]) -> Bool {
+  totals.is_empty() == times.is_empty()
+    and totals.values().sum(time => time.micros()) <= times.sum(((_, time)) => time.micros())
+    and every key: K {
+      (totals.get(key) else 0s).micros() == min(time_for(key, times), max_micros)
+    }
+}
+
+proof fn waiting_adds_up<K: Key + Copy + Owned>(attempt: Attempt<K>, keys: [K], queues: Size) {
+  require keys.all_distinct(key => key), keys.size <= queues <= attempt.reserved.size
+
+  claim keys.sum(key => attempt.waiting(key, queues).micros()) <= attempt.most_waiting()
+
+  if attempt.waited_for.is_empty() {
+    spec each_one = share(attempt.waited, queues).micros()
+    prove keys.sum(key => attempt.waiting(key, queues).micros()) == keys.size * each_one
+    prove keys.size * each_one <= queues * each_one
+  } else {
+    spec rows = attempt.waited_for.entry_list()
+    prove every key in keys { attempt.waiting(key, queues).micros() <= time_in(rows, key) } by {
+      is_in_rows(rows, key)
+    }
+
+    sum_le(keys, key => attempt.waiting(key, queues).micros(), key => time_in(rows, key))
+    some_times_add_up(rows, keys)
+  }
+}
+
+spec fn time_in<K: Key + Copy + Owned>(rows: [MapEntry<K, Span>], key: K) -> Int {
+  rows.sum(row => if row.key == key { row.value.micros() } else { 0 })
+}
+
+proof fn is_in_rows<K: Key + Copy + Owned>(rows: [MapEntry<K, Span>], key: K) {
+  claim time_in(rows, key) >= 0
+  claim every row in rows { row.key != key or row.value.micros() <= time_in(rows, key) }
+}
+
+proof fn some_times_add_up<K: Key + Copy + Owned>(rows: [MapEntry<K, Span>], keys: [K]) {
+  require keys.all_distinct(key => key)
+
+  claim keys.sum(key => time_in(rows, key)) <= rows.sum(row => row.value.micros())
 }
 
 proof fn rush_and_burst<K: Key + Ordered + Copy + Owned>(advisor: Advisor<K>, key: K) {

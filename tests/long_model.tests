@@ -301,7 +301,7 @@ test "a long run agrees with the model, whatever the options" (
 test "the runs that are compared with the model reach all of its rules" {
   options = Options { capacity: each(3, 4), half_life: each(400, 700) }
   var events = Set<Event>()
-  for seed in 1..=16 { events.add_all(compare(options, u64(seed))) }
+  for seed in 1..=40 { events.add_all(compare(options, u64(seed))) }
   expect Event.all.all(event => events.has(event) or event == :trial_delayed)
 
   // With so few keys, a rush only outlasts its conflicts if they fade quickly.
