@@ -23,7 +23,7 @@ fn main() {
 }
 ```
 
-[demo/main.stet](demo/main.stet) has a whole retry loop to copy, with sixteen tasks that share one advisor. In one run, retrying alone lost 7.3 s of work, and reserving everything took 2,880 reservations. Following the advice lost 0.04 s, and took 555.
+[demo/main.stet](demo/main.stet) has a whole retry loop to copy, with sixteen tasks that share one advisor. In one run, retrying alone lost 7.1 s of work, and reserving everything took 2,880 reservations. Following the advice lost 0.04 s, and took 564.
 
 | Call | What it does |
 |-|-|

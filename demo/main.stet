@@ -4,7 +4,7 @@ import contention { Advisor, Options, Report }
 import random
 import tasks
 
-import ./store { Records, Store }
+import ./store { Records, Reservation, Store }
 
 const work_time = 2ms
 
@@ -26,8 +26,12 @@ fn run_operation(keys: [Text], worker: Int) -> List<Report<Text>> {
   var attempts = List<Report<Text>>()
   loop {
     reserved = Advice.plan(keys, failures: attempts.size)
-    asked = Clock.monotonic()
-    var held = reserved.map(key => store.reserve(key, worker))
+    var held = List<Reservation>(), waited_for = List<(Text, Duration)>()
+    for key in reserved {
+      joined = Clock.monotonic()
+      held.push(store.reserve(key, worker))
+      waited_for.push((key, Clock.monotonic() - joined))
+    }
 
     started = Clock.monotonic()
     seen = Store.versions(keys)
@@ -36,7 +40,7 @@ fn run_operation(keys: [Text], worker: Int) -> List<Report<Text>> {
     held.clear()
 
     duration = Clock.monotonic() - started
-    report = Report<Text> { keys, reserved, duration, waited: started - asked, conflicts }
+    report = Report<Text> { keys, reserved, duration, conflicts, waited_for }
     Advice.record(report)
     attempts.push(report)
     if conflicts.is_empty() { return attempts }
@@ -73,7 +77,7 @@ fn Totals.add(edit self, attempts: [Report<Text>]) {
   @most_failures = max(@most_failures, failed.size)
   @reservations += attempts.sum(report => report.reserved.size)
   @lost += failed.sum(report => report.duration)
-  @waited += attempts.sum(report => report.waited)
+  @waited += attempts.sum(report => report.waited_for.sum(((_, time)) => time))
 }
 
 fn print_totals(title: Str, totals: Totals) {

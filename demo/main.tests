@@ -33,6 +33,15 @@ test "with no popular item, advice reserves next to nothing" {
   expect advised.conflicts > 0 and advised.reservations < 30
 }
 
+test "the loop reports how long it queued for each key" {
+  with Advice = Advisor<Text>.new(always_reserving), Store = Records.new() {
+    // The second worker gets "a" at once, and then waits for the first to release "b".
+    keys: List<List<Text>> = [["b"], ["c", "b", "a"]]
+    attempts = tasks.map_index(2, worker => run_operation(keys[worker], worker))
+    expect attempts[1][0].waited_for == [("a", 0s), ("b", work_time), ("c", 0s)]
+  }
+}
+
 test "workers that list their keys in opposite orders all finish, and no write is lost" {
   orders: List<List<Text>> = [["a", "b", "c"], ["c", "b", "a"], ["b", "a", "b"], ["c", "a"]]
   options = Options { allowed_failures: 2 }
