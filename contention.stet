@@ -42,11 +42,14 @@ pub data Report<K: Owned> {
   duration: Duration,
   // How long it queued for its reservations.
   waited: Duration = 0s,
-  // The keys that caused it to fail. It's empty after a success, or a failure for another reason.
+  // The keys that are known to have caused it to fail. It's empty after a success, or a failure for
+  // another reason.
   conflicts: List<K> = [],
   // How long it queued for each reserved key. If any time is given, each key is charged just its
   // own, and `waited` isn't shared out. A key that's given twice is charged the sum.
   waited_for: List<(K, Duration)> = [],
+  // Whether it lost to a conflict on a key that isn't known. It's ignored if `conflicts` names any.
+  has_unnamed_conflict: Bool = false,
 }
 
 // A key that's spelled two ways would never be reserved for the conflicts that it causes, or be

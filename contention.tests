@@ -80,6 +80,36 @@ test "each tracked key is charged its own waiting if a report gives it, and else
   expect advisor.stats("c") is none
 }
 
+test "a conflict with no known key only counts for the keys that were reserved" {
+  var advisor = Advisor<Text>.new()
+  marked = Report { ..tried(["a", "b"]), has_unnamed_conflict: true }
+  advisor.record(tried(["a", "b"], conflicts: ["a"]))
+  first = advisor.stats("a") else panic("a has had a conflict")
+  expect (first.attempts, first.conflicts, first.lost) == (1, 1, 10ms)
+
+  advisor.record(marked)
+  expect advisor.stats("a") == first
+
+  advisor.record(Report { ..marked, reserved: ["a"], waited: 400ms })
+  expect advisor.stats("a") is some(third)
+    and (third.attempts, third.conflicts, third.lost, third.waited) == (2, 1, 10ms, 400ms)
+
+  // The mark changes nothing if a key is named too.
+  advisor.record(Report { ..marked, conflicts: ["a"] })
+  expect advisor.stats("a") is some(fourth)
+    and (fourth.attempts, fourth.conflicts, fourth.lost) == (3, 2, 20ms)
+  expect advisor.most_contended() == ["a"]
+}
+
+test "a conflict with no known key still counts toward the half-life" {
+  var advisor = Advisor<Text>.new(Options { half_life: 8 })
+  advisor.repeat(4, tried(["a"], conflicts: ["a"]))
+  advisor.repeat(4, Report { ..tried(["a"]), has_unnamed_conflict: true })
+  expect advisor.stats("a")?.lost == 40ms
+  advisor.record(Report { ..tried(["a"]), has_unnamed_conflict: true })
+  expect advisor.stats("a")?.lost == 20ms
+}
+
 test "a bad report is refused, and changes nothing" {
   var advisor = Advisor<Text>.new()
   conflict = tried(["a"], conflicts: ["a"])

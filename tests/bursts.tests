@@ -2,7 +2,7 @@
 import contention { Advisor, Options, Report }
 import random
 
-import ./rush { Failures, HotKeys, Naming, Workload, all_but_quiet, run }
+import ./rush { Failures, HotKeys, Naming, Workload, all_but_quiet, run, unnamed }
 
 data Crowd {
   keys: List<Text> = ["price"],
@@ -11,6 +11,8 @@ data Crowd {
   // How long an attempt queues, if it reserves anything.
   wait: Duration = 400ms,
   naming: Naming = :all_of_them,
+  // One worker in this many is told which keys it failed on. The others mark their reports.
+  told_one_in: Int = 1,
 }
 
 // A first plan is late if it's from round 201 on.
@@ -34,7 +36,9 @@ fn run_rounds(edit advisor: Advisor<Text>, crowd: Crowd, is_burst: fn(Int) -> Bo
       exposed = crowd.keys.filter(key => has_burst and not reserved.has(key))
       conflicts = crowd.naming.conflicts(exposed, edit rng)
       waited = if reserved.is_empty() { 0s } else { crowd.wait }
-      advisor.record(Report { keys: crowd.keys, reserved, duration: 10ms, waited, conflicts })
+      report = Report { keys: crowd.keys, reserved, duration: 10ms, waited, conflicts }
+      is_unnamed = not conflicts.is_empty() and worker % crowd.told_one_in != 0
+      advisor.record(if is_unnamed { unnamed(report) } else { report })
       failures[worker] = if conflicts.is_empty() { 0 } else { failures[worker] + 1 }
     }
   }
@@ -55,6 +59,7 @@ test "a key with a long queue stays optimistic if its conflicts come in bursts" 
     (Crowd {}, 3, 10),
     (Crowd { workers: 15 }, 3, 4),
     (Crowd { workers: 16 }, 3, 4),
+    (Crowd { told_one_in: 2 }, 3, 5),
   )
 
   var advisor = Advisor<Text>.new(Options { allowed_failures })

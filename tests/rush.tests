@@ -29,6 +29,16 @@ pub fn run(
   load: Workload,
   conflicts_of: fn([Text]) -> List<Text>,
 ) -> Outcome {
+  run_naming_some(edit advisor, load, conflicts_of, () => true)
+}
+
+// `is_named` says whether the store names the next conflict's keys. If not, the report is marked.
+pub fn run_naming_some(
+  edit advisor: Advisor<Text>,
+  load: Workload,
+  conflicts_of: fn([Text]) -> List<Text>,
+  is_named: fn() -> Bool,
+) -> Outcome {
   var outcome = Outcome {}
   for _ in 0..load.operations {
     var failures = 0
@@ -38,7 +48,8 @@ pub fn run(
 
       exposed = load.keys.filter(key => not reserved.has(key))
       conflicts = if exposed.is_empty() { exposed } else { conflicts_of(exposed) }
-      advisor.record(load.report(reserved, conflicts))
+      report = load.report(reserved, conflicts)
+      advisor.record(if conflicts.is_empty() or is_named() { report } else { unnamed(report) })
       if conflicts.is_empty() { break }
       failures += 1
     }
@@ -47,6 +58,10 @@ pub fn run(
   }
 
   outcome
+}
+
+pub fn unnamed(report: Report<Text>) -> Report<Text> {
+  Report { ..report, conflicts: [], has_unnamed_conflict: true }
 }
 
 pub fn all_but_quiet(exposed: [Text]) -> List<Text> { exposed.filter(key => key != "quiet") }
