@@ -335,6 +335,11 @@ pub fn Advisor.record(edit self, report: Report<K>) fails BadReport {
     }
   }
 
+  // A conflict with no known key counts neither for nor against a key that it left unreserved.
+  claim if succeeds and report.has_unnamed_conflict and report.conflicts.is_empty() {
+    every key: K { report.reserved.has(key) or @history(key) == (old self).aged_history(key) }
+  }
+
   // Each key that's tracked afterward has learned from the report. A named one may have begun anew.
   claim if succeeds {
     every key: K {
@@ -874,11 +879,15 @@ spec fn Advisor.aged_history(self, key: K) -> History? {
   if entry.weight >= 2us { entry.value.history.faded() } else { none }
 }
 
-// Whether a key's history is `before`, with the report added if it used the key.
+// Whether a key's history is `before`, with the report added if it counts for the key.
 spec fn Advisor.has_learned(self, key: K, report: Report<K>, before: History?) -> Bool {
   before is some(history)
     and @history(key)
-      == if report.keys.has(key) { history.after(@visit(key, report)) } else { history }
+      == if report.counts_for(key) { history.after(@visit(key, report)) } else { history }
+}
+
+spec fn Report.counts_for<K: Key + Copy + Owned>(self, key: K) -> Bool {
+  @keys.has(key) and (@reserved.has(key) or not @has_unnamed_conflict or not @conflicts.is_empty())
 }
 
 // What a report says about one of its keys.

@@ -2,7 +2,7 @@
 import contention { Advisor, Options, Report }
 import random
 
-import ./rush { Failures, HotKeys, Naming, Workload, all_but_quiet, run, unnamed }
+import ./rush { Failures, HotKeys, NamedOneIn, Naming, Workload, all_but_quiet, run, unnamed }
 
 data Crowd {
   keys: List<Text> = ["price"],
@@ -117,13 +117,14 @@ test "no bursts within the limit send operations into a long queue, if most atte
   hot_keys: HotKeys,
   wait: LongWait,
   naming: Naming,
+  told_one_in: NamedOneIn?,
   past: Past,
   seed: u64,
 ) {
   set_time_limit(120s)
   var advisor = Advisor<Text>.new(Options { allowed_failures }), rng = random.new(seed)
   keys = List.filled_by(hot_keys, n => "price {n}")
-  crowd = Crowd { keys, workers, rounds: 200 + 10_000 / workers, wait, naming }
+  crowd = Crowd { keys, workers, rounds: 200 + 10_000 / workers, wait, naming, told_one_in: told_one_in else 1 }
   if past == :rush {
     _ = run(edit advisor, Workload { keys, wait }, all_but_quiet)
   }

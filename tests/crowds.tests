@@ -37,6 +37,7 @@ fn any_attempt(advisor: Advisor<Int>, popular: F64, edit rng: random.Rng) -> Rep
     waited: rng.between(0, 200) * 12us,
     conflicts: keys.filter(key => not reserved.has(key) and rng.chance(0.7)),
     waited_for: timed.map(key => (key, rng.between(0, 200) * 12us)),
+    has_unnamed_conflict: rng.chance(0.2),
   }
 }
 

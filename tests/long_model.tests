@@ -94,6 +94,8 @@ fn Model.record(edit self, report: Report<Int>) {
     edit seen = @tracked.get(key) else continue
     is_named = report.conflicts.has(key)
     is_reserved = report.reserved.has(key)
+    if report.has_unnamed_conflict and report.conflicts.is_empty() and not is_reserved { continue }
+
     is_shared = is_reserved and report.waited_for.is_empty()
     own = report.waited_for.filter(((other, _)) => other == key).sum(((_, time)) => time.micros())
     waited = if is_shared { report.waited.micros().ceil_div(queues) } else { own }
@@ -217,6 +219,8 @@ data Spell {
   follows_advice: Bool,
   // The most keys that a conflict names.
   most_named: Size,
+  // The chance that a failure is marked as having no known key. It may then name keys or not.
+  marked: F64,
   // The chance that a key fails an attempt, by whether it was reserved.
   fails_optimistic: F64,
   fails_reserved: F64,
@@ -235,6 +239,7 @@ fn Spell.draw(edit rng: random.Rng) -> Spell {
     keys: rng.sample(names, rng.between(1, 4)),
     follows_advice: rng.chance(0.5),
     most_named: if rng.chance(0.5) { 1 } else { 4 },
+    marked: pick(edit rng, [0.0, 0.0, 0.5, 1.0]),
     fails_optimistic: pick(edit rng, [0.0, 0.0, 0.1, 0.5, 1.0]),
     fails_reserved: pick(edit rng, [0.0, 0.0, 0.1]),
     work: pick(edit rng, [2, 1000, 1000]),
@@ -250,13 +255,16 @@ fn Spell.attempt(self, advisor: Advisor<Int>, edit rng: random.Rng) -> Report<In
     rng.chance(if reserved.has(key) { @fails_reserved } else { @fails_optimistic })
   })
 
-  conflicts = copy failed.first_items(@most_named)
+  has_unnamed_conflict = not failed.is_empty() and rng.chance(@marked)
+  most_named = if has_unnamed_conflict and rng.chance(0.8) { 0 } else { @most_named }
+  conflicts = copy failed.first_items(most_named)
   duration = rng.between(0, @work) * 1us
 
   // A key may be given twice, or not at all.
   timed = (reserved + reserved).filter(_ => @times_each_key and rng.chance(0.5))
   waited_for = timed.map(key => (key, rng.between(0, @wait) * 1us))
-  Report { keys, reserved, duration, waited: rng.between(0, @wait) * 1us, conflicts, waited_for }
+  waited = rng.between(0, @wait) * 1us
+  Report { keys, reserved, duration, waited, conflicts, waited_for, has_unnamed_conflict }
 }
 
 // Returns the events that the run reached.

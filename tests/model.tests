@@ -8,7 +8,7 @@ type Few = Int where 1 <= it <= 6
 // How an attempt involves one of the four keys.
 type Role = unused | used | reserved | failed | reserved_but_failed
 
-data Step { roles: [Role; 4], duration: u8, waited: u8, waited_for: List<(Name, u8)>, times: Few }
+data Step { roles: [Role; 4], duration: u8, waited: u8, waited_for: List<(Name, u8)>, has_unnamed_conflict: Bool, times: Few }
 
 // Five steps are too few to fill any window, so the model needs no fading.
 type ShortRun = List<Step> where it.size <= 5
@@ -27,15 +27,21 @@ fn Step.report(self) -> Report<Int> {
     waited_for: @waited_for
       .map(((key, time)) => (Int(key), Int(time) * 12us))
       .filter(((key, _)) => reserved.has(key)),
+    has_unnamed_conflict: @has_unnamed_conflict,
   }
 }
 
 type Model { allowed_failures: Int, log: List<Report<Int>> = [] }
 
-// The positions of the reports that used a key, from its first conflict on.
+// The positions of the reports that used a key, from its first conflict on. A conflict with no
+// known key is left out, unless the key was reserved.
 fn Model.seen(self, key: Int) -> List<Int> {
   first = @log.find_where(report => report.conflicts.has(key)) else return []
-  List.filled_by(@log.size, at => at).filter(at => at >= first and @log[at].keys.has(key))
+  List.filled_by(@log.size, at => at).filter(at => {
+    report = @log[at]
+    is_unknown = report.has_unnamed_conflict and report.conflicts.is_empty()
+    at >= first and report.keys.has(key) and (report.reserved.has(key) or not is_unknown)
+  })
 }
 
 // The share of a key's latest 16 optimistic attempts that it made fail. Those that only failed on

@@ -105,6 +105,9 @@ type Work = Duration where 0s <= it <= 1h
 // Which of the keys that could have caused a conflict the store names.
 pub type Naming = all_of_them | the_first | any_one
 
+// One conflict in this many names any key.
+pub type NamedOneIn = Int where 1 <= it <= 10
+
 // What the advisor saw of the keys before the rush.
 type Past = nothing | calm | mixed
 
@@ -119,7 +122,7 @@ pub fn Naming.conflicts(self, exposed: [Text], edit rng: random.Rng) -> List<Tex
 }
 
 // Fails that share of the attempts, and names all that they left unreserved.
-fn by_chance(exposed: [Text], chance: F64, edit rng: random.Rng) -> List<Text> {
+pub fn by_chance(exposed: [Text], chance: F64, edit rng: random.Rng) -> List<Text> {
   if rng.chance(chance) { copy exposed } else { [] }
 }
 
