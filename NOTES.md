@@ -2,7 +2,7 @@
 
 ## Open questions about the spec
 Each was tried with the default options and attempts of 10 ms, unless it says otherwise. The first two are places where rule 6 or 7 doesn't hold, because a call doesn't say enough.
-1. **May a report say that an attempt failed, though it names no key?** Today that counts as getting through. If half of a rush's conflicts name no key and the queue is 400 ms, every operation fails three times and then queues. With an optional flag, such an attempt would earn no credit.
+1. **May nameless conflicts put off a key's next trial?** Today they can't, since they count neither for nor against an unreserved key. A trial lasts until a conflict names the key, so trials stop being occasional if very few do, and sooner with a long queue. Then rule 7 doesn't hold. Take four keys in a rush, and a store that names one of them in one conflict out of 50: 56% of operations use up their failures with a queue of an hour, and 19% with none. At one in ten it's 7% and 5%. Spacing trials by how seldom keys are named should help, but would keep a cooled key reserved for longer.
 2. **May `plan` be told what kind of operation it's for?** Today a key has one estimate. Say that one operation in ten takes 100 ms and always fails, the others take 1 ms and get through, and the queue is 400 ms. Each long one fails three times and then queues. Estimates for each kind would take more space for each key.
 3. **Should all of an operation's keys be weighed together?** Today only linked keys are, and those in a rush, since the spec decides for each key. With no queue, operations on 20 keys that each fail one attempt in ten fail 2.3 times each, or 0.01 with a `min_saving` of 0. Operations on 40 keys that take turns to fail half of the attempts fail 0.87 times each, or 0.02 with a `max_partners` of 39. Weighing them all together would need neither option, but would reserve keys that barely matter.
 
@@ -13,9 +13,10 @@ Each was tried with the default options and attempts of 10 ms, unless it says ot
 4. A key is never blamed for a conflict that didn't name it, and a key that no conflict has named is only reserved under rule 3.
 5. Memory stays fixed, however many keys go by, and a crowd of quiet keys can't push out a heavily contended one.
 6. A key is reserved while retrying costs clearly more than waiting, and goes back to optimism when it no longer does.
-7. A longer queue never keeps my operations in retries that are sure to fail and end in that same queue. An occasional optimistic trial is fine, and so is the time that README.md allows for noticing a rush.
+7. A longer queue never keeps my operations in retries that are sure to fail and end in that same queue, also when only some of their conflicts name the key. An occasional optimistic trial is fine, and so is the time that README.md allows for noticing a rush.
 8. A key whose queue costs far more than its retries stays optimistic while most attempts get through, also when its conflicts come in bursts, up to README.md's limit. A key with no past may be misjudged for a while.
 9. When I report each key's waiting, no key is ever charged for another's queue.
+10. A conflict that I mark as having no known key blames nobody, and never counts as getting past a key that it left unreserved.
 
 ## Other rules that a user would notice
 - A report says which keys the attempt had reserved, so that its waiting can be charged to keys.
@@ -25,7 +26,7 @@ Each was tried with the default options and attempts of 10 ms, unless it says ot
 - A key that's repeated in a report or a request counts once, but its times in `waited_for` add up. A negative one is refused even if their sum isn't, and a time of 0 counts as given.
 - `waited` needn't be the sum of `waited_for`, but it's still refused if it's negative.
 - A conflict on a key that was reserved counts against reserving it, since reserving didn't help.
-- A failure that names no key blames nobody, and counts as an attempt that got past each of its keys.
+- A failure that names no key and isn't marked blames nobody, and counts as an attempt that got past each of its keys. A marked one counts that way for just the keys that it reserved, and its lost work is charged to nobody.
 - Each estimate starts as if 12 attempts had cost nothing. With the default options, a new key is reserved after three equally long conflicts in a row, and a steady one when more than about one attempt in six fails on it, unless its queue counts against that.
 - A key's queue stops counting after 16 optimistic conflicts in a row if it has no credit left, and counts again once an attempt gets through or the key is due for a trial. A new key starts as if its latest 16 had got through, but with no credit.
 - An attempt that only failed on other keys, or that reserved the key, changes neither its run of conflicts nor its credit. Credit doesn't fade, and is lost if the key is forgotten.

@@ -48,6 +48,10 @@ fn main() {
 
 With `waited` alone, the tracked keys that were reserved share it equally. So a key with no queue is charged for a hotter one's, and may stay optimistic until about two attempts in three fail on it.
 
+**Mark a conflict whose key isn't known** with `has_unnamed_conflict: true`, or it looks like a success. It then blames nobody, and counts neither for nor against a key that it left unreserved: that key gains no attempt and no credit, and its run of conflicts isn't broken. The keys that it reserved count it and its waiting as usual, and it counts toward the half-life. The mark changes nothing if `conflicts` names a key too. Leave it off for a failure that wasn't a conflict.
+
+Nothing is learned from a store that never names a key. Its operations only reserve once they've used up their allowed failures.
+
 ## How it decides
 A key is tracked from its first conflict. For each, the advisor estimates what the two choices cost for one operation, in seconds of work:
 - `retry_cost` is the work that optimistic attempts lose to the key.
@@ -57,7 +61,7 @@ An operation that uses up its allowed failures queues after all, so that waiting
 
 A key is reserved if `retry_cost` exceeds `reserve_cost` by more than `min_saving` of an attempt's mean duration. Keys that clash together are also weighed as a group, by the sums of their costs, and so are an operation's keys whose latest attempts all failed.
 
-Evidence fades, so the choice that's not in use is tried again now and then: a key that stays hot still has a few conflicts, and one that has cooled is released. An operation's keys that are in a rush share their trials, so that only about one operation in 50 fails, however many keys it has. In return, one that cools while the others don't may stay reserved for 100 operations for each of them.
+Evidence fades, so the choice that's not in use is tried again now and then: a key that stays hot still has a few conflicts, and one that has cooled is released. An operation's keys that are in a rush share their trials, so that only about one operation in 50 fails, however many keys it has, if every conflict names one. In return, one that cools while the others don't may stay reserved for 100 operations for each of them.
 
 Reserving everything only guarantees success if your store doesn't let an optimistic write commit over a reserved key.
 
@@ -65,6 +69,8 @@ A `plan` and a `record` of four keys take about 0.3 µs together. When the table
 
 ## A burst or a rush
 One write can fail every attempt that's under way, and at first that looks just like a rush. One rule tells them apart: **each optimistic attempt that gets through earns the key credit for two conflicts, up to 256, and each optimistic conflict on it spends one.** While there's credit left, it's a burst. When there's none, and the latest 16 have all failed, it's a rush.
+
+These limits on bursts and rushes count only the conflicts that name the key. If one in ten does, a rush takes ten times as many failures to notice.
 
 - **A burst of up to 255 conflicts is ridden out,** if at least 128 attempts have got through since the last one. After fewer, it has to be shorter than twice their number, plus any credit that was left over. Bursts that come close together add up. With 32 workers, the limit is seven writes in a row that each fail them all.
 - **A rush goes unnoticed for at most 256 conflicts in a row,** plus the attempts that are already under way. One that gets through meanwhile earns its credit, and starts the count of 16 again. If your store names only one key for each conflict, that's 256 for each key.
@@ -83,7 +89,7 @@ A key that's left out of its group is still weighed by itself, and with the othe
 ## Where the advice falls short
 In each of these, an operation still reserves everything after its allowed failures.
 - **A key that's used with a much hotter one.** Each failure on it stands in the other's queue again, which `retry_cost` leaves out. So it's only reserved if its own lost work outweighs its own queue.
-- **Conflicts that name no key.** Such a report looks like a success. If a third or more of a rush's conflicts are like that, it may never be noticed. So if your store doesn't say which key it was, list all that the attempt left unreserved, though that blames them all.
+- **A store that seldom names a key.** A trial lasts until a conflict names the key. If one in ten does, a rush has 120 to 260 failures in 1,000 operations, in place of 10 to 20. At one in 50, half or more of the operations on several keys with a long queue may use up their failures. That's an open question in [NOTES.md](NOTES.md).
 - **Long operations among short ones.** A key has one estimate for all of its operations. If most get through and its queue is long, those that always fail use up their allowed failures each time.
 - **Many keys that each seldom fail.** Unless they're linked or in a rush, each has to save `min_saving` by itself, though the operation may fail most of the time. Lower that option if your operations have tens of such keys.
 
@@ -97,13 +103,14 @@ In each of these, an operation still reserves everything after its allowed failu
 - `retry_cost` is the optimistic attempts' lost work, divided by 12 more than the number that got past the key. `reserve_cost` counts at most the whole queue. The exact share that it counts is only tested.
 - In a rush, no waiting counts. The key is listed if the lost work that reserving saves is over the minimum, however long its queue is.
 - While a key has credit, it's not listed for its own sake if half of its weighted queue outweighs its retries. It may still be listed for its group, or after the allowed number of failures.
-- Unless a key is forgotten meanwhile, the 256th optimistic conflict in a row finds it in a rush, whatever came before, and so does the 16th if it had no credit. A burst of up to 255 leaves it with credit, if it's shorter than twice the attempts that got through since the last conflict.
+- Unless a key is forgotten meanwhile, the 256th optimistic conflict in a row that names it finds it in a rush, whatever came before, and so does the 16th if it had no credit. A burst of up to 255 leaves it with credit, if it's shorter than twice the attempts that got through since the last conflict.
 
 The two bounds on the queue leave about 0.2% for rounding, and say nothing if `wait_weight` is over 1e30.
 
 **Learning**
 - A new advisor tracks nothing. A report never starts tracking a key that its conflict didn't name, and never raises such a key's conflicts or lost work.
 - A report adds one attempt to each of its keys that's tracked afterward, with that key's share of the lost work and of the waiting. A named key may have been forgotten first, and begun anew. Other keys' totals only fade.
+- The one exception is a marked conflict that names no key. It changes nothing about a key that it left unreserved, including its credit and its run of conflicts, except by fading.
 - If a report gives each key's waiting, a key's share is the sum of its own times, and its `waited` grows by no more than that. That its weight grows by no more is only tested.
 - If the table has a free place for each key that a conflict names, they're all tracked, and only fading forgets a key. If it hasn't, at least one of them is tracked.
 - All of a key's totals, including its waiting, are halved once in each half-life, and when it has had 256 attempts.
@@ -124,7 +131,7 @@ The code is generic, and the proofs are checked for Int and Text keys. [proved.s
 
 ## What's only tested
 The proofs say what the advice is, given the reports. That it works out well for operations that follow it is only tested:
-- Keys whose optimistic attempts all fail are reserved however long their queue is, a key with a long queue stays optimistic if most attempts get through, and a cooled one is released. Operations follow the advice through fixed and generated rushes, on up to 100 keys.
+- Keys whose optimistic attempts all fail are reserved however long their queue is, a key with a long queue stays optimistic if most attempts get through, and a cooled one is released. Operations follow the advice through fixed and generated rushes, on up to 100 keys, and on up to four if as few as one conflict in ten names a key.
 - A key with no queue that often fails is reserved beside a long queue, if reports give each key's waiting.
 - Few operations queue in a burst, and few fail in a rush. Up to 255 workers follow the advice through fixed and generated bursts, and 32 read a price that's seldom written, in simulated time.
 - Concurrent workers who follow the advice all finish, and lose far less work than by retrying. This is simulated with the demo's store, with up to 64 workers.

@@ -337,7 +337,9 @@ pub fn Advisor.record(edit self, report: Report<K>) fails BadReport {
 
   // A conflict with no known key counts neither for nor against a key that it left unreserved.
   claim if succeeds and report.has_unnamed_conflict and report.conflicts.is_empty() {
-    every key: K { report.reserved.has(key) or @history(key) == (old self).aged_history(key) }
+    every key: K {
+      report.reserved.has(key) or @history(key) == (old self).aged_history(key)
+    }
   }
 
   // Each key that's tracked afterward has learned from the report. A named one may have begun anew.
@@ -406,7 +408,10 @@ pub fn Advisor.record(edit self, report: Report<K>) fails BadReport {
   // A Duration counts microseconds. Faster work would seem free to repeat if it counted as none.
   work = max(duration, 1us)
   lost_each = share(work, named.size)
-  attempt = Attempt { keys, reserved, named, work, lost_each, waited, waited_for }
+
+  // If no key is named, any that was left unreserved may or may not have caused the conflict.
+  counted = if report.has_unnamed_conflict and named.is_empty() { reserved } else { keys }
+  attempt = Attempt { keys: counted, reserved, named, work, lost_each, waited, waited_for }
 
   @age()
   spec aged = self
@@ -448,6 +453,7 @@ pub fn Advisor.record(edit self, report: Report<K>) fails BadReport {
 
 // A report that has been checked, with no key repeated.
 data Attempt<K: Key + Copy + Owned> {
+  // The keys that it counts for or against.
   keys: Set<K>,
   reserved: Set<K>,
   named: Set<K>,

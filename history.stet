@@ -34,7 +34,8 @@ type Delay = Int where it >= 0
 // One attempt, as it concerns one of its keys.
 pub data Visit {
   was_reserved: Bool,
-  // Whether the attempt was free of conflicts, on this key or any other.
+  // Whether the attempt was free of conflicts, on this key or any other. It's only read if the key
+  // wasn't reserved, and a conflict that names no key makes no visit to such a key.
   got_through: Bool,
   duration: Span,
   // The key's share of the time that the attempt spent waiting.

@@ -124,7 +124,15 @@ test "no bursts within the limit send operations into a long queue, if most atte
   set_time_limit(120s)
   var advisor = Advisor<Text>.new(Options { allowed_failures }), rng = random.new(seed)
   keys = List.filled_by(hot_keys, n => "price {n}")
-  crowd = Crowd { keys, workers, rounds: 200 + 10_000 / workers, wait, naming, told_one_in: told_one_in else 1 }
+  crowd = Crowd {
+    keys,
+    workers,
+    rounds: 200 + 10_000 / workers,
+    wait,
+    naming,
+    told_one_in: told_one_in else 1,
+  }
+
   if past == :rush {
     _ = run(edit advisor, Workload { keys, wait }, all_but_quiet)
   }

@@ -314,5 +314,5 @@ test "the runs that are compared with the model reach all of its rules" {
 
   // With so few keys, a rush only outlasts its conflicts if they fade quickly.
   quick = Options { ..options, half_life: 20 }
-  expect List.filled_by(24, seed => compare(quick, u64(seed))).any(run => run.has(:trial_delayed))
+  expect List.filled_by(100, n => u64(n)).any(seed => compare(quick, seed).has(:trial_delayed))
 }

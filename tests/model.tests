@@ -8,7 +8,14 @@ type Few = Int where 1 <= it <= 6
 // How an attempt involves one of the four keys.
 type Role = unused | used | reserved | failed | reserved_but_failed
 
-data Step { roles: [Role; 4], duration: u8, waited: u8, waited_for: List<(Name, u8)>, has_unnamed_conflict: Bool, times: Few }
+data Step {
+  roles: [Role; 4],
+  duration: u8,
+  waited: u8,
+  waited_for: List<(Name, u8)>,
+  has_unnamed_conflict: Bool,
+  times: Few,
+}
 
 // Five steps are too few to fill any window, so the model needs no fading.
 type ShortRun = List<Step> where it.size <= 5
