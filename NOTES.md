@@ -1,10 +1,7 @@
 # Notes
 
 ## Open questions about the spec
-Each was tried with the default options and attempts of 10 ms, unless it says otherwise. The first two are places where rule 6 or 7 doesn't hold, because a call doesn't say enough.
-1. **May nameless conflicts put off a key's next trial?** Today they can't, since they count neither for nor against an unreserved key. A trial lasts until a conflict names the key, so trials stop being occasional if very few do, and sooner with a long queue. Then rule 7 doesn't hold. Take four keys in a rush, and a store that names one of them in one conflict out of 50: 56% of operations use up their failures with a queue of an hour, and 19% with none. At one in ten it's 7% and 5%. Spacing trials by how seldom keys are named should help, but would keep a cooled key reserved for longer.
-2. **May `plan` be told what kind of operation it's for?** Today a key has one estimate. Say that one operation in ten takes 100 ms and always fails, the others take 1 ms and get through, and the queue is 400 ms. Each long one fails three times and then queues. Estimates for each kind would take more space for each key.
-3. **Should all of an operation's keys be weighed together?** Today only linked keys are, and those in a rush, since the spec decides for each key. With no queue, operations on 20 keys that each fail one attempt in ten fail 2.3 times each, or 0.01 with a `min_saving` of 0. Operations on 40 keys that take turns to fail half of the attempts fail 0.87 times each, or 0.02 with a `max_partners` of 39. Weighing them all together would need neither option, but would reserve keys that barely matter.
+**May nameless conflicts put off a key's next trial?** Today they can't, since they count neither for nor against an unreserved key. A trial lasts until a conflict names the key, so trials stop being occasional if very few do, and sooner with a long queue. Then rule 7 doesn't hold. Take the default options, four keys in a rush, and a store that names one of them in one conflict out of 50: 56% of operations use up their failures with a queue of an hour, and 19% with none. At one in ten it's 7% and 5%. Spacing trials by how seldom keys are named should help, but would keep a cooled key reserved for longer.
 
 ## Rules that must always hold
 1. Operations that follow their lists can't deadlock on each other: every list is in the one ascending order of the keys, with no repeats.
@@ -17,6 +14,8 @@ Each was tried with the default options and attempts of 10 ms, unless it says ot
 8. A key whose queue costs far more than its retries stays optimistic while most attempts get through, also when its conflicts come in bursts, up to README.md's limit. A key with no past may be misjudged for a while.
 9. When I report each key's waiting, no key is ever charged for another's queue.
 10. A conflict that I mark as having no known key blames nobody, and never counts as getting past a key that it left unreserved.
+11. A plan isn't told the kind of operation. An advisor has one estimate for each key, so rules 6 to 8 speak of all the operations that are reported to it, taken together.
+12. An operation's keys are weighed together only if they're linked or in a rush.
 
 ## Other rules that a user would notice
 - A report says which keys the attempt had reserved, so that its waiting can be charged to keys.
