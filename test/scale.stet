@@ -7,6 +7,7 @@ data Wrong { what: Text }
 fn main() {
   timed("a million operations on a million keys", many_operations)
   timed("operations of 100,000 keys that all conflict", wide_operations)
+  timed("marked reports that give a time for each of 100,000 keys", wide_reports)
 }
 
 fn timed(title: Str, run: fn() fails Wrong | contention.BadReport) {
@@ -54,4 +55,19 @@ fn wide_operations() {
 
   if advisor.plan(keys.reversed(), failures: 3) != keys { fail Wrong { what: "a wrong plan" } }
   if advisor.most_contended().size > 1024 { fail Wrong { what: "too many keys are tracked" } }
+}
+
+fn wide_reports() {
+  var advisor = Advisor<Int>.new()
+  keys = List.filled_by(100_000, n => n)
+  tracked = copy keys.first_items(1000)
+  advisor.record(Report { keys, reserved: [], duration: 1s, conflicts: tracked })
+
+  // Each key is given twice.
+  waited_for = (keys + keys).map(key => (key, key * 1us))
+  report = Report { keys, reserved: keys, duration: 1s, waited_for, has_unnamed_conflict: true }
+  for _ in 0..5 { advisor.record(report) }
+  if tracked.any(key => advisor.stats(key)?.waited != key * 10us) {
+    fail Wrong { what: "a key wasn't charged its own waiting" }
+  }
 }
