@@ -88,7 +88,7 @@ A key that's left out of its group is still weighed by itself, and with the othe
 
 ## Where the advice falls short
 In each of these, an operation still reserves everything after its allowed failures.
-- **A key that's used with a much hotter one.** Each failure on it stands in the other's queue again, which `retry_cost` leaves out. So it's only reserved if its own lost work outweighs its own queue.
+- **A key that's used with a much hotter one.** Each failure on it stands in the other's queue again, which `retry_cost` leaves out. So a short queue of its own can keep it optimistic, though reserving it would be quicker.
 - **A store that seldom names a key.** A trial lasts until a conflict names the key. If one in ten does, a rush has 120 to 260 failures in 1,000 operations, in place of 10 to 20. At one in 50, half or more of the operations on several keys with a long queue may use up their failures. That's an open question in [NOTES.md](NOTES.md).
 - **Long operations among short ones.** A plan isn't told the kind of operation, and an advisor has one estimate for each key, from all the operations that are reported to it. If most get through and the queue is long, those that always fail use up their allowed failures each time. You can keep an advisor for each kind, since all lists follow the one order. In one run, that cut 2,999 failures to 21. But it can make things worse if the long operations have many keys that each fail only sometimes. With 20 such keys each, it gave 687 operations a second, against 1,033 with one advisor.
 - **Many keys that each seldom fail.** Unless they're linked or in a rush, each has to save `min_saving` by itself, though the operation may fail most of the time. Lower that option if your operations have tens of such keys.

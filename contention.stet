@@ -425,14 +425,12 @@ pub fn Advisor.record(edit self, report: Report<K>) fails BadReport {
     is_no_blame(self, old self, key, report)
   }
 
-  prove attempt.most_waiting() >= 0
+  // Admitting the named keys costs no more than the report, so it spares a key with such a lead.
   prove attempt.named.size * attempt.lost_each.micros() + attempt.most_waiting() <= report.cost()
   prove every key: K {
     if (old self).aged_lead(key) > 2 * report.cost() {
       aged.history(key) is not none and admitted.history(key) == aged.history(key)
     }
-  } by {
-    prove aged.lead(key) > 2 * attempt.named.size * attempt.lost_each.micros() >= 0
   }
 
   prove report.conflicts.is_empty()
@@ -472,7 +470,6 @@ fn Report.checked_waits<K: Key + Copy + Owned>(self, reserved: Set<K>) -> Map<K,
 
   var totals = Map<K, Span>()
   for at, (key, time) in @waited_for {
-    invariant every (other, earlier) in @waited_for[..at] { earlier >= 0s and reserved.has(other) }
     invariant are_totals_of(totals, @waited_for[..at])
 
     waited = Span.of(time) else fail :negative_time

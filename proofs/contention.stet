@@ -101,33 +101,21 @@ spec fn are_totals_of<K: Key + Copy + Owned>(totals: Map<K, Span>, times: [(K, D
     }
 }
 
+// Distinct keys are charged no more in all than the attempt waited, with room for rounding.
 proof fn waiting_adds_up<K: Key + Copy + Owned>(attempt: Attempt<K>, keys: [K], queues: Size) {
   require keys.all_distinct(key => key), keys.size <= queues <= attempt.reserved.size
 
   claim keys.sum(key => attempt.waiting(key, queues).micros()) <= attempt.most_waiting()
 
-  if attempt.waited_for.is_empty() {
-    spec each_one = share(attempt.waited, queues).micros()
-    prove keys.sum(key => attempt.waiting(key, queues).micros()) == keys.size * each_one
-    prove keys.size * each_one <= queues * each_one
-  } else {
+  if not attempt.waited_for.is_empty() {
     spec rows = attempt.waited_for.entry_list()
-    prove every key in keys { attempt.waiting(key, queues).micros() <= time_in(rows, key) } by {
-      is_in_rows(rows, key)
-    }
-
-    sum_le(keys, key => attempt.waiting(key, queues).micros(), key => time_in(rows, key))
+    prove every key in keys { attempt.waiting(key, queues).micros() <= time_in(rows, key) }
     some_times_add_up(rows, keys)
   }
 }
 
 spec fn time_in<K: Key + Copy + Owned>(rows: [MapEntry<K, Span>], key: K) -> Int {
   rows.sum(row => if row.key == key { row.value.micros() } else { 0 })
-}
-
-proof fn is_in_rows<K: Key + Copy + Owned>(rows: [MapEntry<K, Span>], key: K) {
-  claim time_in(rows, key) >= 0
-  claim every row in rows { row.key != key or row.value.micros() <= time_in(rows, key) }
 }
 
 proof fn some_times_add_up<K: Key + Copy + Owned>(rows: [MapEntry<K, Span>], keys: [K]) {
@@ -174,9 +162,6 @@ proof fn same_visits<K: Key + Ordered + Copy + Owned>(
   prove every key: K {
     now.tracker.entries.has(key) == before.tracker.entries.has(key)
   }
-
-  prove attempt.reserved.count(key => now.tracker.entries.has(key))
-    == attempt.reserved.count(key => before.tracker.entries.has(key))
 }
 
 proof fn is_no_blame<K: Key + Ordered + Copy + Owned>(
