@@ -110,8 +110,8 @@ The two bounds on the queue leave about 0.2% for rounding, and say nothing if `w
 **Learning**
 - A new advisor tracks nothing. A report never starts tracking a key that its conflict didn't name, and never raises such a key's conflicts or lost work.
 - A report adds one attempt to each of its keys that's tracked afterward, with that key's share of the lost work and of the waiting. A named key may have been forgotten first, and begun anew. Other keys' totals only fade.
-- The one exception is a marked conflict that names no key. It changes nothing about a key that it left unreserved, including its credit and its run of conflicts, except by fading.
-- If a report gives each key's waiting, a key's share is the sum of its own times, and its `waited` grows by no more than that. That its weight grows by no more is only tested.
+- The one exception is a marked conflict that names no key. A key that it left unreserved keeps its totals, its credit and its run of conflicts, apart from fading.
+- If a report gives each key's waiting, a key's share is the sum of its own times, and its `waited` grows by no more than that. That its weight, which orders `most_contended`, grows by just its own time and lost work is only tested.
 - If the table has a free place for each key that a conflict names, they're all tracked, and only fading forgets a key. If it hasn't, at least one of them is tracked.
 - All of a key's totals, including its waiting, are halved once in each half-life, and when it has had 256 attempts.
 - A report is refused exactly in the cases above, and then changes nothing.
