@@ -507,8 +507,6 @@ fn Advisor.admit(edit self, named: Set<K>, lost: Span) {
 }
 
 fn Advisor.note_visits(edit self, attempt: Attempt<K>) {
-  proved require every key in attempt.reserved { attempt.keys.has(key) }
-
   claim @has_no_new_partner(old self)
   claim identical(@options, old @options) and @reports_since_fading == old @reports_since_fading
   claim @has_visited(old self, attempt, key => attempt.keys.has(key))

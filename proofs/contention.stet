@@ -68,7 +68,7 @@ spec fn Advisor.visit_in(self, key: K, attempt: Attempt<K>) -> Visit {
 }
 
 spec fn Advisor.is_queue(self, key: K, attempt: Attempt<K>) -> Bool {
-  attempt.reserved.has(key) and @history(key) is not none
+  attempt.keys.has(key) and attempt.reserved.has(key) and @history(key) is not none
 }
 
 spec fn Advisor.waiting_of(self, key: K, attempt: Attempt<K>) -> Int {

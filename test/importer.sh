@@ -1,0 +1,27 @@
+#!/bin/sh
+# A program that imports the package proves its guards again, for its own type of key.
+set -e
+package=$(pwd)
+folder=$(mktemp -d)
+trap 'rm -rf "$folder"' EXIT
+
+stet new "$folder/user" tool empty
+cd "$folder/user"
+stet add "$package" local/contention
+rm -f src/main.tests
+cat > src/main.stet <<'END'
+import local/contention { Advisor, Report }
+
+data Row { table_name: Text, id: Int }
+
+Row is Ordered
+
+fn main() {
+  var advisor = Advisor<Row>.new()
+  keys: List<Row> = [Row { table_name: "stock", id: 1 }]
+  reserved = advisor.plan(keys, failures: 3)
+  waited_for = reserved.map(key => (key, 400ms))
+  advisor.record(Report { keys, reserved, duration: 10ms, waited_for })
+}
+END
+stet prove
