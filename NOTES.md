@@ -34,6 +34,7 @@
 - A key in a rush is due for a trial once its conflicts have faded away, and it has been reserved 100 times for each tracked key that was reserved in its latest conflict. That count doesn't fade.
 - A key's totals are also halved when they reach 256 attempts, so a busy key is judged by its latest ones.
 - Two keys are linked when each was in at least three, and more than half, of the other's recent conflicts. A plan follows only links between the operation's own keys.
+- If a group saves exactly `min_saving`, rounding decides whether it's listed, and that can depend on the order of the request's keys.
 - A key that has cooled stays reserved with its group until their links fade, if its queue costs next to nothing.
 - If an operation has more keys than `max_partners`, a key picks those that the conflict named too, and then those that have lost the most work lately. An untracked one gives up its place if a tracked one would be left out.
 - A key's weight is the lost work and waiting that it has been charged. It's halved each half-life, and a key is forgotten when it has none left. `most_contended` goes by it.

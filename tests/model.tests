@@ -161,24 +161,68 @@ test "costs, groups and plans agree with the model" (
   }
 }
 
+// Advisors that ask for a hair less and a hair more saving. They only differ on an exact tie.
+type TieFinder { eager: Advisor<Int>, wary: Advisor<Int> }
+
+fn TieFinder.new(options: Options) -> TieFinder {
+  TieFinder {
+    eager: Advisor.new(Options { ..options, min_saving: options.min_saving - 1e-12 }),
+    wary: Advisor.new(Options { ..options, min_saving: options.min_saving + 1e-12 }),
+  }
+}
+
+fn TieFinder.record(edit self, report: Report<Int>) {
+  @eager.record(report)
+  @wary.record(report)
+}
+
+// The order of a request makes no difference, except that rounding decides an exact tie.
+fn TieFinder.expect_any_order(self, advisor: Advisor<Int>) {
+  forward = advisor.plan(names, failures: 0)
+  backward = advisor.plan(names.reversed() + names, failures: 2)
+  for key in names {
+    is_tie = @eager.plan(names, failures: 0).has(key) != @wary.plan(names, failures: 0).has(key)
+    if not is_tie { expect backward.has(key) == forward.has(key) }
+  }
+}
+
+test "a group that saves exactly the minimum is a tie" {
+  options = Options { half_life: 5 }
+  var advisor = Advisor<Int>.new(options), ties = TieFinder.new(options)
+  alone = Report<Int> { keys: [1, 0], reserved: [1], duration: 120us, conflicts: [0] }
+  together = Report { keys: names, reserved: names, duration: 60us, conflicts: names }
+  for report in List.filled(6, alone) + List.filled(3, together) {
+    advisor.record(report)
+    ties.record(report)
+  }
+
+  expect ties.eager.plan(names, failures: 0) == names and ties.wary.plan(names, failures: 0) == [0]
+  ties.expect_any_order(advisor)
+}
+
 test "the rules hold while keys are evicted and evidence fades" (
   steps: List<Step>,
   capacity: Few,
   half_life: Few,
   max_partners: Name,
 ) {
-  var advisor = Advisor<Int>.new(Options { capacity, half_life: half_life * 5, max_partners })
+  options = Options { capacity, half_life: half_life * 5, max_partners }
+  var advisor = Advisor<Int>.new(options), ties = TieFinder.new(options)
   var ever_named = Set<Int>()
   for step in steps {
     report = step.report()
     ever_named.extend(report.conflicts)
-    for _ in 0..step.times { advisor.record(report) }
+    for _ in 0..step.times {
+      advisor.record(report)
+      ties.record(report)
+    }
 
     tracked = advisor.most_contended()
     grouped = advisor.groups().flat_map(group => group)
     expect tracked.size <= capacity and tracked.all(key => ever_named.has(key))
     expect Set.of(grouped).size == grouped.size and grouped.all(key => tracked.has(key))
-    expect advisor.plan(names.reversed() + names, failures: 2) == advisor.plan(names, failures: 0)
+    expect advisor.plan(names + names.reversed(), failures: 2) == advisor.plan(names, failures: 0)
+    ties.expect_any_order(advisor)
     expect advisor.plan(report.keys, failures: 3) == report.keys.reversed()
   }
 }
