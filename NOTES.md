@@ -1,24 +1,28 @@
 # Notes
 
 ## Open questions about the spec
-**May nameless conflicts put off a key's next trial?** Today they can't, since they count neither for nor against an unreserved key. A trial lasts until a conflict names the key, so trials stop being occasional if very few do, and sooner with a long queue. Then rule 7 doesn't hold. Take the default options, four keys in a rush, and a store that names one of them in one conflict out of 50: 56% of operations use up their failures with a queue of an hour, and 19% with none. At one in ten it's 7% and 5%. Spacing trials by how seldom keys are named should help, but would keep a cooled key reserved for longer.
+None.
 
 ## Rules that must always hold
-1. Operations that follow their lists can't deadlock on each other: every list is in the one ascending order of the keys, with no repeats.
-2. I'm never told to reserve a key that my operation doesn't use.
-3. An operation that has failed the allowed number of times is told to reserve all of its keys.
+1. Readers and writers who follow their lists can't deadlock on each other: every list is in the one ascending order of the keys, with no repeats.
+2. I'm never told to reserve a key that my operation neither writes nor reads.
+3. An operation that has failed the allowed number of times is told to reserve all of its keys, written or read.
 4. A key is never blamed for a conflict that didn't name it, and a key that no conflict has named is only reserved under rule 3.
 5. Memory stays fixed, however many keys go by, and a crowd of quiet keys can't push out a heavily contended one.
-6. A key is reserved while retrying costs clearly more than waiting, and goes back to optimism when it no longer does.
-7. A longer queue never keeps my operations in retries that are sure to fail and end in that same queue, also when only some of their conflicts name the key. An occasional optimistic trial is fine, and so is the time that README.md allows for noticing a rush.
-8. A key whose queue costs far more than its retries stays optimistic while most attempts get through, also when its conflicts come in bursts, up to README.md's limit. A key with no past may be misjudged for a while.
+6. A key is reserved for its readers while their retrying costs clearly more than their waiting, and they go back to optimism when it no longer does. The same goes for its writers.
+7. A longer queue never keeps a key's readers, or its writers, in retries that are sure to fail and end in that same queue, where at least one conflict in ten names a key. An occasional optimistic trial is fine, and so is the time that README.md allows for noticing a rush.
+8. A key's readers stay optimistic while their queue costs far more than their retries and most of their attempts get through, also when their conflicts come in bursts, up to README.md's limit. The same goes for its writers. Those with no past may be misjudged for a while.
 9. When I report each key's waiting, no key is ever charged for another's queue.
 10. A conflict that I mark as having no known key blames nobody, and never counts as getting past a key that it left unreserved.
-11. A plan isn't told the kind of operation. An advisor has one estimate for each key, so rules 6 to 8 speak of all the operations that are reported to it, taken together.
+11. A plan is told which keys an operation reads and writes, and no more of its kind. An advisor has one estimate for a key's readers and one for its writers, so rules 6 to 8 speak of all the readers that are reported to it, taken together, and separately of all the writers.
 12. An operation's keys are weighed together only if they're linked or in a rush.
+13. I'm never told to share a key that I write, or to take exclusively one that I only read.
+14. An attempt that only reads a key never counts for or against its writers' estimate, and the reverse.
+15. The order in which a request gives its keys never changes a plan.
 
 ## Other rules that a user would notice
-- A report says which keys the attempt had reserved, so that its waiting can be charged to keys.
+- A report says which keys the attempt had reserved, so that its waiting can be charged to keys. It doesn't say how: the waiting goes to a key's readers if the attempt only read it, even if the store took it exclusively.
+- Where a rule below speaks of a key's attempts, totals, queue, credit, run of conflicts, rush or trials, its readers and its writers each have their own. Its weight, its partners and its links are shared.
 - Two keys clash together when each has conflicts of its own, and most of them were in operations that used the other. That works with a store that names only one key for each conflict.
 - By default, a second of waiting counts half as much as a second of lost work, since a waiter is idle.
 - The keys that one conflict names share its lost work equally. Unless a report gives a time for some key, the tracked keys that it reserved share its waiting equally, and if there are none, it's charged to nobody. Shares round up to a microsecond, and an attempt counts as at least a microsecond of work.
@@ -31,11 +35,11 @@
 - An attempt that only failed on other keys, or that reserved the key, changes neither its run of conflicts nor its credit. Credit doesn't fade, and is lost if the key is forgotten.
 - Such a run can come by chance, and the key is then reserved until its next trial. That's usual if more than about two in three attempts fail. If fewer do, the key builds up credit, and it's rare.
 - If a store names one key for each conflict, each key of a group with a long queue needs its own run of conflicts.
-- A key in a rush is due for a trial once its conflicts have faded away, and it has been reserved 100 times for each tracked key that was reserved in its latest conflict. That count doesn't fade.
+- A key in a rush is due for a trial once its conflicts have faded away, and it has been reserved 100 times for each tracked key that was reserved in its latest conflict. That count doesn't fade, and nameless conflicts don't put off a trial.
 - A key's totals are also halved when they reach 256 attempts, so a busy key is judged by its latest ones.
 - Two keys are linked when each was in at least three, and more than half, of the other's recent conflicts. A plan follows only links between the operation's own keys.
-- If a group saves exactly `min_saving`, rounding decides whether it's listed, and that can depend on the order of the request's keys.
-- A key that has cooled stays reserved with its group until their links fade, if its queue costs next to nothing.
+- If a group saves exactly `min_saving`, rounding decides whether it's listed.
+- A key that has cooled stays reserved with its group until their links fade, if its queue costs next to nothing. Links are shared, so that also goes for readers who never fail on a key that its writers have linked, and the reverse.
 - If an operation has more keys than `max_partners`, a key picks those that the conflict named too, and then those that have lost the most work lately. An untracked one gives up its place if a tracked one would be left out.
 - A key's weight is the lost work and waiting that it has been charged. It's halved each half-life, and a key is forgotten when it has none left. `most_contended` goes by it.
 - When a new key finds the table full, the lighter half of the keys are forgotten, or more if they tie. The heaviest of their weights is taken off each of the others.
