@@ -179,17 +179,19 @@ pub fn Advisor.plan(self, keys: [K], failures: Size) -> List<K> {
   prove every key in keys { tracked.has(key) or not @is_worth_reserving(key, tracked) }
   prove every key in keys { chosen.has(key) == @is_worth_reserving(key, tracked) }
   prove every key in keys { not @has_company(key, tracked) or @has_company(key, keys) }
-  ordered = in_order(tracked.filter(key => chosen.has(key)))
+  ordered = tracked.filter(key => chosen.has(key))
   prove every key: K { ordered.has(key) == chosen.has(key) }
   ordered
 }
 
+// Returns the tracked ones among the keys, once each and in the global order. A sum of costs is
+// rounded at each step, so if they kept the request's order, that could decide a tie.
 fn Advisor.tracked(self, keys: [K]) -> List<K> {
   claim every key: K {
     result.has(key) == (keys.has(key) and @history(key) is not none)
   }
 
-  keys.filter(key => @tracker.entries.has(key))
+  in_order(keys.filter(key => @tracker.entries.has(key)))
 }
 
 // Keys that clash together are weighed together, since it's no use to queue for one and then fail

@@ -161,43 +161,22 @@ test "costs, groups and plans agree with the model" (
   }
 }
 
-// Advisors that ask for a hair less and a hair more saving. They only differ on an exact tie.
-type TieFinder { eager: Advisor<Int>, wary: Advisor<Int> }
-
-fn TieFinder.new(options: Options) -> TieFinder {
-  TieFinder {
-    eager: Advisor.new(Options { ..options, min_saving: options.min_saving - 1e-12 }),
-    wary: Advisor.new(Options { ..options, min_saving: options.min_saving + 1e-12 }),
-  }
-}
-
-fn TieFinder.record(edit self, report: Report<Int>) {
-  @eager.record(report)
-  @wary.record(report)
-}
-
-// The order of a request makes no difference, except that rounding decides an exact tie.
-fn TieFinder.expect_any_order(self, advisor: Advisor<Int>) {
-  forward = advisor.plan(names, failures: 0)
-  backward = advisor.plan(names.reversed() + names, failures: 2)
-  for key in names {
-    is_tie = @eager.plan(names, failures: 0).has(key) != @wary.plan(names, failures: 0).has(key)
-    if not is_tie { expect backward.has(key) == forward.has(key) }
-  }
-}
-
-test "a group that saves exactly the minimum is a tie" {
-  options = Options { half_life: 5 }
-  var advisor = Advisor<Int>.new(options), ties = TieFinder.new(options)
+test "a group that saves exactly the minimum gets the same plan in all 24 orders" {
   alone = Report<Int> { keys: [1, 0], reserved: [1], duration: 120us, conflicts: [0] }
   together = Report { keys: names, reserved: names, duration: 60us, conflicts: names }
-  for report in List.filled(6, alone) + List.filled(3, together) {
-    advisor.record(report)
-    ties.record(report)
-  }
+  advisors = [0.2, 0.2 - 1e-12, 0.2 + 1e-12].map(min_saving => {
+    var advisor = Advisor<Int>.new(Options { half_life: 5, min_saving })
+    for report in List.filled(6, alone) + List.filled(3, together) { advisor.record(report) }
+    advisor
+  })
 
-  expect ties.eager.plan(names, failures: 0) == names and ties.wary.plan(names, failures: 0) == [0]
-  ties.expect_any_order(advisor)
+  // It's a tie, since asking for a hair less or a hair more saving decides it.
+  expect advisors[1].plan(names, failures: 0) == names
+  expect advisors[2].plan(names, failures: 0) == [0]
+
+  var left = copy names
+  order = [left.remove(each(0..4)), left.remove(each(0..3)), left.remove(each(0..2)), left[0]]
+  expect advisors[0].plan(order, failures: 0) == advisors[0].plan(names, failures: 0)
 }
 
 test "the rules hold while keys are evicted and evidence fades" (
@@ -207,22 +186,18 @@ test "the rules hold while keys are evicted and evidence fades" (
   max_partners: Name,
 ) {
   options = Options { capacity, half_life: half_life * 5, max_partners }
-  var advisor = Advisor<Int>.new(options), ties = TieFinder.new(options)
-  var ever_named = Set<Int>()
+  var advisor = Advisor<Int>.new(options), ever_named = Set<Int>()
   for step in steps {
     report = step.report()
     ever_named.extend(report.conflicts)
-    for _ in 0..step.times {
-      advisor.record(report)
-      ties.record(report)
-    }
+    for _ in 0..step.times { advisor.record(report) }
 
     tracked = advisor.most_contended()
     grouped = advisor.groups().flat_map(group => group)
     expect tracked.size <= capacity and tracked.all(key => ever_named.has(key))
     expect Set.of(grouped).size == grouped.size and grouped.all(key => tracked.has(key))
     expect advisor.plan(names + names.reversed(), failures: 2) == advisor.plan(names, failures: 0)
-    ties.expect_any_order(advisor)
+    expect advisor.plan(names.reversed() + names, failures: 2) == advisor.plan(names, failures: 0)
     expect advisor.plan(report.keys, failures: 3) == report.keys.reversed()
   }
 }
