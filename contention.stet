@@ -11,8 +11,11 @@ must only panic explicitly
 part proofs/contention
 
 import ./groups { Partners, are_apart, connect }
-import ./history { Costs, History, Visit, favor_reserving, longest_attempt, total_saving }
+import ./history { Costs, Estimate, History, Visit, favor_reserving, longest_attempt, total_saving }
 import ./tracker { Span, Tracker, max_micros }
+
+// `:reading` stands for the attempts that only read a key, and `:writing` for those that write it.
+pub type Access = history.Access
 
 pub type Ratio = F64 where it.is_finite() and it >= 0.0
 
@@ -34,9 +37,9 @@ pub data Options {
 
 // How one attempt at an operation went. Report every attempt, whether it failed or not.
 pub data Report<K: Owned> {
-  // All the keys that the attempt used, in any order.
+  // The keys that the attempt wrote, in any order. With `reads`, these are all that it used.
   keys: List<K>,
-  // Those that it reserved first, which is usually the list that `plan` gave.
+  // The keys that it reserved first, in either way. They're usually those of its plan.
   reserved: List<K>,
   // How long it worked, not counting `waited`. All of this is lost if there's a conflict.
   duration: Duration,
@@ -50,6 +53,8 @@ pub data Report<K: Owned> {
   waited_for: List<(K, Duration)> = [],
   // Whether it lost to a conflict on a key that isn't known. It's ignored if `conflicts` names any.
   has_unnamed_conflict: Bool = false,
+  // The keys that it read. One that's in `keys` too counts as written.
+  reads: List<K> = [],
 }
 
 // A key that's spelled two ways would never be reserved for the conflicts that it causes, or be
@@ -254,20 +259,24 @@ fn Advisor.failing(self, keys: [K]) -> List<K> {
     prove result.size == 1 or result[0] != key or result[1] != key
   }
 
-  in_order(keys.filter(key => @tracker.get(key) is some(seen) and seen.history.always_fails()))
+  in_order(
+    keys.filter(
+      key => @tracker.get(key) is some(seen) and seen.history.estimate(:writing).always_fails()
+    )
+  )
 }
 
 fn Advisor.pays(self, keys: [K]) -> Bool {
-  spec all = keys.filter_map(key => @costs(key))
+  spec all = keys.filter_map(key => @costs(key, :writing))
   claim result == (total_saving(all) > @options.min_saving * longest_attempt(all))
   claim if keys.size == 1 { result == @pays_alone(keys[0]) }
   claim if result {
     any key in keys { @saves_anything(key) }
   }
 
-  costs = keys.filter_map(key => @costs(key))
+  costs = keys.filter_map(key => @costs(key, :writing))
   prove if keys.size == 1 {
-    if @costs(keys[0]) is some(only) {
+    if @costs(keys[0], :writing) is some(only) {
       costs.size == 1 and identical(costs[0], only)
     } else {
       costs.size == 0
@@ -277,8 +286,8 @@ fn Advisor.pays(self, keys: [K]) -> Bool {
   favor_reserving(costs, @options.min_saving)
 }
 
-fn Advisor.costs(self, key: K) -> Costs? {
-  @tracker.get(key)?.history.costs(@options.wait_weight, @options.allowed_failures)
+fn Advisor.costs(self, key: K, access: Access) -> Costs? {
+  @tracker.get(key)?.history.estimate(access).costs(@options.wait_weight, @options.allowed_failures)
 }
 
 // Splits keys into the groups that the links between them connect.
@@ -323,8 +332,8 @@ pub fn Advisor.record(edit self, report: Report<K>) fails BadReport {
   claim succeeds
     == (report.duration >= 0s
       and report.waited >= 0s
-      and (every key in report.reserved { report.keys.has(key) })
-      and (every key in report.conflicts { report.keys.has(key) })
+      and (every key in report.reserved { report.uses_key(key) })
+      and (every key in report.conflicts { report.uses_key(key) })
       and (every (key, time) in report.waited_for { time >= 0s and report.reserved.has(key) }))
 
   claim if fails { identical(self, old self) } else { identical(@options, old @options) }
@@ -341,6 +350,17 @@ pub fn Advisor.record(edit self, report: Report<K>) fails BadReport {
   claim if succeeds and report.has_unnamed_conflict and report.conflicts.is_empty() {
     every key: K {
       report.reserved.has(key) or @history(key) == (old self).aged_history(key)
+    }
+  }
+
+  // Only reading a key never counts for or against its writers, nor writing it for or against its
+  // readers. Their estimate can only fade, or be forgotten along with the key.
+  claim if succeeds {
+    every key: K {
+      others: Access = if report.keys.has(key) { :reading } else { :writing }
+      @history(key) is none
+        or @estimate(key, others) == (old self).aged_history(key)?.estimate(others)
+        or (report.conflicts.has(key) and @estimate(key, others) == Estimate.new())
     }
   }
 
@@ -368,7 +388,7 @@ pub fn Advisor.record(edit self, report: Report<K>) fails BadReport {
   claim every key: K {
     every other: K {
       if @follows(key, other) and not (old self).follows(key, other) {
-        report.conflicts.has(key) and report.keys.has(other)
+        report.conflicts.has(key) and report.uses_key(other)
       }
     }
   }
@@ -400,7 +420,8 @@ pub fn Advisor.record(edit self, report: Report<K>) fails BadReport {
 
   duration = Span.of(report.duration) else fail :negative_time
   waited = Span.of(report.waited) else fail :negative_time
-  keys = Set.of(report.keys)
+  only_read = keys_only_read(report.keys, report.reads)
+  keys = Set.of(report.keys).union(only_read)
   reserved = Set.of(report.reserved)
   named = Set.of(report.conflicts)
   if not keys.has_all(reserved) { fail :reserved_unused_key }
@@ -413,7 +434,16 @@ pub fn Advisor.record(edit self, report: Report<K>) fails BadReport {
 
   // If no key is named, any that was left unreserved may or may not have caused the conflict.
   counted = if report.has_unnamed_conflict and named.is_empty() { reserved } else { keys }
-  attempt = Attempt { keys: counted, reserved, named, work, lost_each, waited, waited_for }
+  attempt = Attempt {
+    keys: counted,
+    only_read,
+    reserved,
+    named,
+    work,
+    lost_each,
+    waited,
+    waited_for,
+  }
 
   @age()
   spec aged = self
@@ -455,6 +485,7 @@ pub fn Advisor.record(edit self, report: Report<K>) fails BadReport {
 data Attempt<K: Key + Copy + Owned> {
   // The keys that it counts for or against.
   keys: Set<K>,
+  only_read: Set<K>,
   reserved: Set<K>,
   named: Set<K>,
   work: Span,
@@ -538,6 +569,7 @@ fn Advisor.note_visits(edit self, attempt: Attempt<K>) {
     spec charged = if (old self).is_queue(key, attempt) { charged + [key] } else { charged }
     was_reserved = attempt.reserved.has(key)
     @note_visit(key, Visit {
+      access: access_to(key, attempt.only_read),
       was_reserved,
       got_through: attempt.named.is_empty(),
       duration: attempt.work,
@@ -657,33 +689,61 @@ fn Advisor.age(edit self) {
   @reports_since_fading += 1
 }
 
-// Returns none if the key isn't tracked, because it has had no conflicts or has been forgotten.
+// Returns the totals of a key's readers and writers together, with its writers' two costs. It's
+// none if the key isn't tracked, because it has had no conflicts or has been forgotten.
 pub fn Advisor.stats(self, key: K) -> Stats? {
   claim (result is none) == (@history(key) is none)
-  claim if result is some(stats) and @costs(key) is some(costs) {
+  claim if result is some(both) {
+    @stats_for(key, :reading) is some(readers)
+      and @stats_for(key, :writing) is some(writers)
+      and identical(
+        (both.retry_cost, both.reserve_cost),
+        (writers.retry_cost, writers.reserve_cost),
+      )
+      and both.attempts == readers.attempts + writers.attempts
+      and both.conflicts == readers.conflicts + writers.conflicts
+      and both.lost == readers.lost + writers.lost
+      and both.waited == readers.waited + writers.waited
+  }
+
+  readers = (try @tracker.get(key)).history.estimate(:reading)
+  writers = try @stats_for(key, :writing)
+  Stats {
+    ..writers,
+    attempts: readers.attempts() + writers.attempts,
+    conflicts: readers.conflicts() + writers.conflicts,
+    lost: readers.lost() + writers.lost,
+    waited: readers.waited() + writers.waited,
+  }
+}
+
+// Returns the figures of a key's readers, or of its writers. It's none if the key isn't tracked.
+pub fn Advisor.stats_for(self, key: K, access: Access) -> Stats? {
+  claim (result is none) == (@history(key) is none)
+  claim if result is some(stats) and @costs(key, access) is some(costs) {
     identical((stats.retry_cost, stats.reserve_cost), (costs.retrying, costs.reserving))
   }
 
-  claim if result is some(stats) and @history(key) is some(seen) {
+  claim if result is some(stats) and @estimate(key, access) is some(seen) {
     (stats.attempts, stats.conflicts, stats.lost, stats.waited)
       == (seen.attempts(), seen.conflicts(), seen.lost(), seen.waited())
   }
 
   // Retrying costs just the work that it loses. Reserving costs at most its lost work and its whole
   // queue, with room for rounding.
-  claim if result is some(stats) and @history(key) is some(seen) {
+  claim if result is some(stats) and @estimate(key, access) is some(seen) {
     most = 1.001 * (seen.lost_though_reserved() + @options.wait_weight * seen.queue()) + 1e-30
     stats.retry_cost == seen.lost_by_retrying()
       and (@options.wait_weight > 1e30 or 0.0 <= stats.reserve_cost <= most)
   }
 
-  history = (try @tracker.get(key)).history
-  costs = try @costs(key)
+  estimate = (try @tracker.get(key)).history.estimate(access)
+  costs = try @costs(key, access)
   Stats {
-    attempts: history.attempts(),
-    conflicts: history.conflicts(),
-    lost: history.lost(),
-    waited: history.waited(),
+    attempts: estimate.attempts(),
+    conflicts: estimate.conflicts(),
+    lost: estimate.lost(),
+    waited: estimate.waited(),
     retry_cost: costs.retrying,
     reserve_cost: costs.reserving,
   }
@@ -744,6 +804,17 @@ pub fn Advisor.groups(self) -> List<List<K>> {
   sorted
 }
 
+// A key that's both read and written counts as written.
+fn keys_only_read<K: Key + Copy + Owned>(writes: [K], reads: [K]) -> Set<K> {
+  claim every key: K { result.has(key) == (reads.has(key) and not writes.has(key)) }
+
+  if reads.is_empty() { Set() } else { Set.of(reads).difference(Set.of(writes)) }
+}
+
+fn access_to<K: Key + Copy + Owned>(key: K, only_read: Set<K>) -> Access {
+  if only_read.has(key) { :reading } else { :writing }
+}
+
 // Splits a time equally between keys. It rounds up, so that many keys can't make it vanish.
 fn share(time: Span, keys: Size) -> Span {
   claim keys == 0 or time.micros() <= result.micros() * keys < time.micros() + keys
@@ -760,13 +831,17 @@ fn in_order<K: Ordered + Copy>(keys: [K]) -> List<K> {
 
 // The rest is for claims.
 
-// Whether a key has gained no blame since `before`, and hasn't begun to be tracked.
+// Whether a key has gained no blame since `before`, with its readers, its writers or both together,
+// and hasn't begun to be tracked.
 pub spec fn Advisor.is_spared(self, key: K, before: Advisor<K>) -> Bool {
-  if @stats(key) is some(now) {
-    before.stats(key) is some(then) and now.conflicts <= then.conflicts and now.lost <= then.lost
-  } else {
-    true
-  }
+  has_no_more_blame(@stats(key), before.stats(key))
+    and has_no_more_blame(@stats_for(key, :reading), before.stats_for(key, :reading))
+    and has_no_more_blame(@stats_for(key, :writing), before.stats_for(key, :writing))
+}
+
+spec fn has_no_more_blame(after: Stats?, before: Stats?) -> Bool {
+  now = after else return true
+  before is some(then) and now.conflicts <= then.conflicts and now.lost <= then.lost
 }
 
 // The microseconds of waiting that a user reads for a key.
@@ -782,6 +857,10 @@ spec fn time_for<K: Key + Copy + Owned>(key: K, times: [(K, Duration)]) -> Int {
 }
 
 spec fn Advisor.history(self, key: K) -> History? { @tracker.entries.get(key)?.value.history }
+
+spec fn Advisor.estimate(self, key: K, access: Access) -> Estimate? {
+  @history(key)?.estimate(access)
+}
 
 spec fn Advisor.follows(self, key: K, other: K) -> Bool {
   @tracker.entries.get(key) is some(entry) and entry.value.partners.follows(other)
@@ -799,28 +878,28 @@ spec fn Advisor.is_worth_reserving(self, key: K, tracked: [K]) -> Bool {
 }
 
 spec fn Advisor.pays_alone(self, key: K) -> Bool {
-  @costs(key) is some(costs)
+  @costs(key, :writing) is some(costs)
     and costs.retrying - costs.reserving > @options.min_saving * costs.attempt
 }
 
 spec fn Advisor.saves_anything(self, key: K) -> Bool {
-  @costs(key) is some(costs) and costs.retrying > costs.reserving
+  @costs(key, :writing) is some(costs) and costs.retrying > costs.reserving
 }
 
 spec fn Advisor.is_in_rush(self, key: K) -> Bool {
-  @history(key) is some(seen) and seen.is_in_rush()
+  @estimate(key, :writing) is some(seen) and seen.is_in_rush()
 }
 
 // Whether a key is in a rush, and reserving would save enough lost work. Waiting has no part in it.
 spec fn Advisor.is_in_costly_rush(self, key: K) -> Bool {
-  seen = @history(key) else return false
+  seen = @estimate(key, :writing) else return false
   saved = seen.lost_by_retrying() - seen.lost_though_reserved()
   seen.is_in_rush() and saved > @options.min_saving * seen.mean_duration()
 }
 
 // Whether a key has credit, and half of its queue outweighs its retries, with room for rounding.
 spec fn Advisor.has_credit_and_long_queue(self, key: K) -> Bool {
-  seen = @history(key) else return false
+  seen = @estimate(key, :writing) else return false
   seen.credit_left() > 0
     and @options.wait_weight <= 1e30
     and seen.lost_by_retrying() <= 0.499 * @options.wait_weight * seen.queue() - 1e-30
@@ -889,8 +968,12 @@ spec fn Advisor.has_learned(self, key: K, report: Report<K>, before: History?) -
       == if report.counts_for(key) { history.after(@visit(key, report)) } else { history }
 }
 
+pub spec fn Report.uses_key<K: Key + Copy + Owned>(self, key: K) -> Bool {
+  @keys.has(key) or @reads.has(key)
+}
+
 spec fn Report.counts_for<K: Key + Copy + Owned>(self, key: K) -> Bool {
-  @keys.has(key) and (@reserved.has(key) or not @has_unnamed_conflict or not @conflicts.is_empty())
+  @uses_key(key) and (@reserved.has(key) or not @has_unnamed_conflict or not @conflicts.is_empty())
 }
 
 // What a report says about one of its keys.
@@ -904,6 +987,7 @@ spec fn Advisor.visit(self, key: K, report: Report<K>) -> Visit {
   }
 
   Visit {
+    access: if report.reads.has(key) and not report.keys.has(key) { :reading } else { :writing },
     was_reserved: report.reserved.has(key),
     got_through: report.conflicts.is_empty(),
     duration: work,

@@ -1,4 +1,5 @@
-// What has been observed of one key, and what that says retrying and reserving cost.
+// What has been observed of one key, and what that says retrying and reserving cost its readers and
+// its writers.
 
 must only panic explicitly
 
@@ -31,8 +32,12 @@ type Count = Int where 0 <= it <= window
 type Credit = u16 where it <= max_credit
 type Delay = Int where it >= 0
 
+// What an operation does with a key. One that both reads and writes it is writing.
+pub type Access = reading | writing
+
 // One attempt, as it concerns one of its keys.
 pub data Visit {
+  access: Access,
   was_reserved: Bool,
   // Whether the attempt was free of conflicts, on this key or any other. It's only read if the key
   // wasn't reserved, and a conflict that names no key makes no visit to such a key.
@@ -46,7 +51,7 @@ pub data Visit {
   queues: Size = 0,
 }
 
-// The attempts that used a key in one way, either optimistically or with it reserved.
+// An estimate's optimistic attempts, or those that reserved the key.
 type Tally {
   conflicts: Count = 0,
   // The attempts that this key didn't cause to fail.
@@ -103,7 +108,8 @@ pub fn favor_reserving(keys: [Costs], min_saving: F64) -> Bool {
   saving > min_saving * attempt
 }
 
-pub type History {
+// What has been seen of the attempts that only read a key, or of those that wrote it.
+pub type Estimate {
   optimistic: Tally = Tally {},
   reserved: Tally = Tally {},
   // A bit for each of the latest optimistic attempts, which is set if the key made it fail. A
@@ -116,19 +122,19 @@ pub type History {
   until_trial: Delay = 0,
 }
 
-pub fn History.new() -> History {
+pub fn Estimate.new() -> Estimate {
   claim result.is_blank()
 
-  History {}
+  Estimate {}
 }
 
-pub fn History.attempts(self) -> Int { @optimistic.attempts() + @reserved.attempts() }
-pub fn History.conflicts(self) -> Int { @optimistic.conflicts + @reserved.conflicts }
-pub fn History.lost(self) -> Duration { @optimistic.lost + @reserved.lost }
-pub fn History.waited(self) -> Duration { @reserved.waited }
+pub fn Estimate.attempts(self) -> Int { @optimistic.attempts() + @reserved.attempts() }
+pub fn Estimate.conflicts(self) -> Int { @optimistic.conflicts + @reserved.conflicts }
+pub fn Estimate.lost(self) -> Duration { @optimistic.lost + @reserved.lost }
+pub fn Estimate.waited(self) -> Duration { @reserved.waited }
 
 // How many of the latest optimistic attempts count as having failed on the key.
-fn History.latest_failures(self) -> Int {
+fn Estimate.latest_failures(self) -> Int {
   // They stop counting once its conflicts have faded away and it's due for a trial, or a key that
   // has cooled could stay reserved for as long as its group.
   if @optimistic.conflicts == 0 and @until_trial == 0 { return 0 }
@@ -137,7 +143,7 @@ fn History.latest_failures(self) -> Int {
   if @credit > 0 { min(@latest.count_ones(), latest_attempts / 2) } else { @latest.count_ones() }
 }
 
-pub fn History.always_fails(self) -> Bool {
+pub fn Estimate.always_fails(self) -> Bool {
   claim result == @is_in_rush()
 
   @latest_failures() == latest_attempts
@@ -145,7 +151,7 @@ pub fn History.always_fails(self) -> Bool {
 
 // The chance that an optimistic operation gets past the key before it runs out of failures. If it
 // doesn't, it's told to reserve the key, and stands in the queue after all.
-fn History.chance_to_avoid_queue(self, allowed_failures: Size) -> F64 {
+fn Estimate.chance_to_avoid_queue(self, allowed_failures: Size) -> F64 {
   claim 0.0 <= result <= 1.0
   claim if @is_in_rush() { result == 0.0 }
   claim if @credit > 0 and allowed_failures >= 1 { result >= 0.5 }
@@ -177,7 +183,7 @@ fn in_a_row(chance: F64, times: Size) -> F64 {
 }
 
 // A conflict on a key that was reserved counts against reserving it, since that didn't help.
-pub fn History.costs(self, wait_weight: F64, allowed_failures: Size) -> Costs {
+pub fn Estimate.costs(self, wait_weight: F64, allowed_failures: Size) -> Costs {
   proved require wait_weight.is_finite() and wait_weight >= 0.0
 
   claim result.retrying == @lost_by_retrying() and result.attempt == @mean_duration() >= 0.0
@@ -201,7 +207,7 @@ pub fn History.costs(self, wait_weight: F64, allowed_failures: Size) -> Costs {
   }
 }
 
-pub fn History.add(edit self, visit: Visit) {
+pub fn Estimate.add(edit self, visit: Visit) {
   claim self == (old self).after(visit)
   claim if visit.lost is none {
     @conflicts() <= (old self).conflicts() and @lost() <= (old self).lost()
@@ -240,7 +246,7 @@ pub fn History.add(edit self, visit: Visit) {
   }
 }
 
-pub fn History.halve(edit self) {
+pub fn Estimate.halve(edit self) {
   claim self == (old self).faded()
   claim @conflicts() <= (old self).conflicts() and @lost() <= (old self).lost()
   claim @attempts() <= (old self).attempts() / 2 and @waited() == (old self).waited() / 2
@@ -249,11 +255,55 @@ pub fn History.halve(edit self) {
   @reserved = @reserved.halved()
 }
 
+// Readers and writers are kept apart, or quick reads that get through would hide slow writes that
+// always fail.
+pub type History { readers: Estimate, writers: Estimate }
+
+pub fn History.new() -> History {
+  claim result.readers.is_blank() and result.writers.is_blank()
+
+  History { readers: Estimate.new(), writers: Estimate.new() }
+}
+
+pub fn History.estimate(self, access: Access) -> read Estimate {
+  match access {
+    :reading => @readers
+    :writing => @writers
+  }
+}
+
+pub fn History.add(edit self, visit: Visit) {
+  claim self == (old self).after(visit)
+
+  match visit.access {
+    :reading => @readers.add(visit)
+    :writing => @writers.add(visit)
+  }
+}
+
+pub fn History.halve(edit self) {
+  claim self == (old self).faded()
+
+  @readers.halve()
+  @writers.halve()
+}
+
 // The rest is for claims. It gives README.md's numbers again, so that a slip in a constant shows.
 
-// Every total is halved. The credit, the latest attempts and the delay of a trial are kept.
 pub spec fn History.faded(self) -> History {
-  History { ..self, optimistic: @optimistic.faded(), reserved: @reserved.faded() }
+  History { readers: @readers.faded(), writers: @writers.faded() }
+}
+
+pub spec fn History.after(self, visit: Visit) -> History {
+  History {
+    readers: if visit.access == :reading { @readers.after(visit) } else { @readers },
+    writers: if visit.access == :writing { @writers.after(visit) } else { @writers },
+  }
+}
+
+// Every total is halved. The credit, the latest attempts and the delay of a trial are kept.
+pub spec fn Estimate.faded(self) -> Estimate {
+  Estimate { ..self, optimistic: @optimistic.faded(), reserved: @reserved.faded() }
 }
 
 spec fn Tally.faded(self) -> Tally {
@@ -266,23 +316,23 @@ spec fn Tally.faded(self) -> Tally {
   }
 }
 
-// A visit is counted once, under the way in which it used the key.
-pub spec fn History.after(self, visit: Visit) -> History {
+// A visit is counted once, as an optimistic attempt or a reserved one.
+pub spec fn Estimate.after(self, visit: Visit) -> Estimate {
   kept = if @attempts() >= 256 { @faded() } else { self }
   if visit.was_reserved {
-    return History {
+    return Estimate {
       ..kept,
       reserved: kept.reserved.plus(visit),
       until_trial: max(@until_trial - 1, 0),
     }
   }
 
-  counted = History { ..kept, optimistic: kept.optimistic.plus(visit) }
+  counted = Estimate { ..kept, optimistic: kept.optimistic.plus(visit) }
   if visit.earns_credit() {
-    History { ..counted, latest: @latest <<% 1, credit: min(@credit + 2, 256), until_trial: 0 }
+    Estimate { ..counted, latest: @latest <<% 1, credit: min(@credit + 2, 256), until_trial: 0 }
   } else if visit.spends_credit() {
     until_trial = if @credit <= 1 and @failed_in_a_row() >= 15 { 100 * visit.queues } else { 0 }
-    History { ..counted, latest: (@latest <<% 1) | 1, credit: max(@credit, 1) - 1, until_trial }
+    Estimate { ..counted, latest: (@latest <<% 1) | 1, credit: max(@credit, 1) - 1, until_trial }
   } else {
     counted
   }
@@ -306,28 +356,29 @@ pub spec fn Visit.spends_credit(self) -> Bool {
   not @was_reserved and not @got_through and @lost is not none
 }
 
-pub spec fn History.credit_left(self) -> Int { @credit }
+pub spec fn Estimate.credit_left(self) -> Int { @credit }
 
 // How many of the latest 16 optimistic attempts have failed since one got through.
-pub spec fn History.failed_in_a_row(self) -> Int { (~@latest).trailing_zeros() }
+pub spec fn Estimate.failed_in_a_row(self) -> Int { (~@latest).trailing_zeros() }
 
-pub spec fn History.is_in_rush(self) -> Bool {
+pub spec fn Estimate.is_in_rush(self) -> Bool {
   @credit == 0 and @failed_in_a_row() == 16 and (@optimistic.conflicts > 0 or @until_trial > 0)
 }
 
-pub spec fn History.is_blank(self) -> Bool {
+pub spec fn Estimate.is_blank(self) -> Bool {
   none_yet = Tally { conflicts: 0, passes: 0, worked: 0s, lost: 0s, waited: 0s }
-  self == History { optimistic: none_yet, reserved: none_yet, latest: 0, credit: 0, until_trial: 0 }
+  self
+    == Estimate { optimistic: none_yet, reserved: none_yet, latest: 0, credit: 0, until_trial: 0 }
 }
 
 // These three are in seconds, for each operation that got past the key.
-pub spec fn History.lost_by_retrying(self) -> F64 { @optimistic.spread(@optimistic.lost) }
-pub spec fn History.lost_though_reserved(self) -> F64 { @reserved.spread(@reserved.lost) }
-pub spec fn History.queue(self) -> F64 { @reserved.spread(@reserved.waited) }
+pub spec fn Estimate.lost_by_retrying(self) -> F64 { @optimistic.spread(@optimistic.lost) }
+pub spec fn Estimate.lost_though_reserved(self) -> F64 { @reserved.spread(@reserved.lost) }
+pub spec fn Estimate.queue(self) -> F64 { @reserved.spread(@reserved.waited) }
 
 spec fn Tally.spread(self, time: Duration) -> F64 { time.float_seconds() / F64(@passes + 12) }
 
-pub spec fn History.mean_duration(self) -> F64 {
+pub spec fn Estimate.mean_duration(self) -> F64 {
   (@optimistic.worked + @reserved.worked).float_seconds() / F64(max(@attempts(), 1))
 }
 

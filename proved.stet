@@ -1,7 +1,7 @@
 // The rules that span several calls. Nothing calls these, but they're proved with the package.
 
 import ./contention { Advisor, Options, Report }
-import ./history { History, Visit }
+import ./history { Estimate, Visit }
 import ./tracker { max_micros }
 
 // After any reports at all, a key is tracked if it has lately cost more than 2 / capacity of all
@@ -50,10 +50,10 @@ pub fn one_partner_makes_only_pairs(advisor: Advisor<Int>) -> Bool {
   advisor.options.max_partners != 1 or advisor.groups().all(group => group.size == 2)
 }
 
-// All that can happen to a key's history while it's tracked.
+// All that can happen to either of a key's estimates while it's tracked.
 pub type Event = attempt(Visit) | half_life
 
-spec fn replayed(start: History, events: [Event]) -> History {
+spec fn replayed(start: Estimate, events: [Event]) -> Estimate {
   last = events.last() else return start
   before = replayed(start, events[..events.size - 1])
   match last {
@@ -74,7 +74,7 @@ spec fn conflicts(events: [Event]) -> Int {
 
 // Whatever came before, the 256th conflict in a row finds the key in a rush, and so does each one
 // after it. With no credit, it takes 16.
-pub proof fn a_rush_is_noticed(start: History, earlier: [Event], conflict: Visit) {
+pub proof fn a_rush_is_noticed(start: Estimate, earlier: [Event], conflict: Visit) {
   require successes(earlier) == 0, conflict.spends_credit()
 
   spec in_a_row = conflicts(earlier) + 1
@@ -87,7 +87,7 @@ pub proof fn a_rush_is_noticed(start: History, earlier: [Event], conflict: Visit
 
 // Whatever came before, a calm earns the credit for a burst of up to 255 conflicts, if there are
 // fewer than two for each attempt that got through.
-pub proof fn a_burst_is_ridden_out(start: History, calm: [Event], burst: [Event]) {
+pub proof fn a_burst_is_ridden_out(start: Estimate, calm: [Event], burst: [Event]) {
   require conflicts(calm) == 0, conflicts(burst) <= 255, conflicts(burst) < 2 * successes(calm)
 
   spec end = replayed(replayed(start, calm), burst)
@@ -97,19 +97,19 @@ pub proof fn a_burst_is_ridden_out(start: History, calm: [Event], burst: [Event]
   credit_lasts(replayed(start, calm), burst)
 }
 
-proof fn conflicts_add_up(start: History, events: [Event]) {
+proof fn conflicts_add_up(start: Estimate, events: [Event]) {
   require successes(events) == 0
 
   claim replayed(start, events).credit_left() == max(start.credit_left() - conflicts(events), 0)
   claim replayed(start, events).failed_in_a_row() >= min(conflicts(events), 16)
 }
 
-proof fn successes_add_up(start: History, events: [Event]) {
+proof fn successes_add_up(start: Estimate, events: [Event]) {
   require conflicts(events) == 0
 
   claim replayed(start, events).credit_left() >= min(2 * successes(events), 256)
 }
 
-proof fn credit_lasts(start: History, events: [Event]) {
+proof fn credit_lasts(start: Estimate, events: [Event]) {
   claim replayed(start, events).credit_left() >= start.credit_left() - conflicts(events)
 }

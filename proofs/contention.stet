@@ -58,6 +58,7 @@ spec fn Advisor.has_visited(
 spec fn Advisor.visit_in(self, key: K, attempt: Attempt<K>) -> Visit {
   queues = attempt.reserved.count(other => @tracker.entries.has(other))
   Visit {
+    access: access_to(key, attempt.only_read),
     was_reserved: attempt.reserved.has(key),
     got_through: attempt.named.is_empty(),
     duration: attempt.work,
@@ -85,6 +86,9 @@ spec fn Attempt.most_waiting(self) -> Int {
 spec fn Attempt.is_of(self, report: Report<K>) -> Bool {
   identical(@reserved, Set.of(report.reserved))
     and identical(@named, Set.of(report.conflicts))
+    and (every key: K {
+      @only_read.has(key) == (report.reads.has(key) and not report.keys.has(key))
+    })
     and report.duration >= 0s
     and @work == max(report.duration, 1us)
     and @lost_each == share(@work, @named.size)
