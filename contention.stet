@@ -1,8 +1,9 @@
 // Decides, for each key, whether work should proceed optimistically or wait its turn.
 //
 // Ask an Advisor for a `plan` before each attempt at an operation, and reserve the keys that it
-// lists, in that order. Afterward, `record` how the attempt went. The Advisor holds no locks and
-// reads no clock, so it fits any store.
+// lists, in that order. If it only reads some of them, ask for a `plan_with_reads`. Afterward,
+// `record` how the attempt went. The Advisor holds no locks and reads no clock, so it fits any
+// store.
 
 pub module
 
@@ -56,6 +57,13 @@ pub data Report<K: Owned> {
   // The keys that it read. One that's in `keys` too counts as written.
   reads: List<K> = [],
 }
+
+// Any number of operations may hold a key shared at once, and one that holds it exclusively is
+// alone.
+pub type Mode = shared | exclusive
+
+// One key of a plan, and how to reserve it.
+pub data Reservation<K: Owned> { key: K, mode: Mode }
 
 // A key that's spelled two ways would never be reserved for the conflicts that it causes, or be
 // charged for its queue, and a negative time would cancel real costs. So such reports are refused.
@@ -133,7 +141,8 @@ pub fn Advisor.new(options: Options = Options {}) -> Advisor<K> {
 }
 
 // Returns the keys to reserve before an attempt, in the order in which to reserve them. `keys` are
-// all that the operation uses, in any order, and `failures` is how often it has failed so far.
+// all that the operation uses, in any order, and `failures` is how often it has failed so far. They
+// all count as written, so reserve them exclusively.
 pub fn Advisor.plan(self, keys: [K], failures: Size) -> List<K> {
   claim every i in 0..result.size {
     every j in 0..i { result[j] < result[i] }
@@ -146,44 +155,113 @@ pub fn Advisor.plan(self, keys: [K], failures: Size) -> List<K> {
     every key in result { @stats(key) is not none }
   }
 
+  claim result == @choose(keys, Set(), failures)
+
+  @choose(keys, Set(), failures)
+}
+
+// Like `plan`, for an operation that writes `keys` and reads `reads`. A key that's in both counts
+// as written. The result is one list, which says how to reserve each key.
+pub fn Advisor.plan_with_reads(
+  self,
+  keys: [K],
+  reads: [K],
+  failures: Size,
+) -> List<Reservation<K>> {
+  claim every i in 0..result.size {
+    every j in 0..i { result[j].key < result[i].key }
+  }
+
+  // A key that's written is never shared, and one that's only read is never taken exclusively.
+  claim every step in result {
+    if keys.has(step.key) {
+      step.mode == :exclusive
+    } else {
+      reads.has(step.key) and step.mode == :shared
+    }
+  }
+
+  claim if failures >= @options.allowed_failures {
+    every key in keys + reads {
+      any step in result { step.key == key }
+    }
+  } else {
+    every step in result { @stats(step.key) is not none }
+  }
+
+  claim result.map(step => step.key) == @choose(keys + reads, keys_only_read(keys, reads), failures)
+
+  only_read = keys_only_read(keys, reads)
+  @choose(keys + reads, only_read, failures)
+    .map(key => Reservation { key, mode: if only_read.has(key) { :shared } else { :exclusive } })
+}
+
+// Picks the keys of either sort of plan. `keys` are all of the operation's. Those in `only_read`
+// are weighed by their readers' estimates, and the rest by their writers'.
+fn Advisor.choose(self, keys: [K], only_read: Set<K>, failures: Size) -> List<K> {
+  claim every i in 0..result.size {
+    every j in 0..i { result[j] < result[i] }
+  }
+
+  claim every key in result { keys.has(key) }
+  claim if failures >= @options.allowed_failures {
+    every key in keys { result.has(key) }
+  } else {
+    every key in result { @stats(key) is not none }
+  }
+
   // Before that, the costs decide.
-  claim failures >= @options.allowed_failures
-    or every key in keys { result.has(key) == @is_worth_reserving(key, @tracked(keys)) }
+  claim failures >= @options.allowed_failures or every key in keys {
+    result.has(key) == @is_worth_reserving(key, @tracked(keys), only_read)
+  }
 
   // So a key whose retries cost clearly more than its queue is always listed. One whose retries
   // don't is only listed for the sake of others, and no list is made that saves nothing on any key.
-  claim every key in keys { not @pays_alone(key) or result.has(key) }
-  claim failures >= @options.allowed_failures
-    or every key in result { @pays_alone(key) or @has_company(key, keys) }
+  claim every key in keys { not @pays_alone(key, only_read) or result.has(key) }
+  claim failures >= @options.allowed_failures or every key in result {
+    @pays_alone(key, only_read) or @has_company(key, keys, only_read)
+  }
+
   claim failures >= @options.allowed_failures
     or result.is_empty()
-    or any key in result { @saves_anything(key) }
+    or any key in result { @saves_anything(key, only_read) }
 
   // No queue, however long, keeps a key that's in a rush from being listed.
-  claim every key in keys { not @is_in_costly_rush(key) or result.has(key) }
+  claim every key in keys { not @is_in_costly_rush(key, only_read) or result.has(key) }
 
   // A burst doesn't send operations into a long queue, except for the sake of other keys.
   claim failures >= @options.allowed_failures or every key in result {
-    not @has_credit_and_long_queue(key) or @has_company(key, keys)
+    not @has_credit_and_long_queue(key, only_read) or @has_company(key, keys, only_read)
   }
 
-  prove every key in keys { not @is_in_costly_rush(key) or @pays_alone(key) } by {
-    rush_and_burst(self, key)
+  prove every key in keys {
+    not @is_in_costly_rush(key, only_read) or @pays_alone(key, only_read)
+  } by {
+    rush_and_burst(self, key, only_read)
   }
 
   prove every key in keys {
     failures >= @options.allowed_failures
-      or not (@has_credit_and_long_queue(key) and @pays_alone(key))
+      or not (@has_credit_and_long_queue(key, only_read) and @pays_alone(key, only_read))
   } by {
-    rush_and_burst(self, key)
+    rush_and_burst(self, key, only_read)
   }
 
   if failures >= @options.allowed_failures { return in_order(keys) }
   tracked = @tracked(keys)
-  chosen = @worth_reserving(tracked)
-  prove every key in keys { tracked.has(key) or not @is_worth_reserving(key, tracked) }
-  prove every key in keys { chosen.has(key) == @is_worth_reserving(key, tracked) }
-  prove every key in keys { not @has_company(key, tracked) or @has_company(key, keys) }
+  chosen = @worth_reserving(tracked, only_read)
+  prove every key in keys {
+    tracked.has(key) or not @is_worth_reserving(key, tracked, only_read)
+  }
+
+  prove every key in keys {
+    chosen.has(key) == @is_worth_reserving(key, tracked, only_read)
+  }
+
+  prove every key in keys {
+    not @has_company(key, tracked, only_read) or @has_company(key, keys, only_read)
+  }
+
   ordered = tracked.filter(key => chosen.has(key))
   prove every key: K { ordered.has(key) == chosen.has(key) }
   ordered
@@ -201,82 +279,87 @@ fn Advisor.tracked(self, keys: [K]) -> List<K> {
 
 // Keys that clash together are weighed together, since it's no use to queue for one and then fail
 // on the next. If that doesn't pay, each still has its own chance.
-fn Advisor.worth_reserving(self, keys: [K]) -> Set<K> {
-  claim every key in keys { result.has(key) == @is_worth_reserving(key, keys) }
+fn Advisor.worth_reserving(self, keys: [K], only_read: Set<K>) -> Set<K> {
+  claim every key in keys { result.has(key) == @is_worth_reserving(key, keys, only_read) }
   claim every key in result {
-    keys.has(key) and (@pays_alone(key) or @has_company(key, keys))
+    keys.has(key) and (@pays_alone(key, only_read) or @has_company(key, keys, only_read))
   }
 
-  claim result.is_empty() or any key in result { @saves_anything(key) }
+  claim result.is_empty() or any key in result { @saves_anything(key, only_read) }
 
   var chosen = Set<K>()
   groups = @split(keys)
   for at, group in groups {
     invariant every key: K {
-      chosen.has(key)
-        == any done in groups[..at] { done.has(key) and (@pays(done) or @pays_alone(key)) }
+      chosen.has(key) == any done in groups[..at] {
+        done.has(key) and (@pays(done, only_read) or @pays_alone(key, only_read))
+      }
     }
 
     invariant every key in chosen {
-      keys.has(key) and (@pays_alone(key) or @has_company(key, keys))
+      keys.has(key) and (@pays_alone(key, only_read) or @has_company(key, keys, only_read))
     }
 
-    invariant chosen.is_empty() or any key in chosen { @saves_anything(key) }
+    invariant chosen.is_empty() or any key in chosen { @saves_anything(key, only_read) }
 
-    prove every key in group { group.size == 1 or @has_company(key, keys) } by {
-      chain_has_company(self, group, key, keys)
+    prove every key in group { group.size == 1 or @has_company(key, keys, only_read) } by {
+      chain_has_company(self, group, key, keys, only_read)
     }
 
-    chosen.extend(@paying_part(group))
+    chosen.extend(@paying_part(group, only_read))
   }
 
   // The operation can't get through while any of these is unreserved. So they're weighed together
   // too, whatever their links, and without the queues of their partners.
-  failing = @failing(keys)
-  if @pays(failing) { chosen.extend(failing) }
+  failing = @failing(keys, only_read)
+  if @pays(failing, only_read) { chosen.extend(failing) }
   chosen
 }
 
-fn Advisor.paying_part(self, group: [K]) -> List<K> {
+fn Advisor.paying_part(self, group: [K], only_read: Set<K>) -> List<K> {
   claim every key: K {
-    result.has(key) == (group.has(key) and (@pays(group) or @pays_alone(key)))
+    result.has(key) == (group.has(key) and (@pays(group, only_read) or @pays_alone(key, only_read)))
   }
 
-  claim result.is_empty() or any key in result { @saves_anything(key) }
-  claim every key in result { group.size > 1 or @pays_alone(key) }
+  claim result.is_empty() or any key in result { @saves_anything(key, only_read) }
+  claim every key in result { group.size > 1 or @pays_alone(key, only_read) }
 
-  if @pays(group) { copy group } else { group.filter(key => @pays([key])) }
+  if @pays(group, only_read) { copy group } else { group.filter(key => @pays([key], only_read)) }
 }
 
 // Returns those of the keys that are in a rush, once each.
-fn Advisor.failing(self, keys: [K]) -> List<K> {
-  claim every key: K { result.has(key) == (keys.has(key) and @is_in_rush(key)) }
+fn Advisor.failing(self, keys: [K], only_read: Set<K>) -> List<K> {
+  claim every key: K {
+    result.has(key) == (keys.has(key) and @is_in_rush(key, only_read))
+  }
+
   claim every j in 0..result.size {
     every i in 0..j { result[i] != result[j] }
   }
 
-  claim every key in result { result.size == 1 or @has_company(key, keys) } by {
+  claim every key in result { result.size == 1 or @has_company(key, keys, only_read) } by {
     prove result.size == 1 or result[0] != key or result[1] != key
   }
 
   in_order(
     keys.filter(
-      key => @tracker.get(key) is some(seen) and seen.history.estimate(:writing).always_fails()
+      key => @tracker.get(key) is some(seen)
+        and seen.history.estimate(access_to(key, only_read)).always_fails()
     )
   )
 }
 
-fn Advisor.pays(self, keys: [K]) -> Bool {
-  spec all = keys.filter_map(key => @costs(key, :writing))
+fn Advisor.pays(self, keys: [K], only_read: Set<K>) -> Bool {
+  spec all = keys.filter_map(key => @costs(key, access_to(key, only_read)))
   claim result == (total_saving(all) > @options.min_saving * longest_attempt(all))
-  claim if keys.size == 1 { result == @pays_alone(keys[0]) }
+  claim if keys.size == 1 { result == @pays_alone(keys[0], only_read) }
   claim if result {
-    any key in keys { @saves_anything(key) }
+    any key in keys { @saves_anything(key, only_read) }
   }
 
-  costs = keys.filter_map(key => @costs(key, :writing))
+  costs = keys.filter_map(key => @costs(key, access_to(key, only_read)))
   prove if keys.size == 1 {
-    if @costs(keys[0], :writing) is some(only) {
+    if @costs(keys[0], access_to(keys[0], only_read)) is some(only) {
       costs.size == 1 and identical(costs[0], only)
     } else {
       costs.size == 0
@@ -871,44 +954,46 @@ spec fn Advisor.are_linked(self, key: K, other: K) -> Bool {
 }
 
 // Whether a key pays by itself, with its group, or with the others that are in a rush.
-spec fn Advisor.is_worth_reserving(self, key: K, tracked: [K]) -> Bool {
-  @pays_alone(key)
-    or (any group in @split(tracked) { group.has(key) and @pays(group) })
-    or (@is_in_rush(key) and @pays(@failing(tracked)))
+spec fn Advisor.is_worth_reserving(self, key: K, tracked: [K], only_read: Set<K>) -> Bool {
+  @pays_alone(key, only_read)
+    or (any group in @split(tracked) { group.has(key) and @pays(group, only_read) })
+    or (@is_in_rush(key, only_read) and @pays(@failing(tracked, only_read), only_read))
 }
 
-spec fn Advisor.pays_alone(self, key: K) -> Bool {
-  @costs(key, :writing) is some(costs)
+spec fn Advisor.pays_alone(self, key: K, only_read: Set<K>) -> Bool {
+  @costs(key, access_to(key, only_read)) is some(costs)
     and costs.retrying - costs.reserving > @options.min_saving * costs.attempt
 }
 
-spec fn Advisor.saves_anything(self, key: K) -> Bool {
-  @costs(key, :writing) is some(costs) and costs.retrying > costs.reserving
+spec fn Advisor.saves_anything(self, key: K, only_read: Set<K>) -> Bool {
+  @costs(key, access_to(key, only_read)) is some(costs) and costs.retrying > costs.reserving
 }
 
-spec fn Advisor.is_in_rush(self, key: K) -> Bool {
-  @estimate(key, :writing) is some(seen) and seen.is_in_rush()
+spec fn Advisor.is_in_rush(self, key: K, only_read: Set<K>) -> Bool {
+  @estimate(key, access_to(key, only_read)) is some(seen) and seen.is_in_rush()
 }
 
 // Whether a key is in a rush, and reserving would save enough lost work. Waiting has no part in it.
-spec fn Advisor.is_in_costly_rush(self, key: K) -> Bool {
-  seen = @estimate(key, :writing) else return false
+spec fn Advisor.is_in_costly_rush(self, key: K, only_read: Set<K>) -> Bool {
+  seen = @estimate(key, access_to(key, only_read)) else return false
   saved = seen.lost_by_retrying() - seen.lost_though_reserved()
   seen.is_in_rush() and saved > @options.min_saving * seen.mean_duration()
 }
 
 // Whether a key has credit, and half of its queue outweighs its retries, with room for rounding.
-spec fn Advisor.has_credit_and_long_queue(self, key: K) -> Bool {
-  seen = @estimate(key, :writing) else return false
+spec fn Advisor.has_credit_and_long_queue(self, key: K, only_read: Set<K>) -> Bool {
+  seen = @estimate(key, access_to(key, only_read)) else return false
   seen.credit_left() > 0
     and @options.wait_weight <= 1e30
     and seen.lost_by_retrying() <= 0.499 * @options.wait_weight * seen.queue() - 1e-30
 }
 
 // Whether another of the keys is linked to this one, or is in a rush along with it.
-spec fn Advisor.has_company(self, key: K, keys: [K]) -> Bool {
+spec fn Advisor.has_company(self, key: K, keys: [K], only_read: Set<K>) -> Bool {
   any other in keys {
-    other != key and (@are_linked(key, other) or (@is_in_rush(key) and @is_in_rush(other)))
+    other != key
+      and (@are_linked(key, other)
+        or (@is_in_rush(key, only_read) and @is_in_rush(other, only_read)))
   }
 }
 

@@ -128,10 +128,15 @@ proof fn some_times_add_up<K: Key + Copy + Owned>(rows: [MapEntry<K, Span>], key
   claim keys.sum(key => time_in(rows, key)) <= rows.sum(row => row.value.micros())
 }
 
-proof fn rush_and_burst<K: Key + Ordered + Copy + Owned>(advisor: Advisor<K>, key: K) {
-  claim if advisor.is_in_costly_rush(key) { advisor.pays_alone(key) }
-  claim if advisor.has_credit_and_long_queue(key) and advisor.options.allowed_failures >= 1 {
-    not advisor.pays_alone(key)
+proof fn rush_and_burst<K: Key + Ordered + Copy + Owned>(
+  advisor: Advisor<K>,
+  key: K,
+  only_read: Set<K>,
+) {
+  claim if advisor.is_in_costly_rush(key, only_read) { advisor.pays_alone(key, only_read) }
+  claim if advisor.has_credit_and_long_queue(key, only_read)
+      and advisor.options.allowed_failures >= 1 {
+    not advisor.pays_alone(key, only_read)
   }
 }
 
@@ -140,13 +145,14 @@ proof fn chain_has_company<K: Key + Ordered + Copy + Owned>(
   group: [K],
   key: K,
   keys: [K],
+  only_read: Set<K>,
 ) {
   require advisor.is_chain(group), group.has(key), every other in group { keys.has(other) }
   require every j in 0..group.size {
     every i in 0..j { group[i] != group[j] }
   }
 
-  claim group.size == 1 or advisor.has_company(key, keys)
+  claim group.size == 1 or advisor.has_company(key, keys, only_read)
 
   prove group.size == 1 or advisor.are_linked(group[0], group[1])
 }
