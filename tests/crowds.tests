@@ -28,10 +28,14 @@ fn any_attempt(advisor: Advisor<Int>, popular: F64, edit rng: random.Rng) -> Rep
     if rng.chance(popular) { rng.below(3) } else { rng.below(100_000) }
   })).keys()
 
-  reserved = advisor.plan(keys, failures: if rng.chance(0.1) { 3 } else { 0 })
+  reads = keys.filter(_ => rng.chance(0.5))
+  writes = keys.filter(key => not reads.has(key) or rng.chance(0.2))
+  failures = if rng.chance(0.1) { 3 } else { 0 }
+  reserved = advisor.plan_with_reads(writes, reads, failures).map(step => step.key)
   timed = (reserved + reserved).filter(_ => rng.chance(0.3))
   Report {
-    keys,
+    keys: writes,
+    reads,
     reserved,
     duration: rng.between(1, 100) * 12us,
     waited: rng.between(0, 200) * 12us,

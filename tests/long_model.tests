@@ -1,12 +1,12 @@
 // Compares the package with a model after each report of a long run, so that evidence fades,
 // windows fill, credit reaches its limit and keys are evicted. The model follows README.md and
 // NOTES.md, and counts time in microseconds.
-import contention { Advisor, Options, Report }
+import contention { Access, Advisor, Options, Report, Stats }
 import random
 
 const names: List<Int> = [0, 1, 2, 3, 4, 5]
 
-// What the attempts that used a key in one way add up to.
+// What some of the attempts that used a key add up to.
 data Totals { passes: Int = 0, conflicts: Int = 0, worked: Int = 0, lost: Int = 0, waited: Int = 0 }
 
 fn Totals.halved(self) -> Totals {
@@ -19,8 +19,8 @@ fn Totals.halved(self) -> Totals {
   }
 }
 
-data Tracked {
-  weight: Int = 0,
+// What's known of a key's readers, or of its writers.
+data Estimate {
   optimistic: Totals = Totals {},
   reserved: Totals = Totals {},
   // Whether each optimistic attempt failed, leaving out those that only failed on other keys.
@@ -29,15 +29,21 @@ data Tracked {
   // The reserved attempts since the latest of those, and how many of them a rush outlasts.
   reserved_since: Int = 0,
   rush_lasts: Int = 0,
+}
+
+data Tracked {
+  weight: Int = 0,
+  readers: Estimate = Estimate {},
+  writers: Estimate = Estimate {},
   // The key's recent conflicts, and how many of them each name was in.
   clashes: Int = 0,
   clashes_with: [Int; 6] = [0; 6],
 }
 
-fn Tracked.both(self, part: fn(Totals) -> Int) -> Int { part(@optimistic) + part(@reserved) }
-fn Tracked.attempts(self) -> Int { @both(totals => totals.passes + totals.conflicts) }
+fn Estimate.both(self, part: fn(Totals) -> Int) -> Int { part(@optimistic) + part(@reserved) }
+fn Estimate.attempts(self) -> Int { @both(totals => totals.passes + totals.conflicts) }
 
-fn Tracked.halve_totals(edit self) {
+fn Estimate.halve_totals(edit self) {
   @optimistic = @optimistic.halved()
   @reserved = @reserved.halved()
 }
@@ -47,15 +53,15 @@ fn Tracked.halve_clashes(edit self) {
   for edit count in @clashes_with { count /= 2 }
 }
 
-fn Tracked.failing(self) -> F64 {
+fn Estimate.failing(self) -> F64 {
   share = F64(@failed.last_items(16).count(has_failed => has_failed)) / 16.0
   has_faded = @optimistic.conflicts == 0 and @reserved_since >= @rush_lasts
   if has_faded { 0.0 } else if @credit > 0 { min(share, 0.5) } else { share }
 }
 
-fn Tracked.retry_cost(self) -> F64 { F64(@optimistic.lost) / F64(@optimistic.passes + 12) }
+fn Estimate.retry_cost(self) -> F64 { F64(@optimistic.lost) / F64(@optimistic.passes + 12) }
 
-fn Tracked.reserve_cost(self, options: Options) -> F64 {
+fn Estimate.reserve_cost(self, options: Options) -> F64 {
   avoided = (1.0 - @failing().pow(F64(options.allowed_failures))) * F64(@reserved.waited)
   (F64(@reserved.lost) + options.wait_weight * avoided) / F64(@reserved.passes + 12)
 }
@@ -65,11 +71,11 @@ type Event =
   | faded
   | faded_away
   | evicted
-  | window_filled
+  | window_filled(Access)
   | clashes_filled
-  | credit_filled
-  | rush
-  | trial_delayed
+  | credit_filled(Access)
+  | rush(Access)
+  | trial_delayed(Access)
 
 type Model {
   options: Options,
@@ -90,8 +96,9 @@ fn Model.record(edit self, report: Report<Int>) {
   }
 
   queues = report.reserved.count(key => @tracked.has(key))
-  for key in report.keys {
-    edit seen = @tracked.get(key) else continue
+  used = names.filter(key => report.keys.has(key) or report.reads.has(key))
+  for key in used {
+    edit entry = @tracked.get(key) else continue
     is_named = report.conflicts.has(key)
     is_reserved = report.reserved.has(key)
     if report.has_unnamed_conflict and report.conflicts.is_empty() and not is_reserved { continue }
@@ -99,11 +106,13 @@ fn Model.record(edit self, report: Report<Int>) {
     is_shared = is_reserved and report.waited_for.is_empty()
     own = report.waited_for.filter(((other, _)) => other == key).sum(((_, time)) => time.micros())
     waited = if is_shared { report.waited.micros().ceil_div(queues) } else { own }
-    seen.weight += waited
+    entry.weight += waited
 
+    access: Access = if report.keys.has(key) { :writing } else { :reading }
+    edit seen = if access == :writing { entry.writers } else { entry.readers }
     if seen.attempts() == 256 {
       seen.halve_totals()
-      @events.add(:window_filled)
+      @events.add(:window_filled(access))
     }
 
     edit totals = if is_reserved { seen.reserved } else { seen.optimistic }
@@ -114,24 +123,26 @@ fn Model.record(edit self, report: Report<Int>) {
 
     if not is_reserved and (is_named or report.conflicts.is_empty()) {
       seen.failed.push(is_named)
-      if not is_named and seen.credit > 254 { @events.add(:credit_filled) }
+      if not is_named and seen.credit > 254 { @events.add(:credit_filled(access)) }
       seen.credit = if is_named { max(seen.credit - 1, 0) } else { min(seen.credit + 2, 256) }
       seen.reserved_since = 0
       seen.rush_lasts = if seen.failing() == 1.0 { 100 * queues } else { 0 }
-      if seen.failing() == 1.0 { @events.add(:rush) }
+      if seen.failing() == 1.0 { @events.add(:rush(access)) }
     }
 
     if is_reserved { seen.reserved_since += 1 }
-    if seen.optimistic.conflicts == 0 and seen.failing() == 1.0 { @events.add(:trial_delayed) }
+    if seen.optimistic.conflicts == 0 and seen.failing() == 1.0 {
+      @events.add(:trial_delayed(access))
+    }
 
     if is_named {
-      if seen.clashes == 32 {
-        seen.halve_clashes()
+      if entry.clashes == 32 {
+        entry.halve_clashes()
         @events.add(:clashes_filled)
       }
 
-      seen.clashes += 1
-      for other in report.keys { seen.clashes_with[other] += 1 }
+      entry.clashes += 1
+      for other in used { entry.clashes_with[other] += 1 }
     }
   }
 }
@@ -139,7 +150,8 @@ fn Model.record(edit self, report: Report<Int>) {
 fn Model.fade(edit self) {
   for _, edit seen in @tracked {
     seen.weight /= 2
-    seen.halve_totals()
+    seen.readers.halve_totals()
+    seen.writers.halve_totals()
     seen.halve_clashes()
     @events.add(if seen.weight == 0 { :faded_away } else { :faded })
   }
@@ -171,11 +183,16 @@ fn Model.group_of(self, key: Int, among: [Int]) -> List<Int> {
   }
 }
 
+// The estimate that counts for a key, in an operation that writes `writes`.
+fn Model.estimate(self, key: Int, writes: [Int]) -> read Estimate {
+  if writes.has(key) { @tracked[key].writers } else { @tracked[key].readers }
+}
+
 // The microseconds by which reserving these keys beats the saving that's asked of it.
-fn Model.margin(self, keys: [Int]) -> F64 {
+fn Model.margin(self, keys: [Int], writes: [Int]) -> F64 {
   var saving = 0.0, longest = 0.0
   for key in keys {
-    seen = @tracked[key]
+    seen = @estimate(key, writes)
     saving += seen.retry_cost() - seen.reserve_cost(@options)
     longest = max(longest, F64(seen.both(totals => totals.worked)) / F64(max(seen.attempts(), 1)))
   }
@@ -183,29 +200,42 @@ fn Model.margin(self, keys: [Int]) -> F64 {
   saving - @options.min_saving * longest
 }
 
-fn Model.expect_of(self, advisor: Advisor<Int>, asked: [Int]) {
+// The totals are those of `counted`, and the costs are those of `costed`.
+fn Model.expect_stats(self, found: Stats?, counted: [Estimate], costed: Estimate) {
+  stats = found else panic("a key that's listed has stats")
+  expect stats.attempts == counted.sum(seen => seen.attempts())
+  expect stats.conflicts == counted.sum(seen => seen.both(totals => totals.conflicts))
+  expect stats.lost.micros() == counted.sum(seen => seen.both(totals => totals.lost))
+  expect stats.waited.micros() == counted.sum(seen => seen.reserved.waited)
+  expect stats.retry_cost.is_near(costed.retry_cost() / 1e6, 1e-12)
+  expect stats.reserve_cost.is_near(costed.reserve_cost(@options) / 1e6, 1e-12)
+}
+
+fn Model.expect_figures(self, advisor: Advisor<Int>) {
   tracked = names.filter(key => @tracked.has(key))
   expect advisor.most_contended() == tracked.sorted_by(key => -@tracked[key].weight)
   for key, seen in @tracked {
-    stats = advisor.stats(key) else panic("a key that's listed has stats")
-    expect stats.attempts == seen.attempts()
-    expect stats.conflicts == seen.both(totals => totals.conflicts)
-    expect stats.lost.micros() == seen.both(totals => totals.lost)
-    expect stats.waited.micros() == seen.reserved.waited
-    expect stats.retry_cost.is_near(seen.retry_cost() / 1e6, 1e-12)
-    expect stats.reserve_cost.is_near(seen.reserve_cost(@options) / 1e6, 1e-12)
+    @expect_stats(advisor.stats_for(key, :reading), [seen.readers], seen.readers)
+    @expect_stats(advisor.stats_for(key, :writing), [seen.writers], seen.writers)
+    @expect_stats(advisor.stats(key), [seen.readers, seen.writers], seen.writers)
   }
 
   groups = Set.of(tracked.map(key => @group_of(key, tracked))).keys()
   expect advisor.groups() == groups.filter(group => group.size > 1)
+}
 
-  plan = advisor.plan(asked, failures: 0)
-  candidates = tracked.filter(key => asked.has(key))
+fn Model.expect_plan(self, advisor: Advisor<Int>, writes: [Int], reads: [Int]) {
+  steps = advisor.plan_with_reads(writes, reads, failures: 0)
+  expect steps.all(step => (step.mode == :exclusive) == writes.has(step.key))
+  plan = steps.map(step => step.key)
+  if reads.is_empty() { expect advisor.plan(writes, failures: 0) == plan }
+
+  candidates = names.filter(key => @tracked.has(key) and (writes.has(key) or reads.has(key)))
   expect plan.all(key => candidates.has(key))
-  in_a_rush = candidates.filter(key => @tracked[key].failing() == 1.0)
+  in_a_rush = candidates.filter(key => @estimate(key, writes).failing() == 1.0)
   for key in candidates {
-    var margin = max(@margin([key]), @margin(@group_of(key, candidates)))
-    if in_a_rush.has(key) { margin = max(margin, @margin(in_a_rush)) }
+    var margin = max(@margin([key], writes), @margin(@group_of(key, candidates), writes))
+    if in_a_rush.has(key) { margin = max(margin, @margin(in_a_rush, writes)) }
 
     // On an exact tie, rounding decides.
     if margin.abs() > 1e-6 { expect plan.has(key) == (margin > 0.0) }
@@ -216,6 +246,9 @@ fn Model.expect_of(self, advisor: Advisor<Int>, asked: [Int]) {
 data Spell {
   attempts: Int,
   keys: List<Int>,
+  // Those that its attempts read, and the chance that one of them is written too.
+  reads: List<Int>,
+  writes_what_it_reads: F64,
   follows_advice: Bool,
   // The most keys that a conflict names.
   most_named: Size,
@@ -234,9 +267,13 @@ data Spell {
 fn pick<T: Copy>(edit rng: random.Rng, choices: [T]) -> T { choices[rng.below(choices.size)] }
 
 fn Spell.draw(edit rng: random.Rng) -> Spell {
+  keys = rng.sample(names, rng.between(1, 4))
+  share_read = pick(edit rng, [0.0, 0.5, 1.0])
   Spell {
     attempts: rng.between(1, pick(edit rng, [30, 400])),
-    keys: rng.sample(names, rng.between(1, 4)),
+    keys,
+    reads: keys.filter(_ => rng.chance(share_read)),
+    writes_what_it_reads: pick(edit rng, [0.0, 0.0, 0.1, 0.5]),
     follows_advice: rng.chance(0.5),
     most_named: if rng.chance(0.5) { 1 } else { 4 },
     marked: pick(edit rng, [0.0, 0.0, 0.5, 1.0]),
@@ -250,7 +287,14 @@ fn Spell.draw(edit rng: random.Rng) -> Spell {
 
 fn Spell.attempt(self, advisor: Advisor<Int>, edit rng: random.Rng) -> Report<Int> {
   keys = @keys.filter(_ => rng.chance(0.9))
-  reserved = if @follows_advice { advisor.plan(keys, 0) } else { keys.filter(_ => rng.chance(0.1)) }
+  reads = keys.filter(key => @reads.has(key))
+  writes = keys.filter(key => not reads.has(key) or rng.chance(@writes_what_it_reads))
+  reserved = if @follows_advice {
+    advisor.plan_with_reads(writes, reads, 0).map(step => step.key)
+  } else {
+    keys.filter(_ => rng.chance(0.1))
+  }
+
   failed = keys.filter(key => {
     rng.chance(if reserved.has(key) { @fails_reserved } else { @fails_optimistic })
   })
@@ -264,7 +308,16 @@ fn Spell.attempt(self, advisor: Advisor<Int>, edit rng: random.Rng) -> Report<In
   timed = (reserved + reserved).filter(_ => @times_each_key and rng.chance(0.5))
   waited_for = timed.map(key => (key, rng.between(0, @wait) * 1us))
   waited = rng.between(0, @wait) * 1us
-  Report { keys, reserved, duration, waited, conflicts, waited_for, has_unnamed_conflict }
+  Report {
+    keys: writes,
+    reads,
+    reserved,
+    duration,
+    waited,
+    conflicts,
+    waited_for,
+    has_unnamed_conflict,
+  }
 }
 
 // Returns the events that the run reached.
@@ -276,7 +329,11 @@ fn compare(options: Options, seed: u64) -> Set<Event> {
       report = spell.attempt(advisor, edit rng)
       advisor.record(report)
       model.record(report)
-      model.expect_of(advisor, rng.sample(names, rng.between(1, names.size)))
+      model.expect_figures(advisor)
+
+      asked = rng.sample(names, rng.between(1, names.size))
+      model.expect_plan(advisor, writes: asked, reads: [])
+      model.expect_plan(advisor, writes: names.filter(_ => rng.chance(0.3)), reads: asked)
     }
   }
 
@@ -310,9 +367,16 @@ test "the runs that are compared with the model reach all of its rules" {
   options = Options { capacity: each(3, 4), half_life: each(400, 700) }
   var events = Set<Event>()
   for seed in 1..=40 { events.add_all(compare(options, u64(seed))) }
-  expect Event.all.all(event => events.has(event) or event == :trial_delayed)
+  expect events.has_all(Set.of([:faded, :faded_away, :evicted, :clashes_filled]))
+  for access in Access.all {
+    expect events.has_all(Set.of([:window_filled(access), :credit_filled(access), :rush(access)]))
+  }
 
   // With so few keys, a rush only outlasts its conflicts if they fade quickly.
   quick = Options { ..options, half_life: 20 }
-  expect List.filled_by(100, n => u64(n)).any(seed => compare(quick, seed).has(:trial_delayed))
+  for access in Access.all {
+    expect List
+      .filled_by(100, n => u64(n))
+      .any(seed => compare(quick, seed).has(:trial_delayed(access)))
+  }
 }

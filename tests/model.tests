@@ -1,6 +1,6 @@
 // Runs generated reports through the package as a user sees it, and compares it with a model that
 // keeps every report and works each answer out from scratch.
-import contention { Advisor, Options, Report }
+import contention { Access, Advisor, Options, Report }
 
 type Name = Int where 0 <= it <= 3
 type Few = Int where 1 <= it <= 6
@@ -8,8 +8,12 @@ type Few = Int where 1 <= it <= 6
 // How an attempt involves one of the four keys.
 type Role = unused | used | reserved | failed | reserved_but_failed
 
+// Which of a report's lists a key is in, if it's used.
+type Listing = written | only_read | read_and_written
+
 data Step {
   roles: [Role; 4],
+  listings: [Listing; 4],
   duration: u8,
   waited: u8,
   waited_for: List<(Name, u8)>,
@@ -25,8 +29,10 @@ const names: List<Int> = [0, 1, 2, 3]
 // The times are multiples of 12 us, so that they can be shared exactly.
 fn Step.report(self) -> Report<Int> {
   reserved = names.filter(key => @roles[key] is :reserved | :reserved_but_failed)
+  used = names.filter(key => @roles[key] != :unused).reversed()
   Report {
-    keys: names.filter(key => @roles[key] != :unused).reversed(),
+    keys: used.filter(key => @listings[key] != :only_read),
+    reads: used.filter(key => @listings[key] != :written),
     reserved,
     duration: (Int(@duration) + 1) * 12us,
     waited: Int(@waited) * 12us,
@@ -38,6 +44,14 @@ fn Step.report(self) -> Report<Int> {
   }
 }
 
+fn used_by(report: Report<Int>) -> List<Int> {
+  names.filter(key => report.keys.has(key) or report.reads.has(key))
+}
+
+fn access_to(key: Int, writes: [Int]) -> Access {
+  if writes.has(key) { :writing } else { :reading }
+}
+
 type Model { allowed_failures: Int, log: List<Report<Int>> = [] }
 
 // The positions of the reports that used a key, from its first conflict on. A conflict with no
@@ -47,16 +61,21 @@ fn Model.seen(self, key: Int) -> List<Int> {
   List.filled_by(@log.size, at => at).filter(at => {
     report = @log[at]
     is_unknown = report.has_unnamed_conflict and report.conflicts.is_empty()
-    at >= first and report.keys.has(key) and (report.reserved.has(key) or not is_unknown)
+    at >= first and used_by(report).has(key) and (report.reserved.has(key) or not is_unknown)
   })
+}
+
+// Those of them that only read the key, or those that wrote it.
+fn Model.seen_by(self, key: Int, access: Access) -> List<Int> {
+  @seen(key).filter(at => access_to(key, @log[at].keys) == access)
 }
 
 // The share of a key's latest 16 optimistic attempts that it made fail. Those that only failed on
 // other keys are left out, and any that are missing count as successes. It's at most a half in a
 // burst, which is when, counting back to some attempt, more than one in three got through. These
 // runs are too short to reach the limit on a burst's length.
-fn Model.failing(self, key: Int) -> F64 {
-  latest = @seen(key)
+fn Model.failing(self, key: Int, access: Access) -> F64 {
+  latest = @seen_by(key, access)
     .map(at => @log[at])
     .filter(report => not report.reserved.has(key))
     .filter(report => report.conflicts.is_empty() or report.conflicts.has(key))
@@ -69,13 +88,13 @@ fn Model.failing(self, key: Int) -> F64 {
   if is_burst { min(share, 0.5) } else { share }
 }
 
-fn Model.cost(self, key: Int, is_reserved: Bool) -> F64 {
+fn Model.cost(self, key: Int, access: Access, is_reserved: Bool) -> F64 {
   // Retrying avoids no waiting for an operation that uses up its allowed failures.
   var queues_anyway = 1.0
-  for _ in 0..@allowed_failures { queues_anyway *= @failing(key) }
+  for _ in 0..@allowed_failures { queues_anyway *= @failing(key, access) }
 
   var micros = 0.0, passes = 0
-  for at in @seen(key) {
+  for at in @seen_by(key, access) {
     report = @log[at]
     if report.reserved.has(key) != is_reserved { continue }
     if is_reserved {
@@ -97,7 +116,7 @@ fn Model.cost(self, key: Int, is_reserved: Bool) -> F64 {
 
 fn Model.follows(self, key: Int, other: Int) -> Bool {
   conflicts = @log.filter(report => report.conflicts.has(key))
-  together = conflicts.count(report => report.keys.has(other))
+  together = conflicts.count(report => used_by(report).has(other))
   together >= 3 and together > conflicts.size - together
 }
 
@@ -111,11 +130,13 @@ fn Model.group_of(self, key: Int, among: [Int]) -> List<Int> {
 }
 
 // The seconds by which reserving these keys beats the saving that's asked of it.
-fn Model.margin(self, keys: [Int]) -> F64 {
+fn Model.margin(self, keys: [Int], writes: [Int]) -> F64 {
   var saving = 0.0, longest = 0.0
   for key in keys {
-    seen = @seen(key)
-    saving += @cost(key, false) - @cost(key, true)
+    access = access_to(key, writes)
+    seen = @seen_by(key, access)
+    if seen.is_empty() { continue }
+    saving += @cost(key, access, false) - @cost(key, access, true)
     longest = max(longest, seen.sum(at => @log[at].duration).float_seconds() / F64(seen.size))
   }
 
@@ -125,6 +146,7 @@ fn Model.margin(self, keys: [Int]) -> F64 {
 test "costs, groups and plans agree with the model" (
   steps: ShortRun,
   asked: List<Name>,
+  asked_reads: List<Name>,
   allowed_failures: Few,
 ) {
   var advisor = Advisor<Int>.new(Options { allowed_failures }), model = Model { allowed_failures }
@@ -141,20 +163,35 @@ test "costs, groups and plans agree with the model" (
     expect advisor.stats(key) is some(stats)
       and stats.attempts == model.seen(key).size
       and stats.conflicts == model.log.count(report => report.conflicts.has(key))
-      and stats.retry_cost.is_near(model.cost(key, false), 1e-12)
-      and stats.reserve_cost.is_near(model.cost(key, true), 1e-12)
+      and stats.retry_cost.is_near(model.cost(key, :writing, false), 1e-12)
+      and stats.reserve_cost.is_near(model.cost(key, :writing, true), 1e-12)
+
+    for access in Access.all {
+      seen = model.seen_by(key, access)
+      expect advisor.stats_for(key, access) is some(part)
+        and part.attempts == seen.size
+        and part.conflicts == seen.count(at => model.log[at].conflicts.has(key))
+        and part.retry_cost.is_near(model.cost(key, access, false), 1e-12)
+        and part.reserve_cost.is_near(model.cost(key, access, true), 1e-12)
+    }
   }
 
   groups = Set.of(tracked.map(key => model.group_of(key, tracked))).keys()
   expect advisor.groups() == groups.filter(group => group.size > 1)
 
-  plan = advisor.plan(asked.map(key => Int(key)), failures: 0)
-  candidates = tracked.filter(key => asked.any(other => other == key))
+  writes = asked.map(key => Int(key))
+  reads = asked_reads.map(key => Int(key))
+  expect advisor.plan(writes, failures: 0)
+    == advisor.plan_with_reads(writes, [], failures: 0).map(listed => listed.key)
+
+  plan = advisor.plan_with_reads(writes, reads, failures: 0).map(listed => listed.key)
+  candidates = tracked.filter(key => writes.has(key) or reads.has(key))
   expect plan.all(key => candidates.has(key))
-  always_failing = candidates.filter(key => model.failing(key) == 1.0)
+  always_failing = candidates.filter(key => model.failing(key, access_to(key, writes)) == 1.0)
   for key in candidates {
-    var margin = max(model.margin([key]), model.margin(model.group_of(key, candidates)))
-    if always_failing.has(key) { margin = max(margin, model.margin(always_failing)) }
+    var margin =
+      max(model.margin([key], writes), model.margin(model.group_of(key, candidates), writes))
+    if always_failing.has(key) { margin = max(margin, model.margin(always_failing, writes)) }
 
     // On an exact tie, rounding decides.
     if margin.abs() > 1e-12 { expect plan.has(key) == (margin > 0.0) }
@@ -176,7 +213,9 @@ test "a group that saves exactly the minimum gets the same plan in all 24 orders
 
   var left = copy names
   order = [left.remove(each(0..4)), left.remove(each(0..3)), left.remove(each(0..2)), left[0]]
-  expect advisors[0].plan(order, failures: 0) == advisors[0].plan(names, failures: 0)
+  plan = advisors[0].plan(names, failures: 0)
+  expect advisors[0].plan(order, failures: 0) == plan
+  expect advisors[0].plan_with_reads(order, names, failures: 0).map(listed => listed.key) == plan
 }
 
 test "the rules hold while keys are evicted and evidence fades" (
@@ -199,5 +238,14 @@ test "the rules hold while keys are evicted and evidence fades" (
     expect advisor.plan(names + names.reversed(), failures: 2) == advisor.plan(names, failures: 0)
     expect advisor.plan(names.reversed() + names, failures: 2) == advisor.plan(names, failures: 0)
     expect advisor.plan(report.keys, failures: 3) == report.keys.reversed()
+
+    (writes, reads) = (report.keys, report.reads)
+    expect advisor.plan_with_reads(
+      writes.reversed() + writes,
+      reads.reversed() + reads,
+      failures: 2,
+    ) == advisor.plan_with_reads(writes, reads, failures: 0)
+    expect advisor.plan_with_reads(writes, reads, failures: 3).map(listed => listed.key)
+      == used_by(report)
   }
 }
