@@ -1,9 +1,11 @@
 // Runs operations that follow the advice, one after another, on keys that are in demand.
-import contention { Advisor, Options, Ratio, Report }
+import contention { Access, Advisor, Options, Ratio, Report }
 import random
 
 pub data Workload {
   keys: List<Text> = ["hot"],
+  // What its operations do with all of those keys.
+  access: Access = :writing,
   operations: Size = 1000,
   work: Duration = 10ms,
   // How long an attempt queues, if it reserves anything.
@@ -16,7 +18,13 @@ pub fn Workload.report(self, reserved: List<Text>, conflicts: List<Text>) -> Rep
   waited_for = @queues.filter(((key, _)) => reserved.has(key))
   is_one_queue = @queues.is_empty() and not reserved.is_empty()
   waited = if is_one_queue { @wait } else { waited_for.sum(((_, time)) => time) }
-  Report { keys: @keys, reserved, duration: @work, waited, conflicts, waited_for }
+  report = Report { keys: @keys, reserved, duration: @work, waited, conflicts, waited_for }
+  if @access == :writing { report } else { Report { ..report, keys: [], reads: @keys } }
+}
+
+pub fn Workload.plan(self, advisor: Advisor<Text>, failures: Size) -> List<Text> {
+  if @access == :writing { return advisor.plan(@keys, failures) }
+  advisor.plan_with_reads([], @keys, failures).map(step => step.key)
 }
 
 pub data Outcome { failures: Int = 0, first_plans: List<List<Text>> = [] }
@@ -43,7 +51,7 @@ pub fn run_naming_some(
   for _ in 0..load.operations {
     var failures = 0
     loop {
-      reserved = advisor.plan(load.keys, failures)
+      reserved = load.plan(advisor, failures)
       if failures == 0 { outcome.first_plans.push(reserved) }
 
       exposed = load.keys.filter(key => not reserved.has(key))
@@ -129,6 +137,7 @@ pub fn by_chance(exposed: [Text], chance: F64, edit rng: random.Rng) -> List<Tex
 test "no queue sends operations into retries that are sure to fail" (
   allowed_failures: Failures,
   wait_weight: Ratio,
+  access: Access,
   hot_keys: HotKeys,
   work: Work,
   wait: Wait,
@@ -138,7 +147,7 @@ test "no queue sends operations into retries that are sure to fail" (
 ) {
   var advisor = Advisor<Text>.new(Options { allowed_failures, wait_weight }), rng = random.new(seed)
   hot = List.filled_by(hot_keys, n => "hot {n}")
-  load = Workload { keys: hot + ["quiet"], operations: 300, work, wait }
+  load = Workload { keys: hot + ["quiet"], access, operations: 300, work, wait }
   if past != :nothing {
     chance = if past == :calm { 0.02 } else { 0.4 }
     _ = run(edit advisor, Workload { ..load, keys: hot }, keys => by_chance(keys, chance, edit rng))
