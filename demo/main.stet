@@ -1,17 +1,27 @@
 // Sixteen workers sell goods from a store. Most sales touch quiet records, but some are of one
-// popular item. The same sales are made three ways, to compare what each costs.
+// popular item. Each sale reads its item's price, which is sometimes changed. The same work is done
+// three ways, to compare what each costs.
 import contention { Advisor, Options, Report }
 import random
 import tasks
 
-import ./store { Records, Reservation, Store }
+import ./store { Hold, Records, Store }
 
 const work_time = 2ms
 
-shared port Advice = Advisor<Text> { plan, record, groups, most_contended }
+shared port Advice = Advisor<Text> { plan_with_reads, record, groups, most_contended }
 
-// `popular` is the share of the sales that are of the popular item.
-data Day { workers: Size = 16, sales_each: Size = 60, popular: F64 = 0.3, seed: u64 = 1 }
+data Day {
+  workers: Size = 16,
+  operations_each: Size = 60,
+  // The share of the operations that are on the popular item.
+  popular: F64 = 0.3,
+  // The share of them that change a price. The rest are sales.
+  repricing: F64 = 0.05,
+  seed: u64 = 1,
+}
+
+data Operation { writes: List<Text>, reads: List<Text> = [] }
 
 data Totals {
   conflicts: Int = 0,
@@ -22,34 +32,40 @@ data Totals {
 }
 
 // This is the loop to copy: plan, reserve in the order given, work, release, and report.
-fn run_operation(keys: [Text], worker: Int) -> List<Report<Text>> {
+fn run_operation(operation: Operation, worker: Int) -> List<Report<Text>> {
+  Operation { writes, reads } = operation
   var attempts = List<Report<Text>>()
   loop {
-    reserved = Advice.plan(keys, failures: attempts.size)
-    var held = List<Reservation>(), waited_for = List<(Text, Duration)>()
-    for key in reserved {
+    plan = Advice.plan_with_reads(writes, reads, failures: attempts.size)
+    var held = List<Hold>(), waited_for = List<(Text, Duration)>()
+    for step in plan {
       joined = Clock.monotonic()
-      held.push(store.reserve(key, worker))
-      waited_for.push((key, Clock.monotonic() - joined))
+      held.push(store.reserve(step.key, step.mode, worker))
+      waited_for.push((step.key, Clock.monotonic() - joined))
     }
 
     started = Clock.monotonic()
-    seen = Store.versions(keys)
+    seen = Store.versions(writes + reads)
     _ = tasks.sleep(work_time)
-    conflicts = Store.commit(seen, worker)
+    conflicts = Store.commit(seen, writes, worker)
     held.clear()
 
     duration = Clock.monotonic() - started
-    report = Report<Text> { keys, reserved, duration, conflicts, waited_for }
+    reserved = plan.map(step => step.key)
+    report = Report<Text> { keys: writes, reads, reserved, duration, conflicts, waited_for }
     Advice.record(report)
     attempts.push(report)
     if conflicts.is_empty() { return attempts }
   }
 }
 
-fn keys_of_a_sale(edit rng: random.Rng, popular: F64) -> List<Text> {
-  item = if rng.chance(popular) { "concert" } else { "item {rng.below(1000)}" }
-  ["stock of {item}", "sales of {item}", "customer {rng.below(1000)}"]
+fn next_operation(edit rng: random.Rng, day: Day) -> Operation {
+  item = if rng.chance(day.popular) { "concert" } else { "item {rng.below(1000)}" }
+  if rng.chance(day.repricing) { return Operation { writes: ["price of {item}"] } }
+  Operation {
+    writes: ["stock of {item}", "sales of {item}", "customer {rng.below(1000)}"],
+    reads: ["price of {item}"],
+  }
 }
 
 fn run_shop(day: Day) -> Totals {
@@ -57,10 +73,7 @@ fn run_shop(day: Day) -> Totals {
   by_worker = with Store = Records.new() {
     tasks.map_index(day.workers, worker => {
       var rng = random.stream(day.seed, worker)
-      List.filled_by(
-        day.sales_each,
-        _ => run_operation(keys_of_a_sale(edit rng, day.popular), worker),
-      )
+      List.filled_by(day.operations_each, _ => run_operation(next_operation(edit rng, day), worker))
     })
   }
 
@@ -82,12 +95,14 @@ fn Totals.add(edit self, attempts: [Report<Text>]) {
 
 fn print_totals(title: Str, totals: Totals) {
   Console.print("{title}:")
-  Console.print("  {totals.conflicts} conflicts, and at most {totals.most_failures} for one sale")
+  Console.print(
+    "  {totals.conflicts} conflicts, and at most {totals.most_failures} for one operation"
+  )
   Console.print("  {totals.lost.ms()} ms of work lost")
   Console.print("  {totals.waited.ms()} ms in queues, for {totals.reservations} reservations")
 }
 
-// No saving is ever this large, and no sale fails this often.
+// No saving is ever this large, and no operation fails this often.
 const always_optimistic = Options { min_saving: F64.max_value(), allowed_failures: 1_000_000 }
 const always_reserving = Options { allowed_failures: 0 }
 
