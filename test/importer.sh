@@ -22,6 +22,11 @@ fn main() {
   reserved = advisor.plan(keys, failures: 3)
   waited_for = reserved.map(key => (key, 400ms))
   advisor.record(Report { keys, reserved, duration: 10ms, waited_for })
+
+  reads: List<Row> = [Row { table_name: "price", id: 1 }]
+  held = advisor.plan_with_reads(keys, reads, failures: 3).map(step => step.key)
+  advisor.record(Report { keys, reads, reserved: held, duration: 10ms })
+  _ = advisor.stats_for(reads[0], :reading)
 }
 END
 stet prove

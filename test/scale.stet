@@ -8,6 +8,7 @@ fn main() {
   timed("a million operations on a million keys", many_operations)
   timed("operations of 100,000 keys that all conflict", wide_operations)
   timed("marked reports that give a time for each of 100,000 keys", wide_reports)
+  timed("operations that write 100,000 keys and read 100,000", wide_reads)
 }
 
 fn timed(title: Str, run: fn() fails Wrong | contention.BadReport) {
@@ -69,5 +70,25 @@ fn wide_reports() {
   for _ in 0..5 { advisor.record(report) }
   if tracked.any(key => advisor.stats(key)?.waited != key * 10us) {
     fail Wrong { what: "a key wasn't charged its own waiting" }
+  }
+}
+
+fn wide_reads() {
+  var advisor = Advisor<Int>.new()
+  all = List.filled_by(150_000, n => n)
+
+  // The keys from 50,000 to 99,999 are in both lists. Of those that conflict, a third are only
+  // read.
+  (writes, reads) = (all[..100_000].reversed(), all[50_000..].reversed())
+  conflicts = all.filter(key => key % 150 == 0)
+  report = Report<Int> { keys: writes, reads, reserved: [], duration: 1s, conflicts }
+  for _ in 0..5 { advisor.record(report) }
+
+  for (failures, expected) in [(0, conflicts), (3, all)] {
+    plan = advisor.plan_with_reads(writes, reads, failures)
+    if plan.map(step => step.key) != expected { fail Wrong { what: "a wrong plan" } }
+    if plan.any(step => (step.mode == :shared) != (step.key >= 100_000)) {
+      fail Wrong { what: "a key is reserved in the wrong way" }
+    }
   }
 }
