@@ -155,6 +155,7 @@ pub fn Advisor.plan(self, keys: [K], failures: Size) -> List<K> {
     every key in result { @stats(key) is not none }
   }
 
+  // So the claims of `choose`, on how the costs decide, hold here too.
   claim result == @choose(keys, Set(), failures)
 
   @choose(keys, Set(), failures)
@@ -263,6 +264,7 @@ fn Advisor.choose(self, keys: [K], only_read: Set<K>, failures: Size) -> List<K>
   }
 
   ordered = tracked.filter(key => chosen.has(key))
+  proof filter_keeps_order(tracked, key => chosen.has(key))
   prove every key: K { ordered.has(key) == chosen.has(key) }
   ordered
 }
@@ -272,6 +274,10 @@ fn Advisor.choose(self, keys: [K], only_read: Set<K>, failures: Size) -> List<K>
 fn Advisor.tracked(self, keys: [K]) -> List<K> {
   claim every key: K {
     result.has(key) == (keys.has(key) and @history(key) is not none)
+  }
+
+  claim every i in 0..result.size {
+    every j in 0..i { result[j] < result[i] }
   }
 
   in_order(keys.filter(key => @tracker.entries.has(key)))
@@ -439,12 +445,7 @@ pub fn Advisor.record(edit self, report: Report<K>) fails BadReport {
   // Only reading a key never counts for or against its writers, nor writing it for or against its
   // readers. Their estimate can only fade, or be forgotten along with the key.
   claim if succeeds {
-    every key: K {
-      others: Access = if report.keys.has(key) { :reading } else { :writing }
-      @history(key) is none
-        or @estimate(key, others) == (old self).aged_history(key)?.estimate(others)
-        or (report.conflicts.has(key) and @estimate(key, others) == Estimate.new())
-    }
+    every key: K { @has_left_others_alone(key, report, old self) }
   }
 
   // Each key that's tracked afterward has learned from the report. A named one may have begun anew.
@@ -505,6 +506,7 @@ pub fn Advisor.record(edit self, report: Report<K>) fails BadReport {
   waited = Span.of(report.waited) else fail :negative_time
   only_read = keys_only_read(report.keys, report.reads)
   keys = Set.of(report.keys).union(only_read)
+  prove every key: K { keys.has(key) == report.uses_key(key) }
   reserved = Set.of(report.reserved)
   named = Set.of(report.conflicts)
   if not keys.has_all(reserved) { fail :reserved_unused_key }
@@ -536,8 +538,20 @@ pub fn Advisor.record(edit self, report: Report<K>) fails BadReport {
   if not attempt.named.is_empty() { @note_partners(attempt.keys, attempt.named, lost_each) }
 
   proof same_visits(self, admitted, attempt, report)
+  prove every key: K { @has_learned_if_tracked(key, report, old self) }
   prove every key: K { report.conflicts.has(key) or @is_spared(key, old self) } by {
     is_no_blame(self, old self, key, report)
+  }
+
+  prove every key: K {
+    report.waited_for.is_empty()
+      or @waiting(key) <= (old self).waiting(key) + report.own_waiting(key)
+  } by {
+    is_own_waiting(self, old self, key, report)
+  }
+
+  prove every key: K { @has_left_others_alone(key, report, old self) } by {
+    others_are_left_alone(self, old self, key, report)
   }
 
   // Admitting the named keys costs no more than the report, so it spares a key with such a lead.
@@ -1051,6 +1065,15 @@ spec fn Advisor.has_learned(self, key: K, report: Report<K>, before: History?) -
   before is some(history)
     and @history(key)
       == if report.counts_for(key) { history.after(@visit(key, report)) } else { history }
+}
+
+// Whether the estimate for the way in which a report didn't use a key has only faded since
+// `before`. A named key may also have been forgotten to make room, and begun anew.
+spec fn Advisor.has_left_others_alone(self, key: K, report: Report<K>, before: Advisor<K>) -> Bool {
+  others: Access = if report.keys.has(key) { :reading } else { :writing }
+  @history(key) is none
+    or @estimate(key, others) == before.aged_history(key)?.estimate(others)
+    or (report.conflicts.has(key) and @estimate(key, others) == Estimate.new())
 }
 
 pub spec fn Report.uses_key<K: Key + Copy + Owned>(self, key: K) -> Bool {

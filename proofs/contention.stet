@@ -186,6 +186,51 @@ proof fn is_no_blame<K: Key + Ordered + Copy + Owned>(
   }
 }
 
+spec fn Advisor.has_learned_if_tracked(
+  self,
+  key: K,
+  report: Report<K>,
+  before: Advisor<K>,
+) -> Bool {
+  @history(key) is none
+    or @has_learned(key, report, before.aged_history(key))
+    or (report.conflicts.has(key) and @has_learned(key, report, History.new()))
+}
+
+proof fn is_own_waiting<K: Key + Ordered + Copy + Owned>(
+  now: Advisor<K>,
+  before: Advisor<K>,
+  key: K,
+  report: Report<K>,
+) {
+  require now.has_learned_if_tracked(key, report, before), report.own_waiting(key) >= 0
+
+  claim report.waited_for.is_empty()
+    or now.waiting(key) <= before.waiting(key) + report.own_waiting(key)
+}
+
+proof fn others_are_left_alone<K: Key + Ordered + Copy + Owned>(
+  now: Advisor<K>,
+  before: Advisor<K>,
+  key: K,
+  report: Report<K>,
+) {
+  require now.has_learned_if_tracked(key, report, before)
+
+  claim now.has_left_others_alone(key, report, before)
+}
+
+proof fn filter_keeps_order<K: Key + Ordered + Copy + Owned>(keys: [K], keeps: fn(K) -> Bool) {
+  require every i in 0..keys.size {
+    every j in 0..i { keys[j] < keys[i] }
+  }
+
+  spec kept = keys.filter(keeps)
+  claim every i in 0..kept.size {
+    every j in 0..i { kept[j] < kept[i] }
+  }
+}
+
 proof fn charges_add_up<K: Key + Ordered + Copy + Owned>(
   a: Advisor<K>,
   b: Advisor<K>,
