@@ -333,14 +333,14 @@ fn Advisor.paying_part(self, group: [K], only_read: Set<K>) -> List<K> {
   if @pays(group, only_read) { copy group } else { group.filter(key => @pays([key], only_read)) }
 }
 
-// Returns those of the keys that are in a rush, once each.
+// Returns those of the keys that are in a rush, once each and in the global order.
 fn Advisor.failing(self, keys: [K], only_read: Set<K>) -> List<K> {
   claim every key: K {
     result.has(key) == (keys.has(key) and @is_in_rush(key, only_read))
   }
 
   claim every j in 0..result.size {
-    every i in 0..j { result[i] != result[j] }
+    every i in 0..j { result[i] < result[j] }
   }
 
   claim every key in result { result.size == 1 or @has_company(key, keys, only_read) } by {
@@ -927,6 +927,42 @@ fn in_order<K: Ordered + Copy>(keys: [K]) -> List<K> {
 }
 
 // The rest is for claims.
+
+// Two requests that write the same keys and read the same keys get the same plan, whatever their
+// order and their repeats.
+pub proof fn order_changes_no_plan<K: Key + Ordered + Copy + Owned>(
+  advisor: Advisor<K>,
+  keys: [K],
+  reads: [K],
+  same_keys: [K],
+  same_reads: [K],
+  failures: Size,
+) {
+  require every key: K {
+    keys.has(key) == same_keys.has(key) and reads.has(key) == same_reads.has(key)
+  }
+
+  claim if advisor.plan(keys, failures) returns plan
+      and advisor.plan(same_keys, failures) returns same {
+    plan == same
+  } by {
+    same_choice(advisor, keys, Set(), same_keys, Set(), failures)
+  }
+
+  claim if advisor.plan_with_reads(keys, reads, failures) returns plan
+      and advisor.plan_with_reads(same_keys, same_reads, failures) returns same {
+    plan == same
+  } by {
+    same_choice(
+      advisor,
+      keys + reads,
+      keys_only_read(keys, reads),
+      same_keys + same_reads,
+      keys_only_read(same_keys, same_reads),
+      failures,
+    )
+  }
+}
 
 // Whether a key has gained no blame since `before`, with its readers, its writers or both together,
 // and hasn't begun to be tracked.

@@ -231,6 +231,67 @@ proof fn filter_keeps_order<K: Key + Ordered + Copy + Owned>(keys: [K], keeps: f
   }
 }
 
+proof fn same_choice<K: Key + Ordered + Copy + Owned>(
+  advisor: Advisor<K>,
+  keys: [K],
+  only_read: Set<K>,
+  same_keys: [K],
+  same_read: Set<K>,
+  failures: Size,
+) {
+  require every key: K {
+    keys.has(key) == same_keys.has(key) and only_read.has(key) == same_read.has(key)
+  }
+
+  require advisor.choose(keys, only_read, failures) returns _,
+    advisor.choose(same_keys, same_read, failures) returns _
+
+  claim advisor.choose(keys, only_read, failures) == advisor.choose(same_keys, same_read, failures)
+
+  if failures < advisor.options.allowed_failures {
+    spec tracked = advisor.tracked(keys)
+    same_members_sorted(tracked, advisor.tracked(same_keys), (a, b) => a < b)
+    same_members_sorted(
+      advisor.failing(tracked, only_read),
+      advisor.failing(tracked, same_read),
+      (a, b) => a < b,
+    )
+    prove every group in advisor.split(tracked) {
+      advisor.pays(group, only_read) == advisor.pays(group, same_read)
+    } by {
+      same_pay(advisor, group, only_read, same_read)
+    }
+
+    same_pay(advisor, advisor.failing(tracked, only_read), only_read, same_read)
+    prove every key in keys {
+      advisor.is_worth_reserving(key, tracked, only_read)
+        == advisor.is_worth_reserving(key, tracked, same_read)
+    }
+  }
+
+  same_members_sorted(
+    advisor.choose(keys, only_read, failures),
+    advisor.choose(same_keys, same_read, failures),
+    (a, b) => a < b,
+  )
+}
+
+proof fn same_pay<K: Key + Ordered + Copy + Owned>(
+  advisor: Advisor<K>,
+  keys: [K],
+  only_read: Set<K>,
+  same_read: Set<K>,
+) {
+  require every key: K { only_read.has(key) == same_read.has(key) }
+
+  claim advisor.pays(keys, only_read) == advisor.pays(keys, same_read)
+
+  prove identical(
+    keys.filter_map(key => advisor.costs(key, access_to(key, only_read))),
+    keys.filter_map(key => advisor.costs(key, access_to(key, same_read))),
+  )
+}
+
 proof fn charges_add_up<K: Key + Ordered + Copy + Owned>(
   a: Advisor<K>,
   b: Advisor<K>,
