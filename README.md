@@ -23,14 +23,16 @@ fn main() {
 }
 ```
 
-[demo/main.stet](demo/main.stet) has a whole retry loop to copy, with sixteen tasks that share one advisor. In one run, retrying alone lost 7.1 s of work, and reserving everything took 2,880 reservations. Following the advice lost 0.04 s, and took 564.
+[demo/main.stet](demo/main.stet) has a whole retry loop to copy, with sixteen tasks that share one advisor. Its sales read a price that's sometimes changed. In one run, retrying alone lost 7.8 s of work, and reserving everything took 3,711 reservations. Following the advice lost 0.09 s, and took 607.
 
 | Call | What it does |
 |-|-|
 | `Advisor<K>.new(options)` | Makes an advisor. A key is anything that can be ordered and hashed, such as a Text, an Int or a tuple. |
-| `plan(keys, failures)` | Returns the keys to reserve, in order, for an operation that has failed that many times. |
-| `record(report)` | Learns from an attempt. Report successes too. It fails with `BadReport` on a negative time, a reserved or conflicting key that isn't among the attempt's keys, or a waiting time for a key that it didn't reserve. |
-| `stats(key)` | Returns a tracked key's recent conflicts, lost work and waiting, and the two estimated costs that `plan` goes by. |
+| `plan(keys, failures)` | Returns the keys to reserve, in order, for an operation that has failed that many times. They all count as written. |
+| `plan_with_reads(keys, reads, failures)` | The same, for an operation that writes `keys` and reads `reads`. Each item is a `Reservation`, with a `key` and a `mode`, which is `:shared` or `:exclusive`. |
+| `record(report)` | Learns from an attempt. Report successes too. It fails with `BadReport` on a negative time, a reserved or conflicting key that the attempt neither wrote nor read, or a waiting time for a key that it didn't reserve. |
+| `stats_for(key, access)` | Returns the recent attempts, conflicts, lost work and waiting of a tracked key's readers (`:reading`) or writers (`:writing`), and the two estimated costs that their plans go by. |
+| `stats(key)` | Returns the totals of both, with the writers' two costs. |
 | `most_contended()` | Lists the tracked keys, costliest first. |
 | `groups()` | Lists the groups of keys that clash together. |
 
@@ -43,6 +45,42 @@ fn main() {
 | `half_life` | 10,000 | The number of reports after which old evidence counts half. |
 | `max_partners` | 16 | The most other keys that are remembered with each key, to find its group. For groups of n keys, allow at least n - 1 (see below). |
 
+## Readers and writers
+Say which keys an operation reads, and its readers needn't queue behind each other. The keys in `keys` count as written, also if they're in `reads` too. Either list may be empty, and repeats count once. The order in which a request gives them never changes its plan.
+
+```stet
+import local/contention { Advisor, Report }
+
+fn main() {
+  var advisor = Advisor<Text>.new()
+  order: List<Text> = ["order"]
+  price: List<Text> = ["price"]
+
+  // A sale reads the price and writes an order. Three in a row fail because the price changed.
+  sale = Report { keys: order, reads: price, reserved: [], duration: 10ms, conflicts: price }
+  for _ in 0..3 { advisor.record(sale) }
+
+  // The reader is now told to share the price.
+  for step in advisor.plan_with_reads(order, reads: price, failures: 0) {
+    Console.print("{step.key} {step.mode}")  // price shared
+  }
+
+  // A writer of the price is still optimistic, until it fails too.
+  Console.print("{advisor.plan_with_reads(price, reads: [], failures: 0).size}")  // 0
+  for step in advisor.plan_with_reads(price, reads: [], failures: 3) {
+    Console.print("{step.key} {step.mode}")  // price exclusive
+  }
+}
+```
+
+Reserve the whole list in its order, whatever the modes, and report those keys as `reserved`. **Your store has to keep two rules:**
+- **No write commits over another's reservation of either sort.** Otherwise reserving everything doesn't guarantee success.
+- **A stream of readers mustn't starve a waiting writer.** [demo/store.stet](demo/store.stet) serves each queue in order, and readers who are next to each other in it hold the key together.
+
+A store with no shared reservations can take each one as exclusive.
+
+A tracked key has two estimates, one from the attempts that only read it and one from those that wrote it. So it may be reserved for its writers while its readers stay optimistic, or the reverse. It's still one key, with one place in the table, one weight and one set of links, and its two estimates are forgotten together.
+
 ## What else a report can say
 **Give each key's waiting if you can,** as in `waited_for: [("stock", 400ms), ("customer 7", 0s)]`. If a report gives any such time, each tracked key is charged exactly its own, and `waited` isn't shared out. A reserved key with no time is charged nothing, an untracked key's time is charged to nobody, and a key that's given twice is charged the sum.
 
@@ -53,17 +91,15 @@ With `waited` alone, the tracked keys that were reserved share it equally. So a 
 Nothing is learned from a store that never names a key. Its operations only reserve once they've used up their allowed failures.
 
 ## How it decides
-A key is tracked from its first conflict. For each, the advisor estimates what the two choices cost for one operation, in seconds of work:
+A key is tracked from its first conflict. For its readers, and apart from them for its writers, the advisor estimates what the two choices cost for one operation, in seconds of work. Each has its own totals, credit, run of conflicts and trials, and what follows goes for each separately.
 - `retry_cost` is the work that optimistic attempts lose to the key.
 - `reserve_cost` is any work that's lost to it though it's reserved, plus the waiting that retrying would have avoided, times `wait_weight`.
 
 An operation that uses up its allowed failures queues after all, so that waiting is in neither cost. The chance of that is the share of the key's latest 16 optimistic attempts that failed on it, to the power of `allowed_failures`. In a burst (see below), that share counts as at most a half. So a long queue keeps a key optimistic while most attempts get through, and counts for nothing in a rush, when they all fail. `waited` still shows the whole queue.
 
-A key is reserved if `retry_cost` exceeds `reserve_cost` by more than `min_saving` of an attempt's mean duration. Keys that clash together are also weighed as a group, by the sums of their costs, and so are an operation's keys whose latest attempts all failed.
+A key is reserved if `retry_cost` exceeds `reserve_cost` by more than `min_saving` of an attempt's mean duration. Keys that clash together are also weighed as a group, by the sums of their costs, and so are an operation's keys whose latest attempts all failed. In each case, a key counts by the estimate for the way that this operation uses it.
 
 Evidence fades, so the choice that's not in use is tried again now and then: a key that stays hot still has a few conflicts, and one that has cooled is released. An operation's keys that are in a rush share their trials, so that only about one operation in 50 fails, however many keys it has, if every conflict names one. In return, one that cools while the others don't may stay reserved for 100 operations for each of them.
-
-Reserving everything only guarantees success if your store doesn't let an optimistic write commit over a reserved key.
 
 A `plan` and a `record` of four keys take about 0.3 µs together. When the table is full, and once in each half-life, a `record` also makes a pass over all of the tracked keys.
 
@@ -89,17 +125,21 @@ A key that's left out of its group is still weighed by itself, and with the othe
 ## Where the advice falls short
 In each of these, an operation still reserves everything after its allowed failures.
 - **A key that's used with a much hotter one.** Each failure on it stands in the other's queue again, which `retry_cost` leaves out. So a short queue of its own can keep it optimistic, though reserving it would be quicker.
-- **A store that seldom names a key.** A trial lasts until a conflict names the key. If one in ten does, a rush has 120 to 260 failures in 1,000 operations, in place of 10 to 20. At one in 50, half or more of the operations on several keys with a long queue may use up their failures. That's an open question in [NOTES.md](NOTES.md).
-- **Long operations among short ones.** A plan isn't told the kind of operation, and an advisor has one estimate for each key, from all the operations that are reported to it. If most get through and the queue is long, those that always fail use up their allowed failures each time. You can keep an advisor for each kind, since all lists follow the one order. In one run, that cut 2,999 failures to 21. But it can make things worse if the long operations have many keys that each fail only sometimes. With 20 such keys each, it gave 687 operations a second, against 1,033 with one advisor.
+- **A store that seldom names a key.** A trial lasts until a conflict names the key. If one in ten does, a rush has 120 to 260 failures in 1,000 operations, in place of 10 to 20. At one in 50, half or more of the operations on several keys with a long queue may use up their failures. So a rush is only promised to be reserved where at least one conflict in ten names a key.
+- **Long operations among short ones.** An advisor has one estimate for all of a key's readers and one for all of its writers, so it can't tell apart kinds of operation that use the key in the same way. If most get through and the queue is long, those that always fail use up their allowed failures each time. You can keep an advisor for each kind, since all lists follow the one order. In one run, that cut 2,999 failures to 21. But it can make things worse if the long operations have many keys that each fail only sometimes. With 20 such keys each, it gave 687 operations a second, against 1,033 with one advisor.
+- **Readers who never fail on a key that its writers have linked,** or the reverse. They're told to reserve it along with its group, unless their queue outweighs what the group saves.
 - **Many keys that each seldom fail.** Unless they're linked or in a rush, each has to save `min_saving` by itself, though the operation may fail most of the time. Lower that option if your operations have tens of such keys.
 
 ## What's proved
-**Lists**
-- Every list is in strictly ascending key order, so it has no repeats, and it has only the operation's own keys.
-- From the allowed number of failures on, the list has all of the operation's keys. Before that, it has just the tracked keys that pay by themselves, with their group, or with the operation's other keys that are in a rush.
+**Lists**, from both `plan` and `plan_with_reads`
+- Every list is in strictly ascending key order, so it has no repeats, and it has only the operation's own keys, written or read.
+- A listed key is exclusive if the operation writes it, and shared if it only reads it.
+- The order of a request's keys, and their repeats, never change its plan.
+- From the allowed number of failures on, the list has all of the operation's keys. Before that, it has just the tracked keys that pay by themselves, with their group, or with the operation's other keys that are in a rush. Here and below, a key's costs, credit and rush are those of the estimate for the way that the operation uses it.
 - So a key whose `retry_cost` exceeds its `reserve_cost` by the minimum saving is always listed. Before the allowed number of failures, any other key is only listed if it's linked to another of the operation's keys or in a rush along with one, and the list is empty if reserving would save nothing on any key.
 
-**Costs**
+**Costs**, for a key's readers and for its writers
+- `stats` gives the sums of their totals, with the writers' two costs.
 - `retry_cost` is the optimistic attempts' lost work, divided by 12 more than the number that got past the key. `reserve_cost` counts at most the whole queue. The exact share that it counts is only tested.
 - In a rush, no waiting counts. The key is listed if the lost work that reserving saves is over the minimum, however long its queue is.
 - While a key has credit, it's not listed for its own sake if half of its weighted queue outweighs its retries. It may still be listed for its group, or after the allowed number of failures.
@@ -108,12 +148,12 @@ In each of these, an operation still reserves everything after its allowed failu
 The two bounds on the queue leave about 0.2% for rounding, and say nothing if `wait_weight` is over 1e30.
 
 **Learning**
-- A new advisor tracks nothing. A report never starts tracking a key that its conflict didn't name, and never raises such a key's conflicts or lost work.
-- A report adds one attempt to each of its keys that's tracked afterward, with that key's share of the lost work and of the waiting. A named key may have been forgotten first, and begun anew. Other keys' totals only fade.
+- A new advisor tracks nothing. A report never starts tracking a key that its conflict didn't name, and never raises such a key's conflicts or lost work, for its readers or its writers.
+- A report adds one attempt to each of its keys that's tracked afterward, with that key's share of the lost work and of the waiting. That goes to the key's readers if it was only read, and otherwise to its writers. The key's other estimate only fades, and so do other keys' totals. A named key may have been forgotten first, and begun anew with both estimates blank.
 - The one exception is a marked conflict that names no key. A key that it left unreserved keeps its totals, its credit and its run of conflicts, apart from fading.
 - If a report gives each key's waiting, a key's share is the sum of its own times, and its `waited` grows by no more than that. That its weight, which orders `most_contended`, grows by just its own time and lost work is only tested.
 - If the table has a free place for each key that a conflict names, they're all tracked, and only fading forgets a key. If it hasn't, at least one of them is tracked.
-- All of a key's totals, including its waiting, are halved once in each half-life, and when it has had 256 attempts.
+- All of an estimate's totals, including its waiting, are halved once in each half-life, and when it has had 256 attempts.
 - A report is refused exactly in the cases above, and then changes nothing.
 
 **Space**
@@ -127,15 +167,17 @@ The two bounds on the queue leave about 0.2% for rounding, and say nothing if `w
 
 No arithmetic or index in the package can panic. The ranges of the options are checked at run time, when you build them.
 
-The code is generic, and the proofs are checked for Int and Text keys. [proved.stet](proved.stet) has the rules that span many reports, and it follows a heavy key for Int alone.
+The code is generic, and the proofs are checked for Int and Text keys. [proved.stet](proved.stet) has the rules that span many reports, and it follows a heavy key for Int alone. The rule on a request's order is for Int alone too.
 
 ## What's only tested
 The proofs say what the advice is, given the reports. That it works out well for operations that follow it is only tested:
 - Keys whose optimistic attempts all fail are reserved however long their queue is, a key with a long queue stays optimistic if most attempts get through, and a cooled one is released. Operations follow the advice through fixed and generated rushes, on up to 100 keys, and on up to four if as few as one conflict in ten names a key.
 - A key with no queue that often fails is reserved beside a long queue, if reports give each key's waiting.
-- With an advisor for each kind, long operations that always fail are reserved, and short ones don't queue.
+- Long operations that always fail are reserved, and short ones don't queue, if one kind only reads the key and the other writes it, or each has its own advisor.
+- Among a key's writers, its readers get the advice that writers would get alone, and the reverse.
+- Sixteen workers who read a key quickly and sometimes write it slowly lose under 8 s of work in 20,000 operations, against over 30 s if they all count as writers.
 - Few operations queue in a burst, and few fail in a rush. Up to 255 workers follow the advice through fixed and generated bursts, and 32 read a price that's seldom written, in simulated time.
-- Concurrent workers who follow the advice all finish, and lose far less work than by retrying. This is simulated with the demo's store, with up to 64 workers.
+- Concurrent readers and writers who follow the advice all finish, with no deadlock, and lose far less work than by retrying. This is simulated with the demo's store, with up to 64 workers.
 
 So are these details:
 - The exact `reserve_cost`, which keys a full table forgets, the weights that order `most_contended`, the order of the groups, and which keys become linked. Two plain models check them. One keeps every report of a short run. The other follows six keys through runs of 1,500 reports or more, which fade, evict, fill the windows and reach the limit on credit.
