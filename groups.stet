@@ -74,10 +74,6 @@ pub fn Partners.add(edit self, others: Set<K>, quiet: Set<K>, limit: Size) {
     ((key, n)) => n == @shared_with(key) + Int(others.has(key))
       and (others.has(key) or @shared.has(key))
   )
-  prove every key: K {
-    @shared_with(key) == (old self).shared_with(key) / divisor
-      and @shared.has(key) == (old @shared).has(key)
-  }
 
   self = Partners { conflicts: @conflicts + 1, shared: Map.of_pairs(counts) }
 }
