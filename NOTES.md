@@ -1,12 +1,12 @@
 # Notes
 
 ## Open questions about the spec
-None.
+- What's left of a plan may have a key that comes before a held one, or may need a key exclusively that's held shared. The ticket doesn't say what to do then, and waiting for either could deadlock, against rule 1. So such a request is refused. Is starting again acceptable there, or should a store that can try a reservation without waiting be given the list?
 
 ## Rules that must always hold
-1. Readers and writers who follow their lists can't deadlock on each other: every list is in the one ascending order of the keys, with no repeats.
+1. Readers and writers who follow their lists can't deadlock on each other: every list is in the one ascending order of the keys, with no repeats, and what's left to reserve comes after every key that's held.
 2. I'm never told to reserve a key that my operation neither writes nor reads.
-3. An operation that has failed the allowed number of times is told to reserve all of its keys, written or read.
+3. An operation that has failed the allowed number of times is told to reserve all of its keys, written or read, apart from the reservations that it already holds. If it's refused, its next ordinary plan has them all.
 4. A key is never blamed for a conflict that didn't name it, and a key that no conflict has named is only reserved under rule 3.
 5. Memory stays fixed, however many keys go by, and a crowd of quiet keys can't push out a heavily contended one.
 6. A key is reserved for its readers while their retrying costs clearly more than their waiting, and they go back to optimism when it no longer does. The same goes for its writers.
@@ -18,10 +18,13 @@ None.
 12. An operation's keys are weighed together only if they're linked or in a rush.
 13. I'm never told to share a key that I write, or to take exclusively one that I only read.
 14. An attempt that only reads a key never counts for or against its writers' estimate, and the reverse.
-15. The order in which a request gives its keys never changes a plan.
+15. The order in which a request gives its keys, or what it holds, never changes the answer.
+16. I'm never told to take a reservation that I already hold.
+17. With nothing held, what's left to reserve is exactly the ordinary plan.
 
 ## Other rules that a user would notice
 - A report says which keys the attempt had reserved, so that its waiting can be charged to keys. It doesn't say how: the waiting goes to a key's readers if the attempt only read it, even if the store took it exclusively.
+- If several reasons to refuse a request apply, it's given the first of these: it holds an unused key, it needs an upgrade, or it's out of order.
 - Where a rule below speaks of a key's attempts, totals, queue, credit, run of conflicts, rush or trials, its readers and its writers each have their own. Its weight, its partners and its links are shared.
 - Two keys clash together when each has conflicts of its own, and most of them were in operations that used the other. That works with a store that names only one key for each conflict.
 - By default, a second of waiting counts half as much as a second of lost work, since a waiter is idle.
