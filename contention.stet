@@ -1,9 +1,9 @@
 // Decides, for each key, whether work should proceed optimistically or wait its turn.
 //
 // Ask an Advisor for a `plan` before each attempt at an operation, and reserve the keys that it
-// lists, in that order. If it only reads some of them, ask for a `plan_with_reads`. Afterward,
-// `record` how the attempt went. The Advisor holds no locks and reads no clock, so it fits any
-// store.
+// lists, in that order. If it only reads some of them, ask for a `plan_with_reads`, and if it finds
+// another key midway, ask what's `left_to_reserve`. Afterward, `record` how the attempt went. The
+// Advisor holds no locks and reads no clock, so it fits any store.
 
 pub module
 
@@ -64,6 +64,26 @@ pub type Mode = shared | exclusive
 
 // One key of a plan, and how to reserve it.
 pub data Reservation<K: Owned> { key: K, mode: Mode }
+
+// Why an operation can't go on from what it holds. It has to release all of that, and start again
+// from an ordinary plan for the keys that it now knows.
+pub type Refusal =
+  // It holds a key that it neither writes nor reads.
+  | holds_unused_key
+  // It needs a key exclusively that it holds shared. Two that did so would wait for each other.
+  | needs_upgrade
+  // It needs a key that comes before one that it holds. Waiting out of order could deadlock.
+  | out_of_order
+
+Refusal is Shown {
+  fn text(self) -> Text {
+    match self {
+      :holds_unused_key => "an operation holds a key that it neither writes nor reads"
+      :needs_upgrade => "an operation needs a key exclusively that it holds shared"
+      :out_of_order => "an operation needs a key that comes before one that it holds"
+    }
+  }
+}
 
 // A key that's spelled two ways would never be reserved for the conflicts that it causes, or be
 // charged for its queue, and a negative time would cancel real costs. So such reports are refused.
@@ -195,6 +215,30 @@ pub fn Advisor.plan_with_reads(
   only_read = keys_only_read(keys, reads)
   @choose(keys + reads, only_read, failures)
     .map(key => Reservation { key, mode: if only_read.has(key) { :shared } else { :exclusive } })
+}
+
+// Returns what an operation still has to reserve, in order, when it has found a key midway. That's
+// the plan for all that it's now known to write and read, without the reservations that are `held`.
+// A key that's held exclusively needs nothing more. It fails rather than risk a deadlock.
+pub fn Advisor.left_to_reserve(
+  self,
+  keys: [K],
+  reads: [K],
+  failures: Size,
+  held: [Reservation<K>],
+) -> List<Reservation<K>> fails Refusal {
+  holding = Set.of(held.map(hold => hold.key))
+  if not Set.of(keys + reads).has_all(holding) { fail :holds_unused_key }
+
+  exclusive = Set.of(held.filter(hold => hold.mode == :exclusive).map(hold => hold.key))
+  left = @plan_with_reads(keys, reads, failures).filter(step => match step.mode {
+    :shared => not holding.has(step.key)
+    :exclusive => not exclusive.has(step.key)
+  })
+
+  if left.any(step => holding.has(step.key)) { fail :needs_upgrade }
+  if left.first() is some(next) and held.any(hold => next.key < hold.key) { fail :out_of_order }
+  left
 }
 
 // Picks the keys of either sort of plan. `keys` are all of the operation's. Those in `only_read`
