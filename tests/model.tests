@@ -1,6 +1,6 @@
 // Runs generated reports through the package as a user sees it, and compares it with a model that
 // keeps every report and works each answer out from scratch.
-import contention { Access, Advisor, Options, Report }
+import contention { Access, Advisor, Mode, Options, Refusal, Report, Reservation }
 
 type Name = Int where 0 <= it <= 3
 type Few = Int where 1 <= it <= 6
@@ -248,4 +248,51 @@ test "the rules hold while keys are evicted and evidence fades" (
     expect advisor.plan_with_reads(writes, reads, failures: 3).map(listed => listed.key)
       == used_by(report)
   }
+}
+
+test "what's left to reserve agrees with a model, in any order of the request" (
+  steps: ShortRun,
+  listings: [Listing?; 4],
+  holds: List<(Name, Mode)>,
+  failures: Name,
+) {
+  var advisor = Advisor<Int>.new()
+  for step in steps {
+    for _ in 0..step.times { advisor.record(step.report()) }
+  }
+
+  writes = names.filter(key => listings[key] is some(:written | :read_and_written))
+  reads = names.filter(key => listings[key] is some(:only_read | :read_and_written))
+  plan = advisor.plan_with_reads(writes, reads, failures)
+  for count in 0..=holds.size {
+    held = holds[..count].map(((key, mode)) => Reservation { key: Int(key), mode })
+    expected = model_of_rest(plan, writes + reads, held)
+    expect answer(advisor, writes, reads, failures, held) == expected
+    expect answer(advisor, jumbled(writes), jumbled(reads), failures, jumbled(held)) == expected
+  }
+}
+
+type Answer = left(List<Reservation<Int>>) | refused(Refusal)
+
+fn answer(
+  advisor: Advisor<Int>,
+  writes: [Int],
+  reads: [Int],
+  failures: Size,
+  held: [Reservation<Int>],
+) -> Answer {
+  :left(advisor.left_to_reserve(writes, reads, failures, held) catch why { return :refused(why) })
+}
+
+fn jumbled<T: Copy>(items: [T]) -> List<T> { items.reversed() + items }
+
+fn model_of_rest(plan: [Reservation<Int>], used: [Int], held: [Reservation<Int>]) -> Answer {
+  if held.any(hold => not used.has(hold.key)) { return :refused(:holds_unused_key) }
+
+  left = plan.filter(
+    step => not held.has(step) and not held.has(Reservation { ..step, mode: :exclusive })
+  )
+  if left.any(step => held.any(hold => hold.key == step.key)) { return :refused(:needs_upgrade) }
+  if left.any(step => held.any(hold => hold.key > step.key)) { return :refused(:out_of_order) }
+  :left(left)
 }
