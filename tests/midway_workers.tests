@@ -1,0 +1,140 @@
+// Runs operations that find keys midway side by side, on the demo's store.
+import contention { Advisor, Options, Refusal, Report }
+import tasks
+
+import ../demo/store { Records, Store }
+
+shared port Advice = Advisor<Text> { plan_with_reads, left_to_reserve, record }
+
+// One step of an operation. It only knows its first at the start, and finds the others as it goes.
+type Use = write(Text) | read(Text)
+
+data Known { writes: List<Text> = [], reads: List<Text> = [] }
+
+fn Known.has(self, step: Use) -> Bool {
+  match step {
+    :write(key) => @writes.has(key)
+    :read(key) => @reads.has(key)
+  }
+}
+
+fn Known.learn(edit self, step: Use) {
+  match step {
+    :write(key) => @writes.push(key)
+    :read(key) => @reads.push(key)
+  }
+}
+
+data Outcome { conflicts: Int = 0, refusals: List<Refusal> = [] }
+
+// This is README.md's loop, for any number of keys.
+fn run_operation(steps: [Use], worker: Int) -> Outcome {
+  var known = Known {}, outcome = Outcome {}
+  known.learn(steps[0])
+  loop {
+    failures = outcome.conflicts + outcome.refusals.size
+    started = Clock.monotonic()
+    var held = Advice.plan_with_reads(known.writes, known.reads, failures)
+    var holds = held.map(step => store.reserve(step.key, step.mode, worker))
+    var waited = Clock.monotonic() - started, seen = Map<Text, Int>(), is_refused = false
+    while work(steps, known, edit seen) is some(found) {
+      known.learn(found)
+      left = Advice.left_to_reserve(known.writes, known.reads, failures, held) catch why {
+        outcome.refusals.push(why)
+        is_refused = true
+        break
+      }
+
+      joined = Clock.monotonic()
+      for step in left { holds.push(store.reserve(step.key, step.mode, worker)) }
+      waited += Clock.monotonic() - joined
+      held += left
+    }
+
+    conflicts: List<Text> = if is_refused { [] } else { Store.commit(seen, known.writes, worker) }
+    holds.clear()
+    Advice.record(Report {
+      keys: known.writes,
+      reads: known.reads,
+      reserved: held.map(step => step.key),
+      duration: Clock.monotonic() - started - waited,
+      waited,
+      conflicts,
+      has_unnamed_conflict: is_refused,
+    })
+
+    if not conflicts.is_empty() { outcome.conflicts += 1 } else if not is_refused { return outcome }
+  }
+}
+
+// Reads each key afresh, up to the first use that isn't known yet, and returns that.
+fn work(steps: [Use], known: Known, edit seen: Map<Text, Int>) -> Use? {
+  for step in steps {
+    if not known.has(step) { return step }
+    :write(key) | :read(key) = step
+    seen[key] = Store.versions([key])[key]
+    _ = tasks.sleep(1ms)
+  }
+
+  none
+}
+
+// Gives each operation a worker, who repeats it.
+fn run_workers(operations: [List<Use>], times: Size) -> List<Outcome> {
+  tasks
+    .map_index(operations.size, worker => {
+      List.filled_by(times, _ => run_operation(operations[worker], worker))
+    })
+    .flat_map(outcomes => outcomes)
+}
+
+test "of two who find each other's key, one starts again, and both finish" {
+  with Advice = Advisor<Text>.new(Options { allowed_failures: 0 }), Store = Records.new() {
+    expect run_workers([[:write("a"), :write("b")], [:write("b"), :write("a")]], times: 1)
+      == [Outcome {}, Outcome { refusals: [:out_of_order] }]
+  }
+}
+
+test "two who share a key and then write it both start again, and both finish" {
+  repricing: List<Use> = [:read("price"), :write("price")]
+  with Advice = Advisor<Text>.new(Options { allowed_failures: 0 }), Store = Records.new() {
+    expect run_workers([repricing, repricing], times: 1)
+      == List.filled(2, Outcome { refusals: [:needs_upgrade] })
+  }
+}
+
+test "workers who find their keys in any order all finish, and no write is lost" {
+  operations: List<List<Use>> = [
+    [:write("a"), :write("b"), :read("c")],
+    [:write("c"), :read("b"), :write("a")],
+    [:read("b"), :write("b"), :read("a")],
+    [:read("a"), :read("b"), :write("b")],
+    [:read("c"), :write("a"), :write("c")],
+  ]
+
+  allowed_failures = each(0, 2)
+  with Advice = Advisor<Text>.new(Options { allowed_failures }), Store = Records.new() {
+    simulate(only: [], () => {
+      for outcome in run_workers(operations, times: 4) {
+        // It only asks when it finds a key, and never forgets one, so each can be refused once.
+        expect outcome.refusals.size <= 2 and not outcome.refusals.has(:holds_unused_key)
+        expect outcome.conflicts <= allowed_failures
+      }
+    })
+
+    expect Store.versions(["a", "b", "c"]).values() == [12, 12, 8]
+  }
+}
+
+// There are hundreds of conflicts if a key isn't read again once it's reserved, or if a refused
+// attempt is reported as a success.
+test "workers who all find a hot key midway seldom conflict, whichever key comes first" {
+  operation: List<Use> =
+    each([:write("a"), :write("b")], [:write("b"), :write("a")], [:read("a"), :write("a")])
+
+  workers = each(4, 16, 32)
+  with Advice = Advisor<Text>.new(), Store = Records.new() {
+    outcomes = run_workers(List.filled(workers, operation), times: 960 / workers)
+    expect outcomes.sum(outcome => outcome.conflicts) < 50
+  }
+}
