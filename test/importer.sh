@@ -27,6 +27,7 @@ fn main() {
   held = advisor.plan_with_reads(keys, reads, failures: 3).map(step => step.key)
   advisor.record(Report { keys, reads, reserved: held, duration: 10ms })
   _ = advisor.stats_for(reads[0], :reading)
+  _ = advisor.left_to_reserve(keys, reads, 3, held: advisor.plan_with_reads([], reads, 3))
 }
 END
 stet prove

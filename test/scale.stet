@@ -9,9 +9,10 @@ fn main() {
   timed("operations of 100,000 keys that all conflict", wide_operations)
   timed("marked reports that give a time for each of 100,000 keys", wide_reports)
   timed("operations that write 100,000 keys and read 100,000", wide_reads)
+  timed("an operation that holds 100,000 keys and finds 100,000 more", wide_holds)
 }
 
-fn timed(title: Str, run: fn() fails Wrong | contention.BadReport) {
+fn timed(title: Str, run: fn() fails Wrong | contention.BadReport | contention.Refusal) {
   started = Clock.monotonic()
   run()
   Console.print("{title}: {(Clock.monotonic() - started).ms()} ms")
@@ -91,4 +92,26 @@ fn wide_reads() {
       fail Wrong { what: "a key is reserved in the wrong way" }
     }
   }
+}
+
+fn wide_holds() {
+  advisor = Advisor<Int>.new()
+  all = List.filled_by(200_000, n => n)
+  (writes, reads) = (all.filter(key => key % 2 == 0), all.reversed())
+  plan = advisor.plan_with_reads(writes, reads, failures: 3)
+  held = plan[..100_000].reversed()
+  if advisor.left_to_reserve(writes, reads, failures: 3, held: held + held) != plan[100_000..] {
+    fail Wrong { what: "the wrong keys are left" }
+  }
+
+  _ = advisor.left_to_reserve(
+    writes,
+    reads,
+    failures: 3,
+    held: plan[100_000..],
+  ) catch :out_of_order {
+    return
+  }
+
+  fail Wrong { what: "keys that come before held ones are left" }
 }
