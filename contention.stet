@@ -227,14 +227,73 @@ pub fn Advisor.left_to_reserve(
   failures: Size,
   held: [Reservation<K>],
 ) -> List<Reservation<K>> fails Refusal {
+  spec plan = @plan_with_reads(keys, reads, failures)
+  spec missing = plan.filter(step => not is_covered(step, held))
+  spec uses_all_held = every hold in held { keys.has(hold.key) or reads.has(hold.key) }
+  spec upgrades = any step in missing { held.has(Reservation { key: step.key, mode: :shared }) }
+  spec goes_back = any step in missing {
+    any hold in held { step.key < hold.key }
+  }
+
+  claim if not uses_all_held {
+    fails Refusal.holds_unused_key
+  } else if upgrades {
+    fails Refusal.needs_upgrade
+  } else if goes_back {
+    fails Refusal.out_of_order
+  } else {
+    succeeds and result == missing
+  }
+
+  claim if held.is_empty() { succeeds and result == plan }
+
+  // An operation only ever waits for a key that's after all that it holds by then. So it never
+  // queues behind itself, and no ring of operations can each be waiting for the next.
+  claim if succeeds {
+    every i, step in result {
+      (every hold in held { hold.key < step.key }) and every j in 0..i { result[j].key < step.key }
+    }
+  }
+
+  // After the allowed failures, it ends up holding every key, and exclusively if it writes it.
+  claim if succeeds and failures >= @options.allowed_failures {
+    every key in keys + reads {
+      step = Reservation { key, mode: if keys.has(key) { :exclusive } else { :shared } }
+      result.has(step) or is_covered(step, held)
+    }
+  }
+
   holding = Set.of(held.map(hold => hold.key))
   if not Set.of(keys + reads).has_all(holding) { fail :holds_unused_key }
 
   exclusive = Set.of(held.filter(hold => hold.mode == :exclusive).map(hold => hold.key))
+  prove every key: K {
+    holding.has(key) == any hold in held { hold.key == key }
+  }
+
+  prove every key: K {
+    exclusive.has(key) == any hold in held { hold.key == key and hold.mode == :exclusive }
+  }
+
   left = @plan_with_reads(keys, reads, failures).filter(step => match step.mode {
     :shared => not holding.has(step.key)
     :exclusive => not exclusive.has(step.key)
   })
+
+  prove left == missing
+  prove every i in 0..left.size {
+    every j in 0..i { left[j].key < left[i].key }
+  } by {
+    filter_keeps_steps_in_order(plan, held)
+  }
+
+  prove every step in missing {
+    holding.has(step.key) == held.has(Reservation { key: step.key, mode: :shared })
+  }
+
+  prove failures < @options.allowed_failures or every key in keys + reads {
+    plan.has(Reservation { key, mode: if keys.has(key) { :exclusive } else { :shared } })
+  }
 
   if left.any(step => holding.has(step.key)) { fail :needs_upgrade }
   if left.first() is some(next) and held.any(hold => next.key < hold.key) { fail :out_of_order }
@@ -1005,6 +1064,13 @@ pub proof fn order_changes_no_plan<K: Key + Ordered + Copy + Owned>(
       keys_only_read(same_keys, same_reads),
       failures,
     )
+  }
+}
+
+// Whether a reservation is held already, or its key is held exclusively.
+spec fn is_covered<K: Key + Copy + Owned>(step: Reservation<K>, held: [Reservation<K>]) -> Bool {
+  any hold in held {
+    hold.key == step.key and (hold.mode == step.mode or hold.mode == :exclusive)
   }
 }
 
