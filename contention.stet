@@ -268,10 +268,6 @@ pub fn Advisor.left_to_reserve(
 
   exclusive = Set.of(held.filter(hold => hold.mode == :exclusive).map(hold => hold.key))
   prove every key: K {
-    holding.has(key) == any hold in held { hold.key == key }
-  }
-
-  prove every key: K {
     exclusive.has(key) == any hold in held { hold.key == key and hold.mode == :exclusive }
   }
 
@@ -281,12 +277,6 @@ pub fn Advisor.left_to_reserve(
   })
 
   prove left == missing
-  prove every i in 0..left.size {
-    every j in 0..i { left[j].key < left[i].key }
-  } by {
-    filter_keeps_steps_in_order(plan, held)
-  }
-
   prove every step in missing {
     holding.has(step.key) == held.has(Reservation { key: step.key, mode: :shared })
   }

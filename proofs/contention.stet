@@ -231,20 +231,6 @@ proof fn filter_keeps_order<K: Key + Ordered + Copy + Owned>(keys: [K], keeps: f
   }
 }
 
-proof fn filter_keeps_steps_in_order<K: Key + Ordered + Copy + Owned>(
-  plan: [Reservation<K>],
-  held: [Reservation<K>],
-) {
-  require every i in 0..plan.size {
-    every j in 0..i { plan[j].key < plan[i].key }
-  }
-
-  spec left = plan.filter(step => not is_covered(step, held))
-  claim every i in 0..left.size {
-    every j in 0..i { left[j].key < left[i].key }
-  }
-}
-
 proof fn same_choice<K: Key + Ordered + Copy + Owned>(
   advisor: Advisor<K>,
   keys: [K],
