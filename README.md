@@ -30,6 +30,7 @@ fn main() {
 | `Advisor<K>.new(options)` | Makes an advisor. A key is anything that can be ordered and hashed, such as a Text, an Int or a tuple. |
 | `plan(keys, failures)` | Returns the keys to reserve, in order, for an operation that has failed that many times. They all count as written. |
 | `plan_with_reads(keys, reads, failures)` | The same, for an operation that writes `keys` and reads `reads`. Each item is a `Reservation`, with a `key` and a `mode`, which is `:shared` or `:exclusive`. |
+| `left_to_reserve(keys, reads, failures, held)` | Returns that plan without the reservations that are `held`, for an operation that has found a key midway. It may fail with a `Refusal` (see below). |
 | `record(report)` | Learns from an attempt. Report successes too. It fails with `BadReport` on a negative time, a reserved or conflicting key that the attempt neither wrote nor read, or a waiting time for a key that it didn't reserve. |
 | `stats_for(key, access)` | Returns the recent attempts, conflicts, lost work and waiting of a tracked key's readers (`:reading`) or writers (`:writing`), and the two estimated costs that their plans go by. |
 | `stats(key)` | Returns the totals of both, with the writers' two costs. |
@@ -81,12 +82,92 @@ A store with no shared reservations can take each one as exclusive.
 
 A tracked key has two estimates, one from the attempts that only read it and one from those that wrote it. So it may be reserved for its writers while its readers stay optimistic, or the reverse. It's still one key, with one place in the table, one weight and one set of links, and its two estimates are forgotten together.
 
+## Finding a key midway
+A sale may only learn which stock it needs by reading its order. Ask `left_to_reserve` then, with all of the keys that are now known and all that's held.
+
+```stet
+import local/contention { Advisor, Report, Reservation }
+
+fn sell(edit advisor: Advisor<Text>, order: Text) {
+  // The keys are kept between attempts, so that a new start plans for all that have been found.
+  var keys: List<Text> = [order], failures = 0
+  loop {
+    started = Clock.monotonic()
+    var held = advisor.plan_with_reads(keys, reads: [], failures)
+    var waited = reserve(held), is_refused = false
+    loop {
+      // This is read again after each new key, since the order may only just have been reserved.
+      stock = read_order(order)
+      if keys.has(stock) { break }
+      keys.push(stock)
+      left = advisor.left_to_reserve(keys, reads: [], failures, held) catch _ {
+        is_refused = true
+        break
+      }
+
+      waited += reserve(left)
+      held += left
+    }
+
+    conflicts: List<Text> = if is_refused { [] } else { work_and_commit(keys) }
+    release(held)
+    advisor.record(Report {
+      keys: copy keys,
+      reserved: held.map(step => step.key),
+      duration: Clock.monotonic() - started - waited,
+      waited,
+      conflicts,
+      has_unnamed_conflict: is_refused,
+    })
+
+    if conflicts.is_empty() and not is_refused { return }
+    failures += 1
+  }
+}
+
+// These four stand for your store. `reserve` returns how long it queued, and `work_and_commit`
+// returns the keys that conflicted.
+fn reserve(steps: [Reservation<Text>]) -> Duration {
+  for step in steps { Console.print("{step.key} {step.mode}") }
+  0s
+}
+
+fn release(_held: [Reservation<Text>]) {}
+fn read_order(_order: Text) -> Text { "stock" }
+fn work_and_commit(_keys: [Text]) -> List<Text> { [] }
+
+fn main() {
+  var advisor = Advisor<Text>.new()
+  hot: List<Text> = ["order", "stock"]
+  clash = Report { keys: hot, reserved: [], duration: 10ms, conflicts: hot }
+  for _ in 0..6 { advisor.record(clash) }
+
+  sell(edit advisor, "order")  // order exclusive, and then stock exclusive
+}
+```
+
+The held keys are still weighed with the others, in their groups and in a rush. A key that's held exclusively needs nothing more, even if it's only read, and one that's given both ways counts as exclusive. It's fine to hold a key that the plan wouldn't list. Order and repeats don't matter, and asking changes nothing in the advisor.
+
+| `Refusal` | The operation |
+|-|-|
+| `:holds_unused_key` | Holds a key that it neither writes nor reads. |
+| `:needs_upgrade` | Has to reserve a key exclusively that it holds shared. Two that did so would wait for each other. |
+| `:out_of_order` | Has to reserve a key that comes before one that it holds. Waiting for that could deadlock. |
+
+The last two only apply to keys that the plan lists. They're rarer if the keys that you find late come late in the order, and if you give a key that you may write as written from the start.
+
+- **After a refusal, release everything, and start again from an ordinary plan for all of the keys that you now know.** With only the first ones, you could be refused for ever.
+- **Report a refused attempt with `has_unnamed_conflict: true`.** Otherwise it looks as if it got past the hot key that it never reserved.
+- **If what's left has a key that you've already read, read it again once you hold it.** A reservation doesn't protect an earlier read, and a conflict on a reserved key counts against reserving it.
+
+Report each attempt once, with all of its keys and all that it reserved.
+
 ## What else a report can say
 **Give each key's waiting if you can,** as in `waited_for: [("stock", 400ms), ("customer 7", 0s)]`. If a report gives any such time, each tracked key is charged exactly its own, and `waited` isn't shared out. A reserved key with no time is charged nothing, an untracked key's time is charged to nobody, and a key that's given twice is charged the sum.
 
 With `waited` alone, the tracked keys that were reserved share it equally. So a key with no queue is charged for a hotter one's, and may stay optimistic until about two attempts in three fail on it.
 
-**Mark a conflict whose key isn't known** with `has_unnamed_conflict: true`, or it looks like a success. It then blames nobody, and counts neither for nor against a key that it left unreserved: that key gains no attempt and no credit, and its run of conflicts isn't broken. The keys that it reserved count it and its waiting as usual, and it counts toward the half-life. The mark changes nothing if `conflicts` names a key too. Leave it off for a failure that wasn't a conflict.
+**Mark a conflict whose key isn't known** with `has_unnamed_conflict: true`, or it looks like a success. It then blames nobody, and counts neither for nor against a key that it left unreserved: that key gains no attempt and no credit, and its run of conflicts isn't broken. The keys that it reserved count it and its waiting as usual, and it counts toward the half-life. The mark changes nothing if `conflicts` names a key too. Use it for a refused attempt too, but leave it off for any other failure that wasn't a conflict.
 
 Nothing is learned from a store that never names a key. Its operations only reserve once they've used up their allowed failures.
 
@@ -138,6 +219,12 @@ In each of these, an operation still reserves everything after its allowed failu
 - From the allowed number of failures on, the list has all of the operation's keys. Before that, it has just the tracked keys that pay by themselves, with their group, or with the operation's other keys that are in a rush. Here and below, a key's costs, credit and rush are those of the estimate for the way that the operation uses it.
 - So a key whose `retry_cost` exceeds its `reserve_cost` by the minimum saving is always listed. Before the allowed number of failures, any other key is only listed if it's linked to another of the operation's keys or in a rush along with one, and the list is empty if reserving would save nothing on any key.
 
+**What's left to reserve**
+- It's exactly the list from `plan_with_reads`, without the reservations that are held and the keys that are held exclusively. With nothing held, it's that whole list, and is never refused.
+- It's in strictly ascending order, and each of its keys comes after every held one. So it never has a key that's held, in either mode.
+- From the allowed number of failures on, each of the operation's keys is either held or listed, and exclusively if it's written.
+- A request is refused exactly in the three cases above, with the first reason that applies.
+
 **Costs**, for a key's readers and for its writers
 - `stats` gives the sums of their totals, with the writers' two costs.
 - `retry_cost` is the optimistic attempts' lost work, divided by 12 more than the number that got past the key. `reserve_cost` counts at most the whole queue. The exact share that it counts is only tested.
@@ -167,7 +254,7 @@ The two bounds on the queue leave about 0.2% for rounding, and say nothing if `w
 
 No arithmetic or index in the package can panic. The ranges of the options are checked at run time, when you build them.
 
-The code is generic, and the proofs are checked for Int and Text keys. [proved.stet](proved.stet) has the rules that span many reports, and it follows a heavy key for Int alone. The rule on a request's order is for Int alone too.
+The code is generic, and the proofs are checked for Int and Text keys. [proved.stet](proved.stet) has the rules that span many reports, and it follows a heavy key for Int alone. The rules on a request's order and on what's left to reserve are for Int alone too.
 
 ## What's only tested
 The proofs say what the advice is, given the reports. That it works out well for operations that follow it is only tested:
@@ -178,6 +265,7 @@ The proofs say what the advice is, given the reports. That it works out well for
 - Sixteen workers who read a key quickly and sometimes write it slowly lose under 8 s of work in 20,000 operations, against over 30 s if they all count as writers.
 - Few operations queue in a burst, and few fail in a rush. Up to 255 workers follow the advice through fixed and generated bursts, and 32 read a price that's seldom written, in simulated time.
 - Concurrent readers and writers who follow the advice all finish, with no deadlock, and lose far less work than by retrying. This is simulated with the demo's store, with up to 64 workers.
+- So do workers who find their keys midway, in any order, and start again when they're refused. When up to 32 of them all find a hot key that way, they have under 50 conflicts in 960 operations.
 
 So are these details:
 - The exact `reserve_cost`, which keys a full table forgets, the weights that order `most_contended`, the order of the groups, and which keys become linked. Two plain models check them. One keeps every report of a short run. The other follows six keys through runs of 1,500 reports or more, which fade, evict, fill the windows and reach the limit on credit.
