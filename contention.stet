@@ -285,6 +285,10 @@ pub fn Advisor.left_to_reserve(
     plan.has(Reservation { key, mode: if keys.has(key) { :exclusive } else { :shared } })
   }
 
+  prove every step: Reservation<K> {
+    left.has(step) == (plan.has(step) and not is_covered(step, held))
+  }
+
   if left.any(step => holding.has(step.key)) { fail :needs_upgrade }
   if left.first() is some(next) and held.any(hold => next.key < hold.key) { fail :out_of_order }
   left
