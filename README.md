@@ -265,7 +265,7 @@ The proofs say what the advice is, given the reports. That it works out well for
 - Sixteen workers who read a key quickly and sometimes write it slowly lose under 8 s of work in 20,000 operations, against over 30 s if they all count as writers.
 - Few operations queue in a burst, and few fail in a rush. Up to 255 workers follow the advice through fixed and generated bursts, and 32 read a price that's seldom written, in simulated time.
 - Concurrent readers and writers who follow the advice all finish, with no deadlock, and lose far less work than by retrying. This is simulated with the demo's store, with up to 64 workers.
-- So do workers who find their keys midway, in any order, and start again when they're refused. When up to 32 of them all find a hot key that way, they have under 50 conflicts in 960 operations.
+- Workers who find their keys midway, in any order, and start again when they're refused, all finish with no deadlock. When up to 32 of them all find a hot key that way, they have under 50 conflicts in 960 operations.
 
 So are these details:
 - The exact `reserve_cost`, which keys a full table forgets, the weights that order `most_contended`, the order of the groups, and which keys become linked. Two plain models check them. One keeps every report of a short run. The other follows six keys through runs of 1,500 reports or more, which fade, evict, fill the windows and reach the limit on credit.
