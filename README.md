@@ -216,23 +216,30 @@ In each of these, an operation still reserves everything after its allowed failu
 - Every list is in strictly ascending key order, so it has no repeats, and it has only the operation's own keys, written or read.
 - A listed key is exclusive if the operation writes it, and shared if it only reads it.
 - The order of a request's keys, and their repeats, never change its plan.
-- From the allowed number of failures on, the list has all of the operation's keys. Before that, it has just the tracked keys that pay by themselves, with their group, or with the operation's other keys that are in a rush. Here and below, a key's costs, credit and rush are those of the estimate for the way that the operation uses it.
-- So a key whose `retry_cost` exceeds its `reserve_cost` by the minimum saving is always listed. Before the allowed number of failures, any other key is only listed if it's linked to another of the operation's keys or in a rush along with one, and the list is empty if reserving would save nothing on any key.
+- From the allowed number of failures on, the list has all of the operation's keys.
+- Before that, it has just the tracked keys whose reserving saves more than the minimum: by themselves, with their group, or with the operation's other keys that are in a rush.
+- So a key whose `retry_cost` exceeds its `reserve_cost` by more than the minimum saving is always listed.
+- Before the allowed number of failures, any other key is only listed if it's linked to another of the operation's keys, or in a rush along with one. The list is then empty if reserving would save nothing on any key.
+
+Here and below, a key's costs, credit and rush are its readers' if the operation only reads it, and otherwise its writers'.
 
 **What's left to reserve**
-- It's exactly the list from `plan_with_reads`, without the reservations that are held and the keys that are held exclusively. With nothing held, it's that whole list, and is never refused.
+- Unless the request is refused, it's exactly the list from `plan_with_reads`, without the reservations that are held and the keys that are held exclusively. With nothing held, it's that whole list, and is never refused.
 - It's in strictly ascending order, and each of its keys comes after every held one. So it never has a key that's held, in either mode.
 - From the allowed number of failures on, each of the operation's keys is either held or listed, and exclusively if it's written.
-- A request is refused exactly in the three cases above, with the first reason that applies.
+- A request is refused exactly in the three cases in the table of refusals, with the first reason that applies.
+
+None of this says that an operation finishes. It can still be refused after its allowed failures, and one that finds a different key on each attempt can be refused every time ([REVIEWS.md](REVIEWS.md), bug 1).
 
 **Costs**, for a key's readers and for its writers
 - `stats` gives the sums of their totals, with the writers' two costs.
 - `retry_cost` is the optimistic attempts' lost work, divided by 12 more than the number that got past the key. `reserve_cost` counts at most the whole queue. The exact share that it counts is only tested.
 - In a rush, no waiting counts. The key is listed if the lost work that reserving saves is over the minimum, however long its queue is.
 - While a key has credit, it's not listed for its own sake if half of its weighted queue outweighs its retries. It may still be listed for its group, or after the allowed number of failures.
-- Unless a key is forgotten meanwhile, the 256th optimistic conflict in a row that names it finds it in a rush, whatever came before, and so does the 16th if it had no credit. A burst of up to 255 leaves it with credit, if it's shorter than twice the attempts that got through since the last conflict.
+- A key is in a rush by the 256th optimistic conflict in a row that names it, whatever came before, and by the 16th if it had no credit.
+- A burst of up to 255 conflicts leaves a key with credit, if it's shorter than twice the optimistic attempts that got through since the last conflict.
 
-The two bounds on the queue leave about 0.2% for rounding, and say nothing if `wait_weight` is over 1e30.
+The last two rules need the key to be tracked throughout. The two bounds on the queue leave about 0.2% for rounding, and say nothing if `wait_weight` is over 1e30.
 
 **Learning**
 - A new advisor tracks nothing. A report never starts tracking a key that its conflict didn't name, and never raises such a key's conflicts or lost work, for its readers or its writers.
@@ -241,7 +248,9 @@ The two bounds on the queue leave about 0.2% for rounding, and say nothing if `w
 - If a report gives each key's waiting, a key's share is the sum of its own times, and its `waited` grows by no more than that. That its weight, which orders `most_contended`, grows by just its own time and lost work is only tested.
 - If the table has a free place for each key that a conflict names, they're all tracked, and only fading forgets a key. If it hasn't, at least one of them is tracked.
 - All of an estimate's totals, including its waiting, are halved once in each half-life, and when it has had 256 attempts.
-- A report is refused exactly in the cases above, and then changes nothing.
+- A report is refused exactly in the cases that are listed for `record`, and then changes nothing.
+
+A report doesn't say how a key was reserved. So a write to a key that was only held shared counts as reserved, and its conflict counts against reserving the key for writers ([REVIEWS.md](REVIEWS.md), bug 2).
 
 **Space**
 - At most `capacity` keys are tracked, each with at most `max_partners` partners.
@@ -265,7 +274,7 @@ The proofs say what the advice is, given the reports. That it works out well for
 - Sixteen workers who read a key quickly and sometimes write it slowly lose under 8 s of work in 20,000 operations, against over 30 s if they all count as writers.
 - Few operations queue in a burst, and few fail in a rush. Up to 255 workers follow the advice through fixed and generated bursts, and 32 read a price that's seldom written, in simulated time.
 - Concurrent readers and writers who follow the advice all finish, with no deadlock, and lose far less work than by retrying. This is simulated with the demo's store, with up to 64 workers.
-- Workers who find their keys midway, in any order, and start again when they're refused, all finish with no deadlock. When up to 32 of them all find a hot key that way, they have under 50 conflicts in 960 operations.
+- Workers who find their keys midway, in any order, and start again when they're refused, all finish with no deadlock. In these tests, an operation finds the same keys on each attempt. When up to 32 workers all find a hot key that way, they have under 50 conflicts in 960 operations.
 
 So are these details:
 - The exact `reserve_cost`, which keys a full table forgets, the weights that order `most_contended`, the order of the groups, and which keys become linked. Two plain models check them. One keeps every report of a short run. The other follows six keys through runs of 1,500 reports or more, which fade, evict, fill the windows and reach the limit on credit.
