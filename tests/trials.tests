@@ -175,3 +175,31 @@ test "quick readers keep out of the queue that slow writers keep, on the demo's 
   finished = shop.run(from: 60s, until: 160s)
   expect finished.reads >= 400_000 and finished.writes >= 900
 }
+
+test "a key that always fails is reserved for nearly every operation, however many workers it has" {
+  set_time_limit(120s)
+  (workers, access, wait): (Size, Access, Duration) = each(
+    (64, :reading, 0s),
+    (255, :reading, 0s),
+    (1000, :reading, 0s),
+    (255, :writing, 0s),
+    (255, :reading, 400ms),
+  )
+
+  var advisor = Advisor<Text>.new()
+  crowd = Crowd { workers, access, rounds: 1000, wait, settling: 500 }
+  expect run_rounds(edit advisor, crowd, _ => true).percent_listing() >= 95.0
+}
+
+test "few of 255 readers fail beside a writer who never rests, on the demo's store" {
+  set_time_limit(120s)
+  quick_write = Job { access: :writing, shortest: 1000, longest: 1000 }
+  var shop = Shop {
+    advisor: Advisor.new(),
+    jobs: List.filled(255, quick_read) + [quick_write],
+    rng: random.new(each(1, 2, 3)),
+  }
+
+  finished = shop.run(from: 5s, until: 20s)
+  expect finished.reads >= 100_000 and finished.reads_that_failed <= finished.reads / 20
+}
