@@ -3,14 +3,16 @@ import contention { Access, Advisor, Report }
 import random
 
 import ../demo/store { Records }
-import ./rush { Workload }
+import ./rush { Naming, Wait, Workload, run }
 
 const price: List<Text> = ["price"]
 
 data Crowd {
   workers: Size,
   rounds: Size,
+  keys: List<Text> = price,
   access: Access = :reading,
+  naming: Naming = :all_of_them,
   // How long a reserved attempt says that it queued, and for how many rounds its worker is away.
   wait: Duration = 0s,
   away: Size = 0,
@@ -19,15 +21,17 @@ data Crowd {
 }
 
 data Worker { failures: Size = 0, reserved: List<Text> = [], reports_in: Int = 0 }
+
+// A first plan is listing if it has all of the keys.
 data Outcome { finished: Int = 0, first_plans: Int = 0, listing: Int = 0 }
 
 fn Outcome.percent_listing(self) -> F64 { 100.0 * F64(@listing) / F64(@first_plans) }
 
 // In each round, all who aren't queueing ask for a plan, and then they report. `is_failing` is
-// given the round, and says whether an optimistic attempt fails.
+// given the round, and says whether an attempt that left a key unreserved fails.
 fn run_rounds(edit advisor: Advisor<Text>, crowd: Crowd, is_failing: fn(Int) -> Bool) -> Outcome {
-  load = Workload { keys: price, access: crowd.access, wait: crowd.wait }
-  var workers = List.filled(crowd.workers, Worker {}), outcome = Outcome {}
+  load = Workload { keys: crowd.keys, access: crowd.access, wait: crowd.wait }
+  var workers = List.filled(crowd.workers, Worker {}), outcome = Outcome {}, rng = random.new(1)
   for round in 1..=crowd.rounds {
     for edit worker in workers {
       if worker.reports_in >= round { continue }
@@ -35,14 +39,21 @@ fn run_rounds(edit advisor: Advisor<Text>, crowd: Crowd, is_failing: fn(Int) -> 
       worker.reports_in = round + if worker.reserved.is_empty() { 0 } else { crowd.away }
       if worker.failures == 0 and round > crowd.settling {
         outcome.first_plans += 1
-        outcome.listing += worker.reserved.size
+        if worker.reserved.size == crowd.keys.size { outcome.listing += 1 }
       }
     }
 
     for edit worker in workers {
       if worker.reports_in != round { continue }
-      has_failed = worker.reserved.is_empty() and is_failing(round)
-      advisor.record(load.report(worker.reserved, if has_failed { price } else { [] }))
+      exposed = crowd.keys.filter(key => not worker.reserved.has(key))
+      has_failed = not exposed.is_empty() and is_failing(round)
+      conflicts: List<Text> = if has_failed {
+        crowd.naming.conflicts(exposed, edit rng)
+      } else {
+        []
+      }
+
+      advisor.record(load.report(worker.reserved, conflicts))
       worker.failures = if has_failed { worker.failures + 1 } else { 0 }
       if not has_failed { outcome.finished += 1 }
     }
@@ -202,4 +213,100 @@ test "few of 255 readers fail beside a writer who never rests, on the demo's sto
 
   finished = shop.run(from: 5s, until: 20s)
   expect finished.reads >= 100_000 and finished.reads_that_failed <= finished.reads / 20
+}
+
+// README.md's limits.
+type Workers = Int where 1 <= it <= 1000
+type WorkersInBursts = Int where 1 <= it <= 255
+
+type FewKeys = Int where 1 <= it <= 4
+type Often = Int where 50 <= it <= 100
+type Seldom = Int where 0 <= it <= 15
+type Period = Int where 10 <= it <= 50
+type LongQueue = Int where 20 <= it <= 40
+
+// Enough rounds for a few trials, and for a few thousand attempts if there are few workers.
+fn rounds_for(workers: Workers, keys: FewKeys) -> Size { 110 * keys + 3000 / workers }
+
+test "trials of optimism are a small share of the operations, for any number of workers" (
+  workers: Workers,
+  key_count: FewKeys,
+  access: Access,
+  naming: Naming,
+  percent_failing: Often?,
+  wait_in_a_rush: Wait,
+  seed: u64,
+) {
+  set_time_limit(120s)
+  var advisor = Advisor<Text>.new(), rng = random.new(seed)
+  rounds = rounds_for(workers, key_count)
+  crowd = Crowd {
+    workers,
+    rounds,
+    keys: List.filled_by(key_count, n => "price {n}"),
+    access,
+    naming,
+    wait: if percent_failing is none { wait_in_a_rush } else { 0s },
+    settling: rounds / 4,
+  }
+
+  outcome = run_rounds(edit advisor, crowd, _ => rng.below(100) < (percent_failing else 100))
+  expect outcome.percent_listing() >= 90.0
+}
+
+// Runs for long enough to have a second trial. Queueing is measured by the time that it takes.
+fn percent_of_time_queueing(
+  workers: Workers,
+  access: Access,
+  away: LongQueue,
+  is_failing: fn(Int) -> Bool,
+) -> F64 {
+  var advisor = after_a_conflict(access, successes: 200)
+  crowd = Crowd { workers, access, rounds: 60 * away + 10_000 / workers, wait: away * 10ms, away }
+  outcome = run_rounds(edit advisor, crowd, is_failing)
+  100.0 * F64(outcome.listing * away) / F64(workers * crowd.rounds)
+}
+
+test "trials of a long queue take a small share of the time, if a few attempts fail by chance" (
+  workers: Workers,
+  access: Access,
+  away: LongQueue,
+  percent_failing: Seldom,
+  seed: u64,
+) {
+  set_time_limit(120s)
+  var rng = random.new(seed)
+  expect percent_of_time_queueing(workers, access, away, _ => rng.below(100) < percent_failing)
+    <= 5.0
+}
+
+test "trials of a long queue take a small share of the time, if attempts fail in bursts" (
+  workers: WorkersInBursts,
+  access: Access,
+  away: LongQueue,
+  period: Period,
+) {
+  set_time_limit(120s)
+  expect percent_of_time_queueing(workers, access, away, round => round % period == 0) <= 5.0
+}
+
+test "a key that has cooled is released, however many workers it has" {
+  set_time_limit(120s)
+  var advisor = Advisor<Text>.new()
+  crowd = Crowd { workers: each(64, 1000), rounds: 1000, settling: 500 }
+  expect run_rounds(edit advisor, crowd, round => round <= 300).listing == 0
+}
+
+test "a queue that has gone is noticed" {
+  var advisor = Advisor<Text>.new(), attempts = 0
+  load = Workload { operations: 1000 }
+  _ = run(edit advisor, load, exposed => copy exposed)
+  outcomes = [(2000, 400ms), (30_000, 0s), (10_000, 0s)].map(((operations, wait)) => {
+    run(edit advisor, Workload { operations, wait }, exposed => {
+      attempts += 1
+      exposed.filter(_ => attempts % 3 == 0)
+    })
+  })
+
+  expect outcomes[2].listing("hot") >= 9000
 }
