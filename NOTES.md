@@ -21,6 +21,7 @@
 15. The order in which a request gives its keys, or what it holds, never changes the answer.
 16. I'm never told to take a reservation that I already hold.
 17. With nothing held, what's left to reserve is exactly the ordinary plan.
+18. However many workers use a key, up to README.md's limit, trials of the worse choice cost them only a small share of their operations.
 
 ## Other rules that a user would notice
 - A report says which keys the attempt had reserved, so that its waiting can be charged to keys. It doesn't say how: the waiting goes to a key's readers if the attempt only read it, even if the store took it exclusively.
@@ -40,9 +41,13 @@
 - If a store names one key for each conflict, each key of a group with a long queue needs its own run of conflicts.
 - A key in a rush is due for a trial once its conflicts have faded away, and it has been reserved 100 times for each tracked key that was reserved in its latest conflict. That count doesn't fade, and nameless conflicts don't put off a trial.
 - A key's totals are also halved when they reach 256 attempts, so a busy key is judged by its latest ones.
+- A trial of a choice begins when an attempt wastes time by it while its totals have fewer than 64 attempts. It takes in each later one that wastes time by it against the advice, which is what a first plan would say just before the report. It ends at one that wastes time as advised, with 64 or more in the totals.
+- An attempt's waste is the key's waiting, plus its whole duration if the conflict names the key. If it left the key unreserved against the advice, any named conflict counts, once and then once more for each tracked key that it reserved.
+- A trial keeps its choice's totals for 50 times the waste of an attempt that was advised. One against the advice adds 50 times its waste, but not past 1,000 times that. Each of the key's attempts then takes its duration off, and a half-life takes off 256 of the trial's mean attempt.
+- Totals that are kept aren't halved while they have fewer than 64 attempts. An attempt that a trial takes in against the advice doesn't halve the other choice's.
 - Two keys are linked when each was in at least three, and more than half, of the other's recent conflicts. A plan follows only links between the operation's own keys.
 - If a group saves exactly `min_saving`, rounding decides whether it's listed.
-- A key that has cooled stays reserved with its group until their links fade, if its queue costs next to nothing. Links are shared, so that also goes for readers who never fail on a key that its writers have linked, and the reverse.
+- A key that has cooled stays reserved with its group until their links fade, if its queue costs less than the group saves. Links are shared, so that also goes for readers who never fail on a key that its writers have linked, and the reverse.
 - If an operation has more keys than `max_partners`, a key picks those that the conflict named too, and then those that have lost the most work lately. An untracked one gives up its place if a tracked one would be left out.
 - A key's weight is the lost work and waiting that it has been charged. It's halved each half-life, and a key is forgotten when it has none left. `most_contended` goes by it.
 - When a new key finds the table full, the lighter half of the keys are forgotten, or more if they tie. The heaviest of their weights is taken off each of the others.

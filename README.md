@@ -23,7 +23,7 @@ fn main() {
 }
 ```
 
-[demo/main.stet](demo/main.stet) has a whole retry loop to copy, with sixteen tasks that share one advisor. Its sales read a price that's sometimes changed. In one run, retrying alone lost 7.8 s of work, and reserving everything took 3,711 reservations. Following the advice lost 0.09 s, and took 607.
+[demo/main.stet](demo/main.stet) has a whole retry loop to copy, with sixteen tasks that share one advisor. Its sales read a price that's sometimes changed. In one run, retrying alone lost 7.9 s of work, and reserving everything took 3,711 reservations. Following the advice lost 0.08 s, and took 618.
 
 | Call | What it does |
 |-|-|
@@ -43,7 +43,7 @@ fn main() {
 | `capacity` | 1024 | The most keys that are tracked. Allow twice as many as you expect to be contended. |
 | `wait_weight` | 0.5 | How bad waiting is, beside the same time in lost work. |
 | `min_saving` | 0.2 | The share of an attempt's duration that reserving has to save. |
-| `half_life` | 10,000 | The number of reports after which old evidence counts half. |
+| `half_life` | 10,000 | The number of reports after which old evidence counts half, unless a trial keeps it. |
 | `max_partners` | 16 | The most other keys that are remembered with each key, to find its group. For groups of n keys, allow at least n - 1 (see below). |
 
 ## Readers and writers
@@ -180,9 +180,25 @@ An operation that uses up its allowed failures queues after all, so that waiting
 
 A key is reserved if `retry_cost` exceeds `reserve_cost` by more than `min_saving` of an attempt's mean duration. Keys that clash together are also weighed as a group, by the sums of their costs, and so are an operation's keys whose latest attempts all failed. In each case, a key counts by the estimate for the way that this operation uses it.
 
-Evidence fades, so the choice that's not in use is tried again now and then: a key that stays hot still has a few conflicts, and one that has cooled is released. An operation's keys that are in a rush share their trials, so that only about one operation in 50 fails, however many keys it has, if every conflict names one. In return, one that cools while the others don't may stay reserved for 100 operations for each of them.
+A `plan` and a `record` of four keys take about 0.4 µs together. When the table is full, and once in each half-life, a `record` also makes a pass over all of the tracked keys.
 
-A `plan` and a `record` of four keys take about 0.3 µs together. When the table is full, and once in each half-life, a `record` also makes a pass over all of the tracked keys.
+## Trials
+Evidence fades, so the choice that's not in use is tried again now and then: a key that stays hot still has a few conflicts, and one that has cooled is released. All of a key's workers get the same advice, so they all join in each trial. One rule keeps that cheap, for either choice, and for readers and writers alike: **what a trial finds is kept until they've worked 50 times as long as it wasted.** Its waste is the waiting and the failed work of all the attempts that took part.
+
+So about one operation in 50 fails on a hot key, if every conflict names a key, and trying a long queue takes about 2% of the workers' time. An operation's keys that are in a rush share their trials, so no more fail if it has many. These are the limits:
+- **It covers up to 1,000 readers and 1,000 writers of a key.** Beyond that, the share of trials grows with their number.
+- **If one write can fail them all and their queue is long, it covers 127.** With up to 255, a burst can pass for a rush if it comes just as they're back from a trial, which costs a few more turns of the queue. With more, every burst is a rush (see below), and they're reserved nearly all the time.
+- **The key has to be in about a tenth of the advisor's reports,** or more. For a smaller share, raise `half_life` to match, or its evidence won't last from one trial to the next.
+
+Only a trial shows that the other choice has become better. Each of these may take about 1,000 of the key's attempts longer, while the evidence fades.
+
+| Change | It can go unnoticed for |
+|-|-|
+| A reserved key has cooled | 50 operations for each worker, which is 50,000 at the limit. |
+| It's one of several that an operation reserves | With one worker, 100 operations for each of those keys. With more, 50 for each worker and each key. If it's linked to keys that stay hot, four half-lives, should that be longer. |
+| A queue has gone | 50 times the waiting in its last trial, counted in work. If all of the workers queued for 3 s, that's 150 s. Operations that use up their failures add their waiting, up to that of 1,000 attempts in all, but a few hundred of them also show that it has gone. |
+
+A queue that grows shows in the next reserved attempts, and a key that heats up in the next optimistic ones.
 
 ## A burst or a rush
 One write can fail every attempt that's under way, and at first that looks just like a rush. One rule tells them apart: **each optimistic attempt that gets through earns the key credit for two conflicts, up to 256, and each optimistic conflict on it spends one.** While there's credit left, it's a burst. When there's none, and the latest 16 have all failed, it's a rush.
@@ -191,9 +207,9 @@ These limits on bursts and rushes count only the conflicts that name the key. If
 
 - **A burst of up to 255 conflicts is ridden out,** if at least 128 attempts have got through since the last one. After fewer, it has to be shorter than twice their number, plus any credit that was left over. Bursts that come close together add up. With 32 workers, the limit is seven writes in a row that each fail them all.
 - **A rush goes unnoticed for at most 256 conflicts in a row,** plus the attempts that are already under way. One that gets through meanwhile earns its credit, and starts the count of 16 again. If your store names only one key for each conflict, that's 256 for each key.
-- **A key with no past has no credit,** since it's only tracked from its first conflict, and nor has one that's just been in a rush. So 16 conflicts in a row count as a rush, and it's reserved until a trial falls between bursts, with enough successes to cover the next. Trials come some hundreds of attempts apart. If your bursts are perfectly regular, many trials in a row can hit one, which has lasted for about 10,000 operations in simulation.
+- **A key with no past has no credit,** since it's only tracked from its first conflict, and nor has one that's just been in a rush. So 16 conflicts in a row count as a rush, and it's reserved until a trial falls between bursts, with enough successes to cover the next. If your bursts are perfectly regular, several trials in a row can hit one. In simulation, that has lasted for up to 500 operations for each worker.
 
-A burst's lost work still counts in `retry_cost`, so a key with a short queue may be reserved for it. So may one whose queue hasn't been seen lately, until the first reserved attempts report their waiting.
+A burst's lost work still counts in `retry_cost`, so a key with a short queue may be reserved after each one. With 255 workers, that can be a queue of up to about 10 attempts' work.
 
 ## How large a group can be
 Two keys are linked only if each remembers the other, so `max_partners` limits the groups that are found.
@@ -206,7 +222,7 @@ A key that's left out of its group is still weighed by itself, and with the othe
 ## Where the advice falls short
 In each of these, an operation still reserves everything after its allowed failures.
 - **A key that's used with a much hotter one.** Each failure on it stands in the other's queue again, which `retry_cost` leaves out. So a short queue of its own can keep it optimistic, though reserving it would be quicker.
-- **A store that seldom names a key.** A trial lasts until a conflict names the key. If one in ten does, a rush has 120 to 260 failures in 1,000 operations, in place of 10 to 20. At one in 50, half or more of the operations on several keys with a long queue may use up their failures. So a rush is only promised to be reserved where at least one conflict in ten names a key.
+- **A store that seldom names a key.** A trial lasts until a conflict names the key. If one in ten does, a rush has 110 to 260 failures in 1,000 operations, in place of 10 to 20. At one in 50, half or more of the operations on several keys with a long queue may use up their failures. So a rush is only promised to be reserved where at least one conflict in ten names a key.
 - **Long operations among short ones.** An advisor has one estimate for all of a key's readers and one for all of its writers, so it can't tell apart kinds of operation that use the key in the same way. If most get through and the queue is long, those that always fail use up their allowed failures each time. You can keep an advisor for each kind, since all lists follow the one order. In one run, that cut 2,999 failures to 21. But it can make things worse if the long operations have many keys that each fail only sometimes. With 20 such keys each, it gave 687 operations a second, against 1,033 with one advisor.
 - **Readers who never fail on a key that its writers have linked,** or the reverse. They're told to reserve it along with its group, unless their queue outweighs what the group saves.
 - **Many keys that each seldom fail.** Unless they're linked or in a rush, each has to save `min_saving` by itself, though the operation may fail most of the time. Lower that option if your operations have tens of such keys.
@@ -247,7 +263,8 @@ The last two rules need the key to be tracked throughout. The two bounds on the 
 - The one exception is a marked conflict that names no key. A key that it left unreserved keeps its totals, its credit and its run of conflicts, apart from fading.
 - If a report gives each key's waiting, a key's share is the sum of its own times, and its `waited` grows by no more than that. That its weight, which orders `most_contended`, grows by just its own time and lost work is only tested.
 - If the table has a free place for each key that a conflict names, they're all tracked, and only fading forgets a key. If it hasn't, at least one of them is tracked.
-- All of an estimate's totals, including its waiting, are halved once in each half-life, and when it has had 256 attempts.
+- An estimate's totals, including its waiting, are halved once in each half-life, and when it has had 256 attempts, apart from those that a trial spares, as [NOTES.md](NOTES.md) sets out.
+- While a trial keeps a choice's totals, and they have fewer than 64 attempts, no number of attempts at the other choice changes them. Which attempts count as a trial's waste is only tested.
 - A report is refused exactly in the cases that are listed for `record`, and then changes nothing.
 
 A report doesn't say how a key was reserved. So a write to a key that was only held shared counts as reserved, and its conflict counts against reserving the key for writers ([REVIEWS.md](REVIEWS.md), bug 2).
@@ -268,6 +285,7 @@ The code is generic, and the proofs are checked for Int and Text keys. [proved.s
 ## What's only tested
 The proofs say what the advice is, given the reports. That it works out well for operations that follow it is only tested:
 - Keys whose optimistic attempts all fail are reserved however long their queue is, a key with a long queue stays optimistic if most attempts get through, and a cooled one is released. Operations follow the advice through fixed and generated rushes, on up to 100 keys, and on up to four if as few as one conflict in ten names a key.
+- Trials cost little. Up to 1,000 workers reserve keys that fail half of the time or more in at least 90% of their first plans, and one that always fails in 95%. If few attempts fail, trying a queue takes at most 5% of their time, within the limits under "Trials". A key that has cooled and a queue that has gone are both noticed.
 - A key with no queue that often fails is reserved beside a long queue, if reports give each key's waiting.
 - Long operations that always fail are reserved, and short ones don't queue, if one kind only reads the key and the other writes it, or each has its own advisor.
 - Among a key's writers, its readers get the advice that writers would get alone, and the reverse.

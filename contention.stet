@@ -515,6 +515,8 @@ fn Advisor.links(self, key: K) -> List<K> {
 
 // Learns from one attempt. A report that's refused changes nothing.
 pub fn Advisor.record(edit self, report: Report<K>) fails BadReport {
+  spec advised = (old self).advice_for(report)
+
   claim succeeds
     == (report.duration >= 0s
       and report.waited >= 0s
@@ -549,8 +551,8 @@ pub fn Advisor.record(edit self, report: Report<K>) fails BadReport {
   claim if succeeds {
     every key: K {
       @history(key) is none
-        or @has_learned(key, report, (old self).aged_history(key))
-        or (report.conflicts.has(key) and @has_learned(key, report, History.new()))
+        or @has_learned(key, report, advised, (old self).aged_history(key))
+        or (report.conflicts.has(key) and @has_learned(key, report, advised, History.new()))
     }
   }
 
@@ -558,9 +560,9 @@ pub fn Advisor.record(edit self, report: Report<K>) fails BadReport {
   claim if succeeds and (old self).has_room(Set.of(report.conflicts).size) {
     every key: K {
       if (old self).aged_history(key) is some(history) {
-        @has_learned(key, report, history)
+        @has_learned(key, report, advised, history)
       } else if report.conflicts.has(key) {
-        @has_learned(key, report, History.new())
+        @has_learned(key, report, advised, History.new())
       }
     }
   }
@@ -577,7 +579,7 @@ pub fn Advisor.record(edit self, report: Report<K>) fails BadReport {
   // No crowd can push out a key whose lead is more than twice what the report cost.
   claim every key: K {
     if succeeds and (old self).aged_lead(key) > 2 * report.cost() {
-      @has_learned(key, report, (old self).aged_history(key))
+      @has_learned(key, report, advised, (old self).aged_history(key))
     }
   }
 
@@ -620,6 +622,7 @@ pub fn Advisor.record(edit self, report: Report<K>) fails BadReport {
     keys: counted,
     only_read,
     reserved,
+    advised: @advice_for(report),
     named,
     work,
     lost_each,
@@ -635,20 +638,20 @@ pub fn Advisor.record(edit self, report: Report<K>) fails BadReport {
   if not attempt.named.is_empty() { @note_partners(attempt.keys, attempt.named, lost_each) }
 
   proof same_visits(self, admitted, attempt, report)
-  prove every key: K { @has_learned_if_tracked(key, report, old self) }
+  prove every key: K { @has_learned_if_tracked(key, report, advised, old self) }
   prove every key: K { report.conflicts.has(key) or @is_spared(key, old self) } by {
-    is_no_blame(self, old self, key, report)
+    is_no_blame(self, old self, key, report, advised)
   }
 
   prove every key: K {
     report.waited_for.is_empty()
       or @waiting(key) <= (old self).waiting(key) + report.own_waiting(key)
   } by {
-    is_own_waiting(self, old self, key, report)
+    is_own_waiting(self, old self, key, report, advised)
   }
 
   prove every key: K { @has_left_others_alone(key, report, old self) } by {
-    others_are_left_alone(self, old self, key, report)
+    others_are_left_alone(self, old self, key, report, advised)
   }
 
   // Admitting the named keys costs no more than the report, so it spares a key with such a lead.
@@ -681,12 +684,28 @@ data Attempt<K: Key + Copy + Owned> {
   keys: Set<K>,
   only_read: Set<K>,
   reserved: Set<K>,
+  // The keys that a first plan would have listed just before the report, if that matters.
+  advised: Set<K>,
   named: Set<K>,
   work: Span,
   // Each named key's share of the work.
   lost_each: Span,
   waited: Span,
   waited_for: Map<K, Span>,
+}
+
+// Returns the keys that a first plan for a report's operation would list now. A plan takes as long
+// as the rest of a report, so it's left out if the attempt can't be part of a trial.
+fn Advisor.advice_for(self, report: Report<K>) -> Set<K> {
+  only_read = keys_only_read(report.keys, report.reads)
+  has_waited = report.waited > 0s or report.waited_for.any(((_, time)) => time > 0s)
+  may_be_trying_queue = has_waited and report.reserved.any(key => {
+    @tracker.get(key) is some(seen)
+      and not seen.history.estimate(access_to(key, only_read)).is_steadily_reserved()
+  })
+
+  if report.conflicts.is_empty() and not may_be_trying_queue { return Set() }
+  @worth_reserving(@tracked(report.keys + report.reads), only_read)
 }
 
 // Adds up the times that are given for each key.
@@ -770,6 +789,7 @@ fn Advisor.note_visits(edit self, attempt: Attempt<K>) {
       waited: if was_reserved { attempt.waiting(key, queues) } else { 0s },
       lost: if attempt.named.has(key) { attempt.lost_each } else { none },
       queues,
+      is_against_advice: attempt.advised.has(key) != was_reserved,
     })
   }
 
@@ -1189,7 +1209,7 @@ pub spec fn Report.cost(self) -> Int {
 
 // A key's share of the report that was just recorded. Only a tracked key is charged for waiting.
 pub spec fn Advisor.charge(self, key: K, report: Report<K>) -> Int {
-  visit = @visit(key, report)
+  visit = @visit(key, report, advised: Set())
   (visit.lost else 0s).micros() + if @history(key) is none { 0 } else { visit.waited.micros() }
 }
 
@@ -1200,11 +1220,18 @@ spec fn Advisor.aged_history(self, key: K) -> History? {
   if entry.weight >= 2us { entry.value.history.faded() } else { none }
 }
 
-// Whether a key's history is `before`, with the report added if it counts for the key.
-spec fn Advisor.has_learned(self, key: K, report: Report<K>, before: History?) -> Bool {
+// Whether a key's history is `before`, with the report added if it counts for the key. `advised`
+// are the keys that would have been listed.
+spec fn Advisor.has_learned(
+  self,
+  key: K,
+  report: Report<K>,
+  advised: Set<K>,
+  before: History?,
+) -> Bool {
   before is some(history)
     and @history(key)
-      == if report.counts_for(key) { history.after(@visit(key, report)) } else { history }
+      == if report.counts_for(key) { history.after(@visit(key, report, advised)) } else { history }
 }
 
 // Whether the estimate for the way in which a report didn't use a key has only faded since
@@ -1225,7 +1252,7 @@ spec fn Report.counts_for<K: Key + Copy + Owned>(self, key: K) -> Bool {
 }
 
 // What a report says about one of its keys.
-spec fn Advisor.visit(self, key: K, report: Report<K>) -> Visit {
+spec fn Advisor.visit(self, key: K, report: Report<K>, advised: Set<K>) -> Visit {
   work = max(report.duration, 1us)
   queues = Set.of(report.reserved).count(other => @tracker.entries.has(other))
   waited = if report.waited_for.is_empty() {
@@ -1242,5 +1269,6 @@ spec fn Advisor.visit(self, key: K, report: Report<K>) -> Visit {
     waited: if report.reserved.has(key) { waited } else { 0s },
     lost: if report.conflicts.has(key) { share(work, Set.of(report.conflicts).size) } else { none },
     queues,
+    is_against_advice: advised.has(key) != report.reserved.has(key),
   }
 }

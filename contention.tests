@@ -255,11 +255,14 @@ test "a rush outlasts its conflicts by 100 reserved attempts for each queue that
   var advisor = Advisor<Text>.new()
   others: List<Text> = ["b", "c", "d", "e", "f", "g", "h"]
   advisor.record(tried(others, conflicts: others))
-  advisor.repeat(15, tried(["a"], conflicts: ["a"]))
+
+  // These waste so little that their totals aren't kept for long.
+  brief = Report { ..tried(["a"], conflicts: ["a"]), duration: 100us }
+  advisor.repeat(15, brief)
 
   // Only the seven tracked keys count as queues.
   reserved = others + ["quiet"]
-  advisor.record(Report { ..tried(reserved + ["a"], conflicts: ["a"]), reserved })
+  advisor.record(Report { ..brief, keys: reserved + ["a"], reserved })
   advisor.repeat(699, queued(["a"], 1s))
   advisor.repeat(200, tried(["a", "b"], conflicts: ["b"]))
   expect advisor.stats("a") is some(a) and a.conflicts == 0 and a.reserve_cost == 0.0
@@ -290,11 +293,12 @@ test "a key isn't kept reserved if that doesn't stop its conflicts" {
 }
 
 test "a key that has cooled goes back to optimism, and stays there" {
+  (workers, released_by) = each((3, 1000), (200, 11_000))
   var advisor = Advisor<Text>.new()
-  advisor.repeat(200, tried(["a"], conflicts: ["a"]))
-  for n in 0..2000 {
+  advisor.repeat(workers, tried(["a"], conflicts: ["a"]))
+  for n in 0..released_by + 1000 {
     reserved = advisor.plan(["a"], failures: 0)
-    if n >= 1000 { expect reserved.is_empty() }
+    if n >= released_by { expect reserved.is_empty() }
     advisor.record(Report { ..tried(["a"]), reserved })
   }
 }
@@ -314,8 +318,11 @@ test "work that's too quick or too slow to measure is still weighed" {
   expect advisor.plan(["a"], failures: 0) == ["a"]
 }
 
+// With this, no key is listed, so no conflict goes against the advice and adds to a trial.
+const never_listing = Options { min_saving: F64.max_value() }
+
 test "what was seen counts half as much after each half-life" {
-  var advisor = Advisor<Text>.new(Options { half_life: 8 })
+  var advisor = Advisor<Text>.new(Options { ..never_listing, half_life: 8 })
   advisor.repeat(8, tried(["a"], conflicts: ["a"]))
   expect advisor.stats("a")?.lost == 80ms
   advisor.repeat(8, tried(["b"]))
@@ -327,16 +334,16 @@ test "what was seen counts half as much after each half-life" {
 test "waiting counts half as much after each half-life" {
   var advisor = Advisor<Text>.new(Options { half_life: 8 })
   advisor.record(tried(["a"], conflicts: ["a"]))
-  advisor.repeat(7, queued(["a"], 40ms))
-  expect advisor.stats("a")?.waited == 280ms
+  advisor.repeat(7, queued(["a"], 4ms))
+  expect advisor.stats("a")?.waited == 28ms
   advisor.repeat(8, tried(["b"]))
-  expect advisor.stats("a")?.waited == 140ms
+  expect advisor.stats("a")?.waited == 14ms
   advisor.record(tried([]))
-  expect advisor.stats("a")?.waited == 70ms
+  expect advisor.stats("a")?.waited == 7ms
 }
 
 test "a busy key's totals are halved once they reach 256 attempts" {
-  var advisor = Advisor<Text>.new()
+  var advisor = Advisor<Text>.new(never_listing)
   advisor.repeat(56, tried(["a"], conflicts: ["a"]))
   advisor.repeat(200, queued(["a"], 1ms))
   expect advisor.stats("a") is some(full)
@@ -349,11 +356,14 @@ test "a busy key's totals are halved once they reach 256 attempts" {
 
 test "a queue that's long gone stops counting against reserving" {
   // The first fades by the half-life alone, and the second by the key's own attempts alone.
-  var advisor = after_trying_both(1s, Options { half_life: each(100, 1_000_000) })
+  // Its 28 s of waiting are kept for 1,400 s of work, and a half-life counts as 2.56 s of that.
+  (half_life, kept_for) = each((100, 39_000), (1_000_000, 140_000))
+  var advisor = after_trying_both(1s, Options { half_life })
   expect advisor.plan(["a"], failures: 0).is_empty()
 
   // Half of the attempts go on failing. That's no rush, so any queue would still count.
-  for _ in 0..1000 {
+  for pairs in 0..kept_for / 2 + 1000 {
+    if pairs < kept_for / 2 { expect advisor.plan(["a"], failures: 0).is_empty() }
     advisor.record(tried(["a"], conflicts: ["a"]))
     advisor.record(tried(["a"]))
   }
@@ -363,13 +373,43 @@ test "a queue that's long gone stops counting against reserving" {
 
 test "a key that nobody uses any more is released, overtaken and then forgotten" {
   var advisor = Advisor<Text>.new(Options { half_life: 100 })
+
+  // It's in steady use, so its conflicts are no trial.
+  advisor.record(tried(["old"], conflicts: ["old"]))
+  advisor.repeat(199, tried(["old"]))
   advisor.repeat(100, tried(["old"], conflicts: ["old"]))
+  expect advisor.plan(["old"], failures: 0) == ["old"]
   advisor.repeat(700, tried(["other"]))
   advisor.record(tried(["new"], conflicts: ["new"]))
   expect advisor.plan(["old"], failures: 0).is_empty()
   expect advisor.most_contended() == ["new", "old"]
   advisor.repeat(2000, tried(["other"]))
   expect advisor.most_contended().is_empty()
+}
+
+test "a trial's conflicts are kept for 50 attempts each, for up to 1,000 workers" {
+  (workers, kept_for) = each((10, 393), (1000, 48_903), (5000, 50_000))
+  var advisor = Advisor<Text>.new(Options { half_life: 1_000_000 })
+
+  // The first two don't turn the advice, and the later ones' own work counts toward the wait.
+  advisor.repeat(workers, tried(["a"], conflicts: ["a"]))
+  advisor.repeat(kept_for, queued(["a"], 0s))
+  expect advisor.stats("a") is some(a) and a.conflicts >= min(workers, 32)
+  advisor.repeat(800, queued(["a"], 0s))
+  expect advisor.plan(["a"], failures: 0).is_empty()
+}
+
+test "operations that use up their failures soon show that a queue has gone" {
+  var advisor = after_trying_both(1s)
+  for _ in 0..300 {
+    advisor.record(queued(["a"], 0s))
+    for _ in 0..15 {
+      advisor.record(tried(["a"], conflicts: ["a"]))
+      advisor.record(tried(["a"]))
+    }
+  }
+
+  expect advisor.plan(["a"], failures: 0) == ["a"]
 }
 
 test "a key that's queued for stays tracked, though reserving it has stopped its conflicts" {

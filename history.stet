@@ -28,6 +28,18 @@ const max_credit = 256
 // them as one would. If each had its own, every attempt with enough keys would be a trial of one.
 const trial_delay = 100
 
+// A trial begins when a choice has fewer attempts than this to go by, and keeps no more than that.
+// It's enough to judge by, and few enough that newer attempts soon take their place.
+const few_attempts = 64
+
+// Every worker joins in a trial, since they're all told the same. So what it found is kept until
+// this many times as much work has been done as it wasted, and only then can fading begin another.
+const trial_spacing = 50
+
+// A trial's waste stops adding up at this many attempts' worth. Operations that ignore the advice,
+// or use up their failures, would otherwise put off the next trial without limit.
+const max_workers = 1000
+
 type Count = Int where 0 <= it <= window
 type Credit = u16 where it <= max_credit
 type Delay = Int where it >= 0
@@ -49,6 +61,20 @@ pub data Visit {
   lost: Span? = none,
   // How many tracked keys the attempt had reserved.
   queues: Size = 0,
+  // Whether a plan made just before the report would have chosen otherwise for the key. It only
+  // matters if the attempt may be part of a trial.
+  is_against_advice: Bool = false,
+}
+
+// The time that the attempt wasted by its choice for the key.
+fn Visit.waste(self) -> Span {
+  // Keys whose trials come together all count the failure, whichever is named. Those whose trials
+  // come in turn count it once more for each other key, so as many attempts fail either way.
+  if @is_against_advice and not @was_reserved and not @got_through {
+    return @duration * (@queues + 1)
+  }
+
+  @waited + if @lost is none { 0s } else { @duration }
 }
 
 // An estimate's optimistic attempts, or those that reserved the key.
@@ -59,18 +85,48 @@ type Tally {
   worked: Span = 0s,
   lost: Span = 0s,
   waited: Span = 0s,
+  // How much more work has to be done before these totals can fade away.
+  kept_for: Span = 0s,
+  // Whether attempts that go against the advice add to that.
+  is_on_trial: Bool = false,
 }
 
 fn Tally.attempts(self) -> Int { @conflicts + @passes }
 
 fn Tally.halved(self) -> Tally {
+  if @kept_for > 0s and @attempts() < few_attempts { return self }
   Tally {
+    ..self,
     conflicts: @conflicts / 2,
     passes: @passes / 2,
     worked: @worked / 2,
     lost: @lost / 2,
     waited: @waited / 2,
   }
+}
+
+fn Tally.note_work(edit self, work: Span) { @kept_for = max(@kept_for - work, 0s) }
+
+// This counts as a window's worth of work, so that a key that nobody uses is released too.
+fn Tally.end_half_life(edit self) {
+  @note_work(@worked / max(@attempts(), 1) * window)
+  self = @halved()
+}
+
+// Whether an attempt adds to the trial, as one does that was under way when the advice turned.
+fn Tally.is_late(self, visit: Visit) -> Bool {
+  @is_on_trial and visit.is_against_advice and visit.waste() > 0s
+}
+
+// A choice in steady use keeps nothing, since its latest attempts may only be a burst.
+fn Tally.note_waste(edit self, visit: Visit) {
+  if visit.waste() == 0s { return }
+  @is_on_trial = @attempts() < few_attempts or @is_late(visit)
+  if not @is_on_trial { return }
+
+  earned = visit.waste() * trial_spacing
+  most = if visit.is_against_advice { earned * max_workers } else { earned }
+  @kept_for = max(@kept_for, min(@kept_for + earned, most))
 }
 
 // The seconds that it costs to get one operation past the key, however many attempts that takes.
@@ -132,6 +188,11 @@ pub fn Estimate.attempts(self) -> Int { @optimistic.attempts() + @reserved.attem
 pub fn Estimate.conflicts(self) -> Int { @optimistic.conflicts + @reserved.conflicts }
 pub fn Estimate.lost(self) -> Duration { @optimistic.lost + @reserved.lost }
 pub fn Estimate.waited(self) -> Duration { @reserved.waited }
+
+// Whether the next reserved attempt can be no part of a trial, even if the totals are halved first.
+pub fn Estimate.is_steadily_reserved(self) -> Bool {
+  not @reserved.is_on_trial and @reserved.attempts() >= 2 * few_attempts
+}
 
 // How many of the latest optimistic attempts count as having failed on the key.
 fn Estimate.latest_failures(self) -> Int {
@@ -221,7 +282,14 @@ pub fn Estimate.add(edit self, visit: Visit) {
       and @waited() == (old self).waited() + if visit.was_reserved { visit.waited } else { 0s }
   }
 
-  if @attempts() >= window { @halve() }
+  // A large trial of one choice mustn't leave the other with so little that it's on trial too.
+  if @attempts() >= window {
+    if not (visit.was_reserved and @reserved.is_late(visit)) { @optimistic = @optimistic.halved() }
+    if visit.was_reserved or not @optimistic.is_late(visit) { @reserved = @reserved.halved() }
+  }
+
+  @optimistic.note_work(visit.duration)
+  @reserved.note_work(visit.duration)
 
   // An attempt that only failed on other keys shows neither that one can get through, nor that this
   // key is to blame.
@@ -236,6 +304,7 @@ pub fn Estimate.add(edit self, visit: Visit) {
   if visit.was_reserved and @until_trial > 0 { @until_trial -= 1 }
 
   edit tally = if visit.was_reserved { @reserved } else { @optimistic }
+  tally.note_waste(visit)
   tally.worked += visit.duration
   tally.waited += visit.waited
   if visit.lost is some(lost) {
@@ -246,13 +315,16 @@ pub fn Estimate.add(edit self, visit: Visit) {
   }
 }
 
+// Ends a half-life.
 pub fn Estimate.halve(edit self) {
   claim self == (old self).faded()
   claim @conflicts() <= (old self).conflicts() and @lost() <= (old self).lost()
-  claim @attempts() <= (old self).attempts() / 2 and @waited() == (old self).waited() / 2
+  claim if not @is_kept() {
+    @attempts() <= (old self).attempts() / 2 and @waited() == (old self).waited() / 2
+  }
 
-  @optimistic = @optimistic.halved()
-  @reserved = @reserved.halved()
+  @optimistic.end_half_life()
+  @reserved.end_half_life()
 }
 
 // Readers and writers are kept apart, or quick reads that get through would hide slow writes that
@@ -301,13 +373,24 @@ pub spec fn History.after(self, visit: Visit) -> History {
   }
 }
 
-// Every total is halved. The credit, the latest attempts and the delay of a trial are kept.
+// A half-life counts as 256 attempts' work, and then halves the totals that aren't kept. It leaves
+// the credit, the latest attempts and the delay of a trial alone.
 pub spec fn Estimate.faded(self) -> Estimate {
   Estimate { ..self, optimistic: @optimistic.faded(), reserved: @reserved.faded() }
 }
 
 spec fn Tally.faded(self) -> Tally {
+  @after_work(@worked / max(@conflicts + @passes, 1) * 256).halved_unless_kept()
+}
+
+spec fn Tally.after_work(self, work: Span) -> Tally {
+  Tally { ..self, kept_for: if work >= @kept_for { 0s } else { @kept_for - work } }
+}
+
+spec fn Tally.halved_unless_kept(self) -> Tally {
+  if @kept_for > 0s and @conflicts + @passes < 64 { return self }
   Tally {
+    ..self,
     conflicts: @conflicts / 2,
     passes: @passes / 2,
     worked: @worked / 2,
@@ -316,9 +399,25 @@ spec fn Tally.faded(self) -> Tally {
   }
 }
 
+spec fn Tally.ready_for(self, visit: Visit, is_halved: Bool) -> Tally {
+  (if is_halved { @halved_unless_kept() } else { self }).after_work(visit.duration)
+}
+
 // A visit is counted once, as an optimistic attempt or a reserved one.
 pub spec fn Estimate.after(self, visit: Visit) -> Estimate {
-  kept = if @attempts() >= 256 { @faded() } else { self }
+  own = if visit.was_reserved { @reserved } else { @optimistic }
+  is_full = @attempts() >= 256
+  halves_other =
+    is_full and not (own.is_on_trial and visit.is_against_advice and visit.waste() > 0s)
+  kept = Estimate {
+    ..self,
+    optimistic: @optimistic.ready_for(
+      visit,
+      if visit.was_reserved { halves_other } else { is_full },
+    ),
+    reserved: @reserved.ready_for(visit, if visit.was_reserved { is_full } else { halves_other }),
+  }
+
   if visit.was_reserved {
     return Estimate {
       ..kept,
@@ -342,12 +441,38 @@ spec fn Tally.plus(self, visit: Visit) -> Tally {
   require @conflicts < 256, @passes < 256
 
   Tally {
+    ..@after_waste(visit),
     conflicts: @conflicts + if visit.lost is none { 0 } else { 1 },
     passes: @passes + if visit.lost is none { 1 } else { 0 },
     worked: @worked + visit.duration,
     lost: @lost + (visit.lost else 0s),
     waited: @waited + visit.waited,
   }
+}
+
+// A trial keeps the totals for 50 times its waste, which adds up over as many as 1,000 workers.
+spec fn Tally.after_waste(self, visit: Visit) -> Tally {
+  if visit.waste() == 0s { return self }
+  if @conflicts + @passes >= 64 and not (@is_on_trial and visit.is_against_advice) {
+    return Tally { ..self, is_on_trial: false }
+  }
+
+  earned = visit.waste() * 50
+  total = if visit.is_against_advice { min(@kept_for + earned, earned * 1000) } else { earned }
+  Tally { ..self, kept_for: max(@kept_for, total), is_on_trial: true }
+}
+
+pub spec fn Estimate.is_kept(self) -> Bool { @optimistic.kept_for > 0s or @reserved.kept_for > 0s }
+
+// For how much more work none of a choice's totals can fade.
+pub spec fn Estimate.unfading_for(self, is_reserved: Bool) -> Duration {
+  tally = if is_reserved { @reserved } else { @optimistic }
+  if tally.conflicts + tally.passes < 64 { tally.kept_for } else { 0s }
+}
+
+pub spec fn Estimate.totals(self, is_reserved: Bool) -> (Int, Int, Duration, Duration) {
+  tally = if is_reserved { @reserved } else { @optimistic }
+  (tally.conflicts, tally.passes, tally.lost, tally.waited)
 }
 
 pub spec fn Visit.earns_credit(self) -> Bool { not @was_reserved and @got_through }
@@ -366,7 +491,16 @@ pub spec fn Estimate.is_in_rush(self) -> Bool {
 }
 
 pub spec fn Estimate.is_blank(self) -> Bool {
-  none_yet = Tally { conflicts: 0, passes: 0, worked: 0s, lost: 0s, waited: 0s }
+  none_yet = Tally {
+    conflicts: 0,
+    passes: 0,
+    worked: 0s,
+    lost: 0s,
+    waited: 0s,
+    kept_for: 0s,
+    is_on_trial: false,
+  }
+
   self
     == Estimate { optimistic: none_yet, reserved: none_yet, latest: 0, credit: 0, until_trial: 0 }
 }

@@ -72,6 +72,10 @@ spec fn conflicts(events: [Event]) -> Int {
   events.count(event => event is :attempt(visit) and visit.spends_credit())
 }
 
+spec fn work(events: [Event]) -> Int {
+  events.sum(event => if event is :attempt(visit) { visit.duration.micros() } else { 0 })
+}
+
 // Whatever came before, the 256th conflict in a row finds the key in a rush, and so does each one
 // after it. With no credit, it takes 16.
 pub proof fn a_rush_is_noticed(start: Estimate, earlier: [Event], conflict: Visit) {
@@ -95,6 +99,18 @@ pub proof fn a_burst_is_ridden_out(start: Estimate, calm: [Event], burst: [Event
 
   successes_add_up(start, calm)
   credit_lasts(replayed(start, calm), burst)
+}
+
+// However many attempts take the other choice, what a trial found stays until their work adds up to
+// the time that it's kept for.
+pub proof fn a_trial_is_remembered(start: Estimate, was_reserved: Bool, later: [Event]) {
+  require later.all(event => event is :attempt(visit) and visit.was_reserved != was_reserved)
+
+  spec left = start.unfading_for(was_reserved).micros() - work(later)
+  claim if left > 0 {
+    replayed(start, later).totals(was_reserved) == start.totals(was_reserved)
+      and replayed(start, later).unfading_for(was_reserved).micros() == left
+  }
 }
 
 proof fn conflicts_add_up(start: Estimate, events: [Event]) {

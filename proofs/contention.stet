@@ -65,6 +65,7 @@ spec fn Advisor.visit_in(self, key: K, attempt: Attempt<K>) -> Visit {
     waited: if attempt.reserved.has(key) { attempt.waiting(key, queues) } else { 0s },
     lost: if attempt.named.has(key) { attempt.lost_each } else { none },
     queues,
+    is_against_advice: attempt.advised.has(key) != attempt.reserved.has(key),
   }
 }
 
@@ -167,7 +168,9 @@ proof fn same_visits<K: Key + Ordered + Copy + Owned>(
   require attempt.is_of(report)
   require every key: K { (now.history(key) is none) == (before.history(key) is none) }
 
-  claim every key: K { now.visit(key, report) == before.visit_in(key, attempt) }
+  claim every key: K {
+    now.visit(key, report, attempt.advised) == before.visit_in(key, attempt)
+  }
 
   prove every key: K {
     now.tracker.entries.has(key) == before.tracker.entries.has(key)
@@ -179,9 +182,11 @@ proof fn is_no_blame<K: Key + Ordered + Copy + Owned>(
   before: Advisor<K>,
   key: K,
   report: Report<K>,
+  advised: Set<K>,
 ) {
   claim if not report.conflicts.has(key)
-      and (now.history(key) is none or now.has_learned(key, report, before.aged_history(key))) {
+      and (now.history(key) is none
+        or now.has_learned(key, report, advised, before.aged_history(key))) {
     now.is_spared(key, before)
   }
 }
@@ -190,11 +195,12 @@ spec fn Advisor.has_learned_if_tracked(
   self,
   key: K,
   report: Report<K>,
+  advised: Set<K>,
   before: Advisor<K>,
 ) -> Bool {
   @history(key) is none
-    or @has_learned(key, report, before.aged_history(key))
-    or (report.conflicts.has(key) and @has_learned(key, report, History.new()))
+    or @has_learned(key, report, advised, before.aged_history(key))
+    or (report.conflicts.has(key) and @has_learned(key, report, advised, History.new()))
 }
 
 proof fn is_own_waiting<K: Key + Ordered + Copy + Owned>(
@@ -202,8 +208,9 @@ proof fn is_own_waiting<K: Key + Ordered + Copy + Owned>(
   before: Advisor<K>,
   key: K,
   report: Report<K>,
+  advised: Set<K>,
 ) {
-  require now.has_learned_if_tracked(key, report, before), report.own_waiting(key) >= 0
+  require now.has_learned_if_tracked(key, report, advised, before), report.own_waiting(key) >= 0
 
   claim report.waited_for.is_empty()
     or now.waiting(key) <= before.waiting(key) + report.own_waiting(key)
@@ -214,8 +221,9 @@ proof fn others_are_left_alone<K: Key + Ordered + Copy + Owned>(
   before: Advisor<K>,
   key: K,
   report: Report<K>,
+  advised: Set<K>,
 ) {
-  require now.has_learned_if_tracked(key, report, before)
+  require now.has_learned_if_tracked(key, report, advised, before)
 
   claim now.has_left_others_alone(key, report, before)
 }

@@ -7,10 +7,25 @@ import random
 const names: List<Int> = [0, 1, 2, 3, 4, 5]
 
 // What some of the attempts that used a key add up to.
-data Totals { passes: Int = 0, conflicts: Int = 0, worked: Int = 0, lost: Int = 0, waited: Int = 0 }
+data Totals {
+  passes: Int = 0,
+  conflicts: Int = 0,
+  worked: Int = 0,
+  lost: Int = 0,
+  waited: Int = 0,
+  // The work that has to be done before they can fade away, and whether a trial is adding to it.
+  kept_for: Int = 0,
+  is_on_trial: Bool = false,
+}
+
+fn Totals.attempts(self) -> Int { @passes + @conflicts }
+fn Totals.is_spared(self) -> Bool { @kept_for > 0 and @attempts() < 64 }
+fn Totals.count_down(edit self, work: Int) { @kept_for = max(@kept_for - work, 0) }
 
 fn Totals.halved(self) -> Totals {
+  if @is_spared() { return self }
   Totals {
+    ..self,
     passes: @passes / 2,
     conflicts: @conflicts / 2,
     worked: @worked / 2,
@@ -41,11 +56,17 @@ data Tracked {
 }
 
 fn Estimate.both(self, part: fn(Totals) -> Int) -> Int { part(@optimistic) + part(@reserved) }
-fn Estimate.attempts(self) -> Int { @both(totals => totals.passes + totals.conflicts) }
+fn Estimate.attempts(self) -> Int { @both(totals => totals.attempts()) }
 
 fn Estimate.halve_totals(edit self) {
   @optimistic = @optimistic.halved()
   @reserved = @reserved.halved()
+}
+
+fn Estimate.end_half_life(edit self) {
+  @optimistic.count_down(256 * (@optimistic.worked / max(@optimistic.attempts(), 1)))
+  @reserved.count_down(256 * (@reserved.worked / max(@reserved.attempts(), 1)))
+  @halve_totals()
 }
 
 fn Tracked.halve_clashes(edit self) {
@@ -76,6 +97,9 @@ type Event =
   | credit_filled(Access)
   | rush(Access)
   | trial_delayed(Access)
+  | conflicts_kept(Access)
+  | queue_kept(Access)
+  | waste_limited(Access)
 
 type Model {
   options: Options,
@@ -84,7 +108,8 @@ type Model {
   events: Set<Event> = Set(),
 }
 
-fn Model.record(edit self, report: Report<Int>) {
+// `advised` is the first plan for the report's keys, from just before it.
+fn Model.record(edit self, report: Report<Int>, advised: [Int]) {
   if @reports > 0 and @reports % @options.half_life == 0 { @fade() }
   @reports += 1
 
@@ -110,12 +135,45 @@ fn Model.record(edit self, report: Report<Int>) {
 
     access: Access = if report.keys.has(key) { :writing } else { :reading }
     edit seen = if access == :writing { entry.writers } else { entry.readers }
-    if seen.attempts() == 256 {
-      seen.halve_totals()
-      @events.add(:window_filled(access))
+    is_against_advice = advised.has(key) != is_reserved
+    var wasted = waited + if is_named { worked } else { 0 }
+    if advised.has(key) and not is_reserved and not report.conflicts.is_empty() {
+      wasted = worked + worked * queues
     }
 
+    if seen.attempts() >= 256 {
+      if seen.optimistic.is_spared() { @events.add(:conflicts_kept(access)) }
+      if seen.reserved.is_spared() { @events.add(:queue_kept(access)) }
+      @events.add(:window_filled(access))
+      is_late = wasted > 0 and is_against_advice
+      if is_late and is_reserved and seen.reserved.is_on_trial {
+        seen.reserved = seen.reserved.halved()
+      } else if is_late and not is_reserved and seen.optimistic.is_on_trial {
+        seen.optimistic = seen.optimistic.halved()
+      } else {
+        seen.halve_totals()
+      }
+    }
+
+    seen.optimistic.count_down(worked)
+    seen.reserved.count_down(worked)
     edit totals = if is_reserved { seen.reserved } else { seen.optimistic }
+    if wasted > 0 {
+      if totals.attempts() < 64 {
+        totals.is_on_trial = true
+      } else if not is_against_advice {
+        totals.is_on_trial = false
+      }
+
+      if totals.is_on_trial and is_against_advice {
+        added = (1000 * 50 * wasted - totals.kept_for).clamp(0, 50 * wasted)
+        if added < 50 * wasted { @events.add(:waste_limited(access)) }
+        totals.kept_for += added
+      } else if totals.is_on_trial {
+        totals.kept_for = max(totals.kept_for, 50 * wasted)
+      }
+    }
+
     totals.worked += worked
     totals.waited += waited
     totals.lost += if is_named { lost } else { 0 }
@@ -150,8 +208,8 @@ fn Model.record(edit self, report: Report<Int>) {
 fn Model.fade(edit self) {
   for _, edit seen in @tracked {
     seen.weight /= 2
-    seen.readers.halve_totals()
-    seen.writers.halve_totals()
+    seen.readers.end_half_life()
+    seen.writers.end_half_life()
     seen.halve_clashes()
     @events.add(if seen.weight == 0 { :faded_away } else { :faded })
   }
@@ -249,7 +307,8 @@ data Spell {
   // Those that its attempts read, and the chance that one of them is written too.
   reads: List<Int>,
   writes_what_it_reads: F64,
-  follows_advice: Bool,
+  // How many attempts it makes before it begins to follow the advice, as if they were under way.
+  lag: Int,
   // The most keys that a conflict names.
   most_named: Size,
   // The chance that a failure is marked as having no known key. It may then name keys or not.
@@ -274,7 +333,7 @@ fn Spell.draw(edit rng: random.Rng) -> Spell {
     keys,
     reads: keys.filter(_ => rng.chance(share_read)),
     writes_what_it_reads: pick(edit rng, [0.0, 0.0, 0.1, 0.5]),
-    follows_advice: rng.chance(0.5),
+    lag: pick(edit rng, [0, 40, 400, 400]),
     most_named: if rng.chance(0.5) { 1 } else { 4 },
     marked: pick(edit rng, [0.0, 0.0, 0.5, 1.0]),
     fails_optimistic: pick(edit rng, [0.0, 0.0, 0.1, 0.5, 1.0]),
@@ -285,11 +344,11 @@ fn Spell.draw(edit rng: random.Rng) -> Spell {
   }
 }
 
-fn Spell.attempt(self, advisor: Advisor<Int>, edit rng: random.Rng) -> Report<Int> {
+fn Spell.attempt(self, advisor: Advisor<Int>, earlier: Int, edit rng: random.Rng) -> Report<Int> {
   keys = @keys.filter(_ => rng.chance(0.9))
   reads = keys.filter(key => @reads.has(key))
   writes = keys.filter(key => not reads.has(key) or rng.chance(@writes_what_it_reads))
-  reserved = if @follows_advice {
+  reserved = if earlier >= @lag {
     advisor.plan_with_reads(writes, reads, 0).map(step => step.key)
   } else {
     keys.filter(_ => rng.chance(0.1))
@@ -325,10 +384,12 @@ fn compare(options: Options, seed: u64) -> Set<Event> {
   var advisor = Advisor<Int>.new(options), model = Model { options }, rng = random.new(seed)
   while model.reports < 1500 {
     spell = Spell.draw(edit rng)
-    for _ in 0..spell.attempts {
-      report = spell.attempt(advisor, edit rng)
+    for earlier in 0..spell.attempts {
+      report = spell.attempt(advisor, earlier, edit rng)
+      advised = advisor.plan_with_reads(report.keys, report.reads, 0).map(step => step.key)
+      model.expect_plan(advisor, report.keys, report.reads)
       advisor.record(report)
-      model.record(report)
+      model.record(report, advised)
       model.expect_figures(advisor)
 
       asked = rng.sample(names, rng.between(1, names.size))
@@ -370,6 +431,8 @@ test "the runs that are compared with the model reach all of its rules" {
   expect events.has_all(Set.of([:faded, :faded_away, :evicted, :clashes_filled]))
   for access in Access.all {
     expect events.has_all(Set.of([:window_filled(access), :credit_filled(access), :rush(access)]))
+    expect events.has(:conflicts_kept(access)) and events.has(:queue_kept(access))
+    expect events.has(:waste_limited(access))
   }
 
   // With so few keys, a rush only outlasts its conflicts if they fade quickly.

@@ -1,5 +1,5 @@
 // Runs operations that follow the advice, on keys that each have a queue of their own.
-import contention { Advisor }
+import contention { Advisor, Options }
 import random
 
 import ./rush { Outcome, Percent, Wait, Workload, run }
@@ -35,6 +35,7 @@ test "the other keys' queues make no difference to a key's figures, or to its ow
   own_wait: Wait,
   other_waits: FewWaits,
   failing: Percent,
+  has_groups: Bool,
   seed: u64,
 ) {
   waits = other_waits + [own_wait]
@@ -42,8 +43,13 @@ test "the other keys' queues make no difference to a key's figures, or to its ow
   own = keys[other_waits.size]
   busy = Workload { keys, queues: List.filled_by(keys.size, n => (keys[n], waits[n])) }
   free = Workload { keys, queues: [(own, own_wait)] }
-  var beside_free = Advisor<Text>.new(), beside_busy = Advisor<Text>.new(), rng = random.new(seed)
-  for _ in 0..400 {
+
+  // A partner's queue can turn the advice for a group, and so change which totals a trial keeps.
+  // With groups, the figures are only the same until they're first halved.
+  options = if has_groups { Options {} } else { Options { max_partners: 0 } }
+  var beside_free = Advisor<Text>.new(options), beside_busy = copy beside_free
+  var rng = random.new(seed)
+  for _ in 0..if has_groups { 256 } else { 400 } {
     reserved = keys.filter(_ => rng.chance(0.5))
     conflicts = keys.filter(key => not reserved.has(key) and rng.chance(F64(failing) / 100.0))
     beside_free.record(free.report(reserved, conflicts))
