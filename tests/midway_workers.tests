@@ -1,5 +1,6 @@
 // Runs operations that find keys midway side by side, on the demo's store.
 import contention { Advisor, Options, Refusal, Report }
+import random
 import tasks
 
 import ../demo/store { Records, Store }
@@ -7,18 +8,18 @@ import ../demo/store { Records, Store }
 shared port Advice = Advisor<Text> { plan_with_reads, left_to_reserve, record }
 
 // One step of an operation. It only knows its first at the start, and finds the others as it goes.
-type Use = write(Text) | read(Text)
+pub type Use = write(Text) | read(Text)
 
-data Known { writes: List<Text> = [], reads: List<Text> = [] }
+pub data Known { writes: List<Text> = [], reads: List<Text> = [] }
 
-fn Known.has(self, step: Use) -> Bool {
+pub fn Known.has(self, step: Use) -> Bool {
   match step {
     :write(key) => @writes.has(key)
     :read(key) => @reads.has(key)
   }
 }
 
-fn Known.learn(edit self, step: Use) {
+pub fn Known.learn(edit self, step: Use) {
   match step {
     :write(key) => @writes.push(key)
     :read(key) => @reads.push(key)
@@ -27,17 +28,18 @@ fn Known.learn(edit self, step: Use) {
 
 data Outcome { conflicts: Int = 0, refusals: List<Refusal> = [] }
 
-// This is README.md's loop, for any number of keys.
-fn run_operation(steps: [Use], worker: Int) -> Outcome {
+// This is README.md's loop. `work` notes the version of each key that it uses, and stops at the
+// first use that isn't known yet.
+fn run_operation(first: Use, worker: Int, work: fn(Known, edit Map<Text, Int>) -> Use?) -> Outcome {
   var known = Known {}, outcome = Outcome {}
-  known.learn(steps[0])
+  known.learn(first)
   loop {
     failures = outcome.conflicts + outcome.refusals.size
     started = Clock.monotonic()
     var held = Advice.plan_with_reads(known.writes, known.reads, failures)
     var holds = held.map(step => store.reserve(step.key, step.mode, worker))
     var waited = Clock.monotonic() - started, seen = Map<Text, Int>(), is_refused = false
-    while work(steps, known, edit seen) is some(found) {
+    while work(known, edit seen) is some(found) {
       known.learn(found)
       left = Advice.left_to_reserve(known.writes, known.reads, failures, held) catch why {
         outcome.refusals.push(why)
@@ -51,7 +53,8 @@ fn run_operation(steps: [Use], worker: Int) -> Outcome {
       held += left
     }
 
-    conflicts: List<Text> = if is_refused { [] } else { Store.commit(seen, known.writes, worker) }
+    writes = known.writes.filter(key => seen.has(key))
+    conflicts: List<Text> = if is_refused { [] } else { Store.commit(seen, writes, worker) }
     holds.clear()
     Advice.record(Report {
       keys: known.writes,
@@ -68,7 +71,7 @@ fn run_operation(steps: [Use], worker: Int) -> Outcome {
 }
 
 // Reads each key afresh, up to the first use that isn't known yet, and returns that.
-fn work(steps: [Use], known: Known, edit seen: Map<Text, Int>) -> Use? {
+fn take_steps(steps: [Use], known: Known, edit seen: Map<Text, Int>) -> Use? {
   for step in steps {
     if not known.has(step) { return step }
     :write(key) | :read(key) = step
@@ -83,7 +86,10 @@ fn work(steps: [Use], known: Known, edit seen: Map<Text, Int>) -> Use? {
 fn run_workers(operations: [List<Use>], times: Size) -> List<Outcome> {
   tasks
     .map_index(operations.size, worker => {
-      List.filled_by(times, _ => run_operation(operations[worker], worker))
+      steps = operations[worker]
+      List.filled_by(times, _ => {
+        run_operation(steps[0], worker, (known, edit seen) => take_steps(steps, known, edit seen))
+      })
     })
     .flat_map(outcomes => outcomes)
 }
@@ -136,5 +142,34 @@ test "workers who all find a hot key midway seldom conflict, whichever key comes
   with Advice = Advisor<Text>.new(), Store = Records.new() {
     outcomes = run_workers(List.filled(workers, operation), times: 960 / workers)
     expect outcomes.sum(outcome => outcome.conflicts) < 50
+  }
+}
+
+// Reads the version n of the sequence, and so finds that it writes invoice n too.
+fn write_invoice(known: Known, edit seen: Map<Text, Int>, edit rng: random.Rng) -> Use? {
+  invoice = "invoice {Store.versions(["sequence"])["sequence"]}"
+  if not known.has(:write(invoice)) { return :write(invoice) }
+  seen = Store.versions(["sequence", invoice])
+  _ = tasks.sleep(rng.between(5000, 15_000) * 1us)
+  none
+}
+
+test "workers who each write the next invoice all finish, within a few turns of the queue" {
+  seed = each(1, 2, 3)
+  with Advice = Advisor<Text>.new(Options { allowed_failures: 1 }), Store = Records.new() {
+    by_worker = tasks.map_index(16, worker => {
+      var rng = random.stream(seed, worker)
+      List.filled_by(100, _ => {
+        run_operation(
+          :write("sequence"),
+          worker,
+          (known, edit seen) => write_invoice(known, edit seen, edit rng),
+        )
+      })
+    })
+
+    outcomes = by_worker.flat_map(own => own)
+    expect outcomes.count(outcome => outcome.conflicts + outcome.refusals.size >= 10) == 0
+    expect Store.versions(["sequence"]).values() == [1600]
   }
 }
