@@ -1,5 +1,6 @@
 // Runs operations that find a key midway, one after another, and sees what refusals cost them.
-import contention { Advisor, Report, Reservation }
+import contention { Advisor, Options, Report, Reservation }
+import random
 
 import ./midway_workers { Known, Use }
 
@@ -65,4 +66,41 @@ test "after its allowed failures, an operation that finds a new invoice each tim
   )
 
   expect outcome.attempts == 1
+}
+
+// Each operation writes one of five orders, and finds one of five accounts, which sort first. Each
+// key has a chance of failing an attempt that ends without reserving it.
+data Sales {
+  operations: Size = 10_000,
+  finds_after: Duration,
+  order: F64,
+  account: F64,
+  seed: u64 = 1,
+}
+
+fn Sales.work_lost(self, options: Options = Options {}) -> Duration {
+  var advisor = Advisor<Text>.new(options), outcome = Outcome {}
+  for n in 0..@operations {
+    // An operation has the same luck whatever the options.
+    var rng = random.stream(@seed, n)
+    (order, account) = ("order {rng.below(5)}", "account {rng.below(5)}")
+    operation = Operation { first: :write(order), finds_after: @finds_after }
+    outcome.run(
+      edit advisor,
+      operation,
+      () => :write(account),
+      held => {
+        [(order, @order), (account, @account)]
+          .filter(((key, chance)) => rng.chance(chance) and not held.any(step => step.key == key))
+          .map(((key, _)) => key)
+      },
+    )
+  }
+
+  outcome.lost
+}
+
+test "little work is thrown away for a small risk, or risked on an attempt that's sure to fail" {
+  expect Sales { finds_after: 9ms, order: 0.2, account: 0.2, seed: each(1, 2) }.work_lost() <= 35s
+  expect Sales { finds_after: 1ms, order: 1.0, account: 1.0 }.work_lost() <= 15s
 }
