@@ -104,3 +104,66 @@ test "little work is thrown away for a small risk, or risked on an attempt that'
   expect Sales { finds_after: 9ms, order: 0.2, account: 0.2, seed: each(1, 2) }.work_lost() <= 35s
   expect Sales { finds_after: 1ms, order: 1.0, account: 1.0 }.work_lost() <= 15s
 }
+
+type Allowed = Int where 0 <= it <= 5
+type Tenths = Int where 0 <= it <= 10
+
+test "an operation that finds a new key on each attempt is only abandoned for named keys, and not for ever" (
+  allowed_failures: Allowed,
+  failures: Allowed,
+  finds_after: Tenths,
+  is_read: Bool,
+  are_named: List<Bool>,
+) {
+  var advisor = Advisor<Text>.new(Options { allowed_failures }), outcome = Outcome {}, found = 0
+  named = are_named.first_items(10)
+  hot: List<Text> =
+    ["sequence"] + List.filled_by(named.size, n => n).filter(n => named[n]).map(n => "invoice {n}")
+  for key in hot {
+    for _ in 0..20 {
+      advisor.record(Report { keys: [key], reserved: [], duration: work, conflicts: [key] })
+      advisor.record(Report {
+        keys: [],
+        reads: [key],
+        reserved: [],
+        duration: work,
+        conflicts: [key],
+      })
+    }
+  }
+
+  // No attempt fails, so all but the last are abandoned.
+  operation = Operation { first: :write("sequence"), finds_after: finds_after * 1ms, failures }
+  outcome.run(
+    edit advisor,
+    operation,
+    () => {
+      found += 1
+      if is_read { :read("invoice {found - 1}") } else { :write("invoice {found - 1}") }
+    },
+    _ => [],
+  )
+
+  expect outcome.attempts <= max(allowed_failures - failures, 0) + 1
+  expect outcome.attempts <= (named.find(false) else named.size) + 1
+}
+
+// No saving is ever this large, so keys are only reserved after the allowed failures.
+const plain_retrying = Options { min_saving: F64.max_value() }
+
+test "wherever a key is found, and whatever its risk, the advice loses no more than plain retrying" (
+  finds_after: Tenths,
+  order: Tenths,
+  account: Tenths,
+  seed: u64,
+) {
+  sales = Sales {
+    operations: 2000,
+    finds_after: finds_after * 1ms,
+    order: F64(order) / 10.0,
+    account: F64(account) / 10.0,
+    seed,
+  }
+
+  expect sales.work_lost() <= sales.work_lost(plain_retrying)
+}
