@@ -1,7 +1,7 @@
 # Notes
 
 ## Open questions about the spec
-- What's left of a plan may have a key that comes before a held one, or may need a key exclusively that's held shared. The ticket doesn't say what to do then, and waiting for either could deadlock, against rule 1. So such a request is refused. Is starting again acceptable there, or should a store that can try a reservation without waiting be given the list?
+None.
 
 ## Rules that must always hold
 1. Readers and writers who follow their lists can't deadlock on each other: every list is in the one ascending order of the keys, with no repeats, and what's left to reserve comes after every key that's held.
@@ -22,10 +22,12 @@
 16. I'm never told to take a reservation that I already hold.
 17. With nothing held, what's left to reserve is exactly the ordinary plan.
 18. However many workers use a key, up to README.md's limit, trials of the worse choice cost them only a small share of their operations.
+19. Operations that follow README.md's loop never deadlock, and never abandon an attempt over a key that no conflict has named.
 
 ## Other rules that a user would notice
 - A report says which keys the attempt had reserved, so that its waiting can be charged to keys. It doesn't say how: the waiting goes to a key's readers if the attempt only read it, even if the store took it exclusively.
 - If several reasons to refuse a request apply, it's given the first of these: it holds an unused key, it needs an upgrade, or it's out of order.
+- A key's risk, for `should_start_again`, is its optimistic attempts' lost work divided by 12 more than their number, and rounded down to a microsecond. All that's left to reserve counts, and not just the key that caused the refusal. A negative time counts as none.
 - Where a rule below speaks of a key's attempts, totals, queue, credit, run of conflicts, rush or trials, its readers and its writers each have their own. Its weight, its partners and its links are shared.
 - Two keys clash together when each has conflicts of its own, and most of them were in operations that used the other. That works with a store that names only one key for each conflict.
 - By default, a second of waiting counts half as much as a second of lost work, since a waiter is idle.

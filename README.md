@@ -31,6 +31,7 @@ fn main() {
 | `plan(keys, failures)` | Returns the keys to reserve, in order, for an operation that has failed that many times. They all count as written. |
 | `plan_with_reads(keys, reads, failures)` | The same, for an operation that writes `keys` and reads `reads`. Each item is a `Reservation`, with a `key` and a `mode`, which is `:shared` or `:exclusive`. |
 | `left_to_reserve(keys, reads, failures, held)` | Returns that plan without the reservations that are `held`, for an operation that has found a key midway. It may fail with a `Refusal` (see below). |
+| `should_start_again(keys, reads, failures, held, worked)` | Says whether an attempt that was refused should be abandoned, or go on with what it holds. |
 | `record(report)` | Learns from an attempt. Report successes too. It fails with `BadReport` on a negative time, a reserved or conflicting key that the attempt neither wrote nor read, or a waiting time for a key that it didn't reserve. |
 | `stats_for(key, access)` | Returns the recent attempts, conflicts, lost work and waiting of a tracked key's readers (`:reading`) or writers (`:writing`), and the two estimated costs that their plans go by. |
 | `stats(key)` | Returns the totals of both, with the writers' two costs. |
@@ -94,22 +95,24 @@ fn sell(edit advisor: Advisor<Text>, order: Text) {
   loop {
     started = Clock.monotonic()
     var held = advisor.plan_with_reads(keys, reads: [], failures)
-    var waited = reserve(held), is_refused = false
+    var waited = reserve(held), is_abandoned = false
     loop {
       // This is read again after each new key, since the order may only just have been reserved.
       stock = read_order(order)
       if keys.has(stock) { break }
       keys.push(stock)
       left = advisor.left_to_reserve(keys, reads: [], failures, held) catch _ {
-        is_refused = true
-        break
+        worked = Clock.monotonic() - started - waited
+        is_abandoned = advisor.should_start_again(keys, reads: [], failures, held, worked)
+        if is_abandoned { break }
+        []  // It goes on with what it holds, and leaves the rest optimistic.
       }
 
       waited += reserve(left)
       held += left
     }
 
-    conflicts: List<Text> = if is_refused { [] } else { work_and_commit(keys) }
+    conflicts: List<Text> = if is_abandoned { [] } else { work_and_commit(keys) }
     release(held)
     advisor.record(Report {
       keys: copy keys,
@@ -117,10 +120,10 @@ fn sell(edit advisor: Advisor<Text>, order: Text) {
       duration: Clock.monotonic() - started - waited,
       waited,
       conflicts,
-      has_unnamed_conflict: is_refused,
+      has_unnamed_conflict: is_abandoned,
     })
 
-    if conflicts.is_empty() and not is_refused { return }
+    if conflicts.is_empty() and not is_abandoned { return }
     failures += 1
   }
 }
@@ -156,18 +159,27 @@ The held keys are still weighed with the others, in their groups and in a rush. 
 
 The last two only apply to keys that the plan lists. They're rarer if the keys that you find late come late in the order, and if you give a key that you may write as written from the start.
 
-- **After a refusal, release everything, and start again from an ordinary plan for all of the keys that you now know.** With only the first ones, you could be refused for ever.
-- **Report a refused attempt with `has_unnamed_conflict: true`.** Otherwise it looks as if it got past the hot key that it never reserved.
+Neither has to end the attempt. `should_start_again` has one rule for that: **start again if the attempt has worked for less time than it can expect to lose by going on, and the operation hasn't used up its failures.** What it can expect to lose is the work that an optimistic attempt has lately lost, on average, to the keys that are left. So an attempt of 10 ms with a risk of one in five only starts again in its first 2 ms, and none does over a key that no conflict has named.
+
+- **To go on, reserve nothing from that request,** and report as usual.
+- **To start again, release everything, count a failure, and ask for an ordinary plan for all of the keys that you now know.** With only the first ones, you'd be refused again.
+- **Report an abandoned attempt with `has_unnamed_conflict: true`.** Otherwise it looks as if it got past the hot key that it never reserved.
 - **If what's left has a key that you've already read, read it again once you hold it.** A reservation doesn't protect an earlier read, and a conflict on a reserved key counts against reserving it.
 
 Report each attempt once, with all of its keys and all that it reserved.
+
+The rule guesses wrong in these cases:
+- **It leaves out the queues of the keys that are held.** Starting again always stands in them twice, and going on only does if the attempt fails. So where they're long, it starts again too readily.
+- **It goes by the key's average attempt.** One that's much longer than the others goes on when it should start again, and a much shorter one does the reverse.
+- **It rates the risk too low when it has few conflicts to go by.** Each estimate starts as if 12 attempts had cost nothing, so some attempts go on that are sure to fail, until they've raised it.
+- **After the allowed failures it always goes on,** even without a hot key, and so it always does if none are allowed. That can cost an attempt, and the next one plans for the key. An operation that finds another hot key out of order on every attempt can fail every time.
 
 ## What else a report can say
 **Give each key's waiting if you can,** as in `waited_for: [("stock", 400ms), ("customer 7", 0s)]`. If a report gives any such time, each tracked key is charged exactly its own, and `waited` isn't shared out. A reserved key with no time is charged nothing, an untracked key's time is charged to nobody, and a key that's given twice is charged the sum.
 
 With `waited` alone, the tracked keys that were reserved share it equally. So a key with no queue is charged for a hotter one's, and may stay optimistic until about two attempts in three fail on it.
 
-**Mark a conflict whose key isn't known** with `has_unnamed_conflict: true`, or it looks like a success. It then blames nobody, and counts neither for nor against a key that it left unreserved: that key gains no attempt and no credit, and its run of conflicts isn't broken. The keys that it reserved count it and its waiting as usual, and it counts toward the half-life. The mark changes nothing if `conflicts` names a key too. Use it for a refused attempt too, but leave it off for any other failure that wasn't a conflict.
+**Mark a conflict whose key isn't known** with `has_unnamed_conflict: true`, or it looks like a success. It then blames nobody, and counts neither for nor against a key that it left unreserved: that key gains no attempt and no credit, and its run of conflicts isn't broken. The keys that it reserved count it and its waiting as usual, and it counts toward the half-life. The mark changes nothing if `conflicts` names a key too. Use it for an abandoned attempt too, but leave it off for any other failure that wasn't a conflict.
 
 Nothing is learned from a store that never names a key. Its operations only reserve once they've used up their allowed failures.
 
@@ -244,8 +256,9 @@ Here and below, a key's costs, credit and rush are its readers' if the operation
 - It's in strictly ascending order, and each of its keys comes after every held one. So it never has a key that's held, in either mode.
 - From the allowed number of failures on, each of the operation's keys is either held or listed, and exclusively if it's written.
 - A request is refused exactly in the three cases in the table of refusals, with the first reason that applies.
+- A refused attempt is told to start again exactly when it has failures left, and has worked for less than the sum of the risks of what's left. So there's always something left, and each of those keys is tracked, which takes a conflict that named it. The figure for a key's risk is only tested.
 
-None of this says that an operation finishes. It can still be refused after its allowed failures, and one that finds a different key on each attempt can be refused every time ([REVIEWS.md](REVIEWS.md), bug 1).
+None of this says that an operation finishes. One that goes on after a refusal can still fail, even after its allowed failures.
 
 **Costs**, for a key's readers and for its writers
 - `stats` gives the sums of their totals, with the writers' two costs.
@@ -280,7 +293,7 @@ A report doesn't say how a key was reserved. So a write to a key that was only h
 
 No arithmetic or index in the package can panic. The ranges of the options are checked at run time, when you build them.
 
-The code is generic, and the proofs are checked for Int and Text keys. [proved.stet](proved.stet) has the rules that span many reports, and it follows a heavy key for Int alone. The rules on a request's order and on what's left to reserve are for Int alone too.
+The code is generic, and the proofs are checked for Int and Text keys. [proved.stet](proved.stet) has the rules that span many reports, and it follows a heavy key for Int alone. The rules on a request's order, on what's left to reserve and on starting again are for Int alone too.
 
 ## What's only tested
 The proofs say what the advice is, given the reports. That it works out well for operations that follow it is only tested:
@@ -292,7 +305,7 @@ The proofs say what the advice is, given the reports. That it works out well for
 - Sixteen workers who read a key quickly and sometimes write it slowly lose under 8 s of work in 20,000 operations, against over 30 s if they all count as writers.
 - Few operations queue in a burst, and few fail in a rush. Up to 255 workers follow the advice through fixed and generated bursts, and 32 read a price that's seldom written, in simulated time.
 - Concurrent readers and writers who follow the advice all finish, with no deadlock, and lose far less work than by retrying. This is simulated with the demo's store, with up to 64 workers.
-- Workers who find their keys midway, in any order, and start again when they're refused, all finish with no deadlock. In these tests, an operation finds the same keys on each attempt. When up to 32 workers all find a hot key that way, they have under 50 conflicts in 960 operations.
+- Workers who find their keys midway, in any order, and follow the loop above, all finish with no deadlock. Sixteen who find a new invoice on each attempt take at most ten. Where nothing waits, they lose no more work than by plain retrying, wherever in an attempt the key is found. When up to 32 workers all find a hot key that way, they have under 50 conflicts in 960 operations.
 
 So are these details:
 - The exact `reserve_cost`, which keys a full table forgets, the weights that order `most_contended`, the order of the groups, and which keys become linked. Two plain models check them. One keeps every report of a short run. The other follows six keys through runs of 1,500 reports or more, which fade, evict, fill the windows and reach the limit on credit.

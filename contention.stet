@@ -2,8 +2,9 @@
 //
 // Ask an Advisor for a `plan` before each attempt at an operation, and reserve the keys that it
 // lists, in that order. If it only reads some of them, ask for a `plan_with_reads`, and if it finds
-// another key midway, ask what's `left_to_reserve`. Afterward, `record` how the attempt went. The
-// Advisor holds no locks and reads no clock, so it fits any store.
+// another key midway, ask what's `left_to_reserve`. If that's refused, ask whether it
+// `should_start_again`. Afterward, `record` how the attempt went. The Advisor holds no locks and
+// reads no clock, so it fits any store.
 
 pub module
 
@@ -65,8 +66,8 @@ pub type Mode = shared | exclusive
 // One key of a plan, and how to reserve it.
 pub data Reservation<K: Owned> { key: K, mode: Mode }
 
-// Why an operation can't go on from what it holds. It has to release all of that, and start again
-// from an ordinary plan for the keys that it now knows.
+// Why an operation can't reserve any more while it keeps what it holds. It may go on without, or
+// release all of that and start again from an ordinary plan for the keys that it now knows.
 pub type Refusal =
   // It holds a key that it neither writes nor reads.
   | holds_unused_key
@@ -266,16 +267,7 @@ pub fn Advisor.left_to_reserve(
   holding = Set.of(held.map(hold => hold.key))
   if not Set.of(keys + reads).has_all(holding) { fail :holds_unused_key }
 
-  exclusive = Set.of(held.filter(hold => hold.mode == :exclusive).map(hold => hold.key))
-  prove every key: K {
-    exclusive.has(key) == any hold in held { hold.key == key and hold.mode == :exclusive }
-  }
-
-  left = @plan_with_reads(keys, reads, failures).filter(step => match step.mode {
-    :shared => not holding.has(step.key)
-    :exclusive => not exclusive.has(step.key)
-  })
-
+  left = without_held(@plan_with_reads(keys, reads, failures), held)
   prove left == missing
   prove every step in missing {
     holding.has(step.key) == held.has(Reservation { key: step.key, mode: :shared })
@@ -292,6 +284,56 @@ pub fn Advisor.left_to_reserve(
   if left.any(step => holding.has(step.key)) { fail :needs_upgrade }
   if left.first() is some(next) and held.any(hold => next.key < hold.key) { fail :out_of_order }
   left
+}
+
+// Says whether an attempt that was refused for order or for an upgrade should be abandoned. That's
+// if it has `worked` for less time than it can expect to lose by going on without what's left.
+pub fn Advisor.should_start_again(
+  self,
+  keys: [K],
+  reads: [K],
+  failures: Size,
+  held: [Reservation<K>],
+  worked: Duration,
+) -> Bool {
+  spec missing = @plan_with_reads(keys, reads, failures).filter(step => not is_covered(step, held))
+  claim result
+    == (failures < @options.allowed_failures and max(worked, 0s) < missing.sum(step => @risk(step)))
+
+  // An attempt is never abandoned over a key that no conflict has named, since those aren't
+  // tracked.
+  claim if result {
+    not missing.is_empty() and every step in missing { @stats(step.key) is not none }
+  }
+
+  // If it found a different key each time, it would otherwise start again for ever.
+  if failures >= @options.allowed_failures { return false }
+  left = without_held(@plan_with_reads(keys, reads, failures), held)
+  max(worked, 0s) < left.sum(step => @risk(step))
+}
+
+// The work that an attempt can expect to lose by doing without a reservation.
+fn Advisor.risk(self, step: Reservation<K>) -> Span {
+  access: Access = if step.mode == :shared { :reading } else { :writing }
+  @tracker.get(step.key)?.history.estimate(access).risk() else 0s
+}
+
+fn without_held<K: Key + Copy + Owned>(
+  plan: [Reservation<K>],
+  held: [Reservation<K>],
+) -> List<Reservation<K>> {
+  claim result == plan.filter(step => not is_covered(step, held))
+
+  holding = Set.of(held.map(hold => hold.key))
+  exclusive = Set.of(held.filter(hold => hold.mode == :exclusive).map(hold => hold.key))
+  prove every key: K {
+    exclusive.has(key) == any hold in held { hold.key == key and hold.mode == :exclusive }
+  }
+
+  plan.filter(step => match step.mode {
+    :shared => not holding.has(step.key)
+    :exclusive => not exclusive.has(step.key)
+  })
 }
 
 // Picks the keys of either sort of plan. `keys` are all of the operation's. Those in `only_read`

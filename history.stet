@@ -189,6 +189,10 @@ pub fn Estimate.conflicts(self) -> Int { @optimistic.conflicts + @reserved.confl
 pub fn Estimate.lost(self) -> Duration { @optimistic.lost + @reserved.lost }
 pub fn Estimate.waited(self) -> Duration { @reserved.waited }
 
+// The work that one optimistic attempt can expect to lose to the key. It's less than the cost of
+// retrying, which also counts the attempts that follow.
+pub fn Estimate.risk(self) -> Span { @optimistic.lost / (@optimistic.attempts() + free_attempts) }
+
 // Whether the next reserved attempt can be no part of a trial, even if the totals are halved first.
 pub fn Estimate.is_steadily_reserved(self) -> Bool {
   not @reserved.is_on_trial and @reserved.attempts() >= 2 * few_attempts

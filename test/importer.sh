@@ -28,6 +28,7 @@ fn main() {
   advisor.record(Report { keys, reads, reserved: held, duration: 10ms })
   _ = advisor.stats_for(reads[0], :reading)
   _ = advisor.left_to_reserve(keys, reads, 3, held: advisor.plan_with_reads([], reads, 3))
+  _ = advisor.should_start_again(keys, reads, 0, held: [], worked: 1ms)
 }
 END
 stet prove

@@ -104,6 +104,13 @@ fn wide_holds() {
     fail Wrong { what: "the wrong keys are left" }
   }
 
+  var wary = Advisor<Int>.new()
+  clash = Report<Int> { keys: [0], reserved: [], duration: 10ms, conflicts: [0] }
+  for _ in 0..3 { wary.record(clash) }
+  if not wary.should_start_again(writes, reads, failures: 0, held: plan[100_000..], worked: 1ms) {
+    fail Wrong { what: "an attempt that has barely begun goes on without a hot key" }
+  }
+
   _ = advisor.left_to_reserve(
     writes,
     reads,

@@ -92,6 +92,34 @@ test "of several reasons to refuse, an unused key comes first, and then an upgra
   expect advisor.left_to_reserve(keys, [], 3, [exclusive("b")]) fails :out_of_order
 }
 
+test "a refused attempt starts again while it has worked for less than it can expect to lose" {
+  // Each key has lost 30 ms in 3 attempts, and an estimate starts with 12 that cost nothing.
+  var advisor = after_three(failed(["account"]))
+  for _ in 0..3 { advisor.record(failed(reads: ["tax"])) }
+
+  // The risks of all that's left add up, each for the way that the operation uses its key.
+  (writes, reads, risk): (List<Text>, List<Text>, Duration) =
+    each((["account"], [], 2ms), (["account"], ["tax"], 4ms), (["account", "tax"], [], 2ms))
+
+  (keys, held) = (writes + ["order"], [exclusive("order")])
+  expect advisor.left_to_reserve(keys, reads, 2, held) fails :out_of_order
+  expect advisor.should_start_again(keys, reads, 2, held, worked: risk - 1us)
+  expect not advisor.should_start_again(keys, reads, 2, held, worked: risk)
+  expect not advisor.should_start_again(keys, reads, 3, held, worked: 0s)
+}
+
+test "attempts that got through lower the risk, and a key that's held has none" {
+  var advisor = Advisor<Text>.new()
+  for _ in 0..4 { advisor.record(failed(["price"])) }
+  for _ in 0..4 {
+    advisor.record(Report { ..failed(["price"]), conflicts: [] })
+  }
+
+  expect advisor.should_start_again(["price"], [], 0, [shared("price")], worked: 1999us)
+  expect not advisor.should_start_again(["price"], [], 0, [shared("price")], worked: 2ms)
+  expect not advisor.should_start_again(["price"], [], 0, [exclusive("price")], each(0s, -1s))
+}
+
 test "each refusal says what's wrong" {
   expect "{Refusal.holds_unused_key}".contains("neither writes nor reads")
   expect "{Refusal.needs_upgrade}".contains("holds shared")

@@ -5,7 +5,7 @@ import tasks
 
 import ../demo/store { Records, Store }
 
-shared port Advice = Advisor<Text> { plan_with_reads, left_to_reserve, record }
+shared port Advice = Advisor<Text> { plan_with_reads, left_to_reserve, should_start_again, record }
 
 // One step of an operation. It only knows its first at the start, and finds the others as it goes.
 pub type Use = write(Text) | read(Text)
@@ -26,7 +26,7 @@ pub fn Known.learn(edit self, step: Use) {
   }
 }
 
-data Outcome { conflicts: Int = 0, refusals: List<Refusal> = [] }
+data Outcome { conflicts: Int = 0, restarts: Int = 0, refusals: List<Refusal> = [] }
 
 // This is README.md's loop. `work` notes the version of each key that it uses, and stops at the
 // first use that isn't known yet.
@@ -34,17 +34,19 @@ fn run_operation(first: Use, worker: Int, work: fn(Known, edit Map<Text, Int>) -
   var known = Known {}, outcome = Outcome {}
   known.learn(first)
   loop {
-    failures = outcome.conflicts + outcome.refusals.size
+    failures = outcome.conflicts + outcome.restarts
     started = Clock.monotonic()
     var held = Advice.plan_with_reads(known.writes, known.reads, failures)
     var holds = held.map(step => store.reserve(step.key, step.mode, worker))
-    var waited = Clock.monotonic() - started, seen = Map<Text, Int>(), is_refused = false
+    var waited = Clock.monotonic() - started, seen = Map<Text, Int>(), is_abandoned = false
     while work(known, edit seen) is some(found) {
       known.learn(found)
       left = Advice.left_to_reserve(known.writes, known.reads, failures, held) catch why {
         outcome.refusals.push(why)
-        is_refused = true
-        break
+        worked = Clock.monotonic() - started - waited
+        is_abandoned = Advice.should_start_again(known.writes, known.reads, failures, held, worked)
+        if is_abandoned { break }
+        []
       }
 
       joined = Clock.monotonic()
@@ -54,7 +56,7 @@ fn run_operation(first: Use, worker: Int, work: fn(Known, edit Map<Text, Int>) -
     }
 
     writes = known.writes.filter(key => seen.has(key))
-    conflicts: List<Text> = if is_refused { [] } else { Store.commit(seen, writes, worker) }
+    conflicts: List<Text> = if is_abandoned { [] } else { Store.commit(seen, writes, worker) }
     holds.clear()
     Advice.record(Report {
       keys: known.writes,
@@ -63,10 +65,11 @@ fn run_operation(first: Use, worker: Int, work: fn(Known, edit Map<Text, Int>) -
       duration: Clock.monotonic() - started - waited,
       waited,
       conflicts,
-      has_unnamed_conflict: is_refused,
+      has_unnamed_conflict: is_abandoned,
     })
 
-    if not conflicts.is_empty() { outcome.conflicts += 1 } else if not is_refused { return outcome }
+    if conflicts.is_empty() and not is_abandoned { return outcome }
+    if is_abandoned { outcome.restarts += 1 } else { outcome.conflicts += 1 }
   }
 }
 
@@ -94,18 +97,44 @@ fn run_workers(operations: [List<Use>], times: Size) -> List<Outcome> {
     .flat_map(outcomes => outcomes)
 }
 
-test "of two who find each other's key, one starts again, and both finish" {
-  with Advice = Advisor<Text>.new(Options { allowed_failures: 0 }), Store = Records.new() {
-    expect run_workers([[:write("a"), :write("b")], [:write("b"), :write("a")]], times: 1)
-      == [Outcome {}, Outcome { refusals: [:out_of_order] }]
+// An advisor that lists these keys for readers and writers, and expects an attempt to lose 5 ms
+// to each.
+fn knowing_of(hot: [Text], options: Options = Options {}) -> Advisor<Text> {
+  var advisor = Advisor<Text>.new(options)
+  for key in hot {
+    clash = Report<Text> { keys: [key], reserved: [], duration: 10ms, conflicts: [key] }
+    for _ in 0..12 {
+      advisor.record(clash)
+      advisor.record(Report { ..clash, keys: [], reads: [key] })
+    }
+  }
+
+  advisor
+}
+
+const crossing: List<List<Use>> = [[:write("a"), :write("b")], [:write("b"), :write("a")]]
+const repricing: List<Use> = [:read("price"), :write("price")]
+
+test "of two who find each other's hot key, one starts again, and both finish" {
+  with Advice = knowing_of(["a", "b"]), Store = Records.new() {
+    expect run_workers(crossing, times: 1)
+      == [Outcome {}, Outcome { restarts: 1, refusals: [:out_of_order] }]
   }
 }
 
-test "two who share a key and then write it both start again, and both finish" {
-  repricing: List<Use> = [:read("price"), :write("price")]
-  with Advice = Advisor<Text>.new(Options { allowed_failures: 0 }), Store = Records.new() {
+test "two who share a hot key and then write it both start again, and both finish" {
+  with Advice = knowing_of(["price"]), Store = Records.new() {
     expect run_workers([repricing, repricing], times: 1)
-      == List.filled(2, Outcome { refusals: [:needs_upgrade] })
+      == List.filled(2, Outcome { restarts: 1, refusals: [:needs_upgrade] })
+  }
+}
+
+test "two who go on after their refusals have one conflict between them, and both finish" {
+  with Advice = Advisor<Text>.new(Options { allowed_failures: 0 }), Store = Records.new() {
+    expect run_workers(crossing, times: 1)
+      == [Outcome {}, Outcome { conflicts: 1, refusals: [:out_of_order] }]
+    expect run_workers([repricing, repricing], times: 1)
+      == [1, 0].map(conflicts => Outcome { conflicts, refusals: [:needs_upgrade] })
   }
 }
 
@@ -119,12 +148,16 @@ test "workers who find their keys in any order all finish, and no write is lost"
   ]
 
   allowed_failures = each(0, 2)
-  with Advice = Advisor<Text>.new(Options { allowed_failures }), Store = Records.new() {
+  hot: List<Text> = each([], ["a", "b", "c"])
+  with Advice = knowing_of(hot, Options { allowed_failures }), Store = Records.new() {
     simulate(only: [], () => {
       for outcome in run_workers(operations, times: 4) {
         // It only asks when it finds a key, and never forgets one, so each can be refused once.
         expect outcome.refusals.size <= 2 and not outcome.refusals.has(:holds_unused_key)
-        expect outcome.conflicts <= allowed_failures
+
+        // After its allowed failures, it only fails if it went on after a refusal.
+        went_on = outcome.refusals.size - outcome.restarts
+        expect outcome.conflicts + outcome.restarts <= allowed_failures + went_on
       }
     })
 
@@ -169,7 +202,7 @@ test "workers who each write the next invoice all finish, within a few turns of 
     })
 
     outcomes = by_worker.flat_map(own => own)
-    expect outcomes.count(outcome => outcome.conflicts + outcome.refusals.size >= 10) == 0
+    expect outcomes.count(outcome => outcome.conflicts + outcome.restarts >= 10) == 0
     expect Store.versions(["sequence"]).values() == [1600]
   }
 }

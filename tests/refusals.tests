@@ -30,7 +30,9 @@ fn Outcome.run(
     if not known.has(found) {
       known.learn(found)
       held += advisor.left_to_reserve(known.writes, known.reads, failures, held) catch _ {
-        is_abandoned = true
+        is_abandoned = advisor.should_start_again(
+          known.writes, known.reads, failures, held, operation.finds_after,
+        )
         []
       }
     }
