@@ -169,3 +169,46 @@ test "wherever a key is found, and whatever its risk, the advice loses no more t
 
   expect sales.work_lost() <= sales.work_lost(plain_retrying)
 }
+
+// A reader and a writer of the price take turns. The reader fails unless it reserves the price,
+// and `is_failing` says whether a writer does if it doesn't hold it exclusively.
+fn conflicts_of_writers(
+  writer: Operation,
+  turns: Size,
+  options: Options,
+  is_failing: fn() -> Bool,
+) -> Int {
+  var advisor = Advisor<Text>.new(options), readers = Outcome {}, writers = Outcome {}
+  for _ in 0..turns {
+    readers.run(
+      edit advisor,
+      Operation { first: :read("price") },
+      () => :read("price"),
+      held => {
+        if held.is_empty() { ["price"] } else { [] }
+      },
+    )
+
+    writers.run(
+      edit advisor,
+      writer,
+      () => :write("price"),
+      held => {
+        if not held.any(step => step.mode == :exclusive) and is_failing() { ["price"] } else { [] }
+      },
+    )
+  }
+
+  writers.conflicts
+}
+
+test "a key is reserved for writers who first hold it shared, if a third of them fail" {
+  var exposed = 0
+  writer = Operation { first: :read("price"), finds_after: 100us }
+  conflicts = conflicts_of_writers(writer, 10_000, Options { allowed_failures: each(3, 1) }, () => {
+    exposed += 1
+    exposed % 3 == 0
+  })
+
+  expect conflicts <= 500
+}
