@@ -170,15 +170,18 @@ test "wherever a key is found, and whatever its risk, the advice loses no more t
   expect sales.work_lost() <= sales.work_lost(plain_retrying)
 }
 
+// `listed` counts the turns in which a writer's first plan would have had the price.
+data Writers { conflicts: Int, listed: Int }
+
 // A reader and a writer of the price take turns. The reader fails unless it reserves the price,
 // and `is_failing` says whether a writer does if it doesn't hold it exclusively.
-fn conflicts_of_writers(
+fn take_turns(
   writer: Operation,
   turns: Size,
   options: Options,
   is_failing: fn() -> Bool,
-) -> Int {
-  var advisor = Advisor<Text>.new(options), readers = Outcome {}, writers = Outcome {}
+) -> Writers {
+  var advisor = Advisor<Text>.new(options), readers = Outcome {}, writers = Outcome {}, listed = 0
   for _ in 0..turns {
     readers.run(
       edit advisor,
@@ -189,6 +192,7 @@ fn conflicts_of_writers(
       },
     )
 
+    listed += advisor.plan(["price"], failures: 0).size
     writers.run(
       edit advisor,
       writer,
@@ -199,16 +203,33 @@ fn conflicts_of_writers(
     )
   }
 
-  writers.conflicts
+  Writers { conflicts: writers.conflicts, listed }
 }
 
 test "a key is reserved for writers who first hold it shared, if a third of them fail" {
   var exposed = 0
   writer = Operation { first: :read("price"), finds_after: 100us }
-  conflicts = conflicts_of_writers(writer, 10_000, Options { allowed_failures: each(3, 1) }, () => {
+  writers = take_turns(writer, 10_000, Options { allowed_failures: each(3, 1) }, () => {
     exposed += 1
     exposed % 3 == 0
   })
 
-  expect conflicts <= 500
+  expect writers.conflicts <= 500
+}
+
+type AtLeastOne = Int where 1 <= it <= 5
+type Often = Int where 40 <= it <= 100
+
+test "a key with no queue is listed for writers who often fail, however they came to write it" (
+  first_reads: Bool,
+  finds_after: Tenths,
+  allowed_failures: AtLeastOne,
+  percent_failing: Often,
+  seed: u64,
+) {
+  var rng = random.new(seed)
+  first: Use = if first_reads { :read("price") } else { :write("price") }
+  writer = Operation { first, finds_after: finds_after * 1ms }
+  options = Options { allowed_failures }
+  expect take_turns(writer, 2000, options, () => rng.below(100) < percent_failing).listed >= 1800
 }
