@@ -23,9 +23,11 @@ None.
 17. With nothing held, what's left to reserve is exactly the ordinary plan.
 18. However many workers use a key, up to README.md's limit, trials of the worse choice cost them only a small share of their operations.
 19. Operations that follow README.md's loop never deadlock, and never abandon an attempt over a key that no conflict has named.
+20. A write that I report under only a shared hold never counts as a writer's reserved attempt.
 
 ## Other rules that a user would notice
-- A report says which keys the attempt had reserved, so that its waiting can be charged to keys. It doesn't say how: the waiting goes to a key's readers if the attempt only read it, even if the store took it exclusively.
+- The waiting for a key goes to its readers if the attempt only read it, even if the store took it exclusively.
+- A key that's in both `reserved` and `held_shared` counts as only held shared. If it's written, it counts as unreserved in every rule below, except that it takes its share of `waited`, and is one of the attempt's tracked keys that were reserved.
 - If several reasons to refuse a request apply, it's given the first of these: it holds an unused key, it needs an upgrade, or it's out of order.
 - A key's risk, for `should_start_again`, is its optimistic attempts' lost work divided by 12 more than their number, and rounded down to a microsecond. All that's left to reserve counts, and not just the key that caused the refusal. A negative time counts as none.
 - Where a rule below speaks of a key's attempts, totals, queue, credit, run of conflicts, rush or trials, its readers and its writers each have their own. Its weight, its partners and its links are shared.

@@ -84,7 +84,7 @@ A store with no shared reservations can take each one as exclusive.
 A tracked key has two estimates, one from the attempts that only read it and one from those that wrote it. So it may be reserved for its writers while its readers stay optimistic, or the reverse. It's still one key, with one place in the table, one weight and one set of links, and its two estimates are forgotten together.
 
 ## Finding a key midway
-A sale may only learn which stock it needs by reading its order. Ask `left_to_reserve` then, with all of the keys that are now known and all that's held.
+A sale may only learn which stock it needs by reading its order, or find that it has to change a price that it meant only to read. Ask `left_to_reserve` then, with all of the keys that are now known and all that's held.
 
 ```stet
 import local/contention { Advisor, Report, Reservation }
@@ -92,18 +92,19 @@ import local/contention { Advisor, Report, Reservation }
 fn sell(edit advisor: Advisor<Text>, order: Text) {
   // The keys are kept between attempts, so that a new start plans for all that have been found.
   var keys: List<Text> = [order], failures = 0
+  reads: List<Text> = ["price"]
   loop {
     started = Clock.monotonic()
-    var held = advisor.plan_with_reads(keys, reads: [], failures)
+    var held = advisor.plan_with_reads(keys, reads, failures)
     var waited = reserve(held), is_abandoned = false
     loop {
       // This is read again after each new key, since the order may only just have been reserved.
-      stock = read_order(order)
-      if keys.has(stock) { break }
-      keys.push(stock)
-      left = advisor.left_to_reserve(keys, reads: [], failures, held) catch _ {
+      written = read_order(order)
+      if keys.has(written) { break }
+      keys.push(written)
+      left = advisor.left_to_reserve(keys, reads, failures, held) catch _ {
         worked = Clock.monotonic() - started - waited
-        is_abandoned = advisor.should_start_again(keys, reads: [], failures, held, worked)
+        is_abandoned = advisor.should_start_again(keys, reads, failures, held, worked)
         if is_abandoned { break }
         []  // It goes on with what it holds, and leaves the rest optimistic.
       }
@@ -112,11 +113,13 @@ fn sell(edit advisor: Advisor<Text>, order: Text) {
       held += left
     }
 
-    conflicts: List<Text> = if is_abandoned { [] } else { work_and_commit(keys) }
+    conflicts: List<Text> = if is_abandoned { [] } else { work_and_commit(keys, reads) }
     release(held)
     advisor.record(Report {
       keys: copy keys,
+      reads,
       reserved: held.map(step => step.key),
+      held_shared: held.filter(step => step.mode == :shared).map(step => step.key),
       duration: Clock.monotonic() - started - waited,
       waited,
       conflicts,
@@ -128,8 +131,8 @@ fn sell(edit advisor: Advisor<Text>, order: Text) {
   }
 }
 
-// These four stand for your store. `reserve` returns how long it queued, and `work_and_commit`
-// returns the keys that conflicted.
+// These four stand for your store. `reserve` returns how long it queued, `read_order` the other key
+// to write, and `work_and_commit` the keys that conflicted.
 fn reserve(steps: [Reservation<Text>]) -> Duration {
   for step in steps { Console.print("{step.key} {step.mode}") }
   0s
@@ -137,7 +140,7 @@ fn reserve(steps: [Reservation<Text>]) -> Duration {
 
 fn release(_held: [Reservation<Text>]) {}
 fn read_order(_order: Text) -> Text { "stock" }
-fn work_and_commit(_keys: [Text]) -> List<Text> { [] }
+fn work_and_commit(_keys: [Text], _reads: [Text]) -> List<Text> { [] }
 
 fn main() {
   var advisor = Advisor<Text>.new()
@@ -164,6 +167,7 @@ Neither has to end the attempt. `should_start_again` has one rule for that: **st
 - **To go on, reserve nothing from that request,** and report as usual.
 - **To start again, release everything, count a failure, and ask for an ordinary plan for all of the keys that you now know.** With only the first ones, you'd be refused again.
 - **Report an abandoned attempt with `has_unnamed_conflict: true`.** Otherwise it looks as if it got past the hot key that it never reserved.
+- **Report the keys that it only held shared in `held_shared`.** Otherwise a write to one counts as reserved, and its conflicts count against reserving the key.
 - **If what's left has a key that you've already read, read it again once you hold it.** A reservation doesn't protect an earlier read, and a conflict on a reserved key counts against reserving it.
 
 Report each attempt once, with all of its keys and all that it reserved.
@@ -178,6 +182,8 @@ The rule guesses wrong in these cases:
 **Give each key's waiting if you can,** as in `waited_for: [("stock", 400ms), ("customer 7", 0s)]`. If a report gives any such time, each tracked key is charged exactly its own, and `waited` isn't shared out. A reserved key with no time is charged nothing, an untracked key's time is charged to nobody, and a key that's given twice is charged the sum.
 
 With `waited` alone, the tracked keys that were reserved share it equally. So a key with no queue is charged for a hotter one's, and may stay optimistic until about two attempts in three fail on it.
+
+**Say which keys were only held shared,** as in `held_shared: ["price"]`, if the attempt may have written one. Such a hold doesn't protect a write, so the attempt counts as optimistic for the key's writers. **Its waiting for that key is charged to nobody:** not to the key's readers, its writers or its weight. The key still takes its share of `waited`, so no other key is charged for it. A key that was only read counts as reserved, as usual. You needn't give these keys in `reserved` too.
 
 **Mark a conflict whose key isn't known** with `has_unnamed_conflict: true`, or it looks like a success. It then blames nobody, and counts neither for nor against a key that it left unreserved: that key gains no attempt and no credit, and its run of conflicts isn't broken. The keys that it reserved count it and its waiting as usual, and it counts toward the half-life. The mark changes nothing if `conflicts` names a key too. Use it for an abandoned attempt too, but leave it off for any other failure that wasn't a conflict.
 
@@ -274,18 +280,17 @@ The last two rules need the key to be tracked throughout. The two bounds on the 
 - A new advisor tracks nothing. A report never starts tracking a key that its conflict didn't name, and never raises such a key's conflicts or lost work, for its readers or its writers.
 - A report adds one attempt to each of its keys that's tracked afterward, with that key's share of the lost work and of the waiting. That goes to the key's readers if it was only read, and otherwise to its writers. The key's other estimate only fades, and so do other keys' totals. A named key may have been forgotten first, and begun anew with both estimates blank.
 - The one exception is a marked conflict that names no key. A key that it left unreserved keeps its totals, its credit and its run of conflicts, apart from fading.
+- A key that's written, and reported as only held shared, counts as unreserved. Its writers gain no reserved attempt, and none of its waiting.
 - If a report gives each key's waiting, a key's share is the sum of its own times, and its `waited` grows by no more than that. That its weight, which orders `most_contended`, grows by just its own time and lost work is only tested.
 - If the table has a free place for each key that a conflict names, they're all tracked, and only fading forgets a key. If it hasn't, at least one of them is tracked.
 - An estimate's totals, including its waiting, are halved once in each half-life, and when it has had 256 attempts, apart from those that a trial spares, as [NOTES.md](NOTES.md) sets out.
 - While a trial keeps a choice's totals, and they have fewer than 64 attempts, no number of attempts at the other choice changes them. Which attempts count as a trial's waste is only tested.
 - A report is refused exactly in the cases that are listed for `record`, and then changes nothing.
 
-A report doesn't say how a key was reserved. So a write to a key that was only held shared counts as reserved, and its conflict counts against reserving the key for writers ([REVIEWS.md](REVIEWS.md), bug 2).
-
 **Space**
 - At most `capacity` keys are tracked, each with at most `max_partners` partners.
 - `most_contended()` lists each tracked key once, and never a lighter before a heavier. A key's exact weight is only tested.
-- After any reports at all, a key is tracked if it has lately cost more than 2 / `capacity` of all the lost work and waiting. Both sides fade, and a key's waiting only counts while it's tracked. Where a report gives each key's time, those count in place of `waited`. This allows a microsecond of rounding for each key in a report and each half-life, and stops if the total ever passes 36,000 years.
+- After any reports at all, a key is tracked if it has lately cost more than 2 / `capacity` of all the lost work and waiting. Both sides fade, and a key's waiting only counts while it's tracked, and not for a write under a shared hold. Where a report gives each key's time, those count in place of `waited`. This allows a microsecond of rounding for each key in a report and each half-life, and stops if the total ever passes 36,000 years.
 
 **Groups**
 - `groups()` gives exactly the sets of two or more keys that links connect, each in order, and no key is in two. With a `max_partners` of 1 they're pairs, and with 0 there are none.
@@ -299,6 +304,7 @@ The code is generic, and the proofs are checked for Int and Text keys. [proved.s
 The proofs say what the advice is, given the reports. That it works out well for operations that follow it is only tested:
 - Keys whose optimistic attempts all fail are reserved however long their queue is, a key with a long queue stays optimistic if most attempts get through, and a cooled one is released. Operations follow the advice through fixed and generated rushes, on up to 100 keys, and on up to four if as few as one conflict in ten names a key.
 - Trials cost little. Up to 1,000 workers reserve keys that fail half of the time or more in at least 90% of their first plans, and one that always fails in 95%. If few attempts fail, trying a queue takes at most 5% of their time, within the limits under "Trials". A key that has cooled and a queue that has gone are both noticed.
+- A key with no queue is listed for writers who often fail on it, also if they first held it shared.
 - A key with no queue that often fails is reserved beside a long queue, if reports give each key's waiting.
 - Long operations that always fail are reserved, and short ones don't queue, if one kind only reads the key and the other writes it, or each has its own advisor.
 - Among a key's writers, its readers get the advice that writers would get alone, and the reverse.

@@ -57,6 +57,9 @@ pub data Report<K: Owned> {
   has_unnamed_conflict: Bool = false,
   // The keys that it read. One that's in `keys` too counts as written.
   reads: List<K> = [],
+  // The keys that it only held shared, whether or not they're in `reserved` too. If it wrote one,
+  // that counts as an optimistic attempt, and the key's waiting is charged to nobody.
+  held_shared: List<K> = [],
 }
 
 // Any number of operations may hold a key shared at once, and one that holds it exclusively is
@@ -563,8 +566,9 @@ pub fn Advisor.record(edit self, report: Report<K>) fails BadReport {
     == (report.duration >= 0s
       and report.waited >= 0s
       and (every key in report.reserved { report.uses_key(key) })
+      and (every key in report.held_shared { report.uses_key(key) })
       and (every key in report.conflicts { report.uses_key(key) })
-      and (every (key, time) in report.waited_for { time >= 0s and report.reserved.has(key) }))
+      and (every (key, time) in report.waited_for { time >= 0s and report.holds_key(key) }))
 
   claim if fails { identical(self, old self) } else { identical(@options, old @options) }
   claim every key: K { report.conflicts.has(key) or @is_spared(key, old self) }
@@ -579,7 +583,14 @@ pub fn Advisor.record(edit self, report: Report<K>) fails BadReport {
   // A conflict with no known key counts neither for nor against a key that it left unreserved.
   claim if succeeds and report.has_unnamed_conflict and report.conflicts.is_empty() {
     every key: K {
-      report.reserved.has(key) or @history(key) == (old self).aged_history(key)
+      report.protects(key) or @history(key) == (old self).aged_history(key)
+    }
+  }
+
+  // A write under only a shared hold never counts as a writer's reserved attempt.
+  claim if succeeds {
+    every key in report.held_shared {
+      not report.keys.has(key) or @has_no_more_reserved_writes(key, old self)
     }
   }
 
@@ -648,11 +659,15 @@ pub fn Advisor.record(edit self, report: Report<K>) fails BadReport {
   only_read = keys_only_read(report.keys, report.reads)
   keys = Set.of(report.keys).union(only_read)
   prove every key: K { keys.has(key) == report.uses_key(key) }
-  reserved = Set.of(report.reserved)
+  held = report.held()
   named = Set.of(report.conflicts)
-  if not keys.has_all(reserved) { fail :reserved_unused_key }
+  if not keys.has_all(held) { fail :reserved_unused_key }
   if not keys.has_all(named) { fail :conflict_on_unused_key }
-  waited_for = report.checked_waits(reserved)
+  waited_for = report.checked_waits(held)
+
+  // Others may hold a key shared too, so that does nothing for a write.
+  reserved = held.difference(Set.of(report.held_shared).difference(only_read))
+  prove every key: K { reserved.has(key) == report.protects(key) }
 
   // A Duration counts microseconds. Faster work would seem free to repeat if it counted as none.
   work = max(duration, 1us)
@@ -663,6 +678,7 @@ pub fn Advisor.record(edit self, report: Report<K>) fails BadReport {
   attempt = Attempt {
     keys: counted,
     only_read,
+    held,
     reserved,
     advised: @advice_for(report),
     named,
@@ -674,6 +690,8 @@ pub fn Advisor.record(edit self, report: Report<K>) fails BadReport {
 
   @age()
   spec aged = self
+  prove report.cost() >= 0
+  prove every key: K { aged.lead(key) <= 0 or aged.history(key) is not none }
   @admit(attempt.named, attempt.lost_each)
   spec admitted = self
   @note_visits(attempt)
@@ -690,6 +708,12 @@ pub fn Advisor.record(edit self, report: Report<K>) fails BadReport {
       or @waiting(key) <= (old self).waiting(key) + report.own_waiting(key)
   } by {
     is_own_waiting(self, old self, key, report, advised)
+  }
+
+  prove every key in report.held_shared {
+    not report.keys.has(key) or @has_no_more_reserved_writes(key, old self)
+  } by {
+    is_no_reserved_write(self, old self, key, report, advised)
   }
 
   prove every key: K { @has_left_others_alone(key, report, old self) } by {
@@ -725,6 +749,8 @@ data Attempt<K: Key + Copy + Owned> {
   // The keys that it counts for or against.
   keys: Set<K>,
   only_read: Set<K>,
+  // The keys that it queued for, and those of them that it held strongly enough for its use.
+  held: Set<K>,
   reserved: Set<K>,
   // The keys that a first plan would have listed just before the report, if that matters.
   advised: Set<K>,
@@ -741,13 +767,21 @@ data Attempt<K: Key + Copy + Owned> {
 fn Advisor.advice_for(self, report: Report<K>) -> Set<K> {
   only_read = keys_only_read(report.keys, report.reads)
   has_waited = report.waited > 0s or report.waited_for.any(((_, time)) => time > 0s)
-  may_be_trying_queue = has_waited and report.reserved.any(key => {
+  may_be_trying_queue = has_waited and report.held().any(key => {
     @tracker.get(key) is some(seen)
       and not seen.history.estimate(access_to(key, only_read)).is_steadily_reserved()
   })
 
   if report.conflicts.is_empty() and not may_be_trying_queue { return Set() }
   @worth_reserving(@tracked(report.keys + report.reads), only_read)
+}
+
+fn Report.held<K: Key + Copy + Owned>(self) -> Set<K> {
+  claim every key: K { result.has(key) == @holds_key(key) }
+
+  var held = Set.of(@reserved)
+  held.extend(@held_shared)
+  held
 }
 
 // Adds up the times that are given for each key.
@@ -768,7 +802,7 @@ fn Report.checked_waits<K: Key + Copy + Owned>(self, reserved: Set<K>) -> Map<K,
   totals
 }
 
-// How long the attempt queued for one of the `queues` tracked keys that it reserved.
+// How long the attempt queued for one of the `queues` tracked keys that it held.
 fn Attempt.waiting(self, key: K, queues: Size) -> Span {
   // If nothing says which key it queued for, that's unlikely to be an untracked one.
   if @waited_for.is_empty() { share(@waited, queues) } else { @waited_for.get(key) else 0s }
@@ -795,12 +829,14 @@ fn Advisor.admit(edit self, named: Set<K>, lost: Span) {
 }
 
 fn Advisor.note_visits(edit self, attempt: Attempt<K>) {
+  proved require every key in attempt.reserved { attempt.held.has(key) }
+
   claim @has_no_new_partner(old self)
   claim identical(@options, old @options) and @reports_since_fading == old @reports_since_fading
   claim @has_visited(old self, attempt, key => attempt.keys.has(key))
   claim @has_charged(old self, attempt.most_waiting(), key => (old self).waiting_of(key, attempt))
 
-  queues = attempt.reserved.count(key => @tracker.entries.has(key))
+  queues = attempt.held.count(key => @tracker.entries.has(key))
   spec var charged = List<K>()
   for key in attempt.keys {
     invariant identical(@options, old @options)
@@ -836,11 +872,8 @@ fn Advisor.note_visits(edit self, attempt: Attempt<K>) {
   }
 
   prove charged.size <= queues by {
-    pigeonhole(
-      charged,
-      key => key,
-      attempt.reserved.keys().filter(key => (old @tracker.entries).has(key)),
-    )
+    prove every key in charged { attempt.held.has(key) and (old @tracker.entries).has(key) }
+    fewer_than_counted(charged, attempt.held, key => (old @tracker.entries).has(key))
   }
 
   proof waiting_adds_up(attempt, charged, queues)
@@ -1246,7 +1279,8 @@ pub spec fn Advisor.aged_lead(self, key: K) -> Int {
 pub spec fn Report.cost(self) -> Int {
   lost = if @conflicts.is_empty() { 0 } else { max(@duration.micros(), 0) + @conflicts.size }
   if not @waited_for.is_empty() { return lost + @waited_for.sum(((_, time)) => time.micros()) }
-  lost + if @reserved.is_empty() { 0 } else { max(@waited.micros(), 0) + @reserved.size }
+  held = @reserved.size + @held_shared.size
+  lost + if held == 0 { 0 } else { max(@waited.micros(), 0) + held }
 }
 
 // A key's share of the report that was just recorded. Only a tracked key is charged for waiting.
@@ -1289,14 +1323,30 @@ pub spec fn Report.uses_key<K: Key + Copy + Owned>(self, key: K) -> Bool {
   @keys.has(key) or @reads.has(key)
 }
 
+pub spec fn Report.holds_key<K: Key + Copy + Owned>(self, key: K) -> Bool {
+  @reserved.has(key) or @held_shared.has(key)
+}
+
+// Whether a key counts as reserved. One that was written has to have been held exclusively.
+pub spec fn Report.protects<K: Key + Copy + Owned>(self, key: K) -> Bool {
+  if @held_shared.has(key) { not @keys.has(key) } else { @reserved.has(key) }
+}
+
+// Whether a key's writers have gained no reserved attempt, lost work or waiting since `before`.
+spec fn Advisor.has_no_more_reserved_writes(self, key: K, before: Advisor<K>) -> Bool {
+  now = @estimate(key, :writing)?.totals(is_reserved: true) else return true
+  then = before.estimate(key, :writing)?.totals(is_reserved: true) else (0, 0, 0s, 0s)
+  now.0 <= then.0 and now.1 <= then.1 and now.2 <= then.2 and now.3 <= then.3
+}
+
 spec fn Report.counts_for<K: Key + Copy + Owned>(self, key: K) -> Bool {
-  @uses_key(key) and (@reserved.has(key) or not @has_unnamed_conflict or not @conflicts.is_empty())
+  @uses_key(key) and (@protects(key) or not @has_unnamed_conflict or not @conflicts.is_empty())
 }
 
 // What a report says about one of its keys.
 spec fn Advisor.visit(self, key: K, report: Report<K>, advised: Set<K>) -> Visit {
   work = max(report.duration, 1us)
-  queues = Set.of(report.reserved).count(other => @tracker.entries.has(other))
+  queues = report.held().count(other => @tracker.entries.has(other))
   waited = if report.waited_for.is_empty() {
     share(max(report.waited, 0s), queues)
   } else {
@@ -1305,12 +1355,12 @@ spec fn Advisor.visit(self, key: K, report: Report<K>, advised: Set<K>) -> Visit
 
   Visit {
     access: if report.reads.has(key) and not report.keys.has(key) { :reading } else { :writing },
-    was_reserved: report.reserved.has(key),
+    was_reserved: report.protects(key),
     got_through: report.conflicts.is_empty(),
     duration: work,
-    waited: if report.reserved.has(key) { waited } else { 0s },
+    waited: if report.protects(key) { waited } else { 0s },
     lost: if report.conflicts.has(key) { share(work, Set.of(report.conflicts).size) } else { none },
     queues,
-    is_against_advice: advised.has(key) != report.reserved.has(key),
+    is_against_advice: advised.has(key) != report.protects(key),
   }
 }

@@ -56,7 +56,7 @@ spec fn Advisor.has_visited(
 }
 
 spec fn Advisor.visit_in(self, key: K, attempt: Attempt<K>) -> Visit {
-  queues = attempt.reserved.count(other => @tracker.entries.has(other))
+  queues = attempt.held.count(other => @tracker.entries.has(other))
   Visit {
     access: access_to(key, attempt.only_read),
     was_reserved: attempt.reserved.has(key),
@@ -81,11 +81,12 @@ spec fn Attempt.lost_by(self, key: K) -> Int { Int(@named.has(key)) * @lost_each
 
 spec fn Attempt.most_waiting(self) -> Int {
   if not @waited_for.is_empty() { return @waited_for.values().sum(time => time.micros()) }
-  if @reserved.is_empty() { 0 } else { @waited.micros() + @reserved.size }
+  if @held.is_empty() { 0 } else { @waited.micros() + @held.size }
 }
 
 spec fn Attempt.is_of(self, report: Report<K>) -> Bool {
-  identical(@reserved, Set.of(report.reserved))
+  identical(@held, report.held())
+    and (every key: K { @reserved.has(key) == report.protects(key) })
     and identical(@named, Set.of(report.conflicts))
     and (every key: K {
       @only_read.has(key) == (report.reads.has(key) and not report.keys.has(key))
@@ -106,9 +107,21 @@ spec fn are_totals_of<K: Key + Copy + Owned>(totals: Map<K, Span>, times: [(K, D
     }
 }
 
+proof fn fewer_than_counted<K: Key + Copy + Owned>(
+  keys: [K],
+  among: Set<K>,
+  counts: fn(K) -> Bool,
+) {
+  require keys.all_distinct(key => key), every key in keys { among.has(key) and counts(key) }
+
+  claim keys.size <= among.count(counts)
+
+  pigeonhole(keys, key => key, among.keys().filter(counts))
+}
+
 // Distinct keys are charged no more in all than the attempt waited, with room for rounding.
 proof fn waiting_adds_up<K: Key + Copy + Owned>(attempt: Attempt<K>, keys: [K], queues: Size) {
-  require keys.all_distinct(key => key), keys.size <= queues <= attempt.reserved.size
+  require keys.all_distinct(key => key), keys.size <= queues <= attempt.held.size
 
   claim keys.sum(key => attempt.waiting(key, queues).micros()) <= attempt.most_waiting()
 
@@ -164,7 +177,7 @@ proof fn same_visits<K: Key + Ordered + Copy + Owned>(
   attempt: Attempt<K>,
   report: Report<K>,
 ) {
-  require Set.of(report.reserved) returns _, Set.of(report.conflicts) returns _
+  require report.held() returns _, Set.of(report.conflicts) returns _
   require attempt.is_of(report)
   require every key: K { (now.history(key) is none) == (before.history(key) is none) }
 
@@ -214,6 +227,18 @@ proof fn is_own_waiting<K: Key + Ordered + Copy + Owned>(
 
   claim report.waited_for.is_empty()
     or now.waiting(key) <= before.waiting(key) + report.own_waiting(key)
+}
+
+proof fn is_no_reserved_write<K: Key + Ordered + Copy + Owned>(
+  now: Advisor<K>,
+  before: Advisor<K>,
+  key: K,
+  report: Report<K>,
+  advised: Set<K>,
+) {
+  require now.has_learned_if_tracked(key, report, advised, before)
+
+  claim report.protects(key) or now.has_no_more_reserved_writes(key, before)
 }
 
 proof fn others_are_left_alone<K: Key + Ordered + Copy + Owned>(

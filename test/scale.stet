@@ -72,6 +72,11 @@ fn wide_reports() {
   if tracked.any(key => advisor.stats(key)?.waited != key * 10us) {
     fail Wrong { what: "a key wasn't charged its own waiting" }
   }
+
+  advisor.record(Report { ..report, held_shared: keys })
+  if tracked.any(key => advisor.stats(key)?.waited != key * 10us) {
+    fail Wrong { what: "a writer was charged for a shared hold" }
+  }
 }
 
 fn wide_reads() {

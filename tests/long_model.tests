@@ -120,16 +120,24 @@ fn Model.record(edit self, report: Report<Int>, advised: [Int]) {
     @tracked.get_or_insert(key, Tracked {}).weight += lost
   }
 
-  queues = report.reserved.count(key => @tracked.has(key))
+  held = names.filter(key => report.reserved.has(key) or report.held_shared.has(key))
+  queues = held.count(key => @tracked.has(key))
   used = names.filter(key => report.keys.has(key) or report.reads.has(key))
   for key in used {
     edit entry = @tracked.get(key) else continue
     is_named = report.conflicts.has(key)
-    is_reserved = report.reserved.has(key)
+    is_reserved = if report.held_shared.has(key) {
+      not report.keys.has(key)
+    } else {
+      report.reserved.has(key)
+    }
+
     if report.has_unnamed_conflict and report.conflicts.is_empty() and not is_reserved { continue }
 
     is_shared = is_reserved and report.waited_for.is_empty()
-    own = report.waited_for.filter(((other, _)) => other == key).sum(((_, time)) => time.micros())
+    own = report.waited_for
+      .filter(((other, _)) => is_reserved and other == key)
+      .sum(((_, time)) => time.micros())
     waited = if is_shared { report.waited.micros().ceil_div(queues) } else { own }
     entry.weight += waited
 
@@ -321,6 +329,8 @@ data Spell {
   wait: Int,
   // Whether reports may give a time for each reserved key, as well as the single one.
   times_each_key: Bool,
+  // The chance that a report says that a key was only held shared, whether it was written or not.
+  said_shared: F64,
 }
 
 fn pick<T: Copy>(edit rng: random.Rng, choices: [T]) -> T { choices[rng.below(choices.size)] }
@@ -341,6 +351,7 @@ fn Spell.draw(edit rng: random.Rng) -> Spell {
     work: pick(edit rng, [2, 1000, 1000]),
     wait: pick(edit rng, [0, 1000, 100_000]),
     times_each_key: rng.chance(0.5),
+    said_shared: pick(edit rng, [0.0, 0.0, 0.1, 0.5]),
   }
 }
 
@@ -367,10 +378,12 @@ fn Spell.attempt(self, advisor: Advisor<Int>, earlier: Int, edit rng: random.Rng
   timed = (reserved + reserved).filter(_ => @times_each_key and rng.chance(0.5))
   waited_for = timed.map(key => (key, rng.between(0, @wait) * 1us))
   waited = rng.between(0, @wait) * 1us
+  held_shared = reserved.filter(_ => rng.chance(@said_shared))
   Report {
     keys: writes,
     reads,
-    reserved,
+    reserved: reserved.filter(key => not held_shared.has(key) or rng.chance(0.5)),
+    held_shared,
     duration,
     waited,
     conflicts,

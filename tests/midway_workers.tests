@@ -62,6 +62,7 @@ fn run_operation(first: Use, worker: Int, work: fn(Known, edit Map<Text, Int>) -
       keys: known.writes,
       reads: known.reads,
       reserved: held.map(step => step.key),
+      held_shared: held.filter(step => step.mode == :shared).map(step => step.key),
       duration: Clock.monotonic() - started - waited,
       waited,
       conflicts,

@@ -52,6 +52,36 @@ test "a key that's only read may be reserved and waited for, and its repeats cou
   }) fails :wait_for_unreserved_key
 }
 
+test "a write under a shared hold is optimistic, and its waiting is charged to nobody" {
+  var advisor = Advisor<Text>.new()
+  both: List<Text> = ["price", "stock"]
+  advisor.record(tried(both, conflicts: both))
+  var optimistic = copy advisor
+
+  // The price still takes its half of a single waiting time, so the stock isn't charged for it.
+  (waited, waited_for): (Duration, List<(Text, Duration)>) =
+    each((400ms, []), (0s, [("price", 300ms), ("stock", 200ms)]))
+
+  (conflicts, has_unnamed_conflict): (List<Text>, Bool) =
+    each(([], false), (["price"], false), ([], true))
+
+  attempt = Report { ..tried(both, ["price"], conflicts), has_unnamed_conflict }
+  reserved: List<Text> = each(["price", "stock"], ["stock"])
+  advisor.record(Report { ..attempt, reserved, held_shared: ["price"], waited, waited_for })
+  optimistic.record(Report { ..attempt, reserved: ["stock"], waited: 200ms })
+  expect both.all(key => all_figures(advisor, key) == all_figures(optimistic, key))
+  expect advisor.most_contended() == ["stock", "price"]
+}
+
+test "a shared hold reserves a key that's only read, and can't be on one that's unused" {
+  var advisor = after_repeating(1, tried(reads: ["price"], conflicts: ["price"]))
+  reserved: List<Text> = each(["price"], [])
+  lookup = Report { ..tried(reads: ["price"]), reserved, held_shared: ["price"], waited: 7ms }
+  advisor.record(lookup)
+  expect advisor.record(Report { ..lookup, held_shared: ["tax"] }) fails :reserved_unused_key
+  expect totals(advisor.stats_for("price", :reading)) == (2, 1, 10ms, 7ms)
+}
+
 test "a key has one place in the table, and one weight that its readers and writers add to" {
   var advisor = Advisor<Text>.new(Options { capacity: 2 })
   advisor.record(tried(reads: ["b"], conflicts: ["b"]))

@@ -43,6 +43,7 @@ fn Outcome.run(
       keys: known.writes,
       reads: known.reads,
       reserved: held.map(step => step.key),
+      held_shared: held.filter(step => step.mode == :shared).map(step => step.key),
       duration,
       conflicts,
       has_unnamed_conflict: is_abandoned,
