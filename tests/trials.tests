@@ -303,6 +303,36 @@ test "workers who come back from a trial into a burst don't stay in the queue fo
   expect percent_of_time_queueing(workers, :reading, away: 32, round => round % 17 == 0) <= 20.0
 }
 
+type Rest = Int where 1 <= it <= 20
+type Several = Int where 1 <= it <= 127
+
+test "trials of a queue that comes and goes take a small share of the time" (
+  workers: Several,
+  resting: Rest,
+  writing: LongQueue,
+) {
+  set_time_limit(120s)
+
+  // A writer rests for some rounds, and then holds the price for others. Each of its writes fails
+  // the readers who didn't wait for it, and those who then reserve the price find no queue at
+  // first.
+  var advisor = after_a_conflict(:reading, successes: 200), queueing = 0, rounds = 0
+  while rounds < 120 * writing {
+    _ = run_rounds(edit advisor, Crowd { workers, rounds: resting }, _ => false)
+    for left in reverse 1..=writing {
+      crowd = Crowd { workers, rounds: 1, wait: left * 10ms }
+      if run_rounds(edit advisor, crowd, _ => left == 1).listing > 0 {
+        queueing += left
+        break
+      }
+    }
+
+    rounds += resting + writing
+  }
+
+  expect queueing <= rounds / 20
+}
+
 test "a key that has cooled is released, however many workers it has" {
   set_time_limit(120s)
   var advisor = Advisor<Text>.new()
