@@ -45,10 +45,10 @@ None.
 - If a store names one key for each conflict, each key of a group with a long queue needs its own run of conflicts.
 - A key in a rush is due for a trial once its conflicts have faded away, and it has been reserved 100 times for each tracked key that was reserved in its latest conflict. That count doesn't fade, and nameless conflicts don't put off a trial.
 - A key's totals are also halved when they reach 256 attempts, so a busy key is judged by its latest ones.
-- A trial of a choice begins when an attempt wastes time by it while its totals have fewer than 64 attempts. It takes in each later one that wastes time by it against the advice, which is what a first plan would say just before the report. It ends at one that wastes time as advised, with 64 or more in the totals.
+- A trial of a choice begins when an attempt wastes time by it while its totals have fewer than 64 attempts, or less than 64 times this one's waiting. It takes in each later one that wastes time by it against the advice, which is what a first plan would say just before the report. One that wastes time as advised ends it, and may begin another.
 - An attempt's waste is the key's waiting, plus its whole duration if the conflict names the key. If it left the key unreserved against the advice, any named conflict counts, once and then once more for each tracked key that it reserved.
-- A trial keeps its choice's totals for 50 times the waste of an attempt that was advised. One against the advice adds 50 times its waste, but not past 1,000 times that. Each of the key's attempts then takes its duration off, and a half-life takes off 256 of the trial's mean attempt.
-- Totals that are kept aren't halved while they have fewer than 64 attempts. An attempt that a trial takes in against the advice doesn't halve the other choice's.
+- A trial keeps its choice's totals for at least 50 times the waste of its first attempt. Each later one adds 50 times its waste, but not past 1,000 times that. Each of the key's attempts then takes its duration off, and a half-life takes off 256 of the trial's mean attempt.
+- Totals that are kept aren't halved while they have fewer than 64 attempts. A trial's later attempts don't halve the other choice's.
 - Two keys are linked when each was in at least three, and more than half, of the other's recent conflicts. A plan follows only links between the operation's own keys.
 - If a group saves exactly `min_saving`, rounding decides whether it's listed.
 - A key that has cooled stays reserved with its group until their links fade, if its queue costs less than the group saves. Links are shared, so that also goes for readers who never fail on a key that its writers have linked, and the reverse.

@@ -763,16 +763,16 @@ data Attempt<K: Key + Copy + Owned> {
 }
 
 // Returns the keys that a first plan for a report's operation would list now. A plan takes as long
-// as the rest of a report, so it's left out if the attempt can't be part of a trial.
+// as the rest of a report, so it's left out if the attempt can't add to a trial.
 fn Advisor.advice_for(self, report: Report<K>) -> Set<K> {
   only_read = keys_only_read(report.keys, report.reads)
   has_waited = report.waited > 0s or report.waited_for.any(((_, time)) => time > 0s)
-  may_be_trying_queue = has_waited and report.held().any(key => {
+  is_trying_queue = has_waited and report.held().any(key => {
     @tracker.get(key) is some(seen)
-      and not seen.history.estimate(access_to(key, only_read)).is_steadily_reserved()
+      and seen.history.estimate(access_to(key, only_read)).is_trying_queue()
   })
 
-  if report.conflicts.is_empty() and not may_be_trying_queue { return Set() }
+  if report.conflicts.is_empty() and not is_trying_queue { return Set() }
   @worth_reserving(@tracked(report.keys + report.reads), only_read)
 }
 

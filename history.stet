@@ -28,8 +28,8 @@ const max_credit = 256
 // them as one would. If each had its own, every attempt with enough keys would be a trial of one.
 const trial_delay = 100
 
-// A trial begins when a choice has fewer attempts than this to go by, and keeps no more than that.
-// It's enough to judge by, and few enough that newer attempts soon take their place.
+// A trial begins with an attempt that the totals have fewer than this many like. It also keeps no
+// more than this, which is enough to judge by, and few enough that newer ones soon replace them.
 const few_attempts = 64
 
 // Every worker joins in a trial, since they're all told the same. So what it found is kept until
@@ -118,15 +118,17 @@ fn Tally.is_late(self, visit: Visit) -> Bool {
   @is_on_trial and visit.is_against_advice and visit.waste() > 0s
 }
 
-// A choice in steady use keeps nothing, since its latest attempts may only be a burst.
+// A choice in steady use keeps nothing, since its latest attempts may only be a burst. But a queue
+// that's much longer than the one it knew is as good as untried.
 fn Tally.note_waste(edit self, visit: Visit) {
   if visit.waste() == 0s { return }
-  @is_on_trial = @attempts() < few_attempts or @is_late(visit)
-  if not @is_on_trial { return }
-
   earned = visit.waste() * trial_spacing
-  most = if visit.is_against_advice { earned * max_workers } else { earned }
-  @kept_for = max(@kept_for, min(@kept_for + earned, most))
+  if @is_late(visit) {
+    @kept_for = max(@kept_for, min(@kept_for + earned, earned * max_workers))
+  } else {
+    @is_on_trial = @attempts() < few_attempts or @waited < visit.waited * few_attempts
+    if @is_on_trial { @kept_for = max(@kept_for, earned) }
+  }
 }
 
 // The seconds that it costs to get one operation past the key, however many attempts that takes.
@@ -193,10 +195,7 @@ pub fn Estimate.waited(self) -> Duration { @reserved.waited }
 // retrying, which also counts the attempts that follow.
 pub fn Estimate.risk(self) -> Span { @optimistic.lost / (@optimistic.attempts() + free_attempts) }
 
-// Whether the next reserved attempt can be no part of a trial, even if the totals are halved first.
-pub fn Estimate.is_steadily_reserved(self) -> Bool {
-  not @reserved.is_on_trial and @reserved.attempts() >= 2 * few_attempts
-}
+pub fn Estimate.is_trying_queue(self) -> Bool { @reserved.is_on_trial }
 
 // How many of the latest optimistic attempts count as having failed on the key.
 fn Estimate.latest_failures(self) -> Int {
@@ -457,12 +456,13 @@ spec fn Tally.plus(self, visit: Visit) -> Tally {
 // A trial keeps the totals for 50 times its waste, which adds up over as many as 1,000 workers.
 spec fn Tally.after_waste(self, visit: Visit) -> Tally {
   if visit.waste() == 0s { return self }
-  if @conflicts + @passes >= 64 and not (@is_on_trial and visit.is_against_advice) {
+  is_late = @is_on_trial and visit.is_against_advice
+  if not is_late and @conflicts + @passes >= 64 and @waited >= visit.waited * 64 {
     return Tally { ..self, is_on_trial: false }
   }
 
   earned = visit.waste() * 50
-  total = if visit.is_against_advice { min(@kept_for + earned, earned * 1000) } else { earned }
+  total = if is_late { min(@kept_for + earned, earned * 1000) } else { earned }
   Tally { ..self, kept_for: max(@kept_for, total), is_on_trial: true }
 }
 

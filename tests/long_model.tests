@@ -167,18 +167,13 @@ fn Model.record(edit self, report: Report<Int>, advised: [Int]) {
     seen.reserved.count_down(worked)
     edit totals = if is_reserved { seen.reserved } else { seen.optimistic }
     if wasted > 0 {
-      if totals.attempts() < 64 {
-        totals.is_on_trial = true
-      } else if not is_against_advice {
-        totals.is_on_trial = false
-      }
-
       if totals.is_on_trial and is_against_advice {
         added = (1000 * 50 * wasted - totals.kept_for).clamp(0, 50 * wasted)
         if added < 50 * wasted { @events.add(:waste_limited(access)) }
         totals.kept_for += added
-      } else if totals.is_on_trial {
-        totals.kept_for = max(totals.kept_for, 50 * wasted)
+      } else {
+        totals.is_on_trial = totals.attempts() < 64 or 64 * waited > totals.waited
+        if totals.is_on_trial { totals.kept_for = max(totals.kept_for, 50 * wasted) }
       }
     }
 
