@@ -666,7 +666,12 @@ pub fn Advisor.record(edit self, report: Report<K>) fails BadReport {
   waited_for = report.checked_waits(held)
 
   // Others may hold a key shared too, so that does nothing for a write.
-  reserved = held.difference(Set.of(report.held_shared).difference(only_read))
+  reserved = if report.held_shared.is_empty() {
+    held
+  } else {
+    held.difference(Set.of(report.held_shared).difference(only_read))
+  }
+
   prove every key: K { reserved.has(key) == report.protects(key) }
 
   // A Duration counts microseconds. Faster work would seem free to repeat if it counted as none.
@@ -767,7 +772,7 @@ data Attempt<K: Key + Copy + Owned> {
 fn Advisor.advice_for(self, report: Report<K>) -> Set<K> {
   only_read = keys_only_read(report.keys, report.reads)
   has_waited = report.waited > 0s or report.waited_for.any(((_, time)) => time > 0s)
-  is_trying_queue = has_waited and report.held().any(key => {
+  is_trying_queue = has_waited and (report.reserved + report.held_shared).any(key => {
     @tracker.get(key) is some(seen)
       and seen.history.estimate(access_to(key, only_read)).is_trying_queue()
   })
