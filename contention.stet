@@ -666,25 +666,20 @@ pub fn Advisor.record(edit self, report: Report<K>) fails BadReport {
   waited_for = report.checked_waits(held)
 
   // Others may hold a key shared too, so that does nothing for a write.
-  reserved = if report.held_shared.is_empty() {
-    held
-  } else {
-    held.difference(Set.of(report.held_shared).difference(only_read))
-  }
-
-  prove every key: K { reserved.has(key) == report.protects(key) }
+  shared_writes = Set.of(report.held_shared).difference(only_read)
 
   // A Duration counts microseconds. Faster work would seem free to repeat if it counted as none.
   work = max(duration, 1us)
   lost_each = share(work, named.size)
 
   // If no key is named, any that was left unreserved may or may not have caused the conflict.
-  counted = if report.has_unnamed_conflict and named.is_empty() { reserved } else { keys }
+  is_unnamed = report.has_unnamed_conflict and named.is_empty()
+  counted = if is_unnamed { held.difference(shared_writes) } else { keys }
   attempt = Attempt {
     keys: counted,
     only_read,
     held,
-    reserved,
+    shared_writes,
     advised: @advice_for(report),
     named,
     work,
@@ -693,12 +688,17 @@ pub fn Advisor.record(edit self, report: Report<K>) fails BadReport {
     waited_for,
   }
 
+  prove every key: K { attempt.has_reserved(key) == report.protects(key) }
+  prove every key: K { attempt.keys.has(key) == report.counts_for(key) }
+
   @age()
   spec aged = self
   prove report.cost() >= 0
   prove every key: K { aged.lead(key) <= 0 or aged.history(key) is not none }
   @admit(attempt.named, attempt.lost_each)
   spec admitted = self
+  prove report.conflicts.is_empty()
+    or any key in report.conflicts { admitted.history(key) is not none }
   @note_visits(attempt)
   if not attempt.named.is_empty() { @note_partners(attempt.keys, attempt.named, lost_each) }
 
@@ -733,8 +733,6 @@ pub fn Advisor.record(edit self, report: Report<K>) fails BadReport {
     }
   }
 
-  prove report.conflicts.is_empty()
-    or any key in report.conflicts { admitted.history(key) is not none }
   prove @has_charged(aged, report.cost(), key => @charge(key, report)) by {
     charges_add_up(
       aged,
@@ -754,9 +752,9 @@ data Attempt<K: Key + Copy + Owned> {
   // The keys that it counts for or against.
   keys: Set<K>,
   only_read: Set<K>,
-  // The keys that it queued for, and those of them that it held strongly enough for its use.
+  // The keys that it queued for, and those of them that it wrote but only held shared.
   held: Set<K>,
-  reserved: Set<K>,
+  shared_writes: Set<K>,
   // The keys that a first plan would have listed just before the report, if that matters.
   advised: Set<K>,
   named: Set<K>,
@@ -766,6 +764,8 @@ data Attempt<K: Key + Copy + Owned> {
   waited: Span,
   waited_for: Map<K, Span>,
 }
+
+fn Attempt.has_reserved(self, key: K) -> Bool { @held.has(key) and not @shared_writes.has(key) }
 
 // Returns the keys that a first plan for a report's operation would list now. A plan takes as long
 // as the rest of a report, so it's left out if the attempt can't add to a trial.
@@ -834,8 +834,6 @@ fn Advisor.admit(edit self, named: Set<K>, lost: Span) {
 }
 
 fn Advisor.note_visits(edit self, attempt: Attempt<K>) {
-  proved require every key in attempt.reserved { attempt.held.has(key) }
-
   claim @has_no_new_partner(old self)
   claim identical(@options, old @options) and @reports_since_fading == old @reports_since_fading
   claim @has_visited(old self, attempt, key => attempt.keys.has(key))
@@ -863,7 +861,7 @@ fn Advisor.note_visits(edit self, attempt: Attempt<K>) {
     )
 
     spec charged = if (old self).is_queue(key, attempt) { charged + [key] } else { charged }
-    was_reserved = attempt.reserved.has(key)
+    was_reserved = attempt.has_reserved(key)
     @note_visit(key, Visit {
       access: access_to(key, attempt.only_read),
       was_reserved,

@@ -59,18 +59,18 @@ spec fn Advisor.visit_in(self, key: K, attempt: Attempt<K>) -> Visit {
   queues = attempt.held.count(other => @tracker.entries.has(other))
   Visit {
     access: access_to(key, attempt.only_read),
-    was_reserved: attempt.reserved.has(key),
+    was_reserved: attempt.has_reserved(key),
     got_through: attempt.named.is_empty(),
     duration: attempt.work,
-    waited: if attempt.reserved.has(key) { attempt.waiting(key, queues) } else { 0s },
+    waited: if attempt.has_reserved(key) { attempt.waiting(key, queues) } else { 0s },
     lost: if attempt.named.has(key) { attempt.lost_each } else { none },
     queues,
-    is_against_advice: attempt.advised.has(key) != attempt.reserved.has(key),
+    is_against_advice: attempt.advised.has(key) != attempt.has_reserved(key),
   }
 }
 
 spec fn Advisor.is_queue(self, key: K, attempt: Attempt<K>) -> Bool {
-  attempt.keys.has(key) and attempt.reserved.has(key) and @history(key) is not none
+  attempt.keys.has(key) and attempt.has_reserved(key) and @history(key) is not none
 }
 
 spec fn Advisor.waiting_of(self, key: K, attempt: Attempt<K>) -> Int {
@@ -86,7 +86,7 @@ spec fn Attempt.most_waiting(self) -> Int {
 
 spec fn Attempt.is_of(self, report: Report<K>) -> Bool {
   identical(@held, report.held())
-    and (every key: K { @reserved.has(key) == report.protects(key) })
+    and (every key: K { @has_reserved(key) == report.protects(key) })
     and identical(@named, Set.of(report.conflicts))
     and (every key: K {
       @only_read.has(key) == (report.reads.has(key) and not report.keys.has(key))
