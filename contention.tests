@@ -1,3 +1,5 @@
+import ./tests/helpers/reports { queued, tried }
+
 test "a new advisor is optimistic" {
   expect Advisor<Text>.new().plan(["b", "a"], failures: 0).is_empty()
 }
@@ -19,16 +21,6 @@ test "a key can be a tuple, such as a table and a row" {
   advisor = Advisor<(Text, Int)>.new()
   keys: List<(Text, Int)> = [("users", 2), ("orders", 7), ("users", 1)]
   expect advisor.plan(keys, failures: 3) == [("orders", 7), ("users", 1), ("users", 2)]
-}
-
-// An optimistic attempt of 10 ms.
-fn tried(keys: List<Text>, conflicts: List<Text> = []) -> Report<Text> {
-  Report { keys, reserved: [], duration: 10ms, conflicts }
-}
-
-// An attempt of 10 ms that reserved all of its keys, and succeeded.
-fn queued(keys: List<Text>, waited: Duration) -> Report<Text> {
-  Report { keys, reserved: keys, duration: 10ms, waited }
 }
 
 fn Advisor.repeat(edit self, times: Int, report: Report<K>) {

@@ -2,12 +2,10 @@
 import contention { Advisor, Options, Report }
 import random
 
+import ./helpers/reports { failed, tried }
+
 type Several = Int where 2 <= it <= 40
 type Few = Int where 0 <= it <= 20
-
-fn failure(keys: [Int], conflicts: [Int]) -> Report<Int> {
-  Report { keys, reserved: [], duration: 10ms, conflicts }
-}
 
 fn numbers(count: Size) -> List<Int> { List.filled_by(count, n => n) }
 
@@ -21,10 +19,10 @@ test "any number of keys that each conflict names are one group, with two partne
   group = numbers(size)
 
   // Some have failed alone, so they don't all weigh the same.
-  for key in rng.sample(group, size / 2) { advisor.record(failure([key], [key])) }
+  for key in rng.sample(group, size / 2) { advisor.record(failed([key])) }
   for _ in 0..3 {
     keys = rng.sample(numbers(size + bystanders), size + bystanders)
-    advisor.record(failure(keys, keys.filter(key => key < size)))
+    advisor.record(tried(keys, conflicts: keys.filter(key => key < size)))
   }
 
   expect advisor.groups() == [group]
@@ -34,10 +32,10 @@ test "keys that always fail together stay one group, though each has a queue of 
   var advisor = Advisor<Int>.new(), rng = random.new(1)
   group = numbers(200)
   for _ in 0..20 {
-    advisor.record(failure(group, group))
-    advisor.record(failure(group, []))
+    advisor.record(failed(group))
+    advisor.record(tried(group))
     for key in group {
-      advisor.record(Report { ..failure([key], []), reserved: [key], waited: rng.below(20) * 1us })
+      advisor.record(Report { ..tried([key]), reserved: [key], waited: rng.below(20) * 1us })
     }
   }
 
@@ -61,11 +59,11 @@ test "nothing that happens between their conflicts parts keys that each conflict
 ) {
   var advisor = Advisor<Int>.new(Options { max_partners }), rng = random.new(seed)
   group = numbers(size).map(n => 1000 * n)
-  for key in rng.sample(group, size / 2) { advisor.record(failure([key], [key])) }
+  for key in rng.sample(group, size / 2) { advisor.record(failed([key])) }
   for round in 1..=30 {
     // Keys that are never seen again may be named too, and they sort among the group's.
     strays = group.filter(_ => round > 1 and rng.chance(0.3)).map(key => key + round)
-    advisor.record(failure(group + strays, group + strays))
+    advisor.record(failed(group + strays))
     if round >= 3 { expect advisor.groups() == [group] }
 
     for _ in 0..between { advisor.record(any_success(group, edit rng)) }
@@ -83,7 +81,9 @@ test "keys that are named one at a time are one group, if there's room for each 
   // In the first round, a key that hasn't failed yet looks like a bystander.
   for _ in 0..4 {
     for key in rng.sample(numbers(size), size) {
-      advisor.record(failure(rng.sample(numbers(size + bystanders), size + bystanders), [key]))
+      advisor.record(tried(rng.sample(numbers(size + bystanders), size + bystanders), conflicts: [
+        key,
+      ]))
     }
   }
 
@@ -99,7 +99,7 @@ test "a small group is found whole, though its operations use many keys that nev
   // reserved.
   for _ in 0..3 {
     for key in group {
-      for _ in 0..10 { advisor.record(failure(keys, [key])) }
+      for _ in 0..10 { advisor.record(tried(keys, conflicts: [key])) }
     }
   }
 
@@ -117,12 +117,14 @@ test "a group that has room is found within 18 conflicts on each key, in whateve
   keys = rng.sample(numbers(size + bystanders), size + bystanders)
   group = keys[..size]
   for (which, times) in earlier.first_items(50) {
-    for _ in 0..times { advisor.record(failure(keys, [group[Int(which) % size]])) }
+    for _ in 0..times {
+      advisor.record(tried(keys, conflicts: [group[Int(which) % size]]))
+    }
   }
 
   // The first round only makes sure that each key is tracked.
   for _ in 0..=18 {
-    for key in rng.sample(group, size) { advisor.record(failure(keys, [key])) }
+    for key in rng.sample(group, size) { advisor.record(tried(keys, conflicts: [key])) }
   }
 
   expect advisor.groups() == [group.sorted()]
@@ -132,17 +134,17 @@ test "a partner keeps its place among passing keys, until its own conflicts show
   var advisor = Advisor<Int>.new()
   for round in 1..=20 {
     passing = numbers(10).map(n => 100 * round + n)
-    advisor.record(failure([0, 1] + passing, [0]))
+    advisor.record(tried([0, 1] + passing, conflicts: [0]))
   }
 
-  for _ in 0..3 { advisor.record(failure([0, 1], [1])) }
+  for _ in 0..3 { advisor.record(tried([0, 1], conflicts: [1])) }
   expect advisor.groups() == [[0, 1]]
 }
 
 test "with one partner a group is only a pair, and with none there are no groups" {
   max_partners = each(0, 1)
   var advisor = Advisor<Int>.new(Options { max_partners })
-  for _ in 0..20 { advisor.record(failure(numbers(6), numbers(6))) }
+  for _ in 0..20 { advisor.record(failed(numbers(6))) }
   expect advisor.groups().map(group => group.size) == List.filled(max_partners, 2)
 
   // Keys in a rush are weighed together whatever their links, so all six are still reserved.

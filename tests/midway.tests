@@ -1,22 +1,10 @@
 // Asks what's left to reserve, for an operation that finds a key midway.
 import contention { Advisor, Mode, Options, Refusal, Report, Reservation }
 
-fn shared(key: Text) -> Reservation<Text> { Reservation { key, mode: :shared } }
-fn exclusive(key: Text) -> Reservation<Text> { Reservation { key, mode: :exclusive } }
-
-// An optimistic attempt of 10 ms that fails, and names all of its keys.
-fn failed(writes: List<Text> = [], reads: List<Text> = []) -> Report<Text> {
-  Report { keys: writes, reads, reserved: [], duration: 10ms, conflicts: writes + reads }
-}
-
-fn after_three(report: Report<Text>) -> Advisor<Text> {
-  var advisor = Advisor<Text>.new()
-  for _ in 0..3 { advisor.record(report) }
-  advisor
-}
+import ./helpers/reports { after_repeating, exclusive, failed, shared, tried }
 
 test "a hot key that's found midway is left to reserve, until it's held" {
-  advisor = after_three(failed(["stock"]))
+  advisor = after_repeating(3, failed(["stock"]))
   keys: List<Text> = ["order", "stock"]
   expect advisor.left_to_reserve(keys, [], 0, held: [exclusive("order")]) == [exclusive("stock")]
   expect advisor.left_to_reserve(keys, [], 0, held: []) == [exclusive("stock")]
@@ -31,7 +19,7 @@ test "after the allowed failures, all that isn't held is left, each key in its o
 }
 
 test "a held key is still weighed with its group, and a reader may hold it in either way" {
-  advisor = after_three(failed(["stock"], reads: ["price"]))
+  advisor = after_repeating(3, failed(["stock"], reads: ["price"]))
   held: List<Reservation<Text>> = each(
     [shared("price")],
     [exclusive("price")],
@@ -69,7 +57,7 @@ test "a key that comes before a held one is refused, in either mode, if it has t
   expect quiet.left_to_reserve(all_writes, all_reads, 3, held) fails :out_of_order
 
   // The held keys count though this plan doesn't list them.
-  hot = after_three(failed(writes, reads))
+  hot = after_repeating(3, failed(writes, reads))
   expect hot.left_to_reserve(all_writes, all_reads, 0, held) fails :out_of_order
 }
 
@@ -79,7 +67,7 @@ test "writing a key that's held shared is refused, if it has to be reserved" {
   expect quiet.left_to_reserve(price, price, 0, held: [shared("price")]).is_empty()
   expect quiet.left_to_reserve(price, price, 3, held: [shared("price")]) fails :needs_upgrade
 
-  hot = after_three(failed(price))
+  hot = after_repeating(3, failed(price))
   expect hot.left_to_reserve(price, [], 0, held: [shared("price")]) fails :needs_upgrade
   expect hot.left_to_reserve(price, [], 0, held: [shared("price"), exclusive("price")]).is_empty()
 }
@@ -94,7 +82,7 @@ test "of several reasons to refuse, an unused key comes first, and then an upgra
 
 test "a refused attempt starts again while it has worked for less than it can expect to lose" {
   // Each key has lost 30 ms in 3 attempts, and an estimate starts with 12 that cost nothing.
-  var advisor = after_three(failed(["account"]))
+  var advisor = after_repeating(3, failed(["account"]))
   for _ in 0..3 { advisor.record(failed(reads: ["tax"])) }
 
   // The risks of all that's left add up, each for the way that the operation uses its key.
@@ -111,9 +99,7 @@ test "a refused attempt starts again while it has worked for less than it can ex
 test "attempts that got through lower the risk, and a key that's held has none" {
   var advisor = Advisor<Text>.new()
   for _ in 0..4 { advisor.record(failed(["price"])) }
-  for _ in 0..4 {
-    advisor.record(Report { ..failed(["price"]), conflicts: [] })
-  }
+  for _ in 0..4 { advisor.record(tried(["price"])) }
 
   expect advisor.should_start_again(["price"], [], 0, [shared("price")], worked: 1999us)
   expect not advisor.should_start_again(["price"], [], 0, [shared("price")], worked: 2ms)

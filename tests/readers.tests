@@ -1,14 +1,7 @@
 // Tells a key's readers from its writers.
-import contention { Access, Advisor, Options, Report, Reservation, Stats }
+import contention { Access, Advisor, Options, Report, Stats }
 
-// An optimistic attempt of 10 ms.
-fn tried(
-  writes: List<Text> = [],
-  reads: List<Text> = [],
-  conflicts: List<Text> = [],
-) -> Report<Text> {
-  Report { keys: writes, reads, reserved: [], duration: 10ms, conflicts }
-}
+import ./helpers/reports { after_repeating, exclusive, shared, tried }
 
 fn totals(stats: Stats?) -> (Int, Int, Duration, Duration) {
   figures = stats else panic("the key is tracked")
@@ -120,30 +113,21 @@ test "a key's links add up its conflicts, whichever way it was used" {
   expect advisor.groups() == [both]
 }
 
-fn to_share(key: Text) -> Reservation<Text> { Reservation { key, mode: :shared } }
-fn to_own(key: Text) -> Reservation<Text> { Reservation { key, mode: :exclusive } }
-
-fn after_repeating(times: Int, report: Report<Text>) -> Advisor<Text> {
-  var advisor = Advisor<Text>.new()
-  for _ in 0..times { advisor.record(report) }
-  advisor
-}
-
 test "after the allowed failures, one list has all of the keys, each in its own way" {
   advisor = Advisor<Text>.new()
   writes: List<Text> = ["c", "a"]
   reads: List<Text> = ["d", "b", "a", "b"]
   expect advisor.plan_with_reads(writes, reads, failures: each(0, 2)).is_empty()
   expect advisor.plan_with_reads(writes, reads, failures: 3)
-    == [to_own("a"), to_share("b"), to_own("c"), to_share("d")]
-  expect advisor.plan_with_reads([], ["b"], failures: 3) == [to_share("b")]
-  expect advisor.plan_with_reads(["b"], [], failures: 3) == [to_own("b")]
+    == [exclusive("a"), shared("b"), exclusive("c"), shared("d")]
+  expect advisor.plan_with_reads([], ["b"], failures: 3) == [shared("b")]
+  expect advisor.plan_with_reads(["b"], [], failures: 3) == [exclusive("b")]
   expect advisor.plan_with_reads([], [], failures: 3).is_empty()
 }
 
 test "a key may be reserved for its readers while its writers stay optimistic" {
   advisor = after_repeating(3, tried(reads: ["price"], conflicts: ["price"]))
-  expect advisor.plan_with_reads([], ["price"], failures: 0) == [to_share("price")]
+  expect advisor.plan_with_reads([], ["price"], failures: 0) == [shared("price")]
   expect advisor.plan_with_reads(["price"], [], failures: 0).is_empty()
   expect advisor.plan_with_reads(["price"], ["price"], failures: 0).is_empty()
   expect advisor.plan(["price"], failures: 0).is_empty()
@@ -152,15 +136,15 @@ test "a key may be reserved for its readers while its writers stay optimistic" {
 test "a key may be reserved for its writers while its readers stay optimistic" {
   advisor = after_repeating(3, tried(writes: ["price"], conflicts: ["price"]))
   expect advisor.plan_with_reads([], ["price"], failures: 0).is_empty()
-  expect advisor.plan_with_reads(["price"], [], failures: 0) == [to_own("price")]
-  expect advisor.plan_with_reads(["price"], ["price"], failures: 0) == [to_own("price")]
+  expect advisor.plan_with_reads(["price"], [], failures: 0) == [exclusive("price")]
+  expect advisor.plan_with_reads(["price"], ["price"], failures: 0) == [exclusive("price")]
 }
 
 test "each key of a group is weighed for the way that the operation uses it" {
   advisor = after_repeating(3, tried(["stock"], ["price"], conflicts: ["price", "stock"]))
   expect advisor.groups() == [["price", "stock"]]
   expect advisor.plan_with_reads(["stock"], ["price"], failures: 0)
-    == [to_share("price"), to_own("stock")]
+    == [shared("price"), exclusive("stock")]
 
   (writes, reads): (List<Text>, List<Text>) =
     each(([], ["price"]), (["stock"], []), (["price", "stock"], []), (["price"], ["stock"]))
@@ -176,7 +160,7 @@ test "a key is only among those in a rush for the way of using it that's in one"
   }
 
   expect advisor.plan_with_reads(["stock"], ["price"], failures: 0)
-    == [to_share("price"), to_own("stock")]
+    == [shared("price"), exclusive("stock")]
   expect advisor.plan_with_reads(["price", "stock"], [], failures: 0).is_empty()
   expect advisor.plan_with_reads([], ["price", "stock"], failures: 0).is_empty()
 }
@@ -185,7 +169,7 @@ test "readers who never fail on a key are told to share it for its group, until 
   both: List<Text> = ["price", "stock"]
   var advisor = after_repeating(6, tried(writes: both, conflicts: both))
   expect advisor.plan_with_reads(["stock"], ["price"], failures: 0)
-    == [to_share("price"), to_own("stock")]
+    == [shared("price"), exclusive("stock")]
 
   advisor.record(Report {
     ..tried(["stock"], ["price"]),
@@ -193,5 +177,5 @@ test "readers who never fail on a key are told to share it for its group, until 
     waited_for: [("price", 400ms)],
   })
 
-  expect advisor.plan_with_reads(["stock"], ["price"], failures: 0) == [to_own("stock")]
+  expect advisor.plan_with_reads(["stock"], ["price"], failures: 0) == [exclusive("stock")]
 }
