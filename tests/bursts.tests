@@ -2,7 +2,8 @@
 import contention { Advisor, Options, Report }
 import random
 
-import ./rush { Failures, HotKeys, NamedOneIn, Naming, Workload, all_but_quiet, run, unnamed }
+import ./helpers/ranges { Failures, HotKeys, NamedOneIn }
+import ./helpers/workload { Naming, Workload, all_but_quiet, run, unnamed }
 
 data Crowd {
   keys: List<Text> = ["price"],

@@ -2,7 +2,8 @@
 import contention { Access, Advisor, Options }
 import random
 
-import ./rush { Percent, Wait, Workload, all_but_quiet, by_chance, run }
+import ./helpers/ranges { Percent, Wait }
+import ./helpers/workload { Workload, all_but_quiet, by_chance, run }
 
 // Returns the attempts that failed, and the short operations that queued.
 fn long_among_short(

@@ -2,7 +2,8 @@
 import contention { Advisor, Options }
 import random
 
-import ./rush { Outcome, Percent, Wait, Workload, run }
+import ./helpers/ranges { Percent, Wait }
+import ./helpers/workload { Outcome, Workload, run }
 
 // Attempts fail on "hot" unless they reserve it. Of those that leave just "warm" unreserved, one in
 // each `period` fails on it. This returns the last 1,000 of 2,000 operations.

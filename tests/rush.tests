@@ -1,78 +1,9 @@
 // Runs operations that follow the advice, one after another, on keys that are in demand.
-import contention { Access, Advisor, Options, Ratio, Report }
+import contention { Access, Advisor, Options, Ratio }
 import random
 
-pub data Workload {
-  keys: List<Text> = ["hot"],
-  // What its operations do with all of those keys.
-  access: Access = :writing,
-  operations: Size = 1000,
-  work: Duration = 10ms,
-  // How long an attempt queues, if it reserves anything.
-  wait: Duration = 400ms,
-  // If there are any, each key has its own queue instead, and reports give each one's time.
-  queues: List<(Text, Duration)> = [],
-}
-
-pub fn Workload.report(self, reserved: List<Text>, conflicts: List<Text>) -> Report<Text> {
-  waited_for = @queues.filter(((key, _)) => reserved.has(key))
-  is_one_queue = @queues.is_empty() and not reserved.is_empty()
-  waited = if is_one_queue { @wait } else { waited_for.sum(((_, time)) => time) }
-  report = Report { keys: @keys, reserved, duration: @work, waited, conflicts, waited_for }
-  if @access == :writing { report } else { Report { ..report, keys: [], reads: @keys } }
-}
-
-pub fn Workload.plan(self, advisor: Advisor<Text>, failures: Size) -> List<Text> {
-  if @access == :writing { return advisor.plan(@keys, failures) }
-  advisor.plan_with_reads([], @keys, failures).map(step => step.key)
-}
-
-pub data Outcome { failures: Int = 0, first_plans: List<List<Text>> = [] }
-
-pub fn Outcome.listing(self, key: Text) -> Int { @first_plans.count(plan => plan.has(key)) }
-
-// `conflicts_of` stands for the store. It's given the keys that an attempt left unreserved.
-pub fn run(
-  edit advisor: Advisor<Text>,
-  load: Workload,
-  conflicts_of: fn([Text]) -> List<Text>,
-) -> Outcome {
-  run_naming_some(edit advisor, load, conflicts_of, () => true)
-}
-
-// `is_named` says whether the store names the next conflict's keys. If not, the report is marked.
-pub fn run_naming_some(
-  edit advisor: Advisor<Text>,
-  load: Workload,
-  conflicts_of: fn([Text]) -> List<Text>,
-  is_named: fn() -> Bool,
-) -> Outcome {
-  var outcome = Outcome {}
-  for _ in 0..load.operations {
-    var failures = 0
-    loop {
-      reserved = load.plan(advisor, failures)
-      if failures == 0 { outcome.first_plans.push(reserved) }
-
-      exposed = load.keys.filter(key => not reserved.has(key))
-      conflicts = if exposed.is_empty() { exposed } else { conflicts_of(exposed) }
-      report = load.report(reserved, conflicts)
-      advisor.record(if conflicts.is_empty() or is_named() { report } else { unnamed(report) })
-      if conflicts.is_empty() { break }
-      failures += 1
-    }
-
-    outcome.failures += failures
-  }
-
-  outcome
-}
-
-pub fn unnamed(report: Report<Text>) -> Report<Text> {
-  Report { ..report, conflicts: [], has_unnamed_conflict: true }
-}
-
-pub fn all_but_quiet(exposed: [Text]) -> List<Text> { exposed.filter(key => key != "quiet") }
+import ./helpers/ranges { Failures, HotKeys, Percent, Wait }
+import ./helpers/workload { Naming, Workload, all_but_quiet, by_chance, run }
 
 test "a key whose optimistic attempts all fail is reserved, however long its queue is" {
   var advisor = Advisor<Text>.new(Options { allowed_failures: each(3, 1, 10) })
@@ -105,34 +36,10 @@ test "a key is released when its rush is over, whether or not its queue is gone"
   expect calm.first_plans.last_items(1000).all(plan => plan.is_empty())
 }
 
-pub type Failures = Int where 1 <= it <= 40
-pub type HotKeys = Int where 1 <= it <= 4
-pub type Wait = Duration where it >= 0s
 type Work = Duration where 0s <= it <= 1h
-
-// Which of the keys that could have caused a conflict the store names.
-pub type Naming = all_of_them | the_first | any_one
-
-// One conflict in this many names any key.
-pub type NamedOneIn = Int where 1 <= it <= 10
 
 // What the advisor saw of the keys before the rush.
 type Past = nothing | calm | mixed
-
-// The store during a rush. An attempt fails unless it reserves all but the quiet key.
-pub fn Naming.conflicts(self, exposed: [Text], edit rng: random.Rng) -> List<Text> {
-  hot = all_but_quiet(exposed)
-  match self {
-    :all_of_them => hot
-    :the_first => copy hot.first_items(1)
-    :any_one => rng.sample(hot, 1)
-  }
-}
-
-// Fails that share of the attempts, and names all that they left unreserved.
-pub fn by_chance(exposed: [Text], chance: F64, edit rng: random.Rng) -> List<Text> {
-  if rng.chance(chance) { copy exposed } else { [] }
-}
 
 test "no queue sends operations into retries that are sure to fail" (
   allowed_failures: Failures,
@@ -294,8 +201,6 @@ test "a key with a long queue stays optimistic if most attempts get through, eve
 
   expect outcome.listing("hot") <= 100
 }
-
-pub type Percent = Int where 0 <= it <= 100
 
 test "a key is reserved exactly when the costs that a user reads say so" (
   allowed_failures: Failures,

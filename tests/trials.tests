@@ -3,7 +3,8 @@ import contention { Access, Advisor, Options, Report }
 import random
 
 import ../demo/store { Records }
-import ./rush { Naming, Wait, Workload, run }
+import ./helpers/ranges { Wait }
+import ./helpers/workload { Naming, Workload, run }
 
 const price: List<Text> = ["price"]
 

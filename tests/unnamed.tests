@@ -2,10 +2,8 @@
 import contention { Advisor, Options }
 import random
 
-import ./rush {
-  Failures, HotKeys, NamedOneIn, Naming, Percent, Wait, Workload, all_but_quiet, by_chance, run,
-  run_naming_some,
-}
+import ./helpers/ranges { Failures, HotKeys, NamedOneIn, Percent, Wait }
+import ./helpers/workload { Naming, Workload, all_but_quiet, by_chance, run, run_naming_some }
 
 test "a rush is reserved though only some of its conflicts name the key" {
   (named_one_in, most_failures) = each((2, 100), (10, 200))
