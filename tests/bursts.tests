@@ -3,79 +3,41 @@ import contention { Advisor, Options, Report }
 import random
 
 import ./helpers/ranges { Failures, HotKeys, NamedOneIn }
-import ./helpers/workload { Naming, Workload, all_but_quiet, run, unnamed }
+import ./helpers/rounds { Crowd, Outcome, run_rounds }
+import ./helpers/workload { Naming, Workload, all_but_quiet, run }
 
-data Crowd {
-  keys: List<Text> = ["price"],
-  workers: Size = 32,
-  rounds: Size = 1000,
-  // How long an attempt queues, if it reserves anything.
-  wait: Duration = 400ms,
-  naming: Naming = :all_of_them,
-  // One worker in this many is told which keys it failed on. The others mark their reports.
-  told_one_in: Int = 1,
-}
-
-// A first plan is late if it's from round 201 on.
-data Plans { late: Int = 0, late_listing: Int = 0, ever_listed: Set<Text> = Set() }
-
-fn Plans.percent_listing(self) -> F64 { 100.0 * F64(@late_listing) / F64(@late) }
-
-// In each round, every worker asks for a plan, and then every worker reports. In a burst, an
-// attempt fails on the keys that it left unreserved, other than the quiet one.
-fn run_rounds(edit advisor: Advisor<Text>, crowd: Crowd, is_burst: fn(Int) -> Bool) -> Plans {
-  var plans = Plans {}, failures = List.filled(crowd.workers, 0), rng = random.new(1)
-  for round in 1..=crowd.rounds {
-    has_burst = is_burst(round)
-    for worker, reserved in failures.map(count => advisor.plan(crowd.keys, count)) {
-      if failures[worker] == 0 {
-        plans.ever_listed.extend(reserved)
-        if round > 200 { plans.late += 1 }
-        if round > 200 and not reserved.is_empty() { plans.late_listing += 1 }
-      }
-
-      exposed = crowd.keys.filter(key => has_burst and not reserved.has(key))
-      conflicts = crowd.naming.conflicts(exposed, edit rng)
-      waited = if reserved.is_empty() { 0s } else { crowd.wait }
-      report = Report { keys: crowd.keys, reserved, duration: 10ms, waited, conflicts }
-      is_unnamed = not conflicts.is_empty() and worker % crowd.told_one_in != 0
-      advisor.record(if is_unnamed { unnamed(report) } else { report })
-      failures[worker] = if conflicts.is_empty() { 0 } else { failures[worker] + 1 }
-    }
-  }
-
-  plans
-}
+// The queue is long, and the first 200 rounds aren't judged.
+const usual = Crowd { workers: 32, rounds: 1000, access: :writing, wait: 400ms, settling: 200 }
 
 fn every_fifth(round: Int) -> Bool { round % 5 == 0 }
 
 test "a key with a long queue stays optimistic if its conflicts come in bursts" {
   (crowd, allowed_failures, period) = each(
-    (Crowd {}, 3, 5),
-    (Crowd { wait: 5s }, 3, 5),
-    (Crowd { wait: 1h }, 3, 5),
-    (Crowd {}, 1, 5),
-    (Crowd {}, 10, 5),
-    (Crowd { workers: 64 }, 3, 5),
-    (Crowd {}, 3, 10),
-    (Crowd { workers: 15 }, 3, 4),
-    (Crowd { workers: 16 }, 3, 4),
-    (Crowd { told_one_in: 2 }, 3, 5),
+    (usual, 3, 5),
+    (Crowd { ..usual, wait: 5s }, 3, 5),
+    (Crowd { ..usual, wait: 1h }, 3, 5),
+    (usual, 1, 5),
+    (usual, 10, 5),
+    (Crowd { ..usual, workers: 64 }, 3, 5),
+    (usual, 3, 10),
+    (Crowd { ..usual, workers: 15 }, 3, 4),
+    (Crowd { ..usual, workers: 16 }, 3, 4),
+    (Crowd { ..usual, told_one_in: 2 }, 3, 5),
   )
 
   var advisor = Advisor<Text>.new(Options { allowed_failures })
-  expect run_rounds(edit advisor, crowd, round => round % period == 0).percent_listing() <= 10.0
+  expect run_rounds(edit advisor, crowd, round => round % period == 0).percent_listing_any() <= 10.0
 }
 
 test "keys that clash together in bursts stay optimistic, and a bystander is never reserved" {
   var advisor = Advisor<Text>.new()
-  plans = run_rounds(edit advisor, Crowd { keys: ["a", "b", "quiet"] }, every_fifth)
-  expect plans.percent_listing() <= 10.0 and not plans.ever_listed.has("quiet")
+  plans = run_rounds(edit advisor, Crowd { ..usual, keys: ["a", "b", "quiet"] }, every_fifth)
+  expect plans.percent_listing_any() <= 10.0 and not plans.has_listed_quiet
 }
 
 test "a rush is noticed after a spell of bursts" {
   var advisor = Advisor<Text>.new()
-  _ = run_rounds(edit advisor, Crowd {}, every_fifth)
+  _ = run_rounds(edit advisor, usual, every_fifth)
   expect run(edit advisor, Workload { keys: ["price"] }, all_but_quiet).failures <= 400
   expect run(edit advisor, Workload { keys: ["price"] }, all_but_quiet).failures <= 100
 }
@@ -83,12 +45,12 @@ test "a rush is noticed after a spell of bursts" {
 test "bursts are ridden out after a rush" {
   var advisor = Advisor<Text>.new()
   _ = run(edit advisor, Workload { keys: ["price"] }, all_but_quiet)
-  expect run_rounds(edit advisor, Crowd {}, every_fifth).percent_listing() <= 10.0
+  expect run_rounds(edit advisor, usual, every_fifth).percent_listing_any() <= 10.0
 }
 
 test "conflicts in every round are a rush" {
   var advisor = Advisor<Text>.new()
-  expect run_rounds(edit advisor, Crowd {}, _ => true).percent_listing() >= 85.0
+  expect run_rounds(edit advisor, usual, _ => true).percent_listing_any() >= 85.0
 }
 
 // The README's limit.
@@ -101,7 +63,7 @@ type LongWait = Duration where it >= 1s
 type Past = calm | nothing | rush
 
 // Runs bursts of any length within the limit. A longer calm follows each, including the last.
-fn run_bursts(edit advisor: Advisor<Text>, crowd: Crowd, edit rng: random.Rng) -> Plans {
+fn run_bursts(edit advisor: Advisor<Text>, crowd: Crowd, edit rng: random.Rng) -> Outcome {
   var is_burst = List<Bool>()
   while is_burst.size < crowd.rounds {
     length = rng.between(1, longest_burst / crowd.workers)
@@ -126,6 +88,7 @@ test "no bursts within the limit send operations into a long queue, if most atte
   var advisor = Advisor<Text>.new(Options { allowed_failures }), rng = random.new(seed)
   keys = List.filled_by(hot_keys, n => "price {n}")
   crowd = Crowd {
+    ..usual,
     keys,
     workers,
     rounds: 200 + 10_000 / workers,
@@ -146,7 +109,7 @@ test "no bursts within the limit send operations into a long queue, if most atte
     _ = run_bursts(edit advisor, Crowd { ..crowd, rounds: 30_000 / workers }, edit rng)
   }
 
-  expect run_bursts(edit advisor, crowd, edit rng).percent_listing() <= 10.0
+  expect run_bursts(edit advisor, crowd, edit rng).percent_listing_any() <= 10.0
 }
 
 // An attempt on the price, in simulated time.

@@ -4,64 +4,10 @@ import random
 
 import ../demo/store { Records }
 import ./helpers/ranges { Wait }
+import ./helpers/rounds { Crowd, run_rounds }
 import ./helpers/workload { Naming, Workload, run }
 
 const price: List<Text> = ["price"]
-
-data Crowd {
-  workers: Size,
-  rounds: Size,
-  keys: List<Text> = price,
-  access: Access = :reading,
-  naming: Naming = :all_of_them,
-  // How long a reserved attempt says that it queued, and for how many rounds its worker is away.
-  wait: Duration = 0s,
-  away: Size = 0,
-  // First plans are only counted after this many rounds.
-  settling: Size = 0,
-}
-
-data Worker { failures: Size = 0, reserved: List<Text> = [], reports_in: Int = 0 }
-
-// A first plan is listing if it has all of the keys.
-data Outcome { finished: Int = 0, first_plans: Int = 0, listing: Int = 0 }
-
-fn Outcome.percent_listing(self) -> F64 { 100.0 * F64(@listing) / F64(@first_plans) }
-
-// In each round, all who aren't queueing ask for a plan, and then they report. `is_failing` is
-// given the round, and says whether an attempt that left a key unreserved fails.
-fn run_rounds(edit advisor: Advisor<Text>, crowd: Crowd, is_failing: fn(Int) -> Bool) -> Outcome {
-  load = Workload { keys: crowd.keys, access: crowd.access, wait: crowd.wait }
-  var workers = List.filled(crowd.workers, Worker {}), outcome = Outcome {}, rng = random.new(1)
-  for round in 1..=crowd.rounds {
-    for edit worker in workers {
-      if worker.reports_in >= round { continue }
-      worker.reserved = load.plan(advisor, worker.failures)
-      worker.reports_in = round + if worker.reserved.is_empty() { 0 } else { crowd.away }
-      if worker.failures == 0 and round > crowd.settling {
-        outcome.first_plans += 1
-        if worker.reserved.size == crowd.keys.size { outcome.listing += 1 }
-      }
-    }
-
-    for edit worker in workers {
-      if worker.reports_in != round { continue }
-      exposed = crowd.keys.filter(key => not worker.reserved.has(key))
-      has_failed = not exposed.is_empty() and is_failing(round)
-      conflicts: List<Text> = if has_failed {
-        crowd.naming.conflicts(exposed, edit rng)
-      } else {
-        []
-      }
-
-      advisor.record(load.report(worker.reserved, conflicts))
-      worker.failures = if has_failed { worker.failures + 1 } else { 0 }
-      if not has_failed { outcome.finished += 1 }
-    }
-  }
-
-  outcome
-}
 
 // An advisor that has seen one conflict on the price, and then some attempts that got through.
 fn after_a_conflict(access: Access, successes: Size = 0) -> Advisor<Text> {
@@ -200,7 +146,7 @@ test "a key that always fails is reserved for nearly every operation, however ma
 
   var advisor = Advisor<Text>.new()
   crowd = Crowd { workers, access, rounds: 1000, wait, settling: 500 }
-  expect run_rounds(edit advisor, crowd, _ => true).percent_listing() >= 95.0
+  expect run_rounds(edit advisor, crowd, _ => true).percent_listing_all() >= 95.0
 }
 
 test "few of 255 readers fail beside a writer who never rests, on the demo's store" {
@@ -255,7 +201,7 @@ test "trials of optimism are a small share of the operations, for any number of 
   }
 
   outcome = run_rounds(edit advisor, crowd, _ => rng.below(100) < (percent_failing else 100))
-  expect outcome.percent_listing() >= 90.0
+  expect outcome.percent_listing_all() >= 90.0
 }
 
 // Runs for long enough to have a second trial. Queueing is measured by the time that it takes.
@@ -268,7 +214,7 @@ fn percent_of_time_queueing(
   var advisor = after_a_conflict(access, successes: 200)
   crowd = Crowd { workers, access, rounds: 60 * away + 10_000 / workers, wait: away * 10ms, away }
   outcome = run_rounds(edit advisor, crowd, is_failing)
-  100.0 * F64(outcome.listing * away) / F64(workers * crowd.rounds)
+  100.0 * F64(outcome.listing_all * away) / F64(workers * crowd.rounds)
 }
 
 test "trials of a queue take a small share of the time, if a few attempts fail by chance" (
@@ -322,7 +268,7 @@ test "trials of a queue that comes and goes take a small share of the time" (
     _ = run_rounds(edit advisor, Crowd { workers, rounds: resting }, _ => false)
     for left in reverse 1..=writing {
       crowd = Crowd { workers, rounds: 1, wait: left * 10ms }
-      if run_rounds(edit advisor, crowd, _ => left == 1).listing > 0 {
+      if run_rounds(edit advisor, crowd, _ => left == 1).listing_all > 0 {
         queueing += left
         break
       }
@@ -338,21 +284,21 @@ test "a key that has cooled is released, however many workers it has" {
   set_time_limit(120s)
   var advisor = Advisor<Text>.new()
   crowd = Crowd { workers: each(64, 1000), rounds: 1000, settling: 500 }
-  expect run_rounds(edit advisor, crowd, round => round <= 300).listing == 0
+  expect run_rounds(edit advisor, crowd, round => round <= 300).listing_all == 0
 }
 
 test "trials stay a small share for a key that's in only a tenth of the reports" {
   // It sees a tenth as many attempts in each half-life.
   var advisor = Advisor<Text>.new(Options { half_life: 1000 })
   crowd = Crowd { workers: each(64, 1000), rounds: 300, settling: 50 }
-  expect run_rounds(edit advisor, crowd, _ => true).percent_listing() >= 95.0
+  expect run_rounds(edit advisor, crowd, _ => true).percent_listing_all() >= 95.0
 }
 
 test "regular bursts don't keep hitting the trials of a key with no past" {
   var advisor = Advisor<Text>.new()
   crowd = Crowd { workers: each(16, 48, 64, 200), rounds: 700, wait: 400ms, settling: 500 }
   period = each(3..=18)
-  expect run_rounds(edit advisor, crowd, round => round % period == 0).percent_listing() <= 10.0
+  expect run_rounds(edit advisor, crowd, round => round % period == 0).percent_listing_all() <= 10.0
 }
 
 test "a queue that many workers have stood in is tried again after 50 times its length" {
@@ -362,9 +308,10 @@ test "a queue that many workers have stood in is tried again after 50 times its 
   // They all use up their failures, and queue for 40 rounds. Then the queue goes.
   _ = run_rounds(edit advisor, crowd, _ => true)
   gone = Crowd { workers: crowd.workers, rounds: 1800 }
-  expect run_rounds(edit advisor, gone, round => round % 2 == 0 and rng.chance(0.8)).listing == 0
+  expect run_rounds(edit advisor, gone, round => round % 2 == 0 and rng.chance(0.8)).listing_all
+    == 0
   later = Crowd { ..gone, rounds: 600, settling: 300 }
-  expect run_rounds(edit advisor, later, _ => rng.chance(0.4)).percent_listing() >= 90.0
+  expect run_rounds(edit advisor, later, _ => rng.chance(0.4)).percent_listing_all() >= 90.0
 }
 
 test "a queue that has gone is noticed" {
