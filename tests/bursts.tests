@@ -1,9 +1,10 @@
 // Runs workers that follow the advice side by side, so that one write can fail many attempts.
-import contention { Advisor, Options, Report }
+import contention { Access, Advisor, Options, Report }
 import random
 
 import ./helpers/ranges { Failures, HotKeys, NamedOneIn }
 import ./helpers/rounds { Crowd, Outcome, run_rounds }
+import ./helpers/shop { Day, Job, run_shop }
 import ./helpers/workload { Naming, Workload, all_but_quiet, run }
 
 // The queue is long, and the first 200 rounds aren't judged.
@@ -112,77 +113,12 @@ test "no bursts within the limit send operations into a long queue, if most atte
   expect run_bursts(edit advisor, crowd, edit rng).percent_listing_any() <= 10.0
 }
 
-// An attempt on the price, in simulated time.
-data Attempt {
-  is_write: Bool,
-  failures: Size,
-  reserved: List<Text>,
-  asked: Duration,
-  starts: Duration,
-  ends: Duration,
-  // Whether a write has committed while it worked.
-  is_stale: Bool = false,
-}
-
-// Workers who share one price, which 1% of their operations write.
-type Readers {
-  rng: random.Rng,
-  advisor: Advisor<Text> = Advisor.new(),
-  attempts: List<Attempt> = [],
-  now: Duration = 0s,
-  // When the last of the reservations that have been asked for will end.
-  free_at: Duration = 0s,
-}
-
-fn Readers.begin_operation(edit self) { @begin_attempt(@rng.chance(0.01), 0) }
-
-fn Readers.begin_attempt(edit self, is_write: Bool, failures: Size) {
-  reserved = @advisor.plan(["price"], failures)
-  starts = if reserved.is_empty() { @now } else { max(@now, @free_at) }
-  ends = starts + @rng.between(1600, 2400) * 1us
-  if not reserved.is_empty() { @free_at = ends }
-  @attempts.push(Attempt { is_write, failures, reserved, asked: @now, starts, ends })
-}
-
-// Ends an attempt, and returns whether it got through.
-fn Readers.end_attempt(edit self, attempt: Attempt) -> Bool {
-  @now = attempt.ends
-  is_held_by_another = attempt.reserved.is_empty() and @now < @free_at
-  has_failed = attempt.is_stale or (attempt.is_write and is_held_by_another)
-  if attempt.is_write and not has_failed {
-    for edit other in @attempts {
-      if other.starts < @now { other.is_stale = true }
-    }
-  }
-
-  @advisor.record(Report {
-    keys: ["price"],
-    reserved: attempt.reserved,
-    duration: attempt.ends - attempt.starts,
-    waited: attempt.starts - attempt.asked,
-    conflicts: if has_failed { ["price"] } else { [] },
+test "workers who read a price that's seldom written spend little time in its queue" {
+  day = Day { workers: 32, seed: each(1, 2, 3, 4, 5, 6), tells_reads: false, operations: 40_000 }
+  totals = run_shop(Advisor.new(), day, (_, edit rng) => {
+    access: Access = if rng.chance(0.01) { :writing } else { :reading }
+    Job { access, shortest: 1600, longest: 2400 }
   })
 
-  not has_failed
-}
-
-fn total_waiting(workers: Size, operations: Size, seed: u64) -> Duration {
-  var readers = Readers { rng: random.new(seed) }, begun = workers, waited = 0s
-  for _ in 0..workers { readers.begin_operation() }
-  while readers.attempts.find_min_by(attempt => attempt.ends) is some(next) {
-    attempt = readers.attempts.swap_remove(next)
-    waited += attempt.starts - attempt.asked
-    if not readers.end_attempt(attempt) {
-      readers.begin_attempt(attempt.is_write, attempt.failures + 1)
-    } else if begun < operations {
-      readers.begin_operation()
-      begun += 1
-    }
-  }
-
-  waited
-}
-
-test "workers who read a price that's seldom written spend little time in its queue" {
-  expect total_waiting(workers: 32, operations: 40_000, seed: each(1, 2, 3, 4, 5, 6)) < 150s
+  expect totals.waited < 150s
 }

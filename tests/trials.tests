@@ -1,10 +1,10 @@
 // Runs many workers on one key. They're all told the same, so they all join in each trial.
-import contention { Access, Advisor, Options, Report }
+import contention { Access, Advisor, Options }
 import random
 
-import ../demo/store { Records }
 import ./helpers/ranges { Wait }
 import ./helpers/rounds { Crowd, run_rounds }
+import ./helpers/shop { Day, Job, run_shop }
 import ./helpers/workload { Naming, Workload, run }
 
 const price: List<Text> = ["price"]
@@ -28,109 +28,15 @@ test "workers who nearly always get through seldom try a long queue" {
   expect run_rounds(edit advisor, crowd, round => round % 50 == 0).finished >= least
 }
 
-// The shortest and the longest that an attempt works, in microseconds.
-data Job { access: Access, shortest: Int, longest: Int }
-
 const quick_read = Job { access: :reading, shortest: 5_000, longest: 15_000 }
-
-data Attempt {
-  worker: Int,
-  failures: Size,
-  is_reserved: Bool,
-  asked: Duration,
-  started: Duration = 0s,
-  ends: Duration = 0s,
-  seen: Map<Text, Int> = Map(),
-}
-
-fn ends_first(a: Attempt, b: Attempt) -> Bool { a.ends < b.ends }
-
-data Finished { reads: Int = 0, writes: Int = 0, reads_that_failed: Int = 0 }
-
-// Workers who each repeat a job on the demo's store. They aren't tasks, since the store wakes every
-// waiting task at each release, which is too slow for hundreds.
-type Shop {
-  advisor: Advisor<Text>,
-  jobs: List<Job>,
-  rng: random.Rng,
-  records: Records = Records.new(),
-  queueing: Deque<Attempt> = Deque(),
-  working: Heap<Attempt> = Heap(),
-  now: Duration = 0s,
-}
-
-fn Shop.begin_attempt(edit self, worker: Int, failures: Size) {
-  access = @jobs[worker].access
-  is_reserved = not Workload { keys: price, access }.plan(@advisor, failures).is_empty()
-  attempt = Attempt { worker, failures, is_reserved, asked: @now }
-  if is_reserved {
-    @records.join_queue("price", if access == :reading { :shared } else { :exclusive }, worker)
-    @queueing.push_back(attempt)
-  } else {
-    @start_work(attempt)
-  }
-
-  while @queueing.first() is some(next) and @records.holds("price", next.worker) {
-    @start_work(@queueing.pop_front() else panic("it has a first"))
-  }
-}
-
-fn Shop.start_work(edit self, attempt: Attempt) {
-  job = @jobs[attempt.worker]
-  ends = @now + @rng.between(job.shortest, job.longest) * 1us
-  seen = @records.versions(price)
-  @working.push(Attempt { ..attempt, started: @now, ends, seen }, ends_first)
-}
-
-// Ends an attempt, and returns whether it got through.
-fn Shop.end_attempt(edit self, attempt: Attempt) -> Bool {
-  @now = attempt.ends
-  is_write = @jobs[attempt.worker].access == :writing
-  conflicts = @records.commit(attempt.seen, if is_write { price } else { [] }, attempt.worker)
-  if attempt.is_reserved { @records.release("price", attempt.worker) }
-
-  reserved = price.filter(_ => attempt.is_reserved)
-  @advisor.record(Report {
-    keys: price.filter(_ => is_write),
-    reads: price,
-    reserved,
-    duration: attempt.ends - attempt.started,
-    conflicts,
-    waited_for: reserved.map(key => (key, attempt.started - attempt.asked)),
-  })
-
-  conflicts.is_empty()
-}
-
-// Returns the operations that finish between two times.
-fn Shop.run(edit self, from: Duration, until: Duration) -> Finished {
-  var finished = Finished {}
-  for worker in 0..@jobs.size { @begin_attempt(worker, 0) }
-  while @working.pop(ends_first) is some(attempt) and attempt.ends <= until {
-    got_through = @end_attempt(attempt)
-    @begin_attempt(attempt.worker, if got_through { 0 } else { attempt.failures + 1 })
-    if not got_through or @now < from { continue }
-    if @jobs[attempt.worker].access == :writing {
-      finished.writes += 1
-    } else {
-      finished.reads += 1
-      if attempt.failures > 0 { finished.reads_that_failed += 1 }
-    }
-  }
-
-  finished
-}
 
 test "quick readers keep out of the queue that slow writers keep, on the demo's store" {
   set_time_limit(120s)
   slow_write = Job { access: :writing, shortest: 50_000, longest: 150_000 }
-  var shop = Shop {
-    advisor: after_a_conflict(:reading, successes: 200),
-    jobs: List.filled(64, quick_read) + List.filled(32, slow_write),
-    rng: random.new(each(1, 2, 3)),
-  }
-
-  finished = shop.run(from: 60s, until: 160s)
+  advisor = after_a_conflict(:reading, successes: 200)
+  day = Day { workers: 64 + 32, seed: each(1, 2, 3), from: 60s, until: 160s }
+  finished =
+    run_shop(advisor, day, (worker, edit _rng) => if worker < 64 { quick_read } else { slow_write })
   expect finished.reads >= 400_000 and finished.writes >= 900
 }
 
@@ -152,13 +58,13 @@ test "a key that always fails is reserved for nearly every operation, however ma
 test "few of 255 readers fail beside a writer who never rests, on the demo's store" {
   set_time_limit(120s)
   quick_write = Job { access: :writing, shortest: 1000, longest: 1000 }
-  var shop = Shop {
-    advisor: Advisor.new(),
-    jobs: List.filled(255, quick_read) + [quick_write],
-    rng: random.new(each(1, 2, 3)),
-  }
+  day = Day { workers: 255 + 1, seed: each(1, 2, 3), from: 5s, until: 20s }
+  finished = run_shop(Advisor.new(), day, (worker, edit _rng) => if worker < 255 {
+    quick_read
+  } else {
+    quick_write
+  })
 
-  finished = shop.run(from: 5s, until: 20s)
   expect finished.reads >= 100_000 and finished.reads_that_failed <= finished.reads / 20
 }
 

@@ -1,5 +1,5 @@
 // Runs operations that follow the advice, one after another, against a stand-in for the store.
-import contention { Access, Advisor, Report }
+import contention { Access, Advisor, Report, Reservation }
 import random
 
 pub data Workload {
@@ -24,7 +24,16 @@ pub fn Workload.report(self, reserved: List<Text>, conflicts: List<Text>) -> Rep
 
 pub fn Workload.plan(self, advisor: Advisor<Text>, failures: Size) -> List<Text> {
   if @access == :writing { return advisor.plan(@keys, failures) }
-  advisor.plan_with_reads([], @keys, failures).map(step => step.key)
+  @plan_with_modes(advisor, failures).map(step => step.key)
+}
+
+pub fn Workload.plan_with_modes(
+  self,
+  advisor: Advisor<Text>,
+  failures: Size,
+) -> List<Reservation<Text>> {
+  if @access == :writing { return advisor.plan_with_reads(@keys, [], failures) }
+  advisor.plan_with_reads([], @keys, failures)
 }
 
 pub data Outcome { failures: Int = 0, first_plans: List<List<Text>> = [] }
