@@ -1,77 +1,19 @@
 // Runs operations that find keys midway side by side, on the demo's store.
-import contention { Advisor, Options, Refusal, Report }
+import contention { Advisor, Options }
 import random
 import tasks
 
 import ../demo/store { Records, Store }
+import ./helpers/midway_loop { Advice, Attempt, Known, Outcome, Use, run_operation }
+import ./helpers/reports { failed }
 
-shared port Advice = Advisor<Text> { plan_with_reads, left_to_reserve, should_start_again, record }
+// `work` notes the version of each key that it uses, and the store then decides what conflicts.
+fn run_on_store(first: Use, worker: Int, work: fn(Known, edit Attempt) -> Use?) -> Outcome {
+  (outcome, _) = run_operation(first, worker, 0, work, (known, attempt) => {
+    Store.commit(attempt.seen, known.writes.filter(key => attempt.seen.has(key)), worker)
+  })
 
-// One step of an operation. It only knows its first at the start, and finds the others as it goes.
-pub type Use = write(Text) | read(Text)
-
-pub data Known { writes: List<Text> = [], reads: List<Text> = [] }
-
-pub fn Known.has(self, step: Use) -> Bool {
-  match step {
-    :write(key) => @writes.has(key)
-    :read(key) => @reads.has(key)
-  }
-}
-
-pub fn Known.learn(edit self, step: Use) {
-  match step {
-    :write(key) => @writes.push(key)
-    :read(key) => @reads.push(key)
-  }
-}
-
-data Outcome { conflicts: Int = 0, restarts: Int = 0, refusals: List<Refusal> = [] }
-
-// This is README.md's loop. `work` notes the version of each key that it uses, and stops at the
-// first use that isn't known yet.
-fn run_operation(first: Use, worker: Int, work: fn(Known, edit Map<Text, Int>) -> Use?) -> Outcome {
-  var known = Known {}, outcome = Outcome {}
-  known.learn(first)
-  loop {
-    failures = outcome.conflicts + outcome.restarts
-    started = Clock.monotonic()
-    var held = Advice.plan_with_reads(known.writes, known.reads, failures)
-    var holds = held.map(step => store.reserve(step.key, step.mode, worker))
-    var waited = Clock.monotonic() - started, seen = Map<Text, Int>(), is_abandoned = false
-    while work(known, edit seen) is some(found) {
-      known.learn(found)
-      left = Advice.left_to_reserve(known.writes, known.reads, failures, held) catch why {
-        outcome.refusals.push(why)
-        worked = Clock.monotonic() - started - waited
-        is_abandoned = Advice.should_start_again(known.writes, known.reads, failures, held, worked)
-        if is_abandoned { break }
-        []
-      }
-
-      joined = Clock.monotonic()
-      for step in left { holds.push(store.reserve(step.key, step.mode, worker)) }
-      waited += Clock.monotonic() - joined
-      held += left
-    }
-
-    writes = known.writes.filter(key => seen.has(key))
-    conflicts: List<Text> = if is_abandoned { [] } else { Store.commit(seen, writes, worker) }
-    holds.clear()
-    Advice.record(Report {
-      keys: known.writes,
-      reads: known.reads,
-      reserved: held.map(step => step.key),
-      held_shared: held.filter(step => step.mode == :shared).map(step => step.key),
-      duration: Clock.monotonic() - started - waited,
-      waited,
-      conflicts,
-      has_unnamed_conflict: is_abandoned,
-    })
-
-    if conflicts.is_empty() and not is_abandoned { return outcome }
-    if is_abandoned { outcome.restarts += 1 } else { outcome.conflicts += 1 }
-  }
+  outcome
 }
 
 // Reads each key afresh, up to the first use that isn't known yet, and returns that.
@@ -92,7 +34,11 @@ fn run_workers(operations: [List<Use>], times: Size) -> List<Outcome> {
     .map_index(operations.size, worker => {
       steps = operations[worker]
       List.filled_by(times, _ => {
-        run_operation(steps[0], worker, (known, edit seen) => take_steps(steps, known, edit seen))
+        run_on_store(
+          steps[0],
+          worker,
+          (known, edit attempt) => take_steps(steps, known, edit attempt.seen),
+        )
       })
     })
     .flat_map(outcomes => outcomes)
@@ -103,10 +49,9 @@ fn run_workers(operations: [List<Use>], times: Size) -> List<Outcome> {
 fn knowing_of(hot: [Text], options: Options = Options {}) -> Advisor<Text> {
   var advisor = Advisor<Text>.new(options)
   for key in hot {
-    clash = Report<Text> { keys: [key], reserved: [], duration: 10ms, conflicts: [key] }
     for _ in 0..12 {
-      advisor.record(clash)
-      advisor.record(Report { ..clash, keys: [], reads: [key] })
+      advisor.record(failed([key]))
+      advisor.record(failed(reads: [key]))
     }
   }
 
@@ -158,7 +103,7 @@ test "workers who find their keys in any order all finish, and no write is lost"
 
         // After its allowed failures, it only fails if it went on after a refusal.
         went_on = outcome.refusals.size - outcome.restarts
-        expect outcome.conflicts + outcome.restarts <= allowed_failures + went_on
+        expect outcome.failures() <= allowed_failures + went_on
       }
     })
 
@@ -194,16 +139,16 @@ test "workers who each write the next invoice all finish, within a few turns of 
     by_worker = tasks.map_index(16, worker => {
       var rng = random.stream(seed, worker)
       List.filled_by(100, _ => {
-        run_operation(
+        run_on_store(
           :write("sequence"),
           worker,
-          (known, edit seen) => write_invoice(known, edit seen, edit rng),
+          (known, edit attempt) => write_invoice(known, edit attempt.seen, edit rng),
         )
       })
     })
 
     outcomes = by_worker.flat_map(own => own)
-    expect outcomes.count(outcome => outcome.conflicts + outcome.restarts >= 10) == 0
+    expect outcomes.count(outcome => outcome.failures() >= 10) == 0
     expect Store.versions(["sequence"]).values() == [1600]
   }
 }

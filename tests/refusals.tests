@@ -1,74 +1,64 @@
 // Runs operations that find a key midway, one after another, and sees what refusals cost them.
-import contention { Advisor, Options, Report, Reservation }
+import contention { Advisor, Options, Reservation }
 import random
+import tasks
 
-import ./midway_workers { Known, Use }
+import ../demo/store { Records, Store }
+import ./helpers/midway_loop { Advice, Attempt, Known, Use, run_operation }
+import ./helpers/reports { failed }
 
 const work = 10ms
 
-// Past this, an operation is taken to be stuck.
-const most_attempts = 1000
-
 data Operation { first: Use, finds_after: Duration = 1ms, failures: Size = 0 }
 
-data Outcome { attempts: Int = 0, conflicts: Int = 0, lost: Duration = 0s }
+data Totals { attempts: Int = 0, conflicts: Int = 0, lost: Duration = 0s }
 
-// This is README.md's loop, where nothing waits. `find` gives the use that an attempt comes upon,
+// Runs an operation by itself, so nothing waits. `find` gives the use that an attempt comes upon,
 // and `conflicts_of` stands for the store, which is told what the attempt holds.
-fn Outcome.run(
+fn Totals.run(
   edit self,
-  edit advisor: Advisor<Text>,
   operation: Operation,
   find: fn() -> Use,
   conflicts_of: fn([Reservation<Text>]) -> List<Text>,
 ) {
-  var known = Known {}
-  known.learn(operation.first)
-  for failures in operation.failures..operation.failures + most_attempts {
-    var held = advisor.plan_with_reads(known.writes, known.reads, failures), is_abandoned = false
+  (outcome, lost) = run_operation(
+    operation.first,
+    0,
+    operation.failures,
+    (known, edit attempt) => operation.work_on(known, attempt, find),
+    (_, attempt) => conflicts_of(attempt.held),
+  )
+
+  @attempts += outcome.failures() + 1
+  @conflicts += outcome.conflicts
+  @lost += lost
+}
+
+fn Operation.work_on(self, known: Known, attempt: Attempt, find: fn() -> Use) -> Use? {
+  if attempt.finds == 0 {
+    _ = tasks.sleep(@finds_after)
     found = find()
-    if not known.has(found) {
-      known.learn(found)
-      held += advisor.left_to_reserve(known.writes, known.reads, failures, held) catch _ {
-        is_abandoned = advisor.should_start_again(
-          known.writes, known.reads, failures, held, operation.finds_after,
-        )
-        []
-      }
-    }
-
-    conflicts: List<Text> = if is_abandoned { [] } else { conflicts_of(held) }
-    duration = if is_abandoned { operation.finds_after } else { work }
-    advisor.record(Report {
-      keys: known.writes,
-      reads: known.reads,
-      reserved: held.map(step => step.key),
-      held_shared: held.filter(step => step.mode == :shared).map(step => step.key),
-      duration,
-      conflicts,
-      has_unnamed_conflict: is_abandoned,
-    })
-
-    @attempts += 1
-    if conflicts.is_empty() and not is_abandoned { return }
-    @lost += duration
-    if not is_abandoned { @conflicts += 1 }
+    if not known.has(found) { return found }
   }
+
+  _ = tasks.sleep(work - @finds_after)
+  none
 }
 
 test "after its allowed failures, an operation that finds a new invoice each time finishes at once" {
-  var advisor = Advisor<Text>.new(), outcome = Outcome {}, invoices = 0
-  outcome.run(
-    edit advisor,
-    Operation { first: :write("sequence"), failures: 3 },
-    () => {
-      invoices += 1
-      :write("invoice {invoices}")
-    },
-    _ => [],
-  )
+  var totals = Totals {}, invoices = 0
+  with Advice = Advisor<Text>.new(), Store = Records.new() {
+    totals.run(
+      Operation { first: :write("sequence"), failures: 3 },
+      () => {
+        invoices += 1
+        :write("invoice {invoices}")
+      },
+      _ => [],
+    )
+  }
 
-  expect outcome.attempts == 1
+  expect totals.attempts == 1
 }
 
 // Each operation writes one of five orders, and finds one of five accounts, which sort first. Each
@@ -82,25 +72,26 @@ data Sales {
 }
 
 fn Sales.work_lost(self, options: Options = Options {}) -> Duration {
-  var advisor = Advisor<Text>.new(options), outcome = Outcome {}
-  for n in 0..@operations {
-    // An operation has the same luck whatever the options.
-    var rng = random.stream(@seed, n)
-    (order, account) = ("order {rng.below(5)}", "account {rng.below(5)}")
-    operation = Operation { first: :write(order), finds_after: @finds_after }
-    outcome.run(
-      edit advisor,
-      operation,
-      () => :write(account),
-      held => {
-        [(order, @order), (account, @account)]
-          .filter(((key, chance)) => rng.chance(chance) and not held.any(step => step.key == key))
-          .map(((key, _)) => key)
-      },
-    )
+  var totals = Totals {}
+  with Advice = Advisor<Text>.new(options), Store = Records.new() {
+    for n in 0..@operations {
+      // An operation has the same luck whatever the options.
+      var rng = random.stream(@seed, n)
+      (order, account) = ("order {rng.below(5)}", "account {rng.below(5)}")
+      operation = Operation { first: :write(order), finds_after: @finds_after }
+      totals.run(
+        operation,
+        () => :write(account),
+        held => {
+          [(order, @order), (account, @account)]
+            .filter(((key, chance)) => rng.chance(chance) and not held.any(step => step.key == key))
+            .map(((key, _)) => key)
+        },
+      )
+    }
   }
 
-  outcome.lost
+  totals.lost
 }
 
 test "little work is thrown away for a small risk, or risked on an attempt that's sure to fail" {
@@ -118,37 +109,32 @@ test "an operation that finds a new key on each attempt is only abandoned for na
   is_read: Bool,
   are_named: List<Bool>,
 ) {
-  var advisor = Advisor<Text>.new(Options { allowed_failures }), outcome = Outcome {}, found = 0
+  var advisor = Advisor<Text>.new(Options { allowed_failures }), totals = Totals {}, found = 0
   named = are_named.first_items(10)
   hot: List<Text> =
     ["sequence"] + List.filled_by(named.size, n => n).filter(n => named[n]).map(n => "invoice {n}")
   for key in hot {
     for _ in 0..20 {
-      advisor.record(Report { keys: [key], reserved: [], duration: work, conflicts: [key] })
-      advisor.record(Report {
-        keys: [],
-        reads: [key],
-        reserved: [],
-        duration: work,
-        conflicts: [key],
-      })
+      advisor.record(failed([key]))
+      advisor.record(failed(reads: [key]))
     }
   }
 
   // No attempt fails, so all but the last are abandoned.
   operation = Operation { first: :write("sequence"), finds_after: finds_after * 1ms, failures }
-  outcome.run(
-    edit advisor,
-    operation,
-    () => {
-      found += 1
-      if is_read { :read("invoice {found - 1}") } else { :write("invoice {found - 1}") }
-    },
-    _ => [],
-  )
+  with Advice = take advisor, Store = Records.new() {
+    totals.run(
+      operation,
+      () => {
+        found += 1
+        if is_read { :read("invoice {found - 1}") } else { :write("invoice {found - 1}") }
+      },
+      _ => [],
+    )
+  }
 
-  expect outcome.attempts <= max(allowed_failures - failures, 0) + 1
-  expect outcome.attempts <= (named.find(false) else named.size) + 1
+  expect totals.attempts <= max(allowed_failures - failures, 0) + 1
+  expect totals.attempts <= (named.find(false) else named.size) + 1
 }
 
 // No saving is ever this large, so keys are only reserved after the allowed failures.
@@ -182,26 +168,25 @@ fn take_turns(
   options: Options,
   is_failing: fn() -> Bool,
 ) -> Writers {
-  var advisor = Advisor<Text>.new(options), readers = Outcome {}, writers = Outcome {}, listed = 0
-  for _ in 0..turns {
-    readers.run(
-      edit advisor,
-      Operation { first: :read("price") },
-      () => :read("price"),
-      held => {
-        if held.is_empty() { ["price"] } else { [] }
-      },
-    )
+  var readers = Totals {}, writers = Totals {}, listed = 0
+  with Advice = Advisor<Text>.new(options), Store = Records.new() {
+    for _ in 0..turns {
+      readers.run(
+        Operation { first: :read("price") },
+        () => :read("price"),
+        held => if held.is_empty() { ["price"] } else { [] },
+      )
 
-    listed += advisor.plan(["price"], failures: 0).size
-    writers.run(
-      edit advisor,
-      writer,
-      () => :write("price"),
-      held => {
-        if not held.any(step => step.mode == :exclusive) and is_failing() { ["price"] } else { [] }
-      },
-    )
+      listed += Advice.plan(["price"], failures: 0).size
+      writers.run(
+        writer,
+        () => :write("price"),
+        held => {
+          is_exposed = not held.any(step => step.mode == :exclusive)
+          if is_exposed and is_failing() { ["price"] } else { [] }
+        },
+      )
+    }
   }
 
   Writers { conflicts: writers.conflicts, listed }
