@@ -134,11 +134,11 @@ fn Model.record(edit self, report: Report<Int>, advised: [Int]) {
 
     if report.has_unnamed_conflict and report.conflicts.is_empty() and not is_reserved { continue }
 
-    is_shared = is_reserved and report.waited_for.is_empty()
+    takes_a_share = is_reserved and report.waited_for.is_empty()
     own = report.waited_for
       .filter(((other, _)) => is_reserved and other == key)
       .sum(((_, time)) => time.micros())
-    waited = if is_shared { report.waited.micros().ceil_div(queues) } else { own }
+    waited = if takes_a_share { report.waited.micros().ceil_div(queues) } else { own }
     entry.weight += waited
 
     access: Access = if report.keys.has(key) { :writing } else { :reading }

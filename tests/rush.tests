@@ -1,4 +1,4 @@
-// Runs operations that follow the advice, one after another, on keys that are in demand.
+// Runs operations that follow the advice, one after another, on keys whose attempts keep failing.
 import contention { Access, Advisor, Options, Ratio }
 import random
 
