@@ -1,4 +1,4 @@
-import ./tests/helpers/reports { queued, tried }
+import ./tests/helpers/reports { failed, queued, tried }
 
 test "a new advisor is optimistic" {
   expect Advisor<Text>.new().plan(["b", "a"], failures: 0).is_empty()
@@ -112,6 +112,29 @@ test "a bad report is refused, and changes nothing" {
   expect advisor.most_contended().is_empty()
 }
 
+test "a report with several faults is refused for the first" {
+  var advisor = Advisor<Text>.new()
+  var report = Report<Text> {
+    keys: ["a"],
+    reserved: ["a"],
+    duration: -1us,
+    held_shared: ["b"],
+    conflicts: ["c"],
+    waited_for: [("d", 1ms), ("a", -1ms)],
+  }
+
+  expect advisor.record(report) fails :negative_time
+  report.duration = 10ms
+  expect advisor.record(report) fails :reserved_unused_key
+  report.held_shared.clear()
+  expect advisor.record(report) fails :conflict_on_unused_key
+  report.conflicts.clear()
+  expect advisor.record(report) fails :wait_for_unreserved_key
+  report.waited_for.reverse()
+  expect advisor.record(report) fails :negative_time
+  expect advisor.most_contended().is_empty()
+}
+
 test "a negative time for a key is refused, and so is a time for one that wasn't reserved" {
   var advisor = Advisor<Text>.new()
   success = queued(["a", "b", "c"], 450ms)
@@ -154,6 +177,18 @@ test "a hot key stays tracked while thousands of others have a conflict each" {
   }
 
   expect advisor.most_contended()[0] == "hot"
+}
+
+test "keys that tie are forgotten together" {
+  (named, tracked): (List<Text>, List<Text>) = each(
+    (["a", "b", "c", "d"], ["a", "b", "c", "d"]),
+    (["a", "b", "c", "d", "e"], ["e"]),
+    (["e", "d", "c", "b", "a"], ["a"]),
+  )
+
+  var advisor = Advisor<Text>.new(Options { capacity: 4 })
+  advisor.record(failed(named))
+  expect advisor.most_contended() == tracked
 }
 
 test "a key is reserved after its third conflict in a row, and its bystanders aren't" {
@@ -332,6 +367,24 @@ test "waiting counts half as much after each half-life" {
   expect advisor.stats("a")?.waited == 14ms
   advisor.record(tried([]))
   expect advisor.stats("a")?.waited == 7ms
+}
+
+test "a half-life counts as 256 attempts' work toward the time that a trial is kept for" {
+  var advisor = Advisor<Text>.new(Options { half_life: 10 })
+  advisor.record(failed(["a"]))
+  advisor.record(queued(["a"], 400ms))
+
+  (reports, waited) = each((80, 400ms), (81, 200ms), (90, 200ms), (91, 100ms))
+  advisor.repeat(reports - 2, tried(["b"]))
+  expect advisor.stats("a")?.waited == waited
+}
+
+test "a trial goes by the costs, even if no failures are allowed and so every plan lists the key" {
+  (half_life, conflicts, lost) = each((7, 3, 35ms), (8, 8, 80ms))
+  var advisor = Advisor<Text>.new(Options { half_life, allowed_failures: each(3, 0) })
+  advisor.repeat(half_life, failed(["a"]))
+  advisor.record(tried(["b"]))
+  expect advisor.stats("a") is some(a) and (a.conflicts, a.lost) == (conflicts, lost)
 }
 
 test "a busy key's totals are halved once they reach 256 attempts" {

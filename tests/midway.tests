@@ -48,6 +48,20 @@ test "an operation that holds a key that it doesn't use is refused" {
   expect advisor.left_to_reserve(["order"], [], each(0, 3), held) fails :holds_unused_key
 }
 
+test "an attempt that holds an unused key can only be reported with that key among its own" {
+  var advisor = Advisor<Text>.new()
+  report = Report<Text> {
+    ..tried(["order"]),
+    reserved: ["order"],
+    held_shared: ["tax"],
+    has_unnamed_conflict: true,
+  }
+
+  expect advisor.record(report) fails :reserved_unused_key
+  advisor.record(Report { ..report, reads: ["tax"] })
+  expect advisor.most_contended().is_empty()
+}
+
 test "a key that comes before a held one is refused, in either mode, if it has to be reserved" {
   held = [Reservation<Text> { key: "stock", mode: each(Mode.all) }, exclusive("account")]
   (writes, reads): (List<Text>, List<Text>) = each((["order"], []), ([], ["order"]))
@@ -94,6 +108,14 @@ test "a refused attempt starts again while it has worked for less than it can ex
   expect advisor.should_start_again(keys, reads, 2, held, worked: risk - 1us)
   expect not advisor.should_start_again(keys, reads, 2, held, worked: risk)
   expect not advisor.should_start_again(keys, reads, 3, held, worked: 0s)
+}
+
+test "a risk is rounded down, is the writers' own, and doesn't depend on an unused key that's held" {
+  advisor = after_repeating(5, failed(["stock"]))
+  held: List<Reservation<Text>> = each([], [exclusive("tax")])
+  expect advisor.should_start_again(["stock"], [], 0, held, worked: 2940us)
+  expect not advisor.should_start_again(["stock"], [], 0, held, worked: 2941us)
+  expect not advisor.should_start_again([], ["stock"], 0, held, worked: 0s)
 }
 
 test "attempts that got through lower the risk, and a key that's held has none" {

@@ -55,6 +55,16 @@ test "a key that always fails is reserved for nearly every operation, however ma
   expect run_rounds(edit advisor, crowd, _ => true).percent_listing_all() >= 95.0
 }
 
+test "a thousand readers of a key that always fails try it together, once in 50 rounds" {
+  var advisor = Advisor<Text>.new(), failures = Map<Int, Int>()
+  _ = run_rounds(edit advisor, Crowd { workers: 1000, rounds: 200 }, round => {
+    failures.increment(round)
+    true
+  })
+
+  expect failures == Map.of([1, 51, 101, 151], round => (round, 1000))
+}
+
 test "few of 255 readers fail beside a writer who never rests, on the demo's store" {
   set_time_limit(120s)
   quick_write = Job { access: :writing, shortest: 1000, longest: 1000 }
