@@ -5,146 +5,23 @@
 // another key midway, ask what's `left_to_reserve`. If that's refused, ask whether it
 // `should_start_again`. Afterward, `record` how the attempt went. The Advisor holds no locks and
 // reads no clock, so it fits any store.
+//
+// This file has the Advisor's ten public calls, with what each claims. Its parts have the rest:
+// - types.stet has the types that those calls take and return.
+// - planning.stet chooses the keys to reserve.
+// - learning.stet checks a report and learns from it.
+// - terms/ defines every term that the claims use, and proofs/ has the lemmas. Neither is built.
 
 pub module
 
 must only panic explicitly
 
-part proofs/contention
+part types, planning, learning
+part terms/planning, terms/learning, proofs/planning, proofs/learning
 
 import ./groups { Partners, are_apart, connect }
 import ./history { Costs, Estimate, History, Visit, favor_reserving, longest_attempt, total_saving }
 import ./tracker { Span, Tracker, max_micros }
-
-// `:reading` stands for the attempts that only read a key, and `:writing` for those that write it.
-pub type Access = history.Access
-
-pub type Ratio = F64 where it.is_finite() and it >= 0.0
-
-pub data Options {
-  // An operation that has failed this many times is told to reserve all of its keys.
-  allowed_failures: Size = 3,
-  // The most keys that are tracked at once. Allow twice as many as you expect to be contended.
-  capacity: Int = 1024,
-  // How bad a second of waiting is, beside a second of lost work. A waiter leaves the machine free.
-  wait_weight: Ratio = 0.5,
-  // The share of an attempt's duration that reserving has to save, to be worth the trouble.
-  min_saving: Ratio = 0.2,
-  // After this many reports, all that has been seen so far counts half as much.
-  half_life: Int = 10_000,
-  // The most other keys that are remembered with each tracked key, to find its group. For groups
-  // of n keys, allow at least n - 1. With 1, a group is at most a pair.
-  max_partners: Size = 16,
-} where capacity >= 1 and half_life >= 1
-
-// How one attempt at an operation went. Report every attempt, whether it failed or not.
-pub data Report<K: Owned> {
-  // The keys that the attempt wrote, in any order. With `reads`, these are all that it used.
-  keys: List<K>,
-  // The keys that it reserved first, in either way. They're usually those of its plan.
-  reserved: List<K>,
-  // How long it worked, not counting `waited`. All of this is lost if there's a conflict.
-  duration: Duration,
-  // How long it queued for its reservations.
-  waited: Duration = 0s,
-  // The keys that are known to have caused it to fail. It's empty after a success, or a failure for
-  // another reason.
-  conflicts: List<K> = [],
-  // How long it queued for each reserved key. If any time is given, each key is charged just its
-  // own, and `waited` isn't shared out. A key that's given twice is charged the sum.
-  waited_for: List<(K, Duration)> = [],
-  // Whether it lost to a conflict on a key that isn't known. It's ignored if `conflicts` names any.
-  has_unnamed_conflict: Bool = false,
-  // The keys that it read. One that's in `keys` too counts as written.
-  reads: List<K> = [],
-  // The keys that it only held shared, whether or not they're in `reserved` too. If it wrote one,
-  // that counts as an optimistic attempt, and the key's waiting is charged to nobody.
-  held_shared: List<K> = [],
-}
-
-// Any number of operations may hold a key shared at once, and one that holds it exclusively is
-// alone.
-pub type Mode = shared | exclusive
-
-// One key of a plan, and how to reserve it.
-pub data Reservation<K: Owned> { key: K, mode: Mode }
-
-// Why an operation can't reserve any more while it keeps what it holds. It may go on without, or
-// release all of that and start again from an ordinary plan for the keys that it now knows.
-pub type Refusal =
-  // It holds a key that it neither writes nor reads.
-  | holds_unused_key
-  // It needs a key exclusively that it holds shared. Two that did so would wait for each other.
-  | needs_upgrade
-  // It needs a key that comes before one that it holds. Waiting out of order could deadlock.
-  | out_of_order
-
-Refusal is Shown {
-  fn text(self) -> Text {
-    match self {
-      :holds_unused_key => "an operation holds a key that it neither writes nor reads"
-      :needs_upgrade => "an operation needs a key exclusively that it holds shared"
-      :out_of_order => "an operation needs a key that comes before one that it holds"
-    }
-  }
-}
-
-// A key that's spelled two ways would never be reserved for the conflicts that it causes, or be
-// charged for its queue, and a negative time would cancel real costs. So such reports are refused.
-pub type BadReport =
-  | negative_time
-  | reserved_unused_key
-  | conflict_on_unused_key
-  | wait_for_unreserved_key
-
-BadReport is Shown {
-  fn text(self) -> Text {
-    match self {
-      :negative_time => "a report's duration or waiting time is negative"
-      :reserved_unused_key => "a report has a reserved key that isn't among its keys"
-      :conflict_on_unused_key => "a report has a conflict on a key that isn't among its keys"
-      :wait_for_unreserved_key => "a report has a waiting time for a key that it didn't reserve"
-    }
-  }
-}
-
-// What has been seen of a tracked key lately. The totals fade, so they're not a full count.
-pub data Stats {
-  attempts: Int,
-  conflicts: Int,
-  lost: Duration,
-  waited: Duration,
-  // The estimated cost of each choice, in seconds of work for each operation, as `plan` weighs
-  // them. Retrying costs the work that optimistic attempts lose. Reserving costs any work that's
-  // lost despite it, and the waiting that retrying would have avoided. So a queue adds nothing if
-  // operations would use up their allowed failures, and stand in it anyway.
-  retry_cost: F64,
-  reserve_cost: F64,
-}
-
-type Evidence<K: Key + Copy + Owned> {
-  history: History,
-  partners: Partners<K>,
-  // The work that's been lost to the key. Only a half-life halves this, and it halves every key's
-  // at once, so keys that always fail together keep their order by it.
-  blame: Span = 0s,
-}
-
-fn Evidence.new() -> Evidence<K> {
-  Evidence { history: History.new(), partners: Partners.new() }
-}
-
-fn Evidence.halve(edit self) {
-  claim @history == (old @history).faded()
-  claim @partners.size() <= (old @partners).size()
-  claim every other: K {
-    not @partners.follows(other) or (old @partners).follows(other)
-  }
-
-  @history.halve()
-  @partners.halve()
-  @blame /= 2
-}
 
 // K is the type of the keys. Its `<` is the one global order in which they're reserved.
 pub type Advisor<K: Key + Ordered + Copy + Owned> {
@@ -313,249 +190,6 @@ pub fn Advisor.should_start_again(
   if failures >= @options.allowed_failures { return false }
   left = without_held(@plan_with_reads(keys, reads, failures), held)
   max(worked, 0s) < left.sum(step => @risk(step))
-}
-
-// The work that an attempt can expect to lose by doing without a reservation.
-fn Advisor.risk(self, step: Reservation<K>) -> Span {
-  access: Access = if step.mode == :shared { :reading } else { :writing }
-  @tracker.get(step.key)?.history.estimate(access).risk() else 0s
-}
-
-fn without_held<K: Key + Copy + Owned>(
-  plan: [Reservation<K>],
-  held: [Reservation<K>],
-) -> List<Reservation<K>> {
-  claim result == plan.filter(step => not is_covered(step, held))
-
-  holding = Set.of(held.map(hold => hold.key))
-  exclusive = Set.of(held.filter(hold => hold.mode == :exclusive).map(hold => hold.key))
-  prove every key: K {
-    exclusive.has(key) == any hold in held { hold.key == key and hold.mode == :exclusive }
-  }
-
-  plan.filter(step => match step.mode {
-    :shared => not holding.has(step.key)
-    :exclusive => not exclusive.has(step.key)
-  })
-}
-
-// Picks the keys of either sort of plan. `keys` are all of the operation's. Those in `only_read`
-// are weighed by their readers' estimates, and the rest by their writers'.
-fn Advisor.choose(self, keys: [K], only_read: Set<K>, failures: Size) -> List<K> {
-  claim every i in 0..result.size {
-    every j in 0..i { result[j] < result[i] }
-  }
-
-  claim every key in result { keys.has(key) }
-  claim if failures >= @options.allowed_failures {
-    every key in keys { result.has(key) }
-  } else {
-    every key in result { @stats(key) is not none }
-  }
-
-  // Before that, the costs decide.
-  claim failures >= @options.allowed_failures or every key in keys {
-    result.has(key) == @is_worth_reserving(key, @tracked(keys), only_read)
-  }
-
-  // So a key whose retries cost clearly more than its queue is always listed. One whose retries
-  // don't is only listed for the sake of others, and no list is made that saves nothing on any key.
-  claim every key in keys { not @pays_alone(key, only_read) or result.has(key) }
-  claim failures >= @options.allowed_failures or every key in result {
-    @pays_alone(key, only_read) or @has_company(key, keys, only_read)
-  }
-
-  claim failures >= @options.allowed_failures
-    or result.is_empty()
-    or any key in result { @saves_anything(key, only_read) }
-
-  // No queue, however long, keeps a key that's in a rush from being listed.
-  claim every key in keys { not @is_in_costly_rush(key, only_read) or result.has(key) }
-
-  // A burst doesn't send operations into a long queue, except for the sake of other keys.
-  claim failures >= @options.allowed_failures or every key in result {
-    not @has_credit_and_long_queue(key, only_read) or @has_company(key, keys, only_read)
-  }
-
-  prove every key in keys {
-    not @is_in_costly_rush(key, only_read) or @pays_alone(key, only_read)
-  } by {
-    rush_and_burst(self, key, only_read)
-  }
-
-  prove every key in keys {
-    failures >= @options.allowed_failures
-      or not (@has_credit_and_long_queue(key, only_read) and @pays_alone(key, only_read))
-  } by {
-    rush_and_burst(self, key, only_read)
-  }
-
-  if failures >= @options.allowed_failures { return in_order(keys) }
-  tracked = @tracked(keys)
-  chosen = @worth_reserving(tracked, only_read)
-  prove every key in keys {
-    tracked.has(key) or not @is_worth_reserving(key, tracked, only_read)
-  }
-
-  prove every key in keys {
-    chosen.has(key) == @is_worth_reserving(key, tracked, only_read)
-  }
-
-  prove every key in keys {
-    not @has_company(key, tracked, only_read) or @has_company(key, keys, only_read)
-  }
-
-  ordered = tracked.filter(key => chosen.has(key))
-  proof filter_keeps_order(tracked, key => chosen.has(key))
-  prove every key: K { ordered.has(key) == chosen.has(key) }
-  ordered
-}
-
-// Returns the tracked ones among the keys, once each and in the global order. A sum of costs is
-// rounded at each step, so if they kept the request's order, that could decide a tie.
-fn Advisor.tracked(self, keys: [K]) -> List<K> {
-  claim every key: K {
-    result.has(key) == (keys.has(key) and @history(key) is not none)
-  }
-
-  claim every i in 0..result.size {
-    every j in 0..i { result[j] < result[i] }
-  }
-
-  in_order(keys.filter(key => @tracker.entries.has(key)))
-}
-
-// Keys that clash together are weighed together, since it's no use to queue for one and then fail
-// on the next. If that doesn't pay, each still has its own chance.
-fn Advisor.worth_reserving(self, keys: [K], only_read: Set<K>) -> Set<K> {
-  claim every key in keys { result.has(key) == @is_worth_reserving(key, keys, only_read) }
-  claim every key in result {
-    keys.has(key) and (@pays_alone(key, only_read) or @has_company(key, keys, only_read))
-  }
-
-  claim result.is_empty() or any key in result { @saves_anything(key, only_read) }
-
-  var chosen = Set<K>()
-  groups = @split(keys)
-  for at, group in groups {
-    invariant every key: K {
-      chosen.has(key) == any done in groups[..at] {
-        done.has(key) and (@pays(done, only_read) or @pays_alone(key, only_read))
-      }
-    }
-
-    invariant every key in chosen {
-      keys.has(key) and (@pays_alone(key, only_read) or @has_company(key, keys, only_read))
-    }
-
-    invariant chosen.is_empty() or any key in chosen { @saves_anything(key, only_read) }
-
-    prove every key in group { group.size == 1 or @has_company(key, keys, only_read) } by {
-      chain_has_company(self, group, key, keys, only_read)
-    }
-
-    chosen.extend(@paying_part(group, only_read))
-  }
-
-  // The operation can't get through while any of these is unreserved. So they're weighed together
-  // too, whatever their links, and without the queues of their partners.
-  failing = @failing(keys, only_read)
-  if @pays(failing, only_read) { chosen.extend(failing) }
-  chosen
-}
-
-fn Advisor.paying_part(self, group: [K], only_read: Set<K>) -> List<K> {
-  claim every key: K {
-    result.has(key) == (group.has(key) and (@pays(group, only_read) or @pays_alone(key, only_read)))
-  }
-
-  claim result.is_empty() or any key in result { @saves_anything(key, only_read) }
-  claim every key in result { group.size > 1 or @pays_alone(key, only_read) }
-
-  if @pays(group, only_read) { copy group } else { group.filter(key => @pays([key], only_read)) }
-}
-
-// Returns those of the keys that are in a rush, once each and in the global order.
-fn Advisor.failing(self, keys: [K], only_read: Set<K>) -> List<K> {
-  claim every key: K {
-    result.has(key) == (keys.has(key) and @is_in_rush(key, only_read))
-  }
-
-  claim every j in 0..result.size {
-    every i in 0..j { result[i] < result[j] }
-  }
-
-  claim every key in result { result.size == 1 or @has_company(key, keys, only_read) } by {
-    prove result.size == 1 or result[0] != key or result[1] != key
-  }
-
-  in_order(
-    keys.filter(
-      key => @tracker.get(key) is some(seen)
-        and seen.history.estimate(access_to(key, only_read)).always_fails()
-    )
-  )
-}
-
-fn Advisor.pays(self, keys: [K], only_read: Set<K>) -> Bool {
-  spec all = keys.filter_map(key => @costs(key, access_to(key, only_read)))
-  claim result == (total_saving(all) > @options.min_saving * longest_attempt(all))
-  claim if keys.size == 1 { result == @pays_alone(keys[0], only_read) }
-  claim if result {
-    any key in keys { @saves_anything(key, only_read) }
-  }
-
-  costs = keys.filter_map(key => @costs(key, access_to(key, only_read)))
-  prove if keys.size == 1 {
-    if @costs(keys[0], access_to(keys[0], only_read)) is some(only) {
-      costs.size == 1 and identical(costs[0], only)
-    } else {
-      costs.size == 0
-    }
-  }
-
-  favor_reserving(costs, @options.min_saving)
-}
-
-fn Advisor.costs(self, key: K, access: Access) -> Costs? {
-  @tracker.get(key)?.history.estimate(access).costs(@options.wait_weight, @options.allowed_failures)
-}
-
-// Splits keys into the groups that the links between them connect.
-fn Advisor.split(self, keys: [K]) -> List<List<K>> {
-  claim every key in keys {
-    any group in result { group.has(key) }
-  }
-
-  claim every group in result {
-    @is_chain(group) and every key in group { keys.has(key) }
-  }
-
-  claim are_apart(result)
-  claim every group in result {
-    every key in group {
-      every other in keys { not @are_linked(key, other) or group.has(other) }
-    }
-  }
-
-  groups = connect(keys, key => @links(key))
-  prove every i, group in groups {
-    every j, others in groups {
-      i == j or every key in group {
-        every other in others { not @are_linked(key, other) }
-      }
-    }
-  }
-
-  groups
-}
-
-fn Advisor.links(self, key: K) -> List<K> {
-  claim every other: K { result.has(other) == @are_linked(key, other) }
-
-  evidence = @tracker.get(key) else return []
-  evidence.partners.usual()
-    .filter(other => @tracker.get(other) is some(theirs) and theirs.partners.is_usual(key))
 }
 
 // Learns from one attempt. A report that's refused changes nothing.
@@ -747,240 +381,6 @@ pub fn Advisor.record(edit self, report: Report<K>) fails BadReport {
   }
 }
 
-// A report that has been checked, with no key repeated.
-data Attempt<K: Key + Copy + Owned> {
-  // The keys that it counts for or against.
-  keys: Set<K>,
-  only_read: Set<K>,
-  // The keys that it queued for, and those of them that it wrote but only held shared.
-  held: Set<K>,
-  shared_writes: Set<K>,
-  // The keys that a first plan would have listed just before the report, if that matters.
-  advised: Set<K>,
-  named: Set<K>,
-  work: Span,
-  // Each named key's share of the work.
-  lost_each: Span,
-  waited: Span,
-  waited_for: Map<K, Span>,
-}
-
-fn Attempt.has_reserved(self, key: K) -> Bool { @held.has(key) and not @shared_writes.has(key) }
-
-// Returns the keys that a first plan for a report's operation would list now. A plan takes as long
-// as the rest of a report, so it's left out if the attempt can't add to a trial.
-fn Advisor.advice_for(self, report: Report<K>) -> Set<K> {
-  only_read = keys_only_read(report.keys, report.reads)
-  has_waited = report.waited > 0s or report.waited_for.any(((_, time)) => time > 0s)
-  is_trying_queue = has_waited and (report.reserved + report.held_shared).any(key => {
-    @tracker.get(key) is some(seen)
-      and seen.history.estimate(access_to(key, only_read)).is_trying_queue()
-  })
-
-  if report.conflicts.is_empty() and not is_trying_queue { return Set() }
-  @worth_reserving(@tracked(report.keys + report.reads), only_read)
-}
-
-fn Report.held<K: Key + Copy + Owned>(self) -> Set<K> {
-  claim every key: K { result.has(key) == @holds_key(key) }
-
-  var held = Set.of(@reserved)
-  held.extend(@held_shared)
-  held
-}
-
-// Adds up the times that are given for each key.
-fn Report.checked_waits<K: Key + Copy + Owned>(self, reserved: Set<K>) -> Map<K, Span>
-    fails BadReport {
-  claim succeeds == every (key, time) in @waited_for { time >= 0s and reserved.has(key) }
-  claim if succeeds { are_totals_of(result, @waited_for) }
-
-  var totals = Map<K, Span>()
-  for at, (key, time) in @waited_for {
-    invariant are_totals_of(totals, @waited_for[..at])
-
-    waited = Span.of(time) else fail :negative_time
-    if not reserved.has(key) { fail :wait_for_unreserved_key }
-    totals.get_or_insert(key, 0s) += waited
-  }
-
-  totals
-}
-
-// How long the attempt queued for one of the `queues` tracked keys that it held.
-fn Attempt.waiting(self, key: K, queues: Size) -> Span {
-  // If nothing says which key it queued for, that's unlikely to be an untracked one.
-  if @waited_for.is_empty() { share(@waited, queues) } else { @waited_for.get(key) else 0s }
-}
-
-fn Advisor.admit(edit self, named: Set<K>, lost: Span) {
-  claim @has_no_new_partner(old self)
-  claim identical(@options, old @options) and @reports_since_fading == old @reports_since_fading
-  claim @has_admitted(old self, named.size, lost, key => named.has(key))
-
-  spec var done = 0
-  for key in named {
-    invariant done + _rest.size() == named.size
-    invariant @has_admitted(
-      old self,
-      done,
-      lost,
-      other => named.has(other) and not _rest.has(other),
-    )
-
-    @tracker.admit(key, lost, Evidence.new())
-    spec done += 1
-  }
-}
-
-fn Advisor.note_visits(edit self, attempt: Attempt<K>) {
-  claim @has_no_new_partner(old self)
-  claim identical(@options, old @options) and @reports_since_fading == old @reports_since_fading
-  claim @has_visited(old self, attempt, key => attempt.keys.has(key))
-  claim @has_charged(old self, attempt.most_waiting(), key => (old self).waiting_of(key, attempt))
-
-  queues = attempt.held.count(key => @tracker.entries.has(key))
-  spec var charged = List<K>()
-  for key in attempt.keys {
-    invariant identical(@options, old @options)
-      and @reports_since_fading == old @reports_since_fading
-    invariant @has_visited(
-      old self,
-      attempt,
-      other => attempt.keys.has(other) and not _rest.has(other),
-    )
-    invariant charged.all_distinct(other => other)
-    invariant every other: K {
-      charged.has(other) == ((old self).is_queue(other, attempt) and not _rest.has(other))
-    }
-
-    invariant @has_charged(
-      old self,
-      charged.sum(other => attempt.waiting(other, queues).micros()),
-      other => if charged.has(other) { attempt.waiting(other, queues).micros() } else { 0 },
-    )
-
-    spec charged = if (old self).is_queue(key, attempt) { charged + [key] } else { charged }
-    was_reserved = attempt.has_reserved(key)
-    @note_visit(key, Visit {
-      access: access_to(key, attempt.only_read),
-      was_reserved,
-      got_through: attempt.named.is_empty(),
-      duration: attempt.work,
-      waited: if was_reserved { attempt.waiting(key, queues) } else { 0s },
-      lost: if attempt.named.has(key) { attempt.lost_each } else { none },
-      queues,
-      is_against_advice: attempt.advised.has(key) != was_reserved,
-    })
-  }
-
-  prove charged.size <= queues by {
-    prove every key in charged { attempt.held.has(key) and (old @tracker.entries).has(key) }
-    fewer_than_counted(charged, attempt.held, key => (old @tracker.entries).has(key))
-  }
-
-  proof waiting_adds_up(attempt, charged, queues)
-  prove every key: K {
-    (old self).waiting_of(key, attempt)
-      == if charged.has(key) { attempt.waiting(key, queues).micros() } else { 0 }
-  }
-}
-
-fn Advisor.note_visit(edit self, key: K, visit: Visit) {
-  claim @has_no_new_partner(old self)
-  claim identical(@options, old @options) and @reports_since_fading == old @reports_since_fading
-  claim every other: K { other == key or @history(other) == (old self).history(other) }
-  claim @history(key) == (old self).history(key)?.after(visit)
-  spec added = if old @tracker.entries.has(key) { visit.waited.micros() } else { 0 }
-  claim @has_charged(old self, added, other => if other == key { added } else { 0 })
-
-  @tracker.update(key, (edit entry) => {
-    entry.weight += visit.waited
-    entry.value.history.add(visit)
-  })
-}
-
-// An operation may have more keys than there's room for, so the likeliest partners are picked:
-// those that were named too, and then those with the most blame. An untracked key can be one, since
-// its own conflicts may only come to light once the first key is reserved.
-fn Advisor.note_partners(edit self, keys: Set<K>, named: Set<K>, lost: Span) {
-  claim identical(@options, old @options) and @reports_since_fading == old @reports_since_fading
-  claim every key: K { @history(key) == (old self).history(key) }
-  claim @total_weight() == (old self).total_weight()
-    and every key: K { @tracker.weight(key) == (old @tracker).weight(key) }
-  claim every key: K {
-    every other: K {
-      not @follows(key, other)
-        or (old self).follows(key, other)
-        or (named.has(key) and keys.has(other))
-    }
-  }
-
-  limit = @options.max_partners
-  quiet = Set.of(keys.keys().filter(key => not @tracker.entries.has(key)))
-  ranked = keys.keys().sorted().sorted_by(key => {
-    blame = @tracker.get(key)?.blame
-    (not named.has(key), blame is none, -(blame else 0s))
-  })
-
-  prove every key in ranked { keys.has(key) }
-  for at, key in ranked {
-    invariant every one: K {
-      every other: K {
-        not @follows(one, other)
-          or (old self).follows(one, other)
-          or (named.has(one) and keys.has(other))
-      }
-    }
-
-    if not named.has(key) { break }
-
-    // Each takes its neighbors in the ranking. If it has room for two, a chain of links can span
-    // any number of keys, so long as the ranking stays the same. By weight it wouldn't, since each
-    // key has its own waiting.
-    others = ranked.first_items(max(limit, at + limit / 2) + 1)
-      .last_items(limit + 1)
-      .filter(other => other != key)
-
-    @tracker.update(key, (edit entry) => {
-      entry.value.partners.add(Set.of(others), quiet, limit)
-      entry.value.blame += lost
-    })
-  }
-}
-
-// Reports are the only clock, so the same reports always lead to the same advice.
-fn Advisor.age(edit self) {
-  claim @has_no_new_partner(old self)
-  claim identical(@options, old @options)
-  claim every key: K { @history(key) == (old self).aged_history(key) }
-  claim @tracker.entries.size <= old @tracker.entries.size
-  claim @total_weight() <= (old self).aged_total()
-    and every key: K { @lead(key) >= (old self).aged_lead(key) }
-  claim @reports_since_fading == (old @reports_since_fading) % @options.half_life + 1
-
-  if @reports_since_fading == @options.half_life {
-    @tracker.halve((edit evidence) => evidence.halve())
-    prove every key, _ in @tracker.entries { (old @tracker.entries).has(key) }
-    prove every key, entry in @tracker.entries {
-      entry.value.history == (old @tracker.entries)[key].value.history.faded()
-    }
-
-    prove every key, entry in @tracker.entries {
-      every other: K {
-        not entry.value.partners.follows(other)
-          or (old @tracker.entries)[key].value.partners.follows(other)
-      }
-    }
-
-    prove every key: K { 2 * @tracker.weight(key) >= (old @tracker).weight(key) - 1 }
-    prove every key: K { 2 * @lead(key) >= (old self).lead(key) - @options.capacity }
-    @reports_since_fading = 0
-  }
-
-  @reports_since_fading += 1
-}
-
 // Returns the totals of a key's readers and writers together, with its writers' two costs. It's
 // none if the key isn't tracked, because it has had no conflicts or has been forgotten.
 pub fn Advisor.stats(self, key: K) -> Stats? {
@@ -1096,33 +496,6 @@ pub fn Advisor.groups(self) -> List<List<K>> {
   sorted
 }
 
-// A key that's both read and written counts as written.
-fn keys_only_read<K: Key + Copy + Owned>(writes: [K], reads: [K]) -> Set<K> {
-  claim every key: K { result.has(key) == (reads.has(key) and not writes.has(key)) }
-
-  if reads.is_empty() { Set() } else { Set.of(reads).difference(Set.of(writes)) }
-}
-
-fn access_to<K: Key + Copy + Owned>(key: K, only_read: Set<K>) -> Access {
-  if only_read.has(key) { :reading } else { :writing }
-}
-
-// Splits a time equally between keys. It rounds up, so that many keys can't make it vanish.
-fn share(time: Span, keys: Size) -> Span {
-  claim keys == 0 or time.micros() <= result.micros() * keys < time.micros() + keys
-
-  if keys == 0 { 0s } else { time.micros().ceil_div(keys) * 1us }
-}
-
-// Returns each of the keys once, in the global order.
-fn in_order<K: Ordered + Copy>(keys: [K]) -> List<K> {
-  var ordered = keys.sorted()
-  ordered.dedup()
-  ordered
-}
-
-// The rest is for claims.
-
 // Two requests that write the same keys and read the same keys get the same plan, whatever their
 // order and their repeats.
 pub proof fn order_changes_no_plan<K: Key + Ordered + Copy + Owned>(
@@ -1156,214 +529,5 @@ pub proof fn order_changes_no_plan<K: Key + Ordered + Copy + Owned>(
       keys_only_read(same_keys, same_reads),
       failures,
     )
-  }
-}
-
-// Whether a reservation is held already, or its key is held exclusively.
-spec fn is_covered<K: Key + Copy + Owned>(step: Reservation<K>, held: [Reservation<K>]) -> Bool {
-  any hold in held {
-    hold.key == step.key and (hold.mode == step.mode or hold.mode == :exclusive)
-  }
-}
-
-// Whether a key has gained no blame since `before`, with its readers, its writers or both together,
-// and hasn't begun to be tracked.
-pub spec fn Advisor.is_spared(self, key: K, before: Advisor<K>) -> Bool {
-  has_no_more_blame(@stats(key), before.stats(key))
-    and has_no_more_blame(@stats_for(key, :reading), before.stats_for(key, :reading))
-    and has_no_more_blame(@stats_for(key, :writing), before.stats_for(key, :writing))
-}
-
-spec fn has_no_more_blame(after: Stats?, before: Stats?) -> Bool {
-  now = after else return true
-  before is some(then) and now.conflicts <= then.conflicts and now.lost <= then.lost
-}
-
-// The microseconds of waiting that a user reads for a key.
-pub spec fn Advisor.waiting(self, key: K) -> Int { (@stats(key)?.waited else 0s).micros() }
-
-// The microseconds that a report says it queued for this very key.
-pub spec fn Report.own_waiting<K: Key + Copy + Owned>(self, key: K) -> Int {
-  time_for(key, @waited_for)
-}
-
-spec fn time_for<K: Key + Copy + Owned>(key: K, times: [(K, Duration)]) -> Int {
-  times.sum(((other, time)) => if other == key { time.micros() } else { 0 })
-}
-
-spec fn Advisor.history(self, key: K) -> History? { @tracker.entries.get(key)?.value.history }
-
-spec fn Advisor.estimate(self, key: K, access: Access) -> Estimate? {
-  @history(key)?.estimate(access)
-}
-
-spec fn Advisor.follows(self, key: K, other: K) -> Bool {
-  @tracker.entries.get(key) is some(entry) and entry.value.partners.follows(other)
-}
-
-spec fn Advisor.are_linked(self, key: K, other: K) -> Bool {
-  @follows(key, other) and @follows(other, key)
-}
-
-// Whether a key pays by itself, with its group, or with the others that are in a rush.
-spec fn Advisor.is_worth_reserving(self, key: K, tracked: [K], only_read: Set<K>) -> Bool {
-  @pays_alone(key, only_read)
-    or (any group in @split(tracked) { group.has(key) and @pays(group, only_read) })
-    or (@is_in_rush(key, only_read) and @pays(@failing(tracked, only_read), only_read))
-}
-
-spec fn Advisor.pays_alone(self, key: K, only_read: Set<K>) -> Bool {
-  @costs(key, access_to(key, only_read)) is some(costs)
-    and costs.retrying - costs.reserving > @options.min_saving * costs.attempt
-}
-
-spec fn Advisor.saves_anything(self, key: K, only_read: Set<K>) -> Bool {
-  @costs(key, access_to(key, only_read)) is some(costs) and costs.retrying > costs.reserving
-}
-
-spec fn Advisor.is_in_rush(self, key: K, only_read: Set<K>) -> Bool {
-  @estimate(key, access_to(key, only_read)) is some(seen) and seen.is_in_rush()
-}
-
-// Whether a key is in a rush, and reserving would save enough lost work. Waiting has no part in it.
-spec fn Advisor.is_in_costly_rush(self, key: K, only_read: Set<K>) -> Bool {
-  seen = @estimate(key, access_to(key, only_read)) else return false
-  saved = seen.lost_by_retrying() - seen.lost_though_reserved()
-  seen.is_in_rush() and saved > @options.min_saving * seen.mean_duration()
-}
-
-// Whether a key has credit, and half of its queue outweighs its retries, with room for rounding.
-spec fn Advisor.has_credit_and_long_queue(self, key: K, only_read: Set<K>) -> Bool {
-  seen = @estimate(key, access_to(key, only_read)) else return false
-  seen.credit_left() > 0
-    and @options.wait_weight <= 1e30
-    and seen.lost_by_retrying() <= 0.499 * @options.wait_weight * seen.queue() - 1e-30
-}
-
-// Whether another of the keys is linked to this one, or is in a rush along with it.
-spec fn Advisor.has_company(self, key: K, keys: [K], only_read: Set<K>) -> Bool {
-  any other in keys {
-    other != key
-      and (@are_linked(key, other)
-        or (@is_in_rush(key, only_read) and @is_in_rush(other, only_read)))
-  }
-}
-
-// Whether each key but the first is linked to an earlier one, so that links connect them all.
-spec fn Advisor.is_chain(self, keys: [K]) -> Bool {
-  every j in 1..keys.size {
-    any i in 0..j { @are_linked(keys[i], keys[j]) }
-  }
-}
-
-spec fn Advisor.has_room(self, keys: Int) -> Bool {
-  @tracker.entries.size + keys <= @options.capacity
-}
-
-// Whether the next report begins a new half-life.
-pub spec fn Advisor.is_due_to_fade(self) -> Bool { @reports_since_fading == @options.half_life }
-
-// Weights, costs and charges are in microseconds.
-pub spec fn Advisor.total_weight(self) -> Int { @tracker.total() }
-
-// This is positive if a key has more than 2 / capacity of the weight.
-pub spec fn Advisor.lead(self, key: K) -> Int { @tracker.lead(key) }
-
-// Limits on those two as the next report finds them. Halving rounds each weight down.
-pub spec fn Advisor.aged_total(self) -> Int {
-  if @is_due_to_fade() { @total_weight() / 2 } else { @total_weight() }
-}
-
-pub spec fn Advisor.aged_lead(self, key: K) -> Int {
-  if @is_due_to_fade() { (@lead(key) - @options.capacity).ceil_div(2) } else { @lead(key) }
-}
-
-// An attempt's lost work and waiting, with a microsecond for each share that may be rounded up.
-pub spec fn Report.cost(self) -> Int {
-  lost = if @conflicts.is_empty() { 0 } else { max(@duration.micros(), 0) + @conflicts.size }
-  if not @waited_for.is_empty() { return lost + @waited_for.sum(((_, time)) => time.micros()) }
-  held = @reserved.size + @held_shared.size
-  lost + if held == 0 { 0 } else { max(@waited.micros(), 0) + held }
-}
-
-// A key's share of the report that was just recorded. Only a tracked key is charged for waiting.
-pub spec fn Advisor.charge(self, key: K, report: Report<K>) -> Int {
-  visit = @visit(key, report, advised: Set())
-  (visit.lost else 0s).micros() + if @history(key) is none { 0 } else { visit.waited.micros() }
-}
-
-// A key's history as the next report finds it. If a half-life is up, it has faded, or is gone.
-spec fn Advisor.aged_history(self, key: K) -> History? {
-  entry = try @tracker.entries.get(key)
-  if not @is_due_to_fade() { return entry.value.history }
-  if entry.weight >= 2us { entry.value.history.faded() } else { none }
-}
-
-// Whether a key's history is `before`, with the report added if it counts for the key. `advised`
-// are the keys that would have been listed.
-spec fn Advisor.has_learned(
-  self,
-  key: K,
-  report: Report<K>,
-  advised: Set<K>,
-  before: History?,
-) -> Bool {
-  before is some(history)
-    and @history(key)
-      == if report.counts_for(key) { history.after(@visit(key, report, advised)) } else { history }
-}
-
-// Whether the estimate for the way in which a report didn't use a key has only faded since
-// `before`. A named key may also have been forgotten to make room, and begun anew.
-spec fn Advisor.has_left_others_alone(self, key: K, report: Report<K>, before: Advisor<K>) -> Bool {
-  others: Access = if report.keys.has(key) { :reading } else { :writing }
-  @history(key) is none
-    or @estimate(key, others) == before.aged_history(key)?.estimate(others)
-    or (report.conflicts.has(key) and @estimate(key, others) == Estimate.new())
-}
-
-pub spec fn Report.uses_key<K: Key + Copy + Owned>(self, key: K) -> Bool {
-  @keys.has(key) or @reads.has(key)
-}
-
-pub spec fn Report.holds_key<K: Key + Copy + Owned>(self, key: K) -> Bool {
-  @reserved.has(key) or @held_shared.has(key)
-}
-
-// Whether a key counts as reserved. One that was written has to have been held exclusively.
-pub spec fn Report.protects<K: Key + Copy + Owned>(self, key: K) -> Bool {
-  if @held_shared.has(key) { not @keys.has(key) } else { @reserved.has(key) }
-}
-
-// Whether a key's writers have gained no reserved attempt, lost work or waiting since `before`.
-spec fn Advisor.has_no_more_reserved_writes(self, key: K, before: Advisor<K>) -> Bool {
-  now = @estimate(key, :writing)?.totals(is_reserved: true) else return true
-  then = before.estimate(key, :writing)?.totals(is_reserved: true) else (0, 0, 0s, 0s)
-  now.0 <= then.0 and now.1 <= then.1 and now.2 <= then.2 and now.3 <= then.3
-}
-
-spec fn Report.counts_for<K: Key + Copy + Owned>(self, key: K) -> Bool {
-  @uses_key(key) and (@protects(key) or not @has_unnamed_conflict or not @conflicts.is_empty())
-}
-
-// What a report says about one of its keys.
-spec fn Advisor.visit(self, key: K, report: Report<K>, advised: Set<K>) -> Visit {
-  work = max(report.duration, 1us)
-  queues = report.held().count(other => @tracker.entries.has(other))
-  waited = if report.waited_for.is_empty() {
-    share(max(report.waited, 0s), queues)
-  } else {
-    report.own_waiting(key).clamp(0, max_micros) * 1us
-  }
-
-  Visit {
-    access: if report.reads.has(key) and not report.keys.has(key) { :reading } else { :writing },
-    was_reserved: report.protects(key),
-    got_through: report.conflicts.is_empty(),
-    duration: work,
-    waited: if report.protects(key) { waited } else { 0s },
-    lost: if report.conflicts.has(key) { share(work, Set.of(report.conflicts).size) } else { none },
-    queues,
-    is_against_advice: advised.has(key) != report.protects(key),
   }
 }
