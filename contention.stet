@@ -8,6 +8,7 @@
 //
 // This file has the Advisor's ten public calls, with what each claims. Its parts have the rest:
 // - types.stet has the types that those calls take and return.
+// - operation.stet holds an operation's keys, and says how it uses each.
 // - planning.stet chooses the keys to reserve.
 // - learning.stet checks a report and learns from it.
 // - terms/ defines every term that the claims use, and proofs/ has the lemmas. Neither is built.
@@ -16,7 +17,7 @@ pub module
 
 must only panic explicitly
 
-part types, planning, learning
+part types, operation, planning, learning
 part terms/planning, terms/learning, proofs/planning, proofs/learning
 
 import ./groups { Partners, are_apart, connect }
@@ -57,9 +58,9 @@ pub fn Advisor.plan(self, keys: [K], failures: Size) -> List<K> {
   }
 
   // So the claims of `choose`, on how the costs decide, hold here too.
-  claim result == @choose(keys, Set(), failures)
+  claim result == @choose(Operation.new(keys, reads: []), failures)
 
-  @choose(keys, Set(), failures)
+  @choose(Operation.new(keys, reads: []), failures)
 }
 
 // Like `plan`, for an operation that writes `keys` and reads `reads`. A key that's in both counts
@@ -91,11 +92,9 @@ pub fn Advisor.plan_with_reads(
     every step in result { @stats(step.key) is not none }
   }
 
-  claim result.map(step => step.key) == @choose(keys + reads, keys_only_read(keys, reads), failures)
+  claim result.map(step => step.key) == @choose(Operation.new(keys, reads), failures)
 
-  only_read = keys_only_read(keys, reads)
-  @choose(keys + reads, only_read, failures)
-    .map(key => Reservation { key, mode: if only_read.has(key) { :shared } else { :exclusive } })
+  @reservations(Operation.new(keys, reads), failures)
 }
 
 // Returns what an operation still has to reserve, in order, when it has found a key midway. That's
@@ -178,7 +177,7 @@ pub fn Advisor.should_start_again(
 ) -> Bool {
   spec missing = @plan_with_reads(keys, reads, failures).filter(step => not is_covered(step, held))
   claim result
-    == (failures < @options.allowed_failures and max(worked, 0s) < missing.sum(step => @risk(step)))
+    == (failures < @options.allowed_failures and max(worked, 0s) < @total_risk(missing, keys))
 
   // An attempt is never abandoned over a key that no conflict has named, since those aren't
   // tracked.
@@ -188,13 +187,16 @@ pub fn Advisor.should_start_again(
 
   // If it found a different key each time, it would otherwise start again for ever.
   if failures >= @options.allowed_failures { return false }
-  left = without_held(@plan_with_reads(keys, reads, failures), held)
-  max(worked, 0s) < left.sum(step => @risk(step))
+  operation = Operation.new(keys, reads)
+  left = without_held(@reservations(operation, failures), held)
+  prove left == missing
+  proof risks_add_up(self, left, operation)
+  max(worked, 0s) < left.sum(step => @risk(step.key, operation.access(step.key)))
 }
 
 // Learns from one attempt. A report that's refused changes nothing.
 pub fn Advisor.record(edit self, report: Report<K>) fails BadReport {
-  spec advised = (old self).advice_for(report)
+  spec advised = (old self).advice_for(report, Operation.new(report.keys, report.reads))
 
   claim succeeds
     == (report.duration >= 0s
@@ -290,17 +292,17 @@ pub fn Advisor.record(edit self, report: Report<K>) fails BadReport {
 
   duration = Span.of(report.duration) else fail :negative_time
   waited = Span.of(report.waited) else fail :negative_time
-  only_read = keys_only_read(report.keys, report.reads)
-  keys = Set.of(report.keys).union(only_read)
-  prove every key: K { keys.has(key) == report.uses_key(key) }
+  operation = Operation.new(report.keys, report.reads)
+  used = operation.key_set()
+  prove every key: K { used.has(key) == report.uses_key(key) }
   held = report.held()
   named = Set.of(report.conflicts)
-  if not keys.has_all(held) { fail :reserved_unused_key }
-  if not keys.has_all(named) { fail :conflict_on_unused_key }
+  if not used.has_all(held) { fail :reserved_unused_key }
+  if not used.has_all(named) { fail :conflict_on_unused_key }
   waited_for = report.checked_waits(held)
 
   // Others may hold a key shared too, so that does nothing for a write.
-  shared_writes = Set.of(report.held_shared).difference(only_read)
+  shared_writes = Set.of(report.held_shared).difference(operation.only_read)
 
   // A Duration counts microseconds. Faster work would seem free to repeat if it counted as none.
   work = max(duration, 1us)
@@ -308,13 +310,13 @@ pub fn Advisor.record(edit self, report: Report<K>) fails BadReport {
 
   // If no key is named, any that was left unreserved may or may not have caused the conflict.
   is_unnamed = report.has_unnamed_conflict and named.is_empty()
-  counted = if is_unnamed { held.difference(shared_writes) } else { keys }
+  counted = if is_unnamed { held.difference(shared_writes) } else { used }
   attempt = Attempt {
-    keys: counted,
-    only_read,
+    operation,
+    counted,
     held,
     shared_writes,
-    advised: @advice_for(report),
+    advised: @advice_for(report, operation),
     named,
     work,
     lost_each,
@@ -323,7 +325,7 @@ pub fn Advisor.record(edit self, report: Report<K>) fails BadReport {
   }
 
   prove every key: K { attempt.has_reserved(key) == report.protects(key) }
-  prove every key: K { attempt.keys.has(key) == report.counts_for(key) }
+  prove every key: K { attempt.counted.has(key) == report.counts_for(key) }
 
   @age()
   spec aged = self
@@ -334,7 +336,7 @@ pub fn Advisor.record(edit self, report: Report<K>) fails BadReport {
   prove report.conflicts.is_empty()
     or any key in report.conflicts { admitted.history(key) is not none }
   @note_visits(attempt)
-  if not attempt.named.is_empty() { @note_partners(attempt.keys, attempt.named, lost_each) }
+  if not attempt.named.is_empty() { @note_partners(attempt.counted, attempt.named, lost_each) }
 
   proof same_visits(self, admitted, attempt, report)
   prove every key: K { @has_learned_if_tracked(key, report, advised, old self) }
@@ -514,20 +516,13 @@ pub proof fn order_changes_no_plan<K: Key + Ordered + Copy + Owned>(
       and advisor.plan(same_keys, failures) returns same {
     plan == same
   } by {
-    same_choice(advisor, keys, Set(), same_keys, Set(), failures)
+    same_choice(advisor, Operation.new(keys, []), Operation.new(same_keys, []), failures)
   }
 
   claim if advisor.plan_with_reads(keys, reads, failures) returns plan
       and advisor.plan_with_reads(same_keys, same_reads, failures) returns same {
     plan == same
   } by {
-    same_choice(
-      advisor,
-      keys + reads,
-      keys_only_read(keys, reads),
-      same_keys + same_reads,
-      keys_only_read(same_keys, same_reads),
-      failures,
-    )
+    same_choice(advisor, Operation.new(keys, reads), Operation.new(same_keys, same_reads), failures)
   }
 }

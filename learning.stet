@@ -28,9 +28,9 @@ fn Evidence.halve(edit self) {
 
 // A report that has been checked, with no key repeated.
 data Attempt<K: Key + Copy + Owned> {
-  // The keys that it counts for or against.
-  keys: Set<K>,
-  only_read: Set<K>,
+  operation: Operation<K>,
+  // Those of the operation's keys that it counts for or against.
+  counted: Set<K>,
   // The keys that it queued for, and those of them that it wrote but only held shared.
   held: Set<K>,
   shared_writes: Set<K>,
@@ -80,16 +80,15 @@ fn Report.checked_waits<K: Key + Copy + Owned>(self, reserved: Set<K>) -> Map<K,
 
 // Returns the keys that a first plan for a report's operation would list now. A plan takes as long
 // as the rest of a report, so it's left out if the attempt can't add to a trial.
-fn Advisor.advice_for(self, report: Report<K>) -> Set<K> {
-  only_read = keys_only_read(report.keys, report.reads)
+fn Advisor.advice_for(self, report: Report<K>, operation: Operation<K>) -> Set<K> {
   has_waited = report.waited > 0s or report.waited_for.any(((_, time)) => time > 0s)
   is_trying_queue = has_waited and (report.reserved + report.held_shared).any(key => {
     @tracker.get(key) is some(seen)
-      and seen.history.estimate(access_to(key, only_read)).is_trying_queue()
+      and seen.history.estimate(operation.access(key)).is_trying_queue()
   })
 
   if report.conflicts.is_empty() and not is_trying_queue { return Set() }
-  @worth_reserving(@tracked(report.keys + report.reads), only_read)
+  @worth_reserving(@tracked(operation), operation)
 }
 
 // Reports are the only clock, so the same reports always lead to the same advice.
@@ -147,18 +146,18 @@ fn Advisor.admit(edit self, named: Set<K>, lost: Span) {
 fn Advisor.note_visits(edit self, attempt: Attempt<K>) {
   claim @has_no_new_partner(old self)
   claim identical(@options, old @options) and @reports_since_fading == old @reports_since_fading
-  claim @has_visited(old self, attempt, key => attempt.keys.has(key))
+  claim @has_visited(old self, attempt, key => attempt.counted.has(key))
   claim @has_charged(old self, attempt.most_waiting(), key => (old self).waiting_of(key, attempt))
 
   queues = attempt.held.count(key => @tracker.entries.has(key))
   spec var charged = List<K>()
-  for key in attempt.keys {
+  for key in attempt.counted {
     invariant identical(@options, old @options)
       and @reports_since_fading == old @reports_since_fading
     invariant @has_visited(
       old self,
       attempt,
-      other => attempt.keys.has(other) and not _rest.has(other),
+      other => attempt.counted.has(other) and not _rest.has(other),
     )
     invariant charged.all_distinct(other => other)
     invariant every other: K {
@@ -174,7 +173,7 @@ fn Advisor.note_visits(edit self, attempt: Attempt<K>) {
     spec charged = if (old self).is_queue(key, attempt) { charged + [key] } else { charged }
     was_reserved = attempt.has_reserved(key)
     @note_visit(key, Visit {
-      access: access_to(key, attempt.only_read),
+      access: attempt.operation.access(key),
       was_reserved,
       got_through: attempt.named.is_empty(),
       duration: attempt.work,

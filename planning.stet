@@ -2,20 +2,16 @@
 
 part of contention
 
-// A key that's both read and written counts as written.
-fn keys_only_read<K: Key + Copy + Owned>(writes: [K], reads: [K]) -> Set<K> {
-  claim every key: K { result.has(key) == (reads.has(key) and not writes.has(key)) }
-
-  if reads.is_empty() { Set() } else { Set.of(reads).difference(Set.of(writes)) }
+// Returns a plan that says how to reserve each key.
+fn Advisor.reservations(self, operation: Operation<K>, failures: Size) -> List<Reservation<K>> {
+  @choose(operation, failures).map(key => operation.reservation(key))
 }
 
-fn access_to<K: Key + Copy + Owned>(key: K, only_read: Set<K>) -> Access {
-  if only_read.has(key) { :reading } else { :writing }
-}
+// Picks the keys of either sort of plan. One that's only read is weighed by its readers' estimate,
+// and any other by its writers'.
+fn Advisor.choose(self, operation: Operation<K>, failures: Size) -> List<K> {
+  spec keys = operation.writes + operation.reads
 
-// Picks the keys of either sort of plan. `keys` are all of the operation's. Those in `only_read`
-// are weighed by their readers' estimates, and the rest by their writers'.
-fn Advisor.choose(self, keys: [K], only_read: Set<K>, failures: Size) -> List<K> {
   claim every i in 0..result.size {
     every j in 0..i { result[j] < result[i] }
   }
@@ -29,54 +25,54 @@ fn Advisor.choose(self, keys: [K], only_read: Set<K>, failures: Size) -> List<K>
 
   // Before that, the costs decide.
   claim failures >= @options.allowed_failures or every key in keys {
-    result.has(key) == @is_worth_reserving(key, @tracked(keys), only_read)
+    result.has(key) == @is_worth_reserving(key, @tracked(operation), operation)
   }
 
   // So a key whose retries cost clearly more than its queue is always listed. One whose retries
   // don't is only listed for the sake of others, and no list is made that saves nothing on any key.
-  claim every key in keys { not @pays_alone(key, only_read) or result.has(key) }
+  claim every key in keys { not @pays_alone(key, operation) or result.has(key) }
   claim failures >= @options.allowed_failures or every key in result {
-    @pays_alone(key, only_read) or @has_company(key, keys, only_read)
+    @pays_alone(key, operation) or @has_company(key, keys, operation)
   }
 
   claim failures >= @options.allowed_failures
     or result.is_empty()
-    or any key in result { @saves_anything(key, only_read) }
+    or any key in result { @saves_anything(key, operation) }
 
   // No queue, however long, keeps a key that's in a rush from being listed.
-  claim every key in keys { not @is_in_costly_rush(key, only_read) or result.has(key) }
+  claim every key in keys { not @is_in_costly_rush(key, operation) or result.has(key) }
 
   // A burst doesn't send operations into a long queue, except for the sake of other keys.
   claim failures >= @options.allowed_failures or every key in result {
-    not @has_credit_and_long_queue(key, only_read) or @has_company(key, keys, only_read)
+    not @has_credit_and_long_queue(key, operation) or @has_company(key, keys, operation)
   }
 
   prove every key in keys {
-    not @is_in_costly_rush(key, only_read) or @pays_alone(key, only_read)
+    not @is_in_costly_rush(key, operation) or @pays_alone(key, operation)
   } by {
-    rush_and_burst(self, key, only_read)
+    rush_and_burst(self, key, operation)
   }
 
   prove every key in keys {
     failures >= @options.allowed_failures
-      or not (@has_credit_and_long_queue(key, only_read) and @pays_alone(key, only_read))
+      or not (@has_credit_and_long_queue(key, operation) and @pays_alone(key, operation))
   } by {
-    rush_and_burst(self, key, only_read)
+    rush_and_burst(self, key, operation)
   }
 
-  if failures >= @options.allowed_failures { return in_order(keys) }
-  tracked = @tracked(keys)
-  chosen = @worth_reserving(tracked, only_read)
+  if failures >= @options.allowed_failures { return in_order(operation.keys()) }
+  tracked = @tracked(operation)
+  chosen = @worth_reserving(tracked, operation)
   prove every key in keys {
-    tracked.has(key) or not @is_worth_reserving(key, tracked, only_read)
-  }
-
-  prove every key in keys {
-    chosen.has(key) == @is_worth_reserving(key, tracked, only_read)
+    tracked.has(key) or not @is_worth_reserving(key, tracked, operation)
   }
 
   prove every key in keys {
-    not @has_company(key, tracked, only_read) or @has_company(key, keys, only_read)
+    chosen.has(key) == @is_worth_reserving(key, tracked, operation)
+  }
+
+  prove every key in keys {
+    not @has_company(key, tracked, operation) or @has_company(key, keys, operation)
   }
 
   ordered = tracked.filter(key => chosen.has(key))
@@ -85,103 +81,108 @@ fn Advisor.choose(self, keys: [K], only_read: Set<K>, failures: Size) -> List<K>
   ordered
 }
 
-// Returns the tracked ones among the keys, once each and in the global order. A sum of costs is
+// Returns an operation's tracked keys, once each and in the global order. A sum of costs is
 // rounded at each step, so if they kept the request's order, that could decide a tie.
-fn Advisor.tracked(self, keys: [K]) -> List<K> {
+fn Advisor.tracked(self, operation: Operation<K>) -> List<K> {
   claim every key: K {
-    result.has(key) == (keys.has(key) and @history(key) is not none)
+    result.has(key) == (operation.uses(key) and @history(key) is not none)
   }
 
   claim every i in 0..result.size {
     every j in 0..i { result[j] < result[i] }
   }
 
-  in_order(keys.filter(key => @tracker.entries.has(key)))
+  in_order(operation.keys_where(key => @tracker.entries.has(key)))
 }
 
 // Keys that clash together are weighed together, since it's no use to queue for one and then fail
 // on the next. If that doesn't pay, each still has its own chance.
-fn Advisor.worth_reserving(self, keys: [K], only_read: Set<K>) -> Set<K> {
-  claim every key in keys { result.has(key) == @is_worth_reserving(key, keys, only_read) }
-  claim every key in result {
-    keys.has(key) and (@pays_alone(key, only_read) or @has_company(key, keys, only_read))
+fn Advisor.worth_reserving(self, tracked: [K], operation: Operation<K>) -> Set<K> {
+  claim every key in tracked {
+    result.has(key) == @is_worth_reserving(key, tracked, operation)
   }
 
-  claim result.is_empty() or any key in result { @saves_anything(key, only_read) }
+  claim every key in result {
+    tracked.has(key) and (@pays_alone(key, operation) or @has_company(key, tracked, operation))
+  }
+
+  claim result.is_empty() or any key in result { @saves_anything(key, operation) }
 
   var chosen = Set<K>()
-  groups = @split(keys)
+  groups = @split(tracked)
   for at, group in groups {
     invariant every key: K {
       chosen.has(key) == any done in groups[..at] {
-        done.has(key) and (@pays(done, only_read) or @pays_alone(key, only_read))
+        done.has(key) and (@pays(done, operation) or @pays_alone(key, operation))
       }
     }
 
     invariant every key in chosen {
-      keys.has(key) and (@pays_alone(key, only_read) or @has_company(key, keys, only_read))
+      tracked.has(key) and (@pays_alone(key, operation) or @has_company(key, tracked, operation))
     }
 
-    invariant chosen.is_empty() or any key in chosen { @saves_anything(key, only_read) }
+    invariant chosen.is_empty() or any key in chosen { @saves_anything(key, operation) }
 
-    prove every key in group { group.size == 1 or @has_company(key, keys, only_read) } by {
-      chain_has_company(self, group, key, keys, only_read)
+    prove every key in group { group.size == 1 or @has_company(key, tracked, operation) } by {
+      chain_has_company(self, group, key, tracked, operation)
     }
 
-    chosen.extend(@paying_part(group, only_read))
+    chosen.extend(@paying_part(group, operation))
   }
 
   // The operation can't get through while any of these is unreserved. So they're weighed together
   // too, whatever their links, and without the queues of their partners.
-  failing = @failing(keys, only_read)
-  if @pays(failing, only_read) { chosen.extend(failing) }
+  failing = @failing(tracked, operation)
+  if @pays(failing, operation) { chosen.extend(failing) }
   chosen
 }
 
-fn Advisor.paying_part(self, group: [K], only_read: Set<K>) -> List<K> {
+fn Advisor.paying_part(self, group: [K], operation: Operation<K>) -> List<K> {
   claim every key: K {
-    result.has(key) == (group.has(key) and (@pays(group, only_read) or @pays_alone(key, only_read)))
+    result.has(key) == (group.has(key) and (@pays(group, operation) or @pays_alone(key, operation)))
   }
 
-  claim result.is_empty() or any key in result { @saves_anything(key, only_read) }
-  claim every key in result { group.size > 1 or @pays_alone(key, only_read) }
+  claim result.is_empty() or any key in result { @saves_anything(key, operation) }
+  claim every key in result { group.size > 1 or @pays_alone(key, operation) }
 
-  if @pays(group, only_read) { copy group } else { group.filter(key => @pays([key], only_read)) }
+  if @pays(group, operation) { copy group } else { group.filter(key => @pays([key], operation)) }
 }
 
-// Returns those of the keys that are in a rush, once each and in the global order.
-fn Advisor.failing(self, keys: [K], only_read: Set<K>) -> List<K> {
+// Returns those of an operation's tracked keys that are in a rush, once each and in the global
+// order.
+fn Advisor.failing(self, tracked: [K], operation: Operation<K>) -> List<K> {
   claim every key: K {
-    result.has(key) == (keys.has(key) and @is_in_rush(key, only_read))
+    result.has(key) == (tracked.has(key) and @is_in_rush(key, operation))
   }
 
   claim every j in 0..result.size {
     every i in 0..j { result[i] < result[j] }
   }
 
-  claim every key in result { result.size == 1 or @has_company(key, keys, only_read) } by {
+  claim every key in result { result.size == 1 or @has_company(key, tracked, operation) } by {
     prove result.size == 1 or result[0] != key or result[1] != key
   }
 
   in_order(
-    keys.filter(
+    tracked.filter(
       key => @tracker.get(key) is some(seen)
-        and seen.history.estimate(access_to(key, only_read)).always_fails()
+        and seen.history.estimate(operation.access(key)).always_fails()
     )
   )
 }
 
-fn Advisor.pays(self, keys: [K], only_read: Set<K>) -> Bool {
-  spec all = keys.filter_map(key => @costs(key, access_to(key, only_read)))
+// Whether it pays an operation to reserve all of a group of its keys.
+fn Advisor.pays(self, group: [K], operation: Operation<K>) -> Bool {
+  spec all = group.filter_map(key => @costs(key, operation.access(key)))
   claim result == (total_saving(all) > @options.min_saving * longest_attempt(all))
-  claim if keys.size == 1 { result == @pays_alone(keys[0], only_read) }
+  claim if group.size == 1 { result == @pays_alone(group[0], operation) }
   claim if result {
-    any key in keys { @saves_anything(key, only_read) }
+    any key in group { @saves_anything(key, operation) }
   }
 
-  costs = keys.filter_map(key => @costs(key, access_to(key, only_read)))
-  prove if keys.size == 1 {
-    if @costs(keys[0], access_to(keys[0], only_read)) is some(only) {
+  costs = group.filter_map(key => @costs(key, operation.access(key)))
+  prove if group.size == 1 {
+    if @costs(group[0], operation.access(group[0])) is some(only) {
       costs.size == 1 and identical(costs[0], only)
     } else {
       costs.size == 0
@@ -250,15 +251,14 @@ fn without_held<K: Key + Copy + Owned>(
   })
 }
 
-// The work that an attempt can expect to lose by doing without a reservation.
-fn Advisor.risk(self, step: Reservation<K>) -> Span {
-  access: Access = if step.mode == :shared { :reading } else { :writing }
-  @tracker.get(step.key)?.history.estimate(access).risk() else 0s
+// The work that an attempt can expect to lose by leaving a key unreserved.
+fn Advisor.risk(self, key: K, access: Access) -> Span {
+  @tracker.get(key)?.history.estimate(access).risk() else 0s
 }
 
 // Returns each of the keys once, in the global order.
-fn in_order<K: Ordered + Copy>(keys: [K]) -> List<K> {
-  var ordered = keys.sorted()
-  ordered.dedup()
-  ordered
+fn in_order<K: Ordered + Copy>(take keys: List<K>) -> List<K> {
+  keys.sort()
+  keys.dedup()
+  keys
 }

@@ -5,12 +5,12 @@ part of contention
 proof fn rush_and_burst<K: Key + Ordered + Copy + Owned>(
   advisor: Advisor<K>,
   key: K,
-  only_read: Set<K>,
+  operation: Operation<K>,
 ) {
-  claim if advisor.is_in_costly_rush(key, only_read) { advisor.pays_alone(key, only_read) }
-  claim if advisor.has_credit_and_long_queue(key, only_read)
+  claim if advisor.is_in_costly_rush(key, operation) { advisor.pays_alone(key, operation) }
+  claim if advisor.has_credit_and_long_queue(key, operation)
       and advisor.options.allowed_failures >= 1 {
-    not advisor.pays_alone(key, only_read)
+    not advisor.pays_alone(key, operation)
   }
 }
 
@@ -19,14 +19,14 @@ proof fn chain_has_company<K: Key + Ordered + Copy + Owned>(
   group: [K],
   key: K,
   keys: [K],
-  only_read: Set<K>,
+  operation: Operation<K>,
 ) {
   require advisor.is_chain(group), group.has(key), every other in group { keys.has(other) }
   require every j in 0..group.size {
     every i in 0..j { group[i] != group[j] }
   }
 
-  claim group.size == 1 or advisor.has_company(key, keys, only_read)
+  claim group.size == 1 or advisor.has_company(key, keys, operation)
 
   prove group.size == 1 or advisor.are_linked(group[0], group[1])
 }
@@ -42,64 +42,86 @@ proof fn filter_keeps_order<K: Key + Ordered + Copy + Owned>(keys: [K], keeps: f
   }
 }
 
+proof fn risks_add_up<K: Key + Ordered + Copy + Owned>(
+  advisor: Advisor<K>,
+  steps: [Reservation<K>],
+  operation: Operation<K>,
+) {
+  require every step in steps { operation.uses(step.key) }
+
+  claim steps.sum(step => advisor.risk(step.key, operation.access(step.key)))
+    == advisor.total_risk(steps, operation.writes)
+
+  if steps.size > 0 { risks_add_up(advisor, steps[..steps.size - 1], operation) }
+}
+
 proof fn same_choice<K: Key + Ordered + Copy + Owned>(
   advisor: Advisor<K>,
-  keys: [K],
-  only_read: Set<K>,
-  same_keys: [K],
-  same_read: Set<K>,
+  operation: Operation<K>,
+  same: Operation<K>,
   failures: Size,
 ) {
-  require every key: K {
-    keys.has(key) == same_keys.has(key) and only_read.has(key) == same_read.has(key)
-  }
+  require every key: K { operation.uses(key) == same.uses(key) }
 
-  require advisor.choose(keys, only_read, failures) returns _,
-    advisor.choose(same_keys, same_read, failures) returns _
+  require every key: K { operation.access(key) == same.access(key) }
+  require advisor.choose(operation, failures) returns _, advisor.choose(same, failures) returns _
 
-  claim advisor.choose(keys, only_read, failures) == advisor.choose(same_keys, same_read, failures)
+  claim advisor.choose(operation, failures) == advisor.choose(same, failures)
 
   if failures < advisor.options.allowed_failures {
-    spec tracked = advisor.tracked(keys)
-    same_members_sorted(tracked, advisor.tracked(same_keys), (a, b) => a < b)
+    spec tracked = advisor.tracked(operation)
+    prove every key: K { tracked.has(key) == advisor.tracked(same).has(key) }
+    same_members_sorted(tracked, advisor.tracked(same), (a, b) => a < b)
+    prove every key: K {
+      advisor.is_in_rush(key, operation) == advisor.is_in_rush(key, same)
+    }
+
     same_members_sorted(
-      advisor.failing(tracked, only_read),
-      advisor.failing(tracked, same_read),
+      advisor.failing(tracked, operation),
+      advisor.failing(tracked, same),
       (a, b) => a < b,
     )
     prove every group in advisor.split(tracked) {
-      advisor.pays(group, only_read) == advisor.pays(group, same_read)
+      advisor.pays(group, operation) == advisor.pays(group, same)
     } by {
-      same_pay(advisor, group, only_read, same_read)
+      same_pay(advisor, group, operation, same)
     }
 
-    same_pay(advisor, advisor.failing(tracked, only_read), only_read, same_read)
-    prove every key in keys {
-      advisor.is_worth_reserving(key, tracked, only_read)
-        == advisor.is_worth_reserving(key, tracked, same_read)
+    same_pay(advisor, advisor.failing(tracked, operation), operation, same)
+    prove every key: K {
+      advisor.is_worth_reserving(key, tracked, operation)
+        == advisor.is_worth_reserving(key, tracked, same)
     }
   }
 
+  prove every key: K {
+    (operation.writes + operation.reads).has(key) == (same.writes + same.reads).has(key)
+  }
+
+  prove every key: K {
+    advisor.choose(operation, failures).has(key) == advisor.choose(same, failures).has(key)
+  }
+
   same_members_sorted(
-    advisor.choose(keys, only_read, failures),
-    advisor.choose(same_keys, same_read, failures),
+    advisor.choose(operation, failures),
+    advisor.choose(same, failures),
     (a, b) => a < b,
   )
 }
 
 proof fn same_pay<K: Key + Ordered + Copy + Owned>(
   advisor: Advisor<K>,
-  keys: [K],
-  only_read: Set<K>,
-  same_read: Set<K>,
+  group: [K],
+  operation: Operation<K>,
+  same: Operation<K>,
 ) {
-  require every key: K { only_read.has(key) == same_read.has(key) }
+  require every key: K { operation.access(key) == same.access(key) }
 
-  claim advisor.pays(keys, only_read) == advisor.pays(keys, same_read)
+  claim advisor.pays(group, operation) == advisor.pays(group, same)
 
   prove identical(
-    keys.filter_map(key => advisor.costs(key, access_to(key, only_read))),
-    keys.filter_map(key => advisor.costs(key, access_to(key, same_read))),
+    group.filter_map(key => advisor.costs(key, operation.access(key))),
+    group.filter_map(key => advisor.costs(key, same.access(key))),
   )
 }
 

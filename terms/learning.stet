@@ -169,9 +169,8 @@ spec fn Attempt.is_of(self, report: Report<K>) -> Bool {
   identical(@held, report.held())
     and (every key: K { @has_reserved(key) == report.protects(key) })
     and identical(@named, Set.of(report.conflicts))
-    and (every key: K {
-      @only_read.has(key) == (report.reads.has(key) and not report.keys.has(key))
-    })
+    and @operation.writes == report.keys
+    and @operation.reads == report.reads
     and report.duration >= 0s
     and @work == max(report.duration, 1us)
     and @lost_each == share(@work, @named.size)
@@ -202,7 +201,7 @@ spec fn Attempt.most_waiting(self) -> Int {
 spec fn Advisor.visit_in(self, key: K, attempt: Attempt<K>) -> Visit {
   queues = attempt.held.count(other => @tracker.entries.has(other))
   Visit {
-    access: access_to(key, attempt.only_read),
+    access: attempt.operation.access(key),
     was_reserved: attempt.has_reserved(key),
     got_through: attempt.named.is_empty(),
     duration: attempt.work,
@@ -214,7 +213,7 @@ spec fn Advisor.visit_in(self, key: K, attempt: Attempt<K>) -> Visit {
 }
 
 spec fn Advisor.is_queue(self, key: K, attempt: Attempt<K>) -> Bool {
-  attempt.keys.has(key) and attempt.has_reserved(key) and @history(key) is not none
+  attempt.counted.has(key) and attempt.has_reserved(key) and @history(key) is not none
 }
 
 spec fn Advisor.waiting_of(self, key: K, attempt: Attempt<K>) -> Int {
