@@ -1,5 +1,13 @@
 // What has been observed of one key, and what that says retrying and reserving cost its readers and
 // its writers.
+//
+// Totals fade, so the choice that's not in use comes to look cheap, and is tried again. That's a
+// trial. Two things hold off the next one, for different reasons:
+// - A Trial keeps a choice's totals from fading, for longer the more time it wasted. That's what
+//   keeps trials cheap for a key with many workers, and it applies to either choice.
+// - Once a key's conflicts have faded after all, a Streak can still count it as in a rush, so that
+//   it stays reserved along with the operation's other such keys. That's what keeps trials cheap
+//   for an operation with many keys, and it only holds off a trial of optimism.
 
 must only panic explicitly
 
@@ -25,10 +33,10 @@ const credit_earned = 2
 // This is the most conflicts in a row that it can take to notice a rush.
 const max_credit = 256
 
-// A conflict in a rush puts off the key's next trial by this many reserved attempts, for each queue
+// A conflict in a rush makes it last for this many more reserved attempts, for each queue
 // that the failed attempt had stood in. So an operation's keys have about as many trials between
 // them as one would. If each had its own, every attempt with enough keys would be a trial of one.
-const trial_delay = 100
+const rush_per_queue = 100
 
 // A trial begins with an attempt that the totals have fewer than this many like. It also keeps no
 // more than this, which is enough to judge by, and few enough that newer ones soon replace them.
@@ -44,7 +52,7 @@ const max_workers = 1000
 
 type Count = Int where 0 <= it <= window
 type Credit = u16 where it <= max_credit
-type Delay = Int where it >= 0
+type Countdown = Int where it >= 0
 
 // What an operation does with a key. One that both reads and writes it is writing.
 pub type Access = reading | writing
@@ -79,6 +87,31 @@ fn Visit.waste(self) -> Span {
   @waited + if @lost is none { 0s } else { @duration }
 }
 
+// The latest trial of one choice.
+type Trial {
+  // How much more work has to be done before what it found can fade away.
+  kept_for: Span = 0s,
+  // Whether more attempts can join it.
+  is_open: Bool = false,
+}
+
+// Attempts that were already under way when the advice turned waste time too, and so join in.
+fn Trial.is_joined_by(self, visit: Visit) -> Bool {
+  @is_open and visit.is_against_advice and visit.waste() > 0s
+}
+
+fn Trial.begin(edit self, waste: Span) {
+  @is_open = true
+  @kept_for = max(@kept_for, waste * trial_spacing)
+}
+
+fn Trial.join(edit self, waste: Span) {
+  earned = waste * trial_spacing
+  @kept_for = max(@kept_for, min(@kept_for + earned, earned * max_workers))
+}
+
+fn Trial.count_down(edit self, work: Span) { @kept_for = max(@kept_for - work, 0s) }
+
 // An estimate's optimistic attempts, or those that reserved the key.
 type Tally {
   conflicts: Count = 0,
@@ -87,49 +120,56 @@ type Tally {
   worked: Span = 0s,
   lost: Span = 0s,
   waited: Span = 0s,
-  // How much more work has to be done before these totals can fade away.
-  kept_for: Span = 0s,
-  // Whether attempts that go against the advice add to that.
-  is_on_trial: Bool = false,
+  trial: Trial = Trial {},
 }
 
 fn Tally.attempts(self) -> Int { @conflicts + @passes }
 
-fn Tally.halved(self) -> Tally {
-  if @kept_for > 0s and @attempts() < few_attempts { return self }
-  Tally {
-    ..self,
-    conflicts: @conflicts / 2,
-    passes: @passes / 2,
-    worked: @worked / 2,
-    lost: @lost / 2,
-    waited: @waited / 2,
-  }
+// Halves the totals, unless they're few and a trial keeps them.
+fn Tally.fade(edit self) {
+  if @trial.kept_for > 0s and @attempts() < few_attempts { return }
+  @conflicts /= 2
+  @passes /= 2
+  @worked /= 2
+  @lost /= 2
+  @waited /= 2
 }
-
-fn Tally.note_work(edit self, work: Span) { @kept_for = max(@kept_for - work, 0s) }
 
 // This counts as a window's worth of work, so that a key that nobody uses is released too.
 fn Tally.end_half_life(edit self) {
-  @note_work(@worked / max(@attempts(), 1) * window)
-  self = @halved()
-}
-
-// Whether an attempt adds to the trial, as one does that was under way when the advice turned.
-fn Tally.is_late(self, visit: Visit) -> Bool {
-  @is_on_trial and visit.is_against_advice and visit.waste() > 0s
+  @trial.count_down(@worked / max(@attempts(), 1) * window)
+  @fade()
 }
 
 // A choice in steady use keeps nothing, since its latest attempts may only be a burst. But a queue
 // that's much longer than the one it knew is as good as untried.
+fn Tally.is_new_to(self, visit: Visit) -> Bool {
+  @attempts() < few_attempts or @waited < visit.waited * few_attempts
+}
+
+// An attempt that wastes time joins the trial, begins a new one, or shows that it's over.
 fn Tally.note_waste(edit self, visit: Visit) {
   if visit.waste() == 0s { return }
-  earned = visit.waste() * trial_spacing
-  if @is_late(visit) {
-    @kept_for = max(@kept_for, min(@kept_for + earned, earned * max_workers))
+  if @trial.is_joined_by(visit) {
+    @trial.join(visit.waste())
+  } else if @is_new_to(visit) {
+    @trial.begin(visit.waste())
   } else {
-    @is_on_trial = @attempts() < few_attempts or @waited < visit.waited * few_attempts
-    if @is_on_trial { @kept_for = max(@kept_for, earned) }
+    @trial.is_open = false
+  }
+}
+
+fn Tally.add(edit self, visit: Visit) {
+  require @conflicts < window, @passes < window
+
+  @note_waste(visit)
+  @worked += visit.duration
+  @waited += visit.waited
+  if visit.lost is some(lost) {
+    @conflicts += 1
+    @lost += lost
+  } else {
+    @passes += 1
   }
 }
 
@@ -168,18 +208,46 @@ pub fn favor_reserving(keys: [Costs], min_saving: F64) -> Bool {
   saving > min_saving * attempt
 }
 
-// What has been seen of the attempts that only read a key, or of those that wrote it.
-pub type Estimate {
-  optimistic: Tally = Tally {},
-  reserved: Tally = Tally {},
-  // A bit for each of the latest optimistic attempts, which is set if the key made it fail. A
-  // tally won't do here: it takes so long to forget a success that a long queue would always seem
-  // avoidable. The bits start clear, so that a little bad luck doesn't make it seem unavoidable.
+// How the latest optimistic attempts went, which tells a burst from a rush. None of it fades.
+type Streak {
+  // A bit for each of them, which is set if the key made it fail. A tally won't do here: it takes
+  // so long to forget a success that a long queue would always seem avoidable. The bits start
+  // clear, so that a little bad luck doesn't make it seem unavoidable.
   latest: u16 = 0,
   // How many more conflicts can be put down to a burst. A key with no past has none.
   credit: Credit = 0,
   // For how many more reserved attempts a rush lasts, even if its conflicts fade away.
-  until_trial: Delay = 0,
+  rush_lasts: Countdown = 0,
+}
+
+// An attempt that only failed on other keys changes nothing. It shows neither that one can get
+// through, nor that this key is to blame.
+fn Streak.add(edit self, visit: Visit) {
+  if visit.was_reserved {
+    if @rush_lasts > 0 { @rush_lasts -= 1 }
+  } else if visit.got_through {
+    @latest = @latest <<% 1
+    @credit = min(@credit + credit_earned, max_credit)
+    @rush_lasts = 0
+  } else if visit.lost is not none {
+    @latest = (@latest <<% 1) | 1
+    if @credit > 0 { @credit -= 1 }
+    is_rush = @credit == 0 and @latest.count_ones() == latest_attempts
+    @rush_lasts = if is_rush { rush_per_queue * visit.queues } else { 0 }
+  }
+}
+
+// One write can fail all of the latest attempts at once, which says little about those that come
+// next. So while there's credit, at most half of them count.
+fn Streak.failures(self) -> Int {
+  if @credit > 0 { min(@latest.count_ones(), latest_attempts / 2) } else { @latest.count_ones() }
+}
+
+// What has been seen of the attempts that only read a key, or of those that wrote it.
+pub type Estimate {
+  optimistic: Tally = Tally {},
+  reserved: Tally = Tally {},
+  streak: Streak = Streak {},
 }
 
 pub fn Estimate.new() -> Estimate {
@@ -197,16 +265,13 @@ pub fn Estimate.waited(self) -> Duration { @reserved.waited }
 // retrying, which also counts the attempts that follow.
 pub fn Estimate.risk(self) -> Span { @optimistic.lost / (@optimistic.attempts() + free_attempts) }
 
-pub fn Estimate.is_trying_queue(self) -> Bool { @reserved.is_on_trial }
+pub fn Estimate.is_trying_queue(self) -> Bool { @reserved.trial.is_open }
 
 // How many of the latest optimistic attempts count as having failed on the key.
 fn Estimate.latest_failures(self) -> Int {
-  // They stop counting once its conflicts have faded away and it's due for a trial, or a key that
+  // They stop counting once its conflicts have faded away and any rush has lapsed, or a key that
   // has cooled could stay reserved for as long as its group.
-  if @optimistic.conflicts == 0 and @until_trial == 0 { return 0 }
-
-  // One write can fail them all at once, which says little about the attempts that come next.
-  if @credit > 0 { min(@latest.count_ones(), latest_attempts / 2) } else { @latest.count_ones() }
+  if @optimistic.conflicts == 0 and @streak.rush_lasts == 0 { 0 } else { @streak.failures() }
 }
 
 pub fn Estimate.always_fails(self) -> Bool {
@@ -220,7 +285,7 @@ pub fn Estimate.always_fails(self) -> Bool {
 fn Estimate.chance_to_avoid_queue(self, allowed_failures: Size) -> F64 {
   claim 0.0 <= result <= 1.0
   claim if @is_in_rush() { result == 0.0 }
-  claim if @credit > 0 and allowed_failures >= 1 { result >= 0.5 }
+  claim if @streak.credit > 0 and allowed_failures >= 1 { result >= 0.5 }
 
   1.0 - in_a_row(F64(@latest_failures()) / F64(latest_attempts), allowed_failures)
 }
@@ -261,7 +326,7 @@ pub fn Estimate.costs(self, wait_weight: F64, allowed_failures: Size) -> Costs {
     0.0 <= result.reserving <= 1.001 * (@lost_though_reserved() + wait_weight * @queue()) + 1e-30
   }
 
-  claim if wait_weight <= 1e30 and @credit > 0 and allowed_failures >= 1 {
+  claim if wait_weight <= 1e30 and @streak.credit > 0 and allowed_failures >= 1 {
     result.reserving >= 0.499 * wait_weight * @queue() - 1e-30
   }
 
@@ -287,41 +352,26 @@ pub fn Estimate.add(edit self, visit: Visit) {
       and @waited() == (old self).waited() + if visit.was_reserved { visit.waited } else { 0s }
   }
 
-  // A large trial of one choice mustn't leave the other with so little that it's on trial too.
-  if @attempts() >= window {
-    if not (visit.was_reserved and @reserved.is_late(visit)) { @optimistic = @optimistic.halved() }
-    if visit.was_reserved or not @optimistic.is_late(visit) { @reserved = @reserved.halved() }
-  }
-
-  @optimistic.note_work(visit.duration)
-  @reserved.note_work(visit.duration)
-
-  // An attempt that only failed on other keys shows neither that one can get through, nor that this
-  // key is to blame.
-  if not visit.was_reserved and (visit.got_through or visit.lost is not none) {
-    @latest = (@latest <<% 1) | if visit.got_through { 0 } else { 1 }
-    credit = Int(@credit) + if visit.got_through { credit_earned } else { -1 }
-    @credit = u16(credit.clamp(0, max_credit))
-    is_rush = @credit == 0 and @latest.count_ones() == latest_attempts
-    @until_trial = if is_rush { trial_delay * visit.queues } else { 0 }
-  }
-
-  if visit.was_reserved and @until_trial > 0 { @until_trial -= 1 }
-
-  edit tally = if visit.was_reserved { @reserved } else { @optimistic }
-  tally.note_waste(visit)
-  tally.worked += visit.duration
-  tally.waited += visit.waited
-  if visit.lost is some(lost) {
-    tally.conflicts += 1
-    tally.lost += lost
-  } else {
-    tally.passes += 1
-  }
+  if @attempts() >= window { @make_room_for(visit) }
+  @optimistic.trial.count_down(visit.duration)
+  @reserved.trial.count_down(visit.duration)
+  @streak.add(visit)
+  edit own = if visit.was_reserved { @reserved } else { @optimistic }
+  own.add(visit)
 }
 
-// Ends a half-life.
-pub fn Estimate.halve(edit self) {
+// Both choices fade when the window is full. But an attempt that joins a trial only fades its own,
+// or a large trial would leave the other with so little that it's on trial too.
+fn Estimate.make_room_for(edit self, visit: Visit) {
+  edit own = if visit.was_reserved { @reserved } else { @optimistic }
+  own.fade()
+  if own.trial.is_joined_by(visit) { return }
+
+  edit other = if visit.was_reserved { @optimistic } else { @reserved }
+  other.fade()
+}
+
+pub fn Estimate.end_half_life(edit self) {
   claim self == (old self).faded()
   claim @conflicts() <= (old self).conflicts() and @lost() <= (old self).lost()
   claim if not @is_kept() {
@@ -358,9 +408,9 @@ pub fn History.add(edit self, visit: Visit) {
   }
 }
 
-pub fn History.halve(edit self) {
+pub fn History.end_half_life(edit self) {
   claim self == (old self).faded()
 
-  @readers.halve()
-  @writers.halve()
+  @readers.end_half_life()
+  @writers.end_half_life()
 }

@@ -14,14 +14,14 @@ fn Evidence.new() -> Evidence<K> {
   Evidence { history: History.new(), partners: Partners.new() }
 }
 
-fn Evidence.halve(edit self) {
+fn Evidence.end_half_life(edit self) {
   claim @history == (old @history).faded()
   claim @partners.size() <= (old @partners).size()
   claim every other: K {
     not @partners.follows(other) or (old @partners).follows(other)
   }
 
-  @history.halve()
+  @history.end_half_life()
   @partners.halve()
   @blame /= 2
 }
@@ -102,7 +102,7 @@ fn Advisor.age(edit self) {
   claim @reports_since_fading == (old @reports_since_fading) % @options.half_life + 1
 
   if @reports_since_fading == @options.half_life {
-    @tracker.halve((edit evidence) => evidence.halve())
+    @tracker.halve((edit evidence) => evidence.end_half_life())
     prove every key, _ in @tracker.entries { (old @tracker.entries).has(key) }
     prove every key, entry in @tracker.entries {
       entry.value.history == (old @tracker.entries)[key].value.history.faded()

@@ -15,7 +15,7 @@ pub spec fn History.after(self, visit: Visit) -> History {
 }
 
 // A half-life counts as 256 attempts' work, and then halves the totals that aren't kept. It leaves
-// the credit, the latest attempts and the delay of a trial alone.
+// the credit, the latest attempts and the length of a rush alone.
 pub spec fn Estimate.faded(self) -> Estimate {
   Estimate { ..self, optimistic: @optimistic.faded(), reserved: @reserved.faded() }
 }
@@ -25,11 +25,12 @@ spec fn Tally.faded(self) -> Tally {
 }
 
 spec fn Tally.after_work(self, work: Span) -> Tally {
-  Tally { ..self, kept_for: if work >= @kept_for { 0s } else { @kept_for - work } }
+  kept_for = if work >= @trial.kept_for { 0s } else { @trial.kept_for - work }
+  Tally { ..self, trial: Trial { ..@trial, kept_for } }
 }
 
 spec fn Tally.halved_unless_kept(self) -> Tally {
-  if @kept_for > 0s and @conflicts + @passes < 64 { return self }
+  if @trial.kept_for > 0s and @conflicts + @passes < 64 { return self }
   Tally {
     ..self,
     conflicts: @conflicts / 2,
@@ -40,39 +41,42 @@ spec fn Tally.halved_unless_kept(self) -> Tally {
   }
 }
 
-spec fn Tally.ready_for(self, visit: Visit, is_halved: Bool) -> Tally {
-  (if is_halved { @halved_unless_kept() } else { self }).after_work(visit.duration)
+spec fn Tally.ready_for(self, visit: Visit, is_fading: Bool) -> Tally {
+  (if is_fading { @halved_unless_kept() } else { self }).after_work(visit.duration)
 }
 
 // A visit is counted once, as an optimistic attempt or a reserved one.
 pub spec fn Estimate.after(self, visit: Visit) -> Estimate {
   own = if visit.was_reserved { @reserved } else { @optimistic }
   is_full = @attempts() >= 256
-  halves_other =
-    is_full and not (own.is_on_trial and visit.is_against_advice and visit.waste() > 0s)
+  fades_other =
+    is_full and not (own.trial.is_open and visit.is_against_advice and visit.waste() > 0s)
   kept = Estimate {
     ..self,
     optimistic: @optimistic.ready_for(
       visit,
-      if visit.was_reserved { halves_other } else { is_full },
+      if visit.was_reserved { fades_other } else { is_full },
     ),
-    reserved: @reserved.ready_for(visit, if visit.was_reserved { is_full } else { halves_other }),
+    reserved: @reserved.ready_for(visit, if visit.was_reserved { is_full } else { fades_other }),
   }
 
   if visit.was_reserved {
     return Estimate {
       ..kept,
       reserved: kept.reserved.plus(visit),
-      until_trial: max(@until_trial - 1, 0),
+      streak: Streak { ..@streak, rush_lasts: max(@streak.rush_lasts - 1, 0) },
     }
   }
 
   counted = Estimate { ..kept, optimistic: kept.optimistic.plus(visit) }
+  Streak { latest, credit, .. } = @streak
   if visit.earns_credit() {
-    Estimate { ..counted, latest: @latest <<% 1, credit: min(@credit + 2, 256), until_trial: 0 }
+    streak = Streak { latest: latest <<% 1, credit: min(credit + 2, 256), rush_lasts: 0 }
+    Estimate { ..counted, streak }
   } else if visit.spends_credit() {
-    until_trial = if @credit <= 1 and @failed_in_a_row() >= 15 { 100 * visit.queues } else { 0 }
-    Estimate { ..counted, latest: (@latest <<% 1) | 1, credit: max(@credit, 1) - 1, until_trial }
+    rush_lasts = if credit <= 1 and @failed_in_a_row() >= 15 { 100 * visit.queues } else { 0 }
+    streak = Streak { latest: (latest <<% 1) | 1, credit: max(credit, 1) - 1, rush_lasts }
+    Estimate { ..counted, streak }
   } else {
     counted
   }
@@ -94,22 +98,24 @@ spec fn Tally.plus(self, visit: Visit) -> Tally {
 // A trial keeps the totals for 50 times its waste, which adds up over as many as 1,000 workers.
 spec fn Tally.after_waste(self, visit: Visit) -> Tally {
   if visit.waste() == 0s { return self }
-  is_late = @is_on_trial and visit.is_against_advice
-  if not is_late and @conflicts + @passes >= 64 and @waited >= visit.waited * 64 {
-    return Tally { ..self, is_on_trial: false }
+  joins = @trial.is_open and visit.is_against_advice
+  if not joins and @conflicts + @passes >= 64 and @waited >= visit.waited * 64 {
+    return Tally { ..self, trial: Trial { ..@trial, is_open: false } }
   }
 
   earned = visit.waste() * 50
-  total = if is_late { min(@kept_for + earned, earned * 1000) } else { earned }
-  Tally { ..self, kept_for: max(@kept_for, total), is_on_trial: true }
+  total = if joins { min(@trial.kept_for + earned, earned * 1000) } else { earned }
+  Tally { ..self, trial: Trial { kept_for: max(@trial.kept_for, total), is_open: true } }
 }
 
-pub spec fn Estimate.is_kept(self) -> Bool { @optimistic.kept_for > 0s or @reserved.kept_for > 0s }
+pub spec fn Estimate.is_kept(self) -> Bool {
+  @optimistic.trial.kept_for > 0s or @reserved.trial.kept_for > 0s
+}
 
 // For how much more work none of a choice's totals can fade.
 pub spec fn Estimate.unfading_for(self, is_reserved: Bool) -> Duration {
   tally = if is_reserved { @reserved } else { @optimistic }
-  if tally.conflicts + tally.passes < 64 { tally.kept_for } else { 0s }
+  if tally.conflicts + tally.passes < 64 { tally.trial.kept_for } else { 0s }
 }
 
 pub spec fn Estimate.totals(self, is_reserved: Bool) -> (Int, Int, Duration, Duration) {
@@ -123,13 +129,15 @@ pub spec fn Visit.spends_credit(self) -> Bool {
   not @was_reserved and not @got_through and @lost is not none
 }
 
-pub spec fn Estimate.credit_left(self) -> Int { @credit }
+pub spec fn Estimate.credit_left(self) -> Int { @streak.credit }
 
 // How many of the latest 16 optimistic attempts have failed since one got through.
-pub spec fn Estimate.failed_in_a_row(self) -> Int { (~@latest).trailing_zeros() }
+pub spec fn Estimate.failed_in_a_row(self) -> Int { (~@streak.latest).trailing_zeros() }
 
 pub spec fn Estimate.is_in_rush(self) -> Bool {
-  @credit == 0 and @failed_in_a_row() == 16 and (@optimistic.conflicts > 0 or @until_trial > 0)
+  @streak.credit == 0
+    and @failed_in_a_row() == 16
+    and (@optimistic.conflicts > 0 or @streak.rush_lasts > 0)
 }
 
 pub spec fn Estimate.is_blank(self) -> Bool {
@@ -139,12 +147,11 @@ pub spec fn Estimate.is_blank(self) -> Bool {
     worked: 0s,
     lost: 0s,
     waited: 0s,
-    kept_for: 0s,
-    is_on_trial: false,
+    trial: Trial { kept_for: 0s, is_open: false },
   }
 
-  self
-    == Estimate { optimistic: none_yet, reserved: none_yet, latest: 0, credit: 0, until_trial: 0 }
+  streak = Streak { latest: 0, credit: 0, rush_lasts: 0 }
+  self == Estimate { optimistic: none_yet, reserved: none_yet, streak }
 }
 
 // These three are in seconds, for each operation that got past the key.
