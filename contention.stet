@@ -198,14 +198,7 @@ pub fn Advisor.should_start_again(
 pub fn Advisor.record(edit self, report: Report<K>) fails BadReport {
   spec advised = (old self).advice_for(report, Operation.new(report.keys, report.reads))
 
-  claim succeeds
-    == (report.duration >= 0s
-      and report.waited >= 0s
-      and (every key in report.reserved { report.uses_key(key) })
-      and (every key in report.held_shared { report.uses_key(key) })
-      and (every key in report.conflicts { report.uses_key(key) })
-      and (every (key, time) in report.waited_for { time >= 0s and report.holds_key(key) }))
-
+  claim succeeds == report.is_valid()
   claim if fails { identical(self, old self) } else { identical(@options, old @options) }
   claim every key: K { report.conflicts.has(key) or @is_spared(key, old self) }
 
@@ -238,11 +231,7 @@ pub fn Advisor.record(edit self, report: Report<K>) fails BadReport {
 
   // Each key that's tracked afterward has learned from the report. A named one may have begun anew.
   claim if succeeds {
-    every key: K {
-      @history(key) is none
-        or @has_learned(key, report, advised, (old self).aged_history(key))
-        or (report.conflicts.has(key) and @has_learned(key, report, advised, History.new()))
-    }
+    every key: K { @has_learned_if_tracked(key, report, advised, old self) }
   }
 
   // While there's room, only fading forgets a key.
@@ -290,97 +279,19 @@ pub fn Advisor.record(edit self, report: Report<K>) fails BadReport {
     @reports_since_fading == (old @reports_since_fading) % @options.half_life + 1
   }
 
-  duration = Span.of(report.duration) else fail :negative_time
-  waited = Span.of(report.waited) else fail :negative_time
-  operation = Operation.new(report.keys, report.reads)
-  used = operation.key_set()
-  prove every key: K { used.has(key) == report.uses_key(key) }
-  held = report.held()
-  named = Set.of(report.conflicts)
-  if not used.has_all(held) { fail :reserved_unused_key }
-  if not used.has_all(named) { fail :conflict_on_unused_key }
-  waited_for = report.checked_waits(held)
-
-  // Others may hold a key shared too, so that does nothing for a write.
-  shared_writes = Set.of(report.held_shared).difference(operation.only_read)
-
-  // A Duration counts microseconds. Faster work would seem free to repeat if it counted as none.
-  work = max(duration, 1us)
-  lost_each = share(work, named.size)
-
-  // If no key is named, any that was left unreserved may or may not have caused the conflict.
-  is_unnamed = report.has_unnamed_conflict and named.is_empty()
-  counted = if is_unnamed { held.difference(shared_writes) } else { used }
-  attempt = Attempt {
-    operation,
-    counted,
-    held,
-    shared_writes,
-    advised: @advice_for(report, operation),
-    named,
-    work,
-    lost_each,
-    waited,
-    waited_for,
-  }
-
-  prove every key: K { attempt.has_reserved(key) == report.protects(key) }
-  prove every key: K { attempt.counted.has(key) == report.counts_for(key) }
-
+  attempt = report.checked()
+  advice = @advice_for(report, attempt.operation)
   @age()
   spec aged = self
-  prove report.cost() >= 0
-  prove every key: K { aged.lead(key) <= 0 or aged.history(key) is not none }
   @admit(attempt.named, attempt.lost_each)
   spec admitted = self
-  prove report.conflicts.is_empty()
-    or any key in report.conflicts { admitted.history(key) is not none }
-  @note_visits(attempt)
-  if not attempt.named.is_empty() { @note_partners(attempt.counted, attempt.named, lost_each) }
-
-  proof same_visits(self, admitted, attempt, report)
-  prove every key: K { @has_learned_if_tracked(key, report, advised, old self) }
-  prove every key: K { report.conflicts.has(key) or @is_spared(key, old self) } by {
-    is_no_blame(self, old self, key, report, advised)
+  @note_visits(attempt, advice)
+  if not attempt.named.is_empty() {
+    @note_partners(attempt.counted, attempt.named, attempt.lost_each)
   }
 
-  prove every key: K {
-    report.waited_for.is_empty()
-      or @waiting(key) <= (old self).waiting(key) + report.own_waiting(key)
-  } by {
-    is_own_waiting(self, old self, key, report, advised)
-  }
-
-  prove every key in report.held_shared {
-    not report.keys.has(key) or @has_no_more_reserved_writes(key, old self)
-  } by {
-    is_no_reserved_write(self, old self, key, report, advised)
-  }
-
-  prove every key: K { @has_left_others_alone(key, report, old self) } by {
-    others_are_left_alone(self, old self, key, report, advised)
-  }
-
-  // Admitting the named keys costs no more than the report, so it spares a key with such a lead.
-  prove attempt.named.size * attempt.lost_each.micros() + attempt.most_waiting() <= report.cost()
-  prove every key: K {
-    if (old self).aged_lead(key) > 2 * report.cost() {
-      aged.history(key) is not none and admitted.history(key) == aged.history(key)
-    }
-  }
-
-  prove @has_charged(aged, report.cost(), key => @charge(key, report)) by {
-    charges_add_up(
-      aged,
-      admitted,
-      self,
-      attempt.named.size * attempt.lost_each.micros(),
-      attempt.most_waiting(),
-      report.cost(),
-      key => attempt.lost_by(key),
-      key => admitted.waiting_of(key, attempt),
-    )
-  }
+  proof steps_add_up(old self, aged, admitted, self, report, attempt, advice)
+  proof nobody_is_wronged(old self, self, report, advised)
 }
 
 // Returns the totals of a key's readers and writers together, with its writers' two costs. It's

@@ -34,8 +34,6 @@ data Attempt<K: Key + Copy + Owned> {
   // The keys that it queued for, and those of them that it wrote but only held shared.
   held: Set<K>,
   shared_writes: Set<K>,
-  // The keys that a first plan would have listed just before the report, if that matters.
-  advised: Set<K>,
   named: Set<K>,
   work: Span,
   // Each named key's share of the work.
@@ -52,6 +50,36 @@ fn Attempt.waiting(self, key: K, queues: Size) -> Span {
   if @waited_for.is_empty() { share(@waited, queues) } else { @waited_for.get(key) else 0s }
 }
 
+// Refuses a report that's faulty, and otherwise says what it means for its keys.
+fn Report.checked<K: Key + Copy + Owned>(self) -> Attempt<K> fails BadReport {
+  claim succeeds == @is_valid()
+  claim if succeeds { result.is_of(self) }
+  claim if succeeds { @held() returns _ and Set.of(@conflicts) returns _ }
+
+  duration = Span.of(@duration) else fail :negative_time
+  waited = Span.of(@waited) else fail :negative_time
+  operation = Operation.new(@keys, @reads)
+  used = operation.key_set()
+  prove every key: K { used.has(key) == @uses_key(key) }
+  held = @held()
+  named = Set.of(@conflicts)
+  if not used.has_all(held) { fail :reserved_unused_key }
+  if not used.has_all(named) { fail :conflict_on_unused_key }
+  waited_for = @checked_waits(held)
+
+  // Others may hold a key shared too, so that does nothing for a write.
+  shared_writes = Set.of(@held_shared).difference(operation.only_read)
+
+  // If no key is named, any that was left unreserved may or may not have caused the conflict.
+  is_unnamed = @has_unnamed_conflict and named.is_empty()
+  counted = if is_unnamed { held.difference(shared_writes) } else { used }
+
+  // A Duration counts microseconds. Faster work would seem free to repeat if it counted as none.
+  work = max(duration, 1us)
+  lost_each = share(work, named.size)
+  Attempt { operation, counted, held, shared_writes, named, work, lost_each, waited, waited_for }
+}
+
 fn Report.held<K: Key + Copy + Owned>(self) -> Set<K> {
   claim every key: K { result.has(key) == @holds_key(key) }
 
@@ -61,9 +89,8 @@ fn Report.held<K: Key + Copy + Owned>(self) -> Set<K> {
 }
 
 // Adds up the times that are given for each key.
-fn Report.checked_waits<K: Key + Copy + Owned>(self, reserved: Set<K>) -> Map<K, Span>
-    fails BadReport {
-  claim succeeds == every (key, time) in @waited_for { time >= 0s and reserved.has(key) }
+fn Report.checked_waits<K: Key + Copy + Owned>(self, held: Set<K>) -> Map<K, Span> fails BadReport {
+  claim succeeds == every (key, time) in @waited_for { time >= 0s and held.has(key) }
   claim if succeeds { are_totals_of(result, @waited_for) }
 
   var totals = Map<K, Span>()
@@ -71,7 +98,7 @@ fn Report.checked_waits<K: Key + Copy + Owned>(self, reserved: Set<K>) -> Map<K,
     invariant are_totals_of(totals, @waited_for[..at])
 
     waited = Span.of(time) else fail :negative_time
-    if not reserved.has(key) { fail :wait_for_unreserved_key }
+    if not held.has(key) { fail :wait_for_unreserved_key }
     totals.get_or_insert(key, 0s) += waited
   }
 
@@ -95,10 +122,7 @@ fn Advisor.advice_for(self, report: Report<K>, operation: Operation<K>) -> Set<K
 fn Advisor.age(edit self) {
   claim @has_no_new_partner(old self)
   claim identical(@options, old @options)
-  claim every key: K { @history(key) == (old self).aged_history(key) }
-  claim @tracker.entries.size <= old @tracker.entries.size
-  claim @total_weight() <= (old self).aged_total()
-    and every key: K { @lead(key) >= (old self).aged_lead(key) }
+  claim @has_aged(old self)
   claim @reports_since_fading == (old @reports_since_fading) % @options.half_life + 1
 
   if @reports_since_fading == @options.half_life {
@@ -123,6 +147,7 @@ fn Advisor.age(edit self) {
   @reports_since_fading += 1
 }
 
+// Tracks each key that the conflict named, and adds its share of the lost work to its weight.
 fn Advisor.admit(edit self, named: Set<K>, lost: Span) {
   claim @has_no_new_partner(old self)
   claim identical(@options, old @options) and @reports_since_fading == old @reports_since_fading
@@ -143,10 +168,11 @@ fn Advisor.admit(edit self, named: Set<K>, lost: Span) {
   }
 }
 
-fn Advisor.note_visits(edit self, attempt: Attempt<K>) {
+// Adds the attempt to the history of each tracked key that it counts for.
+fn Advisor.note_visits(edit self, attempt: Attempt<K>, advice: Set<K>) {
   claim @has_no_new_partner(old self)
   claim identical(@options, old @options) and @reports_since_fading == old @reports_since_fading
-  claim @has_visited(old self, attempt, key => attempt.counted.has(key))
+  claim @has_visited(old self, attempt, advice, key => attempt.counted.has(key))
   claim @has_charged(old self, attempt.most_waiting(), key => (old self).waiting_of(key, attempt))
 
   queues = attempt.held.count(key => @tracker.entries.has(key))
@@ -157,6 +183,7 @@ fn Advisor.note_visits(edit self, attempt: Attempt<K>) {
     invariant @has_visited(
       old self,
       attempt,
+      advice,
       other => attempt.counted.has(other) and not _rest.has(other),
     )
     invariant charged.all_distinct(other => other)
@@ -180,7 +207,7 @@ fn Advisor.note_visits(edit self, attempt: Attempt<K>) {
       waited: if was_reserved { attempt.waiting(key, queues) } else { 0s },
       lost: if attempt.named.has(key) { attempt.lost_each } else { none },
       queues,
-      is_against_advice: attempt.advised.has(key) != was_reserved,
+      is_against_advice: advice.has(key) != was_reserved,
     })
   }
 

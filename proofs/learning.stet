@@ -2,18 +2,127 @@
 
 part of contention
 
+// What `record`'s steps come to together. They lead from `before` to `aged`, `admitted` and `now`.
+proof fn steps_add_up<K: Key + Ordered + Copy + Owned>(
+  before: Advisor<K>,
+  aged: Advisor<K>,
+  admitted: Advisor<K>,
+  now: Advisor<K>,
+  report: Report<K>,
+  attempt: Attempt<K>,
+  advice: Set<K>,
+) {
+  require report.held() returns _, Set.of(report.conflicts) returns _
+  require report.is_valid(), attempt.is_of(report)
+  require identical(aged.options, before.options),
+    identical(admitted.options, before.options),
+    identical(now.options, before.options)
+  require aged.has_aged(before)
+  require admitted.has_admitted(
+    aged,
+    attempt.named.size,
+    attempt.lost_each,
+    key => attempt.named.has(key),
+  )
+  require now.has_visited(admitted, attempt, advice, key => attempt.counted.has(key))
+  require now.has_charged(
+    admitted,
+    attempt.most_waiting(),
+    key => admitted.waiting_of(key, attempt),
+  )
+
+  claim every key: K { now.has_learned_if_tracked(key, report, advice, before) }
+  claim if before.has_room(Set.of(report.conflicts).size) {
+    every key: K {
+      if before.aged_history(key) is some(history) {
+        now.has_learned(key, report, advice, history)
+      } else if report.conflicts.has(key) {
+        now.has_learned(key, report, advice, History.new())
+      }
+    }
+  }
+
+  claim every key: K {
+    if before.aged_lead(key) > 2 * report.cost() {
+      now.has_learned(key, report, advice, before.aged_history(key))
+    }
+  }
+
+  claim report.conflicts.is_empty() or any key in report.conflicts { now.history(key) is not none }
+  claim now.has_charged(aged, report.cost(), key => now.charge(key, report))
+
+  prove report.cost() >= 0
+  prove every key: K { aged.lead(key) <= 0 or aged.history(key) is not none }
+  prove report.conflicts.is_empty()
+    or any key in report.conflicts { admitted.history(key) is not none }
+
+  same_visits(now, admitted, attempt, report, advice)
+
+  // Admitting the named keys costs no more than the report, so it spares a key with such a lead.
+  prove attempt.named.size * attempt.lost_each.micros() + attempt.most_waiting() <= report.cost()
+  prove every key: K {
+    if before.aged_lead(key) > 2 * report.cost() {
+      aged.history(key) is not none and admitted.history(key) == aged.history(key)
+    }
+  }
+
+  charges_add_up(
+    aged,
+    admitted,
+    now,
+    attempt.named.size * attempt.lost_each.micros(),
+    attempt.most_waiting(),
+    report.cost(),
+    key => attempt.lost_by(key),
+    key => admitted.waiting_of(key, attempt),
+  )
+}
+
+// A key that only learns what the report says of it is never charged for anything else.
+proof fn nobody_is_wronged<K: Key + Ordered + Copy + Owned>(
+  before: Advisor<K>,
+  now: Advisor<K>,
+  report: Report<K>,
+  advised: Set<K>,
+) {
+  require report.is_valid()
+  require every key: K { now.has_learned_if_tracked(key, report, advised, before) }
+
+  claim every key: K { report.conflicts.has(key) or now.is_spared(key, before) } by {
+    is_no_blame(now, before, key, report, advised)
+  }
+
+  claim every key: K {
+    report.waited_for.is_empty()
+      or now.waiting(key) <= before.waiting(key) + report.own_waiting(key)
+  } by {
+    is_own_waiting(now, before, key, report, advised)
+  }
+
+  claim every key in report.held_shared {
+    not report.keys.has(key) or now.has_no_more_reserved_writes(key, before)
+  } by {
+    is_no_reserved_write(now, before, key, report, advised)
+  }
+
+  claim every key: K { now.has_left_others_alone(key, report, before) } by {
+    others_are_left_alone(now, before, key, report, advised)
+  }
+}
+
 proof fn same_visits<K: Key + Ordered + Copy + Owned>(
   now: Advisor<K>,
   before: Advisor<K>,
   attempt: Attempt<K>,
   report: Report<K>,
+  advice: Set<K>,
 ) {
   require report.held() returns _, Set.of(report.conflicts) returns _
   require attempt.is_of(report)
   require every key: K { (now.history(key) is none) == (before.history(key) is none) }
 
   claim every key: K {
-    now.visit(key, report, attempt.advised) == before.visit_in(key, attempt)
+    now.visit(key, report, advice) == before.visit_in(key, attempt, advice)
   }
 
   prove every key: K {

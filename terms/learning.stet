@@ -4,6 +4,15 @@ part of contention
 
 // What a report says.
 
+spec fn Report.is_valid<K: Key + Copy + Owned>(self) -> Bool {
+  @duration >= 0s
+    and @waited >= 0s
+    and (every key in @reserved { @uses_key(key) })
+    and (every key in @held_shared { @uses_key(key) })
+    and (every key in @conflicts { @uses_key(key) })
+    and (every (key, time) in @waited_for { time >= 0s and @holds_key(key) })
+}
+
 pub spec fn Report.uses_key<K: Key + Copy + Owned>(self, key: K) -> Bool {
   @keys.has(key) or @reads.has(key)
 }
@@ -135,6 +144,7 @@ spec fn Advisor.has_learned(
       == if report.counts_for(key) { history.after(@visit(key, report, advised)) } else { history }
 }
 
+// Whether a key has learned from the report, or is forgotten. A named one may have begun anew.
 spec fn Advisor.has_learned_if_tracked(
   self,
   key: K,
@@ -168,6 +178,7 @@ spec fn Advisor.has_no_more_reserved_writes(self, key: K, before: Advisor<K>) ->
 spec fn Attempt.is_of(self, report: Report<K>) -> Bool {
   identical(@held, report.held())
     and (every key: K { @has_reserved(key) == report.protects(key) })
+    and (every key: K { @counted.has(key) == report.counts_for(key) })
     and identical(@named, Set.of(report.conflicts))
     and @operation.writes == report.keys
     and @operation.reads == report.reads
@@ -198,7 +209,7 @@ spec fn Attempt.most_waiting(self) -> Int {
   if @held.is_empty() { 0 } else { @waited.micros() + @held.size }
 }
 
-spec fn Advisor.visit_in(self, key: K, attempt: Attempt<K>) -> Visit {
+spec fn Advisor.visit_in(self, key: K, attempt: Attempt<K>, advice: Set<K>) -> Visit {
   queues = attempt.held.count(other => @tracker.entries.has(other))
   Visit {
     access: attempt.operation.access(key),
@@ -208,7 +219,7 @@ spec fn Advisor.visit_in(self, key: K, attempt: Attempt<K>) -> Visit {
     waited: if attempt.has_reserved(key) { attempt.waiting(key, queues) } else { 0s },
     lost: if attempt.named.has(key) { attempt.lost_each } else { none },
     queues,
-    is_against_advice: attempt.advised.has(key) != attempt.has_reserved(key),
+    is_against_advice: advice.has(key) != attempt.has_reserved(key),
   }
 }
 
@@ -217,7 +228,7 @@ spec fn Advisor.is_queue(self, key: K, attempt: Attempt<K>) -> Bool {
 }
 
 spec fn Advisor.waiting_of(self, key: K, attempt: Attempt<K>) -> Int {
-  if @is_queue(key, attempt) { @visit_in(key, attempt).waited.micros() } else { 0 }
+  if @is_queue(key, attempt) { @visit_in(key, attempt, Set()).waited.micros() } else { 0 }
 }
 
 // Whether no key has begun to follow another since `before`.
@@ -234,6 +245,13 @@ spec fn Advisor.has_charged(self, before: Advisor<K>, total: Int, part: fn(K) ->
     gained = if before.total_weight() + total <= max_micros { part(key) } else { 0 }
     @lead(key) >= before.lead(key) + @options.capacity * gained - 2 * total
   }
+}
+
+spec fn Advisor.has_aged(self, before: Advisor<K>) -> Bool {
+  (every key: K { @history(key) == before.aged_history(key) })
+    and @tracker.entries.size <= before.tracker.entries.size
+    and @total_weight() <= before.aged_total()
+    and every key: K { @lead(key) >= before.aged_lead(key) }
 }
 
 // Whether `count` keys, which `is_done` picks out, have been admitted since `before`.
@@ -265,10 +283,12 @@ spec fn Advisor.has_visited(
   self,
   before: Advisor<K>,
   attempt: Attempt<K>,
+  advice: Set<K>,
   is_done: fn(K) -> Bool,
 ) -> Bool {
   every key: K {
     seen = before.history(key)
-    @history(key) == if is_done(key) { seen?.after(before.visit_in(key, attempt)) } else { seen }
+    @history(key)
+      == if is_done(key) { seen?.after(before.visit_in(key, attempt, advice)) } else { seen }
   }
 }
