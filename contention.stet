@@ -21,7 +21,9 @@ part types, operation, planning, learning
 part terms/planning, terms/learning, proofs/planning, proofs/learning
 
 import ./groups { Partners, are_apart, connect }
-import ./history { Costs, Estimate, History, Visit, favor_reserving, longest_attempt, total_saving }
+import ./history {
+  Choice, Costs, Estimate, History, Visit, favor_reserving, longest_attempt, total_saving,
+}
 import ./tracker { Span, Tracker, max_micros }
 
 // K is the type of the keys. Its `<` is the one global order in which they're reserved.
@@ -196,7 +198,7 @@ pub fn Advisor.should_start_again(
 
 // Learns from one attempt. A report that's refused changes nothing.
 pub fn Advisor.record(edit self, report: Report<K>) fails BadReport {
-  spec advised = (old self).advice_for(report, Operation.new(report.keys, report.reads))
+  spec advised = (old self).advice_for(report.checked())
 
   claim succeeds == report.is_valid()
   claim if fails { identical(self, old self) } else { identical(@options, old @options) }
@@ -280,7 +282,7 @@ pub fn Advisor.record(edit self, report: Report<K>) fails BadReport {
   }
 
   attempt = report.checked()
-  advice = @advice_for(report, attempt.operation)
+  advice = @advice_for(attempt)
   @age()
   spec aged = self
   @admit(attempt.named, attempt.lost_each)
@@ -291,7 +293,7 @@ pub fn Advisor.record(edit self, report: Report<K>) fails BadReport {
   }
 
   proof steps_add_up(old self, aged, admitted, self, report, attempt, advice)
-  proof nobody_is_wronged(old self, self, report, advised)
+  proof nobody_is_wronged(old self, self, report, advice)
 }
 
 // Returns the totals of a key's readers and writers together, with its writers' two costs. It's

@@ -57,6 +57,10 @@ type Countdown = Int where it >= 0
 // What an operation does with a key. One that both reads and writes it is writing.
 pub type Access = reading | writing
 
+// How an attempt's choice for a key compares with what the costs said just before its report. That
+// isn't worked out if it can make no difference.
+pub type Choice = as_advised | against_advice | not_worked_out
+
 // One attempt, as it concerns one of its keys.
 pub data Visit {
   access: Access,
@@ -71,16 +75,14 @@ pub data Visit {
   lost: Span? = none,
   // How many tracked keys the attempt had reserved.
   queues: Size = 0,
-  // Whether a plan made just before the report would have chosen otherwise for the key. It only
-  // matters if the attempt may be part of a trial.
-  is_against_advice: Bool = false,
+  choice: Choice = :not_worked_out,
 }
 
 // The time that the attempt wasted by its choice for the key.
 fn Visit.waste(self) -> Span {
   // Keys whose trials come together all count the failure, whichever is named. Those whose trials
   // come in turn count it once more for each other key, so as many attempts fail either way.
-  if @is_against_advice and not @was_reserved and not @got_through {
+  if @choice == :against_advice and not @was_reserved and not @got_through {
     return @duration * (@queues + 1)
   }
 
@@ -97,7 +99,7 @@ type Trial {
 
 // Attempts that were already under way when the advice turned waste time too, and so join in.
 fn Trial.is_joined_by(self, visit: Visit) -> Bool {
-  @is_open and visit.is_against_advice and visit.waste() > 0s
+  @is_open and visit.choice == :against_advice and visit.waste() > 0s
 }
 
 fn Trial.begin(edit self, waste: Span) {

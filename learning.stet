@@ -105,17 +105,38 @@ fn Report.checked_waits<K: Key + Copy + Owned>(self, held: Set<K>) -> Map<K, Spa
   totals
 }
 
-// Returns the keys that a first plan for a report's operation would list now. A plan takes as long
-// as the rest of a report, so it's left out if the attempt can't add to a trial.
-fn Advisor.advice_for(self, report: Report<K>, operation: Operation<K>) -> Set<K> {
-  has_waited = report.waited > 0s or report.waited_for.any(((_, time)) => time > 0s)
-  is_trying_queue = has_waited and (report.reserved + report.held_shared).any(key => {
-    @tracker.get(key) is some(seen)
-      and seen.history.estimate(operation.access(key)).is_trying_queue()
-  })
+// Returns the keys that the costs say to reserve, or none if that can't matter to the attempt.
+// They're a first plan's list, unless no failures are allowed. Trials go by the costs even then.
+fn Advisor.advice_for(self, attempt: Attempt<K>) -> Set<K>? {
+  if not @needs_advice(attempt) { return none }
+  @worth_reserving(@tracked(attempt.operation), attempt.operation)
+}
 
-  if report.conflicts.is_empty() and not is_trying_queue { return Set() }
-  @worth_reserving(@tracked(operation), operation)
+// The advice takes as long to work out as the rest of a report, and only matters to a conflict, or
+// to waiting that may join a trial.
+fn Advisor.needs_advice(self, attempt: Attempt<K>) -> Bool {
+  // Without it, each key ends up just as it would have with any advice at all.
+  claim result or every key: K {
+    every aged: Advisor<K> {
+      every advice: Set<K> {
+        seen = @aged_history(key)
+        seen?.after(aged.visit_in(key, attempt, none))
+          == seen?.after(aged.visit_in(key, attempt, advice))
+      }
+    }
+  }
+
+  if not attempt.named.is_empty() { return true }
+  has_waited = attempt.waited > 0s or attempt.waited_for.any((_, time) => time > 0s)
+  has_waited and attempt.held.any(key => {
+    @tracker.get(key) is some(seen)
+      and seen.history.estimate(attempt.operation.access(key)).is_trying_queue()
+  })
+}
+
+fn compare_with<K: Key + Copy + Owned>(advice: Set<K>?, key: K, was_reserved: Bool) -> Choice {
+  listed = advice else return :not_worked_out
+  if listed.has(key) == was_reserved { :as_advised } else { :against_advice }
 }
 
 // Reports are the only clock, so the same reports always lead to the same advice.
@@ -169,7 +190,7 @@ fn Advisor.admit(edit self, named: Set<K>, lost: Span) {
 }
 
 // Adds the attempt to the history of each tracked key that it counts for.
-fn Advisor.note_visits(edit self, attempt: Attempt<K>, advice: Set<K>) {
+fn Advisor.note_visits(edit self, attempt: Attempt<K>, advice: Set<K>?) {
   claim @has_no_new_partner(old self)
   claim identical(@options, old @options) and @reports_since_fading == old @reports_since_fading
   claim @has_visited(old self, attempt, advice, key => attempt.counted.has(key))
@@ -207,7 +228,7 @@ fn Advisor.note_visits(edit self, attempt: Attempt<K>, advice: Set<K>) {
       waited: if was_reserved { attempt.waiting(key, queues) } else { 0s },
       lost: if attempt.named.has(key) { attempt.lost_each } else { none },
       queues,
-      is_against_advice: advice.has(key) != was_reserved,
+      choice: compare_with(advice, key, was_reserved),
     })
   }
 

@@ -10,7 +10,7 @@ proof fn steps_add_up<K: Key + Ordered + Copy + Owned>(
   now: Advisor<K>,
   report: Report<K>,
   attempt: Attempt<K>,
-  advice: Set<K>,
+  advised: Set<K>?,
 ) {
   require report.held() returns _, Set.of(report.conflicts) returns _
   require report.is_valid(), attempt.is_of(report)
@@ -24,27 +24,27 @@ proof fn steps_add_up<K: Key + Ordered + Copy + Owned>(
     attempt.lost_each,
     key => attempt.named.has(key),
   )
-  require now.has_visited(admitted, attempt, advice, key => attempt.counted.has(key))
+  require now.has_visited(admitted, attempt, advised, key => attempt.counted.has(key))
   require now.has_charged(
     admitted,
     attempt.most_waiting(),
     key => admitted.waiting_of(key, attempt),
   )
 
-  claim every key: K { now.has_learned_if_tracked(key, report, advice, before) }
+  claim every key: K { now.has_learned_if_tracked(key, report, advised, before) }
   claim if before.has_room(Set.of(report.conflicts).size) {
     every key: K {
       if before.aged_history(key) is some(history) {
-        now.has_learned(key, report, advice, history)
+        now.has_learned(key, report, advised, history)
       } else if report.conflicts.has(key) {
-        now.has_learned(key, report, advice, History.new())
+        now.has_learned(key, report, advised, History.new())
       }
     }
   }
 
   claim every key: K {
     if before.aged_lead(key) > 2 * report.cost() {
-      now.has_learned(key, report, advice, before.aged_history(key))
+      now.has_learned(key, report, advised, before.aged_history(key))
     }
   }
 
@@ -56,7 +56,7 @@ proof fn steps_add_up<K: Key + Ordered + Copy + Owned>(
   prove report.conflicts.is_empty()
     or any key in report.conflicts { admitted.history(key) is not none }
 
-  same_visits(now, admitted, attempt, report, advice)
+  same_visits(now, admitted, attempt, report, advised)
 
   // Admitting the named keys costs no more than the report, so it spares a key with such a lead.
   prove attempt.named.size * attempt.lost_each.micros() + attempt.most_waiting() <= report.cost()
@@ -83,7 +83,7 @@ proof fn nobody_is_wronged<K: Key + Ordered + Copy + Owned>(
   before: Advisor<K>,
   now: Advisor<K>,
   report: Report<K>,
-  advised: Set<K>,
+  advised: Set<K>?,
 ) {
   require report.is_valid()
   require every key: K { now.has_learned_if_tracked(key, report, advised, before) }
@@ -115,14 +115,14 @@ proof fn same_visits<K: Key + Ordered + Copy + Owned>(
   before: Advisor<K>,
   attempt: Attempt<K>,
   report: Report<K>,
-  advice: Set<K>,
+  advised: Set<K>?,
 ) {
   require report.held() returns _, Set.of(report.conflicts) returns _
   require attempt.is_of(report)
   require every key: K { (now.history(key) is none) == (before.history(key) is none) }
 
   claim every key: K {
-    now.visit(key, report, advice) == before.visit_in(key, attempt, advice)
+    now.visit(key, report, advised) == before.visit_in(key, attempt, advised)
   }
 
   prove every key: K {
@@ -135,7 +135,7 @@ proof fn is_no_blame<K: Key + Ordered + Copy + Owned>(
   before: Advisor<K>,
   key: K,
   report: Report<K>,
-  advised: Set<K>,
+  advised: Set<K>?,
 ) {
   claim if not report.conflicts.has(key)
       and (now.history(key) is none
@@ -149,7 +149,7 @@ proof fn is_own_waiting<K: Key + Ordered + Copy + Owned>(
   before: Advisor<K>,
   key: K,
   report: Report<K>,
-  advised: Set<K>,
+  advised: Set<K>?,
 ) {
   require now.has_learned_if_tracked(key, report, advised, before), report.own_waiting(key) >= 0
 
@@ -162,7 +162,7 @@ proof fn is_no_reserved_write<K: Key + Ordered + Copy + Owned>(
   before: Advisor<K>,
   key: K,
   report: Report<K>,
-  advised: Set<K>,
+  advised: Set<K>?,
 ) {
   require now.has_learned_if_tracked(key, report, advised, before)
 
@@ -174,7 +174,7 @@ proof fn others_are_left_alone<K: Key + Ordered + Copy + Owned>(
   before: Advisor<K>,
   key: K,
   report: Report<K>,
-  advised: Set<K>,
+  advised: Set<K>?,
 ) {
   require now.has_learned_if_tracked(key, report, advised, before)
 

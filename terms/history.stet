@@ -50,7 +50,7 @@ pub spec fn Estimate.after(self, visit: Visit) -> Estimate {
   own = if visit.was_reserved { @reserved } else { @optimistic }
   is_full = @attempts() >= 256
   fades_other =
-    is_full and not (own.trial.is_open and visit.is_against_advice and visit.waste() > 0s)
+    is_full and not (own.trial.is_open and visit.choice == :against_advice and visit.waste() > 0s)
   kept = Estimate {
     ..self,
     optimistic: @optimistic.ready_for(
@@ -98,7 +98,7 @@ spec fn Tally.plus(self, visit: Visit) -> Tally {
 // A trial keeps the totals for 50 times its waste, which adds up over as many as 1,000 workers.
 spec fn Tally.after_waste(self, visit: Visit) -> Tally {
   if visit.waste() == 0s { return self }
-  joins = @trial.is_open and visit.is_against_advice
+  joins = @trial.is_open and visit.choice == :against_advice
   if not joins and @conflicts + @passes >= 64 and @waited >= visit.waited * 64 {
     return Tally { ..self, trial: Trial { ..@trial, is_open: false } }
   }

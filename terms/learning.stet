@@ -48,7 +48,7 @@ pub spec fn Report.cost(self) -> Int {
 }
 
 // What a report says about one of its keys.
-spec fn Advisor.visit(self, key: K, report: Report<K>, advised: Set<K>) -> Visit {
+spec fn Advisor.visit(self, key: K, report: Report<K>, advised: Set<K>?) -> Visit {
   work = max(report.duration, 1us)
   queues = report.held().count(other => @tracker.entries.has(other))
   waited = if report.waited_for.is_empty() {
@@ -65,7 +65,11 @@ spec fn Advisor.visit(self, key: K, report: Report<K>, advised: Set<K>) -> Visit
     waited: if report.protects(key) { waited } else { 0s },
     lost: if report.conflicts.has(key) { share(work, Set.of(report.conflicts).size) } else { none },
     queues,
-    is_against_advice: advised.has(key) != report.protects(key),
+    choice: match advised {
+      none => :not_worked_out
+      some(listed) if listed.has(key) == report.protects(key) => :as_advised
+      else => :against_advice
+    },
   }
 }
 
@@ -111,7 +115,7 @@ pub spec fn Advisor.aged_lead(self, key: K) -> Int {
 
 // A key's share of the report that was just recorded. Only a tracked key is charged for waiting.
 pub spec fn Advisor.charge(self, key: K, report: Report<K>) -> Int {
-  visit = @visit(key, report, advised: Set())
+  visit = @visit(key, report, advised: none)
   (visit.lost else 0s).micros() + if @history(key) is none { 0 } else { visit.waited.micros() }
 }
 
@@ -131,12 +135,12 @@ spec fn has_no_more_blame(after: Stats?, before: Stats?) -> Bool {
 }
 
 // Whether a key's history is `before`, with the report added if it counts for the key. `advised`
-// are the keys that would have been listed.
+// are the keys that the costs said to reserve, if that was worked out.
 spec fn Advisor.has_learned(
   self,
   key: K,
   report: Report<K>,
-  advised: Set<K>,
+  advised: Set<K>?,
   before: History?,
 ) -> Bool {
   before is some(history)
@@ -149,7 +153,7 @@ spec fn Advisor.has_learned_if_tracked(
   self,
   key: K,
   report: Report<K>,
-  advised: Set<K>,
+  advised: Set<K>?,
   before: Advisor<K>,
 ) -> Bool {
   @history(key) is none
@@ -209,7 +213,7 @@ spec fn Attempt.most_waiting(self) -> Int {
   if @held.is_empty() { 0 } else { @waited.micros() + @held.size }
 }
 
-spec fn Advisor.visit_in(self, key: K, attempt: Attempt<K>, advice: Set<K>) -> Visit {
+spec fn Advisor.visit_in(self, key: K, attempt: Attempt<K>, advice: Set<K>?) -> Visit {
   queues = attempt.held.count(other => @tracker.entries.has(other))
   Visit {
     access: attempt.operation.access(key),
@@ -219,7 +223,7 @@ spec fn Advisor.visit_in(self, key: K, attempt: Attempt<K>, advice: Set<K>) -> V
     waited: if attempt.has_reserved(key) { attempt.waiting(key, queues) } else { 0s },
     lost: if attempt.named.has(key) { attempt.lost_each } else { none },
     queues,
-    is_against_advice: advice.has(key) != attempt.has_reserved(key),
+    choice: compare_with(advice, key, attempt.has_reserved(key)),
   }
 }
 
@@ -228,7 +232,7 @@ spec fn Advisor.is_queue(self, key: K, attempt: Attempt<K>) -> Bool {
 }
 
 spec fn Advisor.waiting_of(self, key: K, attempt: Attempt<K>) -> Int {
-  if @is_queue(key, attempt) { @visit_in(key, attempt, Set()).waited.micros() } else { 0 }
+  if @is_queue(key, attempt) { @visit_in(key, attempt, none).waited.micros() } else { 0 }
 }
 
 // Whether no key has begun to follow another since `before`.
@@ -283,7 +287,7 @@ spec fn Advisor.has_visited(
   self,
   before: Advisor<K>,
   attempt: Attempt<K>,
-  advice: Set<K>,
+  advice: Set<K>?,
   is_done: fn(K) -> Bool,
 ) -> Bool {
   every key: K {
