@@ -73,7 +73,7 @@ pub data Visit {
   waited: Span = 0s,
   // The key's share of the work that was lost, or none if the conflict didn't name it.
   lost: Span? = none,
-  // How many tracked keys the attempt had reserved.
+  // How many tracked keys the attempt held, in either way.
   queues: Size = 0,
   choice: Choice = :not_worked_out,
 }

@@ -2,6 +2,7 @@
 
 part of contention
 
+// What is known of one tracked key.
 type Evidence<K: Key + Copy + Owned> {
   history: History,
   partners: Partners<K>,
@@ -26,7 +27,7 @@ fn Evidence.end_half_life(edit self) {
   @blame /= 2
 }
 
-// A report that has been checked, with no key repeated.
+// A report that has been checked.
 data Attempt<K: Key + Copy + Owned> {
   operation: Operation<K>,
   // Those of the operation's keys that it counts for or against.

@@ -44,12 +44,6 @@ pub fn a_heavy_key_is_tracked(options: Options, reports: [Report<Int>], key: Int
   }
 }
 
-pub fn one_partner_makes_only_pairs(advisor: Advisor<Int>) -> Bool {
-  claim result
-
-  advisor.options.max_partners != 1 or advisor.groups().all(group => group.size == 2)
-}
-
 // All that can happen to either of a key's estimates while it's tracked.
 pub type Event = attempt(Visit) | half_life
 

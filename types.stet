@@ -16,7 +16,8 @@ pub data Options {
   wait_weight: Ratio = 0.5,
   // The share of an attempt's duration that reserving has to save, to be worth the trouble.
   min_saving: Ratio = 0.2,
-  // After this many reports, all that has been seen so far counts half as much.
+  // Each time that this many reports have come, keys' weights, links and totals are halved, apart
+  // from totals that a trial keeps. Credit and runs of conflicts don't fade.
   half_life: Int = 10_000,
   // The most other keys that are remembered with each tracked key, to find its group. For groups
   // of n keys, allow at least n - 1. With 1, a group is at most a pair.
@@ -39,7 +40,8 @@ pub data Report<K: Owned> {
   // How long it queued for each reserved key. If any time is given, each key is charged just its
   // own, and `waited` isn't shared out. A key that's given twice is charged the sum.
   waited_for: List<(K, Duration)> = [],
-  // Whether it lost to a conflict on a key that isn't known. It's ignored if `conflicts` names any.
+  // Whether it lost to a conflict on a key that isn't known, or was abandoned to start again. It
+  // then says nothing of the keys that it left unreserved. It's ignored if `conflicts` names any.
   has_unnamed_conflict: Bool = false,
   // The keys that it read. One that's in `keys` too counts as written.
   reads: List<K> = [],
