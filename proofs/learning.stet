@@ -105,9 +105,7 @@ proof fn nobody_is_wronged<K: Key + Ordered + Copy + Owned>(
     is_no_reserved_write(now, before, key, report, advised)
   }
 
-  claim every key: K { now.has_left_others_alone(key, report, before) } by {
-    others_are_left_alone(now, before, key, report, advised)
-  }
+  claim every key: K { now.has_left_others_alone(key, report, before) }
 }
 
 proof fn same_visits<K: Key + Ordered + Copy + Owned>(
@@ -167,18 +165,6 @@ proof fn is_no_reserved_write<K: Key + Ordered + Copy + Owned>(
   require now.has_learned_if_tracked(key, report, advised, before)
 
   claim report.protects(key) or now.has_no_more_reserved_writes(key, before)
-}
-
-proof fn others_are_left_alone<K: Key + Ordered + Copy + Owned>(
-  now: Advisor<K>,
-  before: Advisor<K>,
-  key: K,
-  report: Report<K>,
-  advised: Set<K>?,
-) {
-  require now.has_learned_if_tracked(key, report, advised, before)
-
-  claim now.has_left_others_alone(key, report, before)
 }
 
 proof fn charges_add_up<K: Key + Ordered + Copy + Owned>(

@@ -83,8 +83,6 @@ proof fn same_choice<K: Key + Ordered + Copy + Owned>(
     )
     prove every group in advisor.split(tracked) {
       advisor.pays(group, operation) == advisor.pays(group, same)
-    } by {
-      same_pay(advisor, group, operation, same)
     }
 
     same_pay(advisor, advisor.failing(tracked, operation), operation, same)
