@@ -4,7 +4,7 @@
 None.
 
 ## Rules that must always hold
-1. Operations that follow README.md's loop can't deadlock on each other. Every list is in the one ascending order of the keys, with no repeats, and what's left to reserve comes after every key that's held.
+1. Operations that follow their lists, or the loop in docs/usage.md, can't deadlock on each other. Every list is in the one ascending order of the keys, with no repeats, and what's left to reserve comes after every key that's held.
 2. I'm only told to reserve my operation's own keys: exclusively if it writes them, and shared if it only reads them.
 3. What's left to reserve is the ordinary plan, without the reservations that I already hold.
 4. An operation that has failed the allowed number of times is told to reserve all of its keys, written or read. If it's refused what's left, its next ordinary plan has them all.
@@ -23,6 +23,8 @@ The rest speak of all of a key's readers, taken together, and separately of all 
 14. However many workers use a key, up to README.md's limit, trials of the worse choice cost them only a small share of their operations.
 
 ## Other rules that a user would notice
+These are the ones that README.md and its pages in docs/ don't give.
+
 **Reports**
 - A report with several faults is refused for the first of these: a negative `duration` or `waited`, an unused key that's held, an unused key that's named, and then each time in `waited_for` in its order. A time that's both negative and for an unreserved key is refused as negative.
 - A negative time in `waited_for` is refused even if the key's sum isn't negative, and a time of 0 counts as given. `waited` needn't be their sum, but it's still refused if it's negative.

@@ -1,4 +1,4 @@
-// Finds groups at the limits that README.md gives for `max_partners`.
+// Finds groups at the limits that docs/limits.md gives for `max_partners`.
 import contention { Advisor, Options, Report }
 import random
 

@@ -78,7 +78,7 @@ test "few of 255 readers fail beside a writer who never rests, on the demo's sto
   expect finished.reads >= 100_000 and finished.reads_that_failed <= finished.reads / 20
 }
 
-// README.md's limits.
+// These are the limits in docs/limits.md.
 type Workers = Int where 1 <= it <= 1000
 type WorkersInBursts = Int where 1 <= it <= 255
 

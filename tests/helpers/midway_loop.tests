@@ -1,4 +1,4 @@
-// README.md's loop for an operation that finds keys midway, on the demo's store.
+// The loop in docs/usage.md for an operation that finds keys midway, on the demo's store.
 import contention { Advisor, Refusal, Report, Reservation }
 
 import ../../demo/store
