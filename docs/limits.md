@@ -2,7 +2,7 @@
 [README.md](../README.md) explains trials, credit, bursts, rushes and groups, under "How it decides".
 
 ## Where the advice falls short
-README.md has more cases under "Limits". In each of them, an operation still reserves everything after its allowed failures.
+These come on top of the cases under "Limits" in README.md. In each of these, an operation still reserves everything after its allowed failures.
 - **A key that's used with a much hotter one.** Each failure on it stands in the other's queue again, which `retry_cost` leaves out. So a short queue of its own can keep it optimistic, though reserving it would be quicker.
 - **A store that seldom names a key.** A trial lasts until a conflict names the key. If one in ten does, a rush has 110 to 260 failures in 1,000 operations, in place of 10 to 20. At one in 50, half or more of the operations on several keys with a long queue may use up their failures. So a rush is only promised to be reserved where at least one conflict in ten names a key.
 - **Long operations among short ones.** An advisor has one estimate for all of a key's readers and one for all of its writers, so it can't tell apart kinds of operation that use the key in the same way. If most get through and the queue is long, those that always fail use up their allowed failures each time. You can keep an advisor for each kind, since all lists follow the one order. But that can make things worse if the long operations have many keys that each fail only sometimes.
@@ -11,8 +11,8 @@ README.md has more cases under "Limits". In each of them, an operation still res
 
 ## Trials
 About one operation in 50 fails on a hot key, if every conflict names a key, and trying a long queue takes about 2% of the workers' time. An operation's keys that are in a rush share their trials, so no more fail if it has many. These are the limits:
-- **It covers up to 1,000 readers and 1,000 writers of a key.** Beyond that, the share of trials grows with their number.
-- **If one write can fail them all and their queue is long, it covers 127.** With up to 255, a burst can pass for a rush if it comes just as they're back from a trial, which costs a few more turns of the queue. With more, every burst is a rush, and they're reserved nearly all the time.
+- **That holds for up to 1,000 readers and 1,000 writers of a key.** Beyond that, the share of trials grows with their number.
+- **If one write can fail them all and their queue is long, it holds for 127.** With up to 255, a burst can pass for a rush if it comes just as they're back from a trial, which costs a few more turns of the queue. With more, every burst is a rush, and they're reserved nearly all the time.
 - **The key has to be in about a tenth of the advisor's reports,** or more. For a smaller share, raise `half_life` to match, or its evidence won't last from one trial to the next.
 
 Only a trial shows that the other choice has become better. Each of these may take about 1,000 of the key's attempts longer, while the evidence fades.
